@@ -1,0 +1,14 @@
+# Notes
+
+## Open questions
+- **May an alternative be empty, or hold several nodes?** SPEC.md doesn't say. Here it may, and its nodes join the parent's children. Otherwise a chapter with n optional sections would need 2^n copies. At the root each alternative holds exactly one, so an edition is always one tree.
+- **Is a choice between equal alternatives removed as the tree is built?** Here a new tree stays as it was written. Selecting, pruning and pushing down each remove such choices.
+
+## Rules that must always hold
+1. An edition has the alternatives that my selection names, and choices of the same name switch together.
+2. Refactoring never changes any of my editions.
+3. I get the same edition in whatever order I select the dimensions.
+4. A fold's answer for a selection is what I'd get by folding that edition, and each selection is in the group of that answer and no other.
+5. After a refactoring, no alternative is out of reach, and no choice has only equal alternatives.
+6. A misspelled name or a forgotten option is refused, and never quietly drops my content.
+7. Having many dimensions doesn't make the package go through every combination.
