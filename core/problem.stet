@@ -1,0 +1,22 @@
+// Why a tree or a selection was refused.
+pub type Problem =
+  | repeated_dimension(dimension: Text)
+  | no_options(dimension: Text)
+  | repeated_option(dimension: Text, option: Text)
+  | unknown_dimension(dimension: Text)
+  | unknown_option(dimension: Text, option: Text)
+  | undecided(dimension: Text)
+
+Problem is Shown {
+  fn text(self) -> Text {
+    match self {
+      :repeated_dimension(dimension) => "there are two dimensions named {dimension}"
+      :no_options(dimension) => "{dimension} has no options"
+      :repeated_option(dimension, option) => "{dimension}={option} is listed twice"
+      :unknown_dimension(dimension) => "there is no dimension named {dimension}"
+      :unknown_option(dimension, option) =>
+        "{dimension} has no option {option}, or an earlier selection ruled it out"
+      :undecided(dimension) => "exactly one option of {dimension} has to be selected"
+    }
+  }
+}
