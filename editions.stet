@@ -3,8 +3,11 @@
 
 pub module
 
+import ./core/edition { resolve, shape }
+import ./core/meaning { Shape, part_meaning }
+import ./core/part
 import ./core/problem
-import ./core/space
+import ./core/space { Configuration, Space }
 
 // Something that editions differ by, such as a region, with the names of its options.
 pub type Dimension = space.Dimension
@@ -18,3 +21,78 @@ pub type Selection = space.Selection
 
 // Why a tree or a selection was refused.
 pub type Problem = problem.Problem
+
+// A node or a choice. Build one with `node`, `choice` or `only`, and read one with `match`.
+pub type Part<T: Key + Copy + Owned> = part.Part<T>
+
+// One alternative of a choice. Build one with `when` or `otherwise`.
+pub type Alternative<T: Key + Copy + Owned> = part.Alternative<T>
+
+// A tree without choices, which has a `label` and `children`.
+pub type Edition<T: Key + Copy + Owned> = edition.Edition<T>
+
+pub fn node<T: Key + Copy + Owned>(take label: T, take children: List<Part<T>> = []) -> Part<T> {
+  :node(label, children)
+}
+
+// A choice point. In an edition, the parts of one alternative take its place among its siblings.
+pub fn choice<T: Key + Copy + Owned>(
+  dimension: Str,
+  take alternatives: List<Alternative<T>>,
+) -> Part<T> {
+  :choice(dimension, alternatives)
+}
+
+// The alternative for these options. It may have any number of parts, or none.
+pub fn when<T: Key + Copy + Owned>(
+  take options: List<Text>,
+  take parts: List<Part<T>>,
+) -> Alternative<T> {
+  Alternative { options, parts }
+}
+
+// The alternative for all the options that a choice doesn't list. It has to come last.
+pub fn otherwise<T: Key + Copy + Owned>(take parts: List<Part<T>>) -> Alternative<T> {
+  Alternative { options: [], parts, is_otherwise: true }
+}
+
+// Parts that are there for these options, and left out for the others.
+pub fn only<T: Key + Copy + Owned>(
+  dimension: Str,
+  take options: List<Text>,
+  take parts: List<Part<T>>,
+) -> Part<T> {
+  choice(dimension, [when(options, parts), otherwise([])])
+}
+
+// All the editions of a tree whose nodes have labels of type T.
+pub type Tree<T: Key + Copy + Owned> { space: Space, pub readonly root: Part<T> }
+
+pub Tree is Equal
+
+pub fn Tree.new(take dimensions: List<Dimension>, take root: Part<T>) -> Tree<T> fails Problem {
+  claim if succeeds {
+    result.dimensions() == old dimensions and result.root == old root
+  }
+
+  Tree { space: Space(dimensions), root }
+}
+
+// The dimensions, each with the options that are still open.
+pub fn Tree.dimensions(self) -> [Dimension] { @space.dimensions }
+
+// Returns the edition for a full selection. That may leave out a dimension that has only one
+// option left.
+pub fn Tree.edition(self, selection: [Pick]) -> Edition<T> fails Problem {
+  claim succeeds == (@space.decide(selection) succeeds)
+  claim if succeeds {
+    [shape(result)] == part_meaning(@root, @space.decide(selection))
+  }
+
+  the_root(resolve([@root], @space.decide(selection)))
+}
+
+fn the_root<Root: Owned>(take roots: List<Root>) -> Root {
+  if roots.size != 1 { panic("Tree.new checks that every edition has one root") }
+  roots.remove(0)
+}

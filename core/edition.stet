@@ -1,0 +1,43 @@
+// One edition of a tree, and how a configuration produces it.
+import ./meaning { Shape, chosen, meaning }
+import ./part { Alternative, Part }
+import ./space { Configuration }
+
+// A tree without choices.
+pub data Edition<T: Key + Copy + Owned> { label: T, children: List<Edition<T>> = [] }
+
+pub fn resolve<T: Key + Copy + Owned>(parts: [Part<T>], config: Configuration) -> List<Edition<T>> {
+  claim shapes(result) == meaning(parts, config)
+
+  var editions = List<Edition<T>>()
+  for at, part in parts {
+    invariant shapes(editions) == meaning(parts[..at], config)
+
+    match part {
+      :node(label, children) =>
+        editions.push(Edition { label, children: resolve(children, config) })
+      :choice(dimension, alternatives) => {
+        taken = alternatives[position_for(alternatives, config.options[dimension])]
+        editions.append(resolve(taken.parts, config))
+      }
+    }
+  }
+
+  editions
+}
+
+// Which alternative an option leads to.
+pub fn position_for<T: Key + Copy + Owned>(alternatives: [Alternative<T>], option: Str) -> Size {
+  require alternatives.size > 0
+  claim result == chosen(alternatives, option) and result < alternatives.size
+
+  alternatives.find_where(each => each.options.has(option)) else (alternatives.size - 1)
+}
+
+pub spec fn shapes<T: Key + Copy + Owned>(editions: [Edition<T>]) -> List<Shape<T>> {
+  editions.map(edition => shape(edition))
+}
+
+pub spec fn shape<T: Key + Copy + Owned>(edition: Edition<T>) -> Shape<T> {
+  Shape { label: edition.label, children: shapes(edition.children) }
+}
