@@ -3,6 +3,7 @@
 
 pub module
 
+import ./core/check { check_tree }
 import ./core/edition { resolve, shape }
 import ./core/meaning { Shape, part_meaning }
 import ./core/part
@@ -70,12 +71,17 @@ pub type Tree<T: Key + Copy + Owned> { space: Space, pub readonly root: Part<T> 
 
 pub Tree is Equal
 
+// Checks a tree, and keeps it as it's written. Every name has to be declared, and each option that
+// can reach a choice needs one alternative there. If the root is a choice, each of its alternatives
+// has to hold exactly one part.
 pub fn Tree.new(take dimensions: List<Dimension>, take root: Part<T>) -> Tree<T> fails Problem {
   claim if succeeds {
     result.dimensions() == old dimensions and result.root == old root
   }
 
-  Tree { space: Space(dimensions), root }
+  declared = Space(dimensions)
+  check_tree(root, declared)
+  Tree { space: declared, root }
 }
 
 // The dimensions, each with the options that are still open.

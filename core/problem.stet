@@ -5,6 +5,9 @@ pub type Problem =
   | repeated_option(dimension: Text, option: Text)
   | unknown_dimension(dimension: Text)
   | unknown_option(dimension: Text, option: Text)
+  | missing_alternative(dimension: Text, option: Text)
+  | otherwise_not_last(dimension: Text)
+  | not_one_root(dimension: Text)
   | undecided(dimension: Text)
 
 Problem is Shown {
@@ -16,6 +19,12 @@ Problem is Shown {
       :unknown_dimension(dimension) => "there is no dimension named {dimension}"
       :unknown_option(dimension, option) =>
         "{dimension} has no option {option}, or an earlier selection ruled it out"
+      :missing_alternative(dimension, option) =>
+        "a choice has no alternative for {dimension}={option}"
+      :otherwise_not_last(dimension) =>
+        "a choice of {dimension} has an alternative after its `otherwise`"
+      :not_one_root(dimension) =>
+        "a choice of {dimension} at the root needs exactly one part in each alternative"
       :undecided(dimension) => "exactly one option of {dimension} has to be selected"
     }
   }
