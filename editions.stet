@@ -8,6 +8,8 @@ import ./core/edition { resolve, shape }
 import ./core/meaning { Shape, part_meaning }
 import ./core/part
 import ./core/problem
+import ./core/refactor { refactor }
+import ./core/scope { Scope }
 import ./core/space { Configuration, Space }
 
 // Something that editions differ by, such as a region, with the names of its options.
@@ -98,7 +100,32 @@ pub fn Tree.edition(self, selection: [Pick]) -> Edition<T> fails Problem {
   the_root(resolve([@root], @space.decide(selection)))
 }
 
+// Removes the alternatives that no selection reaches, joins those that are equal, and replaces a
+// choice that has only one left with its parts. Each alternative of the result lists its options.
+pub fn Tree.prune(self) -> Tree<T> {
+  claim result.space == @space and result.agrees_with(self)
+
+  @refactored(@space)
+}
+
+fn Tree.refactored(self, open: Space) -> Tree<T> {
+  claim result.space == open and result.agrees_with(self)
+
+  Tree { space: open, root: the_root(refactor([@root], Scope(open))) }
+}
+
 fn the_root<Root: Owned>(take roots: List<Root>) -> Root {
   if roots.size != 1 { panic("Tree.new checks that every edition has one root") }
   roots.remove(0)
+}
+
+// The claims above are written in these terms, and those of core/meaning.stet.
+
+// Each edition of this tree is the one that the other has for the same configuration.
+pub spec fn Tree.agrees_with(self, other: Tree<T>) -> Bool {
+  every config: Configuration {
+    if @space.has(config) {
+      part_meaning(@root, config) == part_meaning(other.root, config)
+    }
+  }
 }

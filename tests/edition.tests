@@ -1,5 +1,6 @@
 import editions { Edition, Tree, choice, node, only, otherwise, when }
-import ./samples { leaves, tree_of, written }
+import ./model { full_selections, model_edition, random_tree }
+import ./samples { leaves, market, tree_of, written }
 
 fn manual() -> Tree<Text> {
   tree_of(node("manual", [
@@ -26,4 +27,9 @@ test "an edition needs a full selection" {
 test "a tree without dimensions has one edition" {
   expect Tree([], node(1, [node(2)])).edition([])
     == Edition { label: 1, children: [Edition { label: 2 }] }
+}
+
+test "every edition of a random tree is the model's" (seed: u64) {
+  tree = random_tree(seed)
+  for full in full_selections(market()) { expect tree.edition(full) == model_edition(tree, full) }
 }

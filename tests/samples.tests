@@ -1,5 +1,5 @@
 // Helpers for writing small trees and reading their editions.
-import editions { Dimension, Edition, Part, Tree, node }
+import editions { Alternative, Dimension, Edition, Part, Tree, node }
 
 pub fn market() -> List<Dimension> {
   [
@@ -18,4 +18,22 @@ pub fn leaves(words: Str) -> List<Part<Text>> { words.words().map(word => node<T
 pub fn written(edition: Edition<Text>) -> Text {
   if edition.children.is_empty() { return edition.label }
   "{edition.label}({edition.children.map(written).join(" ")})"
+}
+
+// Writes a tree with its choices, as in "a(plan<free: b | pro: c d>)".
+pub fn outline(tree: Tree<Text>) -> Text { outline_parts([tree.root]) }
+
+fn outline_parts(parts: [Part<Text>]) -> Text {
+  parts
+    .map(part => match part {
+      :node(label, []) => label
+      :node(label, children) => "{label}({outline_parts(children)})"
+      :choice(dimension, alternatives) =>
+        "{dimension}<{alternatives.map(outline_alternative).join(" | ")}>"
+    })
+    .join(" ")
+}
+
+fn outline_alternative(alternative: Alternative<Text>) -> Text {
+  "{alternative.options.join(",")}: {outline_parts(alternative.parts)}".trim()
 }

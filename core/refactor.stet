@@ -1,0 +1,53 @@
+// Rewrites each choice of a tree, innermost first.
+import ./choice { Choice }
+import ./meaning { meaning }
+import ./part { Part }
+import ./scope { Scope }
+import ./space { Configuration }
+
+pub fn refactor<T: Key + Copy + Owned>(parts: [Part<T>], scope: Scope) -> List<Part<T>> {
+  claim every config: Configuration {
+    if scope.has(config) { meaning(result, config) == meaning(parts, config) }
+  }
+
+  var done = List<Part<T>>()
+  for at, part in parts {
+    invariant every config: Configuration {
+      if scope.has(config) { meaning(done, config) == meaning(parts[..at], config) }
+    }
+
+    match part {
+      // allow(may-not-terminate): each call gets a node's children or an alternative's parts.
+      :node(label, children) => done.push(:node(label, refactor(children, scope)))
+      :choice(dimension, alternatives) => {
+        // Equal bodies are joined first, since pruning each for its own options could make them
+        // differ. It can also make others equal, so they're joined again afterward.
+        written = Choice.of(dimension, alternatives, scope).distinct()
+        done.append(refactor_bodies(written, scope).distinct().parts())
+      }
+    }
+  }
+
+  done
+}
+
+fn refactor_bodies<T: Key + Copy + Owned>(choice: Choice<T>, scope: Scope) -> Choice<T> {
+  claim every config: Configuration {
+    if scope.has(config) { result.meaning(config) == choice.meaning(config) }
+  }
+
+  fork = choice.fork
+  var bodies = List<List<Part<T>>>()
+  for at, body in choice.bodies {
+    invariant bodies.size == at
+    invariant every config: Configuration {
+      if scope.has(config) and fork.branch(config) is some(taken) and taken < at {
+        meaning(bodies[taken], config) == meaning(choice.bodies[taken], config)
+      }
+    }
+
+    bodies.push(refactor(body, scope.within(fork.dimension, fork.options(at))))
+  }
+
+  Choice(fork, bodies)
+}

@@ -1,0 +1,106 @@
+// Random trees, and a slow model that goes through every combination. The model calls none of the
+// package's logic.
+import editions {
+  Alternative, Dimension, Edition, Part, Pick, Selection, Tree, choice, node, otherwise, when,
+}
+import random { Rng }
+import ./samples { market, tree_of }
+
+// Few labels are used, so that alternatives often have something in common.
+pub fn random_tree(seed: u64) -> Tree<Text> {
+  var rng = random.new(seed)
+  depth = 2 + rng.below(4)
+  tree_of(random_part(edit rng, depth, true))
+}
+
+fn random_part(edit rng: Rng, depth: Int, is_root: Bool) -> Part<Text> {
+  label: Text = ["a", "b", "c"][rng.below(3)]
+  if depth == 0 { return node(label) }
+  if rng.below(2) == 0 { return node(label, random_parts(edit rng, depth - 1, false)) }
+
+  dimension = market()[rng.below(3)]
+  count = 1 + rng.below(4)
+  listed = dimension.options.group_by(_ => rng.below(count))
+  var alternatives = List<Alternative<Text>>()
+  for at in 0..count {
+    parts = if at > 0 and rng.below(4) == 0 {
+      alternatives[rng.below(at)].parts
+    } else {
+      random_parts(edit rng, depth - 1, is_root)
+    }
+
+    is_otherwise = at == count - 1 and rng.below(2) == 0
+    alternatives.push(
+      if is_otherwise { otherwise(parts) } else { when(listed.get(at) else [], parts) }
+    )
+  }
+
+  choice(dimension.name, alternatives)
+}
+
+fn random_parts(edit rng: Rng, depth: Int, is_root: Bool) -> List<Part<Text>> {
+  count = if is_root { 1 } else { rng.below(4) }
+  List.filled_by(count, _ => random_part(edit rng, depth, is_root))
+}
+
+pub fn full_selections(dimensions: [Dimension]) -> List<Selection> {
+  [first, ..] = dimensions else return [[]]
+  rests = full_selections(dimensions[1..])
+  first.options.flat_map(option => rests.map(rest => [(first.name, option)] + rest))
+}
+
+pub fn model_edition(tree: Tree<Text>, full: [Pick]) -> Edition<Text> {
+  expand([tree.root], full)[0]
+}
+
+fn expand(parts: [Part<Text>], full: [Pick]) -> List<Edition<Text>> {
+  var editions = List<Edition<Text>>()
+  for part in parts {
+    match part {
+      :node(label, children) => editions.push(Edition { label, children: expand(children, full) })
+      :choice(dimension, alternatives) => for at, alternative in alternatives {
+        if is_taken(dimension, alternatives, at, full) {
+          editions.append(expand(alternative.parts, full))
+        }
+      }
+    }
+  }
+
+  editions
+}
+
+fn is_taken(dimension: Str, alternatives: [Alternative<Text>], at: Int, full: [Pick]) -> Bool {
+  (_, option) = full.first_where(pick => pick.0 == dimension) else panic("not a full selection")
+  is_listed = alternatives.any(each => each.options.has(option))
+  alternatives[at].options.has(option) or (alternatives[at].is_otherwise and not is_listed)
+}
+
+// Some selection reaches each alternative, and no choice has only equal alternatives.
+fn is_tidy(parts: [Part<Text>], reaching: [Selection]) -> Bool {
+  for part in parts {
+    match part {
+      :node(_, children) => if not is_tidy(children, reaching) { return false }
+      :choice(dimension, alternatives) => {
+        if alternatives.all(each => each.parts == alternatives[0].parts) { return false }
+        for at, alternative in alternatives {
+          inside = reaching.filter(full => is_taken(dimension, alternatives, at, full))
+          if inside.is_empty() or not is_tidy(alternative.parts, inside) { return false }
+        }
+      }
+    }
+  }
+
+  true
+}
+
+// What has to hold of any tree that was made from another.
+pub fn expect_tidy_version(made: Tree<Text>, original: Tree<Text>) {
+  selections = full_selections(made.dimensions())
+  for full in selections {
+    expect model_edition(made, full) == model_edition(original, full)
+  }
+
+  expect is_tidy([made.root], selections)
+  expect made.prune() == made
+  expect Tree(made.dimensions(), made.root) == made
+}
