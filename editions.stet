@@ -69,7 +69,7 @@ pub fn only<T: Key + Copy + Owned>(
 }
 
 // All the editions of a tree whose nodes have labels of type T.
-pub type Tree<T: Key + Copy + Owned> { space: Space, pub readonly root: Part<T> }
+pub type Tree<T: Key + Copy + Owned> { internal space: Space, pub readonly root: Part<T> }
 
 pub Tree is Equal
 
@@ -98,6 +98,18 @@ pub fn Tree.edition(self, selection: [Pick]) -> Edition<T> fails Problem {
   }
 
   the_root(resolve([@root], @space.decide(selection)))
+}
+
+// Returns the tree of just those editions that a selection allows, pruned. A dimension that's
+// selected stays in `dimensions()` with the options that were picked, so a later selection may
+// narrow it further, and fails if it would leave none.
+pub fn Tree.select(self, selection: [Pick]) -> Tree<T> fails Problem {
+  claim succeeds == @space.accepts(selection)
+  claim if succeeds {
+    result.space == @space.narrowed(selection) and result.agrees_with(self)
+  }
+
+  @refactored(@space.narrowed(selection))
 }
 
 // Removes the alternatives that no selection reaches, joins those that are equal, and replaces a

@@ -8,6 +8,7 @@ pub type Problem =
   | missing_alternative(dimension: Text, option: Text)
   | otherwise_not_last(dimension: Text)
   | not_one_root(dimension: Text)
+  | ruled_out(dimension: Text)
   | undecided(dimension: Text)
 
 Problem is Shown {
@@ -17,14 +18,14 @@ Problem is Shown {
       :no_options(dimension) => "{dimension} has no options"
       :repeated_option(dimension, option) => "{dimension}={option} is listed twice"
       :unknown_dimension(dimension) => "there is no dimension named {dimension}"
-      :unknown_option(dimension, option) =>
-        "{dimension} has no option {option}, or an earlier selection ruled it out"
+      :unknown_option(dimension, option) => "{dimension} has no option {option}"
       :missing_alternative(dimension, option) =>
         "a choice has no alternative for {dimension}={option}"
       :otherwise_not_last(dimension) =>
         "a choice of {dimension} has an alternative after its `otherwise`"
       :not_one_root(dimension) =>
         "a choice of {dimension} at the root needs exactly one part in each alternative"
+      :ruled_out(dimension) => "an earlier selection ruled out what was picked for {dimension}"
       :undecided(dimension) => "exactly one option of {dimension} has to be selected"
     }
   }

@@ -13,12 +13,16 @@ pub type Selection = List<Pick>
 // A full selection that has been checked: one option for each dimension.
 pub data Configuration { options: Map<Text, Text> }
 
-// The options that are still open. A dimension that has been selected stays, with its one option,
-// so that a later selection may repeat it but can't contradict it.
-pub type Space { pub readonly dimensions: List<Dimension> }
+// `dimensions` has the options that are still open. Spelling is checked against `declared`, so that
+// whether a selection is accepted doesn't depend on the order in which selections are made.
+pub type Space { declared: List<Dimension>, pub readonly dimensions: List<Dimension> }
+  claim @declared.size == @dimensions.size
+  claim every at, each in @declared { each.name == @dimensions[at].name }
   claim every j in 0..@dimensions.size {
     every i in 0..j { @dimensions[i].name != @dimensions[j].name }
   }
+
+pub Space is Equal
 
 pub fn Space.new(take dimensions: List<Dimension>) -> Space fails Problem {
   claim if succeeds { result.dimensions == old dimensions }
@@ -32,7 +36,7 @@ pub fn Space.new(take dimensions: List<Dimension>) -> Space fails Problem {
     if first_repeat(options) is some(option) { fail :repeated_option(name, option) }
   }
 
-  Space { dimensions }
+  Space { declared: dimensions, dimensions }
 }
 
 pub fn first_repeat(names: [Text]) -> Text? {
@@ -55,30 +59,40 @@ pub fn Space.position(self, name: Str) -> Size? {
   @dimensions.find_where(dimension => dimension.name == name)
 }
 
-// Refuses a name or an option that isn't in this space.
+// Refuses a name or an option that was never declared.
 pub fn Space.check(self, name: Str, option: Str) fails Problem {
-  at = @position(name) else fail :unknown_dimension(name)
-  if not @dimensions[at].options.has(option) { fail :unknown_option(name, option) }
+  claim succeeds == @declares((name, option))
+
+  dimension = @declared.first_where(each => each.name == name) else fail :unknown_dimension(name)
+  if not dimension.options.has(option) { fail :unknown_option(name, option) }
 }
 
 pub fn Space.narrowed(self, selection: [Pick]) -> Space fails Problem {
-  claim succeeds == every pick in selection { @offers(pick) }
+  claim succeeds == @accepts(selection)
   claim if succeeds {
     every config: Configuration {
       result.has(config) == (@has(config) and config.fits(selection))
     }
   }
 
+  claim if succeeds { result.is_narrowed(self, selection) }
+
   for (name, option) in selection { @check(name, option) }
-  Space { dimensions: @dimensions.map(dimension => dimension.narrowed(selection)) }
+  dimensions = @dimensions.map(dimension => dimension.narrowed(selection))
+  for dimension in dimensions {
+    if dimension.options.is_empty() { fail :ruled_out(dimension.name) }
+  }
+
+  Space { declared: @declared, dimensions }
 }
 
 fn Dimension.narrowed(self, selection: [Pick]) -> Dimension {
-  if not selection.any(pick => pick.0 == @name) { return self }
-  Dimension {
-    name: @name,
-    options: @options.filter(option => selection.any(pick => pick.0 == @name and pick.1 == option)),
-  }
+  claim result.name == @name
+  claim result.options == kept(@options, @name, selection)
+
+  picks = selection.filter(pick => pick.0 == @name)
+  if picks.is_empty() { return self }
+  Dimension { name: @name, options: @options.filter(option => picks.any(pick => pick.1 == option)) }
 }
 
 // Checks that a selection leaves only one configuration, and returns that.
@@ -103,8 +117,16 @@ fn Space.only_configuration(self) -> Configuration fails Problem {
 
 // The claims are written in these terms.
 
-pub spec fn Space.offers(self, pick: Pick) -> Bool {
-  any dimension in @dimensions { dimension.name == pick.0 and dimension.options.has(pick.1) }
+pub spec fn Space.declares(self, pick: Pick) -> Bool {
+  @declared.first_where(each => each.name == pick.0) is some(dimension)
+    and dimension.options.has(pick.1)
+}
+
+// The selection is spelled right, and leaves an option of each dimension.
+pub spec fn Space.accepts(self, selection: [Pick]) -> Bool {
+  (every pick in selection { @declares(pick) }) and every each in @dimensions {
+    any option in each.options { keeps(selection, each.name, option) }
+  }
 }
 
 pub spec fn Space.has(self, config: Configuration) -> Bool {
@@ -120,4 +142,45 @@ pub spec fn Configuration.fits(self, selection: [Pick]) -> Bool {
   every pick in selection {
     @options.get(pick.0) is some(option) and selection.has((pick.0, option))
   }
+}
+
+spec fn kept(options: [Text], name: Text, selection: [Pick]) -> List<Text> {
+  options.filter(option => keeps(selection, name, option))
+}
+
+spec fn keeps(selection: [Pick], name: Text, option: Text) -> Bool {
+  selection.has((name, option)) or every pick in selection { pick.0 != name }
+}
+
+pub spec fn Space.is_narrowed(self, wider: Space, selection: [Pick]) -> Bool {
+  @declared == wider.declared
+    and @dimensions.size == wider.dimensions.size
+    and every at, each in wider.dimensions {
+      @dimensions[at].name == each.name
+        and @dimensions[at].options == kept(each.options, each.name, selection)
+    }
+}
+
+pub proof fn narrowing_commutes(space: Space, first: [Pick], second: [Pick]) {
+  require space.narrowed(first) succeeds, space.narrowed(first).narrowed(second) succeeds
+  claim space.narrowed(second).narrowed(first) == space.narrowed(first).narrowed(second)
+
+  one = space.narrowed(first).narrowed(second)
+  other = space.narrowed(second).narrowed(first)
+  prove every at, each in space.dimensions { one.dimensions[at] == other.dimensions[at] } by {
+    keeping_commutes(each.options, each.name, first, second)
+  }
+}
+
+proof fn keeping_commutes(options: [Text], name: Text, first: [Pick], second: [Pick]) {
+  claim kept(kept(options, name, first), name, second)
+    == kept(kept(options, name, second), name, first)
+}
+
+pub proof fn narrowing_keeps_decision(space: Space, first: [Pick], full: [Pick]) {
+  require space.decide(full) succeeds
+  require space.narrowed(first) succeeds, space.narrowed(first).decide(full) succeeds
+  claim space.narrowed(first).decide(full) == space.decide(full)
+
+  prove space.narrowed(first).narrowed(full) == space.narrowed(full)
 }

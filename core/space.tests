@@ -23,7 +23,7 @@ test "a misspelled selection is refused" {
 test "a later selection may repeat an earlier one, but not contradict it" {
   europe = market().narrowed([("region", "eu")])
   expect europe.narrowed([("region", "eu")]) == europe
-  expect europe.narrowed([("region", "us")]) fails :unknown_option("region", "us")
+  expect europe.narrowed([("region", "us")]) fails :ruled_out("region")
 }
 
 test "a full selection leaves one option of each dimension" {

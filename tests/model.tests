@@ -102,5 +102,22 @@ pub fn expect_tidy_version(made: Tree<Text>, original: Tree<Text>) {
 
   expect is_tidy([made.root], selections)
   expect made.prune() == made
-  expect Tree(made.dimensions(), made.root) == made
+  expect Tree(made.dimensions(), made.root).root == made.root
+}
+
+// Leaves some dimensions open, and picks one or more options of the others.
+pub fn random_selection(seed: u64) -> Selection {
+  var rng = random.new(seed), picks = List<Pick>()
+  for dimension in market() {
+    for option in dimension.options {
+      if rng.below(3) == 0 { picks.push((dimension.name, option)) }
+    }
+  }
+
+  rng.shuffle(edit picks)
+  picks
+}
+
+pub fn allows(selection: [Pick], full: [Pick]) -> Bool {
+  full.all(pick => selection.has(pick) or not selection.any(each => each.0 == pick.0))
 }

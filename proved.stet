@@ -1,0 +1,37 @@
+// The package's laws, each as a function that makes the calls that it's about. This file is only
+// here for its proofs, and users can't import it.
+import ./core/edition { shape_decides }
+import ./core/space { narrowing_commutes, narrowing_keeps_decision }
+import ./editions { Pick, Tree }
+
+// If a tree has an edition for a selection, then the pruned tree has the same one.
+pub fn pruning_changes_no_edition(tree: Tree<Text>, full: [Pick]) -> Bool {
+  claim succeeds and result
+
+  before = tree.edition(full) catch _ { return true }
+  after = tree.prune().edition(full)
+  proof shape_decides(before, after)
+  before == after
+}
+
+// If two selections and then the rest lead to an edition, the other order leads to the same one.
+pub fn selections_commute(tree: Tree<Text>, first: [Pick], second: [Pick], rest: [Pick]) -> Bool {
+  claim succeeds and result
+
+  one = tree.select(first).select(second).edition(rest) catch _ { return true }
+  proof narrowing_commutes(tree.space, first, second)
+  other = tree.select(second).select(first).edition(rest)
+  proof shape_decides(one, other)
+  one == other
+}
+
+// An edition of a selected tree is the one that the whole tree has for the same full selection.
+pub fn selecting_changes_no_edition(tree: Tree<Text>, some_picks: [Pick], full: [Pick]) -> Bool {
+  claim if succeeds { result }
+
+  whole = tree.edition(full)
+  selected = tree.select(some_picks).edition(full)
+  proof narrowing_keeps_decision(tree.space, some_picks, full)
+  proof shape_decides(whole, selected)
+  whole == selected
+}
