@@ -8,7 +8,7 @@ import ./core/edition { resolve, shape }
 import ./core/meaning { Shape, part_meaning }
 import ./core/part
 import ./core/problem
-import ./core/refactor { refactor }
+import ./core/refactor { Goal, refactor }
 import ./core/scope { Scope }
 import ./core/space { Configuration, Space }
 
@@ -109,7 +109,7 @@ pub fn Tree.select(self, selection: [Pick]) -> Tree<T> fails Problem {
     result.space == @space.narrowed(selection) and result.agrees_with(self)
   }
 
-  @refactored(@space.narrowed(selection))
+  @refactored(@space.narrowed(selection), :prune)
 }
 
 // Removes the alternatives that no selection reaches, joins those that are equal, and replaces a
@@ -117,13 +117,21 @@ pub fn Tree.select(self, selection: [Pick]) -> Tree<T> fails Problem {
 pub fn Tree.prune(self) -> Tree<T> {
   claim result.space == @space and result.agrees_with(self)
 
-  @refactored(@space)
+  @refactored(@space, :prune)
 }
 
-fn Tree.refactored(self, open: Space) -> Tree<T> {
+// Prunes the tree, and moves what a choice's alternatives have in common out of it, so that choices
+// are left around the parts that differ.
+pub fn Tree.push_down(self) -> Tree<T> {
+  claim result.space == @space and result.agrees_with(self)
+
+  @refactored(@space, :push_down)
+}
+
+fn Tree.refactored(self, open: Space, goal: Goal) -> Tree<T> {
   claim result.space == open and result.agrees_with(self)
 
-  Tree { space: open, root: the_root(refactor([@root], Scope(open))) }
+  Tree { space: open, root: the_root(refactor([@root], Scope(open), goal)) }
 }
 
 fn the_root<Root: Owned>(take roots: List<Root>) -> Root {

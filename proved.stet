@@ -14,6 +14,16 @@ pub fn pruning_changes_no_edition(tree: Tree<Text>, full: [Pick]) -> Bool {
   before == after
 }
 
+// So does the tree whose choices were pushed down.
+pub fn pushing_down_changes_no_edition(tree: Tree<Text>, full: [Pick]) -> Bool {
+  claim succeeds and result
+
+  before = tree.edition(full) catch _ { return true }
+  after = tree.push_down().edition(full)
+  proof shape_decides(before, after)
+  before == after
+}
+
 // If two selections and then the rest lead to an edition, the other order leads to the same one.
 pub fn selections_commute(tree: Tree<Text>, first: [Pick], second: [Pick], rest: [Pick]) -> Bool {
   claim succeeds and result

@@ -2,10 +2,18 @@
 import ./choice { Choice }
 import ./meaning { meaning }
 import ./part { Part }
+import ./push_down { push_down }
 import ./scope { Scope }
 import ./space { Configuration }
 
-pub fn refactor<T: Key + Copy + Owned>(parts: [Part<T>], scope: Scope) -> List<Part<T>> {
+// Pushing down prunes too.
+pub type Goal = prune | push_down
+
+pub fn refactor<T: Key + Copy + Owned>(
+  parts: [Part<T>],
+  scope: Scope,
+  goal: Goal,
+) -> List<Part<T>> {
   claim every config: Configuration {
     if scope.has(config) { meaning(result, config) == meaning(parts, config) }
   }
@@ -18,12 +26,16 @@ pub fn refactor<T: Key + Copy + Owned>(parts: [Part<T>], scope: Scope) -> List<P
 
     match part {
       // allow(may-not-terminate): each call gets a node's children or an alternative's parts.
-      :node(label, children) => done.push(:node(label, refactor(children, scope)))
+      :node(label, children) => done.push(:node(label, refactor(children, scope, goal)))
       :choice(dimension, alternatives) => {
         // Equal bodies are joined first, since pruning each for its own options could make them
         // differ. It can also make others equal, so they're joined again afterward.
         written = Choice.of(dimension, alternatives, scope).distinct()
-        done.append(refactor_bodies(written, scope).distinct().parts())
+        choice = refactor_bodies(written, scope, goal)
+        done.append(match goal {
+          :prune => choice.distinct().parts()
+          :push_down => push_down(choice)
+        })
       }
     }
   }
@@ -31,7 +43,11 @@ pub fn refactor<T: Key + Copy + Owned>(parts: [Part<T>], scope: Scope) -> List<P
   done
 }
 
-fn refactor_bodies<T: Key + Copy + Owned>(choice: Choice<T>, scope: Scope) -> Choice<T> {
+fn refactor_bodies<T: Key + Copy + Owned>(
+  choice: Choice<T>,
+  scope: Scope,
+  goal: Goal,
+) -> Choice<T> {
   claim every config: Configuration {
     if scope.has(config) { result.meaning(config) == choice.meaning(config) }
   }
@@ -46,7 +62,7 @@ fn refactor_bodies<T: Key + Copy + Owned>(choice: Choice<T>, scope: Scope) -> Ch
       }
     }
 
-    bodies.push(refactor(body, scope.within(fork.dimension, fork.options(at))))
+    bodies.push(refactor(body, scope.within(fork.dimension, fork.options(at)), goal))
   }
 
   Choice(fork, bodies)

@@ -1,0 +1,69 @@
+import editions { Part, choice, node, otherwise, when }
+import ./model { expect_tidy_version, random_tree }
+import ./samples { leaves, market, outline, tree_of }
+
+fn by_plan(free: List<Part<Text>>, pro: List<Part<Text>>) -> Part<Text> {
+  choice("plan", [when(["free"], free), otherwise(pro)])
+}
+
+fn pushed(part: Part<Text>) -> Text { outline(tree_of(node("doc", [part])).push_down()) }
+
+test "a choice between whole documents moves to where they differ" {
+  free = node("doc", [node("intro"), node("limits", leaves("up to 5 users"))])
+  pro = node("doc", [node("intro"), node("limits", leaves("up to 50 users"))])
+  expect outline(tree_of(by_plan([free], [pro])).push_down())
+    == "doc(intro limits(up to plan<free: 5 | pro: 50> users))"
+}
+
+test "siblings line up around those that were added or removed" {
+  expect pushed(by_plan(leaves("a ad b c"), leaves("a b x y c")))
+    == "doc(a plan<free: ad | pro:> b plan<free: | pro: x y> c)"
+}
+
+test "nodes with different labels stay in their choice" {
+  expect pushed(by_plan([node("a", leaves("x"))], [node("b", leaves("x"))]))
+    == "doc(plan<free: a(x) | pro: b(x)>)"
+}
+
+test "sections with the same label line up by their headings" {
+  free = [node("s", leaves("Care wipe")), node("s", leaves("Help forum"))]
+  pro = [
+    node("s", leaves("App pair")),
+    node("s", leaves("Care rinse")),
+    node("s", leaves("Help phone")),
+  ]
+  expect pushed(by_plan(free, pro))
+    == "doc(plan<free: | pro: s(App pair)> s(Care plan<free: wipe | pro: rinse>) "
+      + "s(Help plan<free: forum | pro: phone>))"
+}
+
+test "what all three alternatives have is found, even if two have more in common" {
+  three = choice("region", [
+    when(["eu"], leaves("a b x")),
+    when(["uk"], leaves("x a b")),
+    when(["us"], leaves("x")),
+  ])
+  expect pushed(three) == "doc(region<eu: a b | uk,us:> x region<eu,us: | uk: a b>)"
+}
+
+fn labels(parts: [Part<Text>]) -> List<Text> {
+  parts.filter_map(part => if part is :node(label, _) { some(copy label) } else { none })
+}
+
+// No choice has a node with the same label in each of its alternatives.
+fn is_pushed_down(part: Part<Text>) -> Bool {
+  match part {
+    :node(_, children) => children.all(is_pushed_down)
+    :choice(_, alternatives) => alternatives.all(each => each.parts.all(is_pushed_down))
+      and not labels(alternatives[0].parts)
+        .any(label => alternatives.all(each => labels(each.parts).has(label)))
+  }
+}
+
+test "pushing a random tree's choices down changes no edition" (seed: u64) {
+  tree = random_tree(seed)
+  made = tree.push_down()
+  expect made.dimensions() == market()
+  expect_tidy_version(made, tree)
+  expect is_pushed_down(made.root)
+}
