@@ -89,6 +89,9 @@ pub fn Tree.new(take dimensions: List<Dimension>, take root: Part<T>) -> Tree<T>
 // The dimensions, each with the options that are still open.
 pub fn Tree.dimensions(self) -> [Dimension] { @space.dimensions }
 
+// How many nodes the tree stores, in all of its alternatives.
+pub fn Tree.node_count(self) -> Int { @root.node_count() }
+
 // Returns the edition for a full selection. That may leave out a dimension that has only one
 // option left.
 pub fn Tree.edition(self, selection: [Pick]) -> Edition<T> fails Problem {

@@ -1,4 +1,4 @@
-// Finds what the alternatives of a choice have in common. This only proposes where to cut them:
+// Finds what the alternatives of a choice have in common. This only proposes how to split them:
 // push_down.stet keeps every edition whatever is proposed here.
 import diff
 import ./part { Alternative, Part }
@@ -23,6 +23,36 @@ pub fn cuts<T: Key + Copy + Owned>(bodies: [List<Part<T>>]) -> List<List<Size>> 
   }
 
   []
+}
+
+// Sorts bodies into families whose members have a node with the same label, and returns each body's
+// family. They're numbered from 0, without gaps. Returns none if no two bodies belong together.
+pub fn families<T: Key + Copy + Owned>(bodies: [List<Part<T>>]) -> List<Size>? {
+  // A body can only be in one family, so the labels with the most nodes below them go first.
+  var weights = Map<T, Int>()
+  for body in bodies {
+    for part in body {
+      if part is :node(label, _) { weights.get_or_insert(label, 0) += part.node_count() }
+    }
+  }
+
+  var owners = owners_of(bodies.map(body => labels(body))).into_list()
+  owners.sort_by(((label, _)) => -weights[label])
+
+  var family_of = Map<Size, Size>(), count: Size = 0
+  for (_, candidates) in owners {
+    members = candidates.filter(at => not family_of.has(at))
+    if not 2 <= members.size < bodies.size { continue }
+    for at in members { family_of[at] = count }
+    count += 1
+  }
+
+  if count == 0 { return none }
+  List.filled_by(bodies.size, at => family_of.get(at) else replace(edit count, count + 1))
+}
+
+fn labels<T: Key + Copy + Owned>(parts: [Part<T>]) -> List<T> {
+  parts.filter_map(part => if part is :node(label, _) { some(copy label) } else { none })
 }
 
 // The piece of a part that has to be equal.

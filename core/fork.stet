@@ -40,6 +40,22 @@ pub fn Fork.options(self, branch: Size) -> List<Text> {
   options
 }
 
+// Sends the options of each branch to its target, or leaves them out if it has none.
+pub fn Fork.rerouted(self, targets: [Size?]) -> Fork {
+  claim result.dimension == @dimension
+  claim every option: Text {
+    result.routes.get(option)
+      == if @routes.get(option) is some(at) and at < targets.size { targets[at] } else { none }
+  }
+
+  var routes = Map<Text, Size>()
+  for option, branch in @routes {
+    if targets[branch] is some(target) { routes[option] = target }
+  }
+
+  Fork { dimension: @dimension, routes }
+}
+
 pub spec fn Fork.branch(self, config: Configuration) -> Size? {
   @routes.get(try config.options.get(@dimension))
 }

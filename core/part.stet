@@ -12,3 +12,11 @@ pub data Alternative<T: Key + Copy + Owned> {
   parts: List<Part<T>>,
   is_otherwise: Bool = false,
 }
+
+// How many nodes this stores, in all of its alternatives.
+pub fn Part.node_count(self) -> Int {
+  match self {
+    :node(_, children) => 1 + children.sum(child => child.node_count())
+    :choice(_, alternatives) => alternatives.sum(each => each.parts.sum(part => part.node_count()))
+  }
+}

@@ -13,7 +13,7 @@ pub fn push_down<T: Key + Copy + Owned>(given: Choice<T>) -> List<Part<T>> {
   if choice.bodies.size < 2 { return choice.parts() }
 
   // allow(may-not-terminate): each call gets fewer parts than this one has.
-  below_node(choice) else in_pieces(choice) else choice.parts()
+  below_node(choice) else in_pieces(choice) else in_families(choice) else choice.parts()
 }
 
 // D<n(a), n(b)> becomes n(D<a, b>).
@@ -70,4 +70,55 @@ fn between<Item: Copy + Owned>(lists: [List<Item>], from: [Size], to: [Size]) ->
   var pieces = List<List<Item>>()
   for at, list in lists { pieces.push(list[from[at]..to[at]]) }
   pieces
+}
+
+// D<n(a), n(b), c> becomes D<D<n(a), n(b)>, c>, so that the first two can share n.
+fn in_families<T: Key + Copy + Owned>(choice: Choice<T>) -> List<Part<T>>? {
+  claim if result is some(parts) { choice.is_met_by(parts) }
+
+  families = try align.families(choice.bodies)
+  outer = choice.fork.rerouted(families.map(family => some(family)))
+  var bodies = List<List<Part<T>>>()
+  for family in 0..(try families.max()) + 1 {
+    invariant bodies.size == family
+    invariant every config: Configuration {
+      if outer.branch(config) is some(at) and at < family {
+        some(meaning(bodies[at], config)) == choice.meaning(config)
+      }
+    }
+
+    bodies.push(push_down(members(choice, families, family)))
+  }
+
+  Choice(outer, bodies).distinct().parts()
+}
+
+// The choice between the bodies of one family.
+fn members<T: Key + Copy + Owned>(choice: Choice<T>, families: [Size], family: Int) -> Choice<T> {
+  claim every config: Configuration {
+    if choice.fork.branch(config) is some(at) and at < families.size and families[at] == family {
+      result.meaning(config) == choice.meaning(config)
+    }
+  }
+
+  var bodies = List<List<Part<T>>>(), targets = List<Size?>()
+  for at, body in choice.bodies {
+    invariant targets.size == at
+    invariant every i in 0..at {
+      if targets[i] is some(to) {
+        to < bodies.size and bodies[to] == choice.bodies[i]
+      } else {
+        i < families.size and families[i] != family
+      }
+    }
+
+    if families[at] == family {
+      targets.push(bodies.size)
+      bodies.push(body)
+    } else {
+      targets.push(none)
+    }
+  }
+
+  Choice(choice.fork.rerouted(targets), bodies)
 }

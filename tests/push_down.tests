@@ -46,6 +46,25 @@ test "what all three alternatives have is found, even if two have more in common
   expect pushed(three) == "doc(region<eu: a b | uk,us:> x region<eu,us: | uk: a b>)"
 }
 
+test "alternatives share a node even if another lacks it" {
+  legal: Part<Text> = choice("region", [
+    when(["eu"], [node("legal", leaves("long text CE"))]),
+    when(["uk"], [node("legal", leaves("long text UKCA"))]),
+    when(["us"], []),
+  ])
+  expect pushed(legal) == "doc(region<eu,uk: legal(long text region<eu: CE | uk: UKCA>) | us:>)"
+}
+
+test "an alternative that could share with two others shares the larger node" {
+  large = node("large", leaves("a b c"))
+  three = choice("region", [
+    when(["eu"], leaves("x")),
+    when(["uk"], [node("x"), large]),
+    when(["us"], [large]),
+  ])
+  expect pushed(three) == "doc(region<eu: x | uk,us: region<uk: x | us:> large(a b c)>)"
+}
+
 fn labels(parts: [Part<Text>]) -> List<Text> {
   parts.filter_map(part => if part is :node(label, _) { some(copy label) } else { none })
 }
@@ -66,4 +85,5 @@ test "pushing a random tree's choices down changes no edition" (seed: u64) {
   expect made.dimensions() == market()
   expect_tidy_version(made, tree)
   expect is_pushed_down(made.root)
+  expect made.node_count() <= tree.prune().node_count() <= tree.node_count()
 }
