@@ -1,8 +1,8 @@
 // Moves a choice down to where its alternatives differ.
 import ./align
 import ./choice { Choice }
-import ./meaning { meaning }
-import ./part { Part }
+import ./meaning { chosen, meaning }
+import ./part { Alternative, Part }
 import ./space { Configuration }
 
 // The choices inside this one's bodies have been pushed down already.
@@ -13,7 +13,11 @@ pub fn push_down<T: Key + Copy + Owned>(given: Choice<T>) -> List<Part<T>> {
   if choice.bodies.size < 2 { return choice.parts() }
 
   // allow(may-not-terminate): each call gets fewer parts than this one has.
-  below_node(choice) else in_pieces(choice) else in_families(choice) else choice.parts()
+  below_node(choice)
+    else below_choice(choice)
+    else in_pieces(choice)
+    else in_families(choice)
+    else choice.parts()
 }
 
 // D<n(a), n(b)> becomes n(D<a, b>).
@@ -32,6 +36,54 @@ fn below_node<T: Key + Copy + Owned>(choice: Choice<T>) -> List<Part<T>>? {
   }
 
   [:node(label, push_down(Choice(choice.fork, insides)))]
+}
+
+// D<E<a, b>, E<a, c>> becomes E<a, D<b, c>>, but only if that stores fewer nodes.
+fn below_choice<T: Key + Copy + Owned>(choice: Choice<T>) -> List<Part<T>>? {
+  claim if result is some(parts) { choice.is_met_by(parts) }
+
+  [[:choice(dimension, first)], ..] = choice.bodies else return none
+  var rows = List<List<Alternative<T>>>()
+  for at, body in choice.bodies {
+    invariant rows.size == at
+    invariant every i in 0..at {
+      choice.bodies[i] == [Part.choice(dimension, rows[i])] and list_the_same(rows[i], first)
+    }
+
+    [:choice(other, row)] = body else return none
+    if other != dimension or not list_the_same(row, first) { return none }
+    rows.push(row)
+  }
+
+  var columns = List<Alternative<T>>()
+  for at, alternative in first {
+    invariant list_the_same(columns, first[..at])
+    invariant every config: Configuration {
+      if choice.fork.branch(config) is some(i) {
+        every j in 0..at {
+          meaning(columns[j].parts, config) == meaning(rows[i][j].parts, config)
+        }
+      }
+    }
+
+    parts = push_down(Choice(copy choice.fork, rows.map(row => row[at].parts)))
+
+    // Equal alternatives would undo the pruning.
+    if columns.any(column => column.parts == parts) { return none }
+    columns.push(Alternative { options: alternative.options, parts })
+  }
+
+  prove every row in rows {
+    every option: Text { chosen(row, option) == chosen(columns, option) }
+  }
+
+  swapped = Part.choice(dimension, columns)
+  if swapped.node_count() >= choice.bodies.sum(body => body[0].node_count()) { return none }
+  [swapped]
+}
+
+fn list_the_same<T: Key + Copy + Owned>(a: [Alternative<T>], b: [Alternative<T>]) -> Bool {
+  a.size == b.size and every at in 0..a.size { a[at].options == b[at].options }
 }
 
 // D<a x b, c x d> becomes D<a, c> D<x, x> D<b, d>.

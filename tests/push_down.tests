@@ -65,6 +65,17 @@ test "an alternative that could share with two others shares the larger node" {
   expect pushed(three) == "doc(region<eu: x | uk,us: region<uk: x | us:> large(a b c)>)"
 }
 
+fn by_model(mini: Str, max: Str) -> Part<Text> {
+  choice("model", [when(["mini"], leaves(mini)), otherwise(leaves(max))])
+}
+
+test "a choice moves below another, but only if that shares something" {
+  expect pushed(by_plan([by_model("a", "b")], [by_model("a", "c")]))
+    == "doc(model<mini: a | max: plan<free: b | pro: c>>)"
+  expect pushed(by_plan([by_model("a", "b")], [by_model("c", "d")]))
+    == "doc(plan<free: model<mini: a | max: b> | pro: model<mini: c | max: d>>)"
+}
+
 fn labels(parts: [Part<Text>]) -> List<Text> {
   parts.filter_map(part => if part is :node(label, _) { some(copy label) } else { none })
 }
