@@ -5,7 +5,7 @@ pub module
 
 import ./core/check { check_tree }
 import ./core/edition { resolve, shape }
-import ./core/meaning { Shape, part_meaning }
+import ./core/meaning { Shape, is_lean, part_meaning }
 import ./core/part
 import ./core/problem
 import ./core/refactor { Goal, refactor }
@@ -109,7 +109,7 @@ pub fn Tree.edition(self, selection: [Pick]) -> Edition<T> fails Problem {
 pub fn Tree.select(self, selection: [Pick]) -> Tree<T> fails Problem {
   claim succeeds == @space.accepts(selection)
   claim if succeeds {
-    result.space == @space.narrowed(selection) and result.agrees_with(self)
+    result.space == @space.narrowed(selection) and result.agrees_with(self) and result.is_lean()
   }
 
   @refactored(@space.narrowed(selection), :prune)
@@ -118,7 +118,7 @@ pub fn Tree.select(self, selection: [Pick]) -> Tree<T> fails Problem {
 // Removes the alternatives that no selection reaches, joins those that are equal, and replaces a
 // choice that has only one left with its parts. Each alternative of the result lists its options.
 pub fn Tree.prune(self) -> Tree<T> {
-  claim result.space == @space and result.agrees_with(self)
+  claim result.space == @space and result.agrees_with(self) and result.is_lean()
 
   @refactored(@space, :prune)
 }
@@ -126,13 +126,13 @@ pub fn Tree.prune(self) -> Tree<T> {
 // Prunes the tree, and moves what a choice's alternatives have in common out of it, so that choices
 // are left around the parts that differ.
 pub fn Tree.push_down(self) -> Tree<T> {
-  claim result.space == @space and result.agrees_with(self)
+  claim result.space == @space and result.agrees_with(self) and result.is_lean()
 
   @refactored(@space, :push_down)
 }
 
 fn Tree.refactored(self, open: Space, goal: Goal) -> Tree<T> {
-  claim result.space == open and result.agrees_with(self)
+  claim result.space == open and result.agrees_with(self) and result.is_lean()
 
   Tree { space: open, root: the_root(refactor([@root], Scope(open), goal)) }
 }
@@ -152,3 +152,6 @@ pub spec fn Tree.agrees_with(self, other: Tree<T>) -> Bool {
     }
   }
 }
+
+// No choice has only equal alternatives.
+pub spec fn Tree.is_lean(self) -> Bool { is_lean([@root]) }

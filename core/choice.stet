@@ -1,6 +1,6 @@
 // A choice that has been taken apart for refactoring.
 import ./fork { Fork }
-import ./meaning { Shape, chosen, meaning, part_meaning }
+import ./meaning { Shape, is_lean, meaning, part_meaning }
 import ./part { Alternative, Part }
 import ./scope { Scope }
 import ./space { Configuration }
@@ -67,6 +67,7 @@ pub fn Choice.distinct(self) -> Choice<T> {
 // Puts a distinct choice back together. If it has only one body, the choice is gone.
 pub fn Choice.parts(self) -> List<Part<T>> {
   claim @is_met_by(result)
+  claim if @has_lean_bodies() and (@bodies.size < 2 or @bodies[0] != @bodies[1]) { is_lean(result) }
 
   if @bodies.size < 2 { return @bodies[0] }
   alternatives = List.filled_by(@bodies.size, at => Alternative {
@@ -87,4 +88,8 @@ pub spec fn Choice.is_met_by(self, parts: [Part<T>]) -> Bool {
   every config: Configuration {
     if @meaning(config) is some(trees) { meaning(parts, config) == trees }
   }
+}
+
+pub spec fn Choice.has_lean_bodies(self) -> Bool {
+  every body in @bodies { is_lean(body) }
 }

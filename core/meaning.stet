@@ -34,3 +34,15 @@ pub spec fn part_meaning<T: Key + Copy + Owned>(
 pub spec fn chosen<T: Key + Copy + Owned>(alternatives: [Alternative<T>], option: Str) -> Int {
   alternatives.find_where(each => each.options.has(option)) else (alternatives.size - 1)
 }
+
+// Each choice, at any depth, has two alternatives that differ.
+pub spec fn is_lean<T: Key + Copy + Owned>(parts: [Part<T>]) -> Bool {
+  every part in parts {
+    match part {
+      :node(_, children) => is_lean(children)
+      :choice(_, alternatives) => alternatives.size >= 2
+        and alternatives[0].parts != alternatives[1].parts
+        and every each in alternatives { is_lean(each.parts) }
+    }
+  }
+}

@@ -1,13 +1,14 @@
 // Moves a choice down to where its alternatives differ.
 import ./align
 import ./choice { Choice }
-import ./meaning { chosen, meaning }
+import ./meaning { chosen, is_lean, meaning }
 import ./part { Alternative, Part }
 import ./space { Configuration }
 
 // The choices inside this one's bodies have been pushed down already.
 pub fn push_down<T: Key + Copy + Owned>(given: Choice<T>) -> List<Part<T>> {
   claim given.is_met_by(result)
+  claim if given.has_lean_bodies() { is_lean(result) }
 
   choice = given.distinct()
   if choice.bodies.size < 2 { return choice.parts() }
@@ -23,6 +24,7 @@ pub fn push_down<T: Key + Copy + Owned>(given: Choice<T>) -> List<Part<T>> {
 // D<n(a), n(b)> becomes n(D<a, b>).
 fn below_node<T: Key + Copy + Owned>(choice: Choice<T>) -> List<Part<T>>? {
   claim if result is some(parts) { choice.is_met_by(parts) }
+  claim if result is some(parts) and choice.has_lean_bodies() { is_lean(parts) }
 
   [[:node(label, _)], ..] = choice.bodies else return none
   var insides = List<List<Part<T>>>()
@@ -41,6 +43,7 @@ fn below_node<T: Key + Copy + Owned>(choice: Choice<T>) -> List<Part<T>>? {
 // D<E<a, b>, E<a, c>> becomes E<a, D<b, c>>, but only if that stores fewer nodes.
 fn below_choice<T: Key + Copy + Owned>(choice: Choice<T>) -> List<Part<T>>? {
   claim if result is some(parts) { choice.is_met_by(parts) }
+  claim if result is some(parts) and choice.has_lean_bodies() { is_lean(parts) }
 
   [[:choice(dimension, first)], ..] = choice.bodies else return none
   var rows = List<List<Alternative<T>>>()
@@ -58,6 +61,11 @@ fn below_choice<T: Key + Copy + Owned>(choice: Choice<T>) -> List<Part<T>>? {
   var columns = List<Alternative<T>>()
   for at, alternative in first {
     invariant list_the_same(columns, first[..at])
+    invariant columns.size < 2 or columns[0].parts != columns[1].parts
+    invariant if choice.has_lean_bodies() {
+      every column in columns { is_lean(column.parts) }
+    }
+
     invariant every config: Configuration {
       if choice.fork.branch(config) is some(i) {
         every j in 0..at {
@@ -89,6 +97,7 @@ fn list_the_same<T: Key + Copy + Owned>(a: [Alternative<T>], b: [Alternative<T>]
 // D<a x b, c x d> becomes D<a, c> D<x, x> D<b, d>.
 fn in_pieces<T: Key + Copy + Owned>(choice: Choice<T>) -> List<Part<T>>? {
   claim if result is some(parts) { choice.is_met_by(parts) }
+  claim if result is some(parts) and choice.has_lean_bodies() { is_lean(parts) }
 
   cuts = align.cuts(choice.bodies)
   if cuts.is_empty() { return none }
@@ -96,6 +105,7 @@ fn in_pieces<T: Key + Copy + Owned>(choice: Choice<T>) -> List<Part<T>>? {
   var done = List<Part<T>>(), from = List.filled(choice.bodies.size, Size(0))
   ends = cuts + [choice.bodies.map(body => Size(body.size))]
   for at, to in ends {
+    invariant if choice.has_lean_bodies() { is_lean(done) }
     invariant at == 0 or from == ends[at - 1]
     invariant from.size >= choice.bodies.size
       and every i, body in choice.bodies { from[i] <= body.size }
@@ -127,12 +137,17 @@ fn between<Item: Copy + Owned>(lists: [List<Item>], from: [Size], to: [Size]) ->
 // D<n(a), n(b), c> becomes D<D<n(a), n(b)>, c>, so that the first two can share n.
 fn in_families<T: Key + Copy + Owned>(choice: Choice<T>) -> List<Part<T>>? {
   claim if result is some(parts) { choice.is_met_by(parts) }
+  claim if result is some(parts) and choice.has_lean_bodies() { is_lean(parts) }
 
   families = try align.families(choice.bodies)
   outer = choice.fork.rerouted(families.map(family => some(family)))
   var bodies = List<List<Part<T>>>()
   for family in 0..(try families.max()) + 1 {
     invariant bodies.size == family
+    invariant if choice.has_lean_bodies() {
+      every body in bodies { is_lean(body) }
+    }
+
     invariant every config: Configuration {
       if outer.branch(config) is some(at) and at < family {
         some(meaning(bodies[at], config)) == choice.meaning(config)
@@ -147,6 +162,7 @@ fn in_families<T: Key + Copy + Owned>(choice: Choice<T>) -> List<Part<T>>? {
 
 // The choice between the bodies of one family.
 fn members<T: Key + Copy + Owned>(choice: Choice<T>, families: [Size], family: Int) -> Choice<T> {
+  claim every body in result.bodies { choice.bodies.has(body) }
   claim every config: Configuration {
     if choice.fork.branch(config) is some(at) and at < families.size and families[at] == family {
       result.meaning(config) == choice.meaning(config)

@@ -1,6 +1,6 @@
 // Rewrites each choice of a tree, innermost first.
 import ./choice { Choice }
-import ./meaning { meaning }
+import ./meaning { is_lean, meaning }
 import ./part { Part }
 import ./push_down { push_down }
 import ./scope { Scope }
@@ -14,6 +14,7 @@ pub fn refactor<T: Key + Copy + Owned>(
   scope: Scope,
   goal: Goal,
 ) -> List<Part<T>> {
+  claim is_lean(result)
   claim every config: Configuration {
     if scope.has(config) { meaning(result, config) == meaning(parts, config) }
   }
@@ -48,6 +49,7 @@ fn refactor_bodies<T: Key + Copy + Owned>(
   scope: Scope,
   goal: Goal,
 ) -> Choice<T> {
+  claim result.has_lean_bodies()
   claim every config: Configuration {
     if scope.has(config) { result.meaning(config) == choice.meaning(config) }
   }
