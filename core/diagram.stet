@@ -1,0 +1,250 @@
+// A reduced, ordered decision diagram, which gives an answer for each combination of options.
+//
+// It knows a dimension by its position among the dimensions, which is called its level, and an
+// option by its position in the dimension. Each path asks about levels in rising order, no
+// question has only equal outcomes, and no two nodes are equal. So a sum over n dimensions takes
+// about n² nodes, and diagrams that give the same answers are equal.
+
+// `next` has a node's position for each option. Those nodes come before this one.
+pub type Node<R: Key + Copy + Owned> = answer(R) | ask(level: Size, next: List<Size>)
+
+pub type Diagram<R: Key + Copy + Owned> {
+  pub readonly nodes: List<Node<R>>,
+  pub readonly root: Size,
+}
+  claim every id, node in @nodes { links_below(node, id) }
+
+pub Diagram is Equal
+
+pub fn Diagram.constant(take answer: R) -> Diagram<R> {
+  claim every point: Point { result.at(point) == some(old answer) }
+
+  Diagram { nodes: [:answer(answer)], root: 0 }
+}
+
+// The diagram that depends on one dimension, with an answer for each of its options.
+pub fn Diagram.by_option(level: Size, answers: [R]) -> Diagram<R> {
+  claim every point: Point {
+    if point.positions.get(level) is some(at) and 0 <= at < answers.size {
+      result.at(point) == some(answers[at])
+    }
+  }
+
+  var builder = Builder<R> {}, next = List<Size>()
+  for at, answer in answers {
+    invariant next.size == at
+    invariant every i, id in next {
+      id < builder.nodes.size and builder.nodes[id] == :answer(answers[i])
+    }
+
+    next.push(builder.add(:answer(answer)))
+  }
+
+  root = builder.add_question(level, next)
+  Diagram { nodes: builder.nodes, root }
+}
+
+// The answer for the options at these positions.
+pub fn Diagram.answer(self, positions: [Size]) -> R {
+  claim if @at(Point { positions }) is some(answer) { result == answer }
+
+  var id = @root
+  loop {
+    invariant @at(Point { positions }) is none
+      or @at(Point { positions }) == value(@nodes, id, Point { positions })
+    decreases id
+
+    match @nodes[id] {
+      :answer(answer) => return answer
+      :ask(level, next) => id = next[positions[level]]
+    }
+  }
+}
+
+// Joins the answers that two diagrams give for the same options. It calls `join` once for each pair
+// of answers that some options lead to.
+pub fn combine<A: Key + Copy + Owned, B: Key + Copy + Owned, R: Key + Copy + Owned>(
+  left: Diagram<A>,
+  right: Diagram<B>,
+  join: pure fn(A, B) -> R,
+) -> Diagram<R> {
+  claim every point: Point {
+    if left.at(point) is some(a) and right.at(point) is some(b) {
+      result.at(point) == some(join(a, b))
+    }
+  }
+
+  var builder = Builder<R> {}, done = Map<(Size, Size), Size>()
+  root =
+    combine_nodes(left.nodes, right.nodes, (left.root, right.root), join, edit builder, edit done)
+  Diagram { nodes: builder.nodes, root }
+}
+
+fn combine_nodes<A: Key + Copy + Owned, B: Key + Copy + Owned, R: Key + Copy + Owned>(
+  left: [Node<A>],
+  right: [Node<B>],
+  pair: (Size, Size),
+  join: pure fn(A, B) -> R,
+  edit builder: Builder<R>,
+  edit done: Map<(Size, Size), Size>,
+) -> Size {
+  proved require every each, id in done { is_joined(left, right, each, join, builder.nodes, id) }
+  claim every each, id in done { is_joined(left, right, each, join, builder.nodes, id) }
+  claim is_joined(left, right, pair, join, builder.nodes, result)
+  claim extends(builder.nodes, (old builder).nodes)
+
+  if done.get(pair) is some(id) { return id }
+  id = match (left[pair.0], right[pair.1]) {
+    (:answer(a), :answer(b)) => builder.add(:answer(join(a, b)))
+    else => {
+      (level, count) = first_question(left[pair.0], right[pair.1])
+      var next = List<Size>()
+      for option in 0..count {
+        invariant next.size == option and extends(builder.nodes, (old builder).nodes)
+        invariant every each, id in done { is_joined(left, right, each, join, builder.nodes, id) }
+        invariant every i, id in next {
+          is_joined(
+            left,
+            right,
+            (follow(left, pair.0, level, i), follow(right, pair.1, level, i)),
+            join,
+            builder.nodes,
+            id,
+          )
+        }
+
+        below = (follow(left, pair.0, level, option), follow(right, pair.1, level, option))
+
+        // allow(may-not-terminate): each call is at least one level further down.
+        next.push(combine_nodes(left, right, below, join, edit builder, edit done))
+      }
+
+      builder.add_question(level, next)
+    }
+  }
+
+  done[pair] = id
+  id
+}
+
+// The lower level that either node asks about, and how many options it has.
+fn first_question<A: Key + Copy + Owned, B: Key + Copy + Owned>(
+  left: Node<A>,
+  right: Node<B>,
+) -> (Size, Size) {
+  match (left, right) {
+    (:ask(level, _), :ask(other, next)) if other < level => (other, next.size)
+    (:ask(level, next), _) | (_, :ask(level, next)) => (level, next.size)
+    else => panic("two answers are joined without a question")
+  }
+}
+
+// Where an option leads from a node. One that doesn't ask about that level stays where it is.
+fn follow<R: Key + Copy + Owned>(nodes: [Node<R>], id: Size, level: Size, option: Int) -> Size {
+  if nodes[id] is :ask(own, next) and own == level { next[option] } else { id }
+}
+
+// The nodes of a diagram that's being built, with an index that finds one that's there already.
+type Builder<R: Key + Copy + Owned> { nodes: List<Node<R>> = [], ids: Map<Node<R>, Size> = Map() }
+  claim every node, id in @ids { id < @nodes.size and @nodes[id] == node }
+  claim every id, node in @nodes { links_below(node, id) }
+
+fn Builder.add(edit self, node: Node<R>) -> Size {
+  proved require links_below(node, @nodes.size)
+  claim result < @nodes.size and @nodes[result] == node and extends(@nodes, old @nodes)
+
+  if @ids.get(node) is some(id) { return id }
+  id: Size = @nodes.size
+  @nodes.push(node)
+  @ids[node] = id
+  proof prefix_keeps_values(old @nodes, @nodes)
+  id
+}
+
+fn Builder.add_question(edit self, level: Size, next: [Size]) -> Size {
+  proved require every id in next { id < @nodes.size }
+  claim result < @nodes.size and extends(@nodes, old @nodes)
+  claim every point: Point {
+    if point.positions.get(level) is some(at) and 0 <= at < next.size {
+      value(@nodes, result, point) == value(old @nodes, next[at], point)
+    }
+  }
+
+  if next.all(id => id == next[0]) { next[0] } else { @add(:ask(level, next)) }
+}
+
+// The claims are written in these terms.
+
+// An option's position for each level.
+pub spec data Point { positions: List<Int> }
+
+pub spec fn Diagram.at(self, point: Point) -> R? { value(@nodes, @root, point) }
+
+// The answer that a node leads to, or none if the point or a link is out of range.
+spec fn value<R: Key + Copy + Owned>(nodes: [Node<R>], id: Size, point: Point) -> R? {
+  decreases id
+
+  match try nodes.get(id) {
+    :answer(answer) => some(answer)
+    :ask(level, next) => {
+      below = try next.get(try point.positions.get(level))
+      if below < id { value(nodes, below, point) } else { none }
+    }
+  }
+}
+
+spec fn links_below<R: Key + Copy + Owned>(node: Node<R>, limit: Int) -> Bool {
+  if node is :ask(_, next) {
+    every id in next { id < limit }
+  } else {
+    true
+  }
+}
+
+// Nodes were only added, so the earlier ones lead to the answers that they did.
+spec fn extends<R: Key + Copy + Owned>(nodes: [Node<R>], earlier: [Node<R>]) -> Bool {
+  earlier.is_prefix_of(nodes) and every id: Size {
+    every point: Point {
+      if id < earlier.size { value(nodes, id, point) == value(earlier, id, point) }
+    }
+  }
+}
+
+// The node `id` gives the joined answers of a pair of nodes.
+spec fn is_joined<A: Key + Copy + Owned, B: Key + Copy + Owned, R: Key + Copy + Owned>(
+  left: [Node<A>],
+  right: [Node<B>],
+  pair: (Size, Size),
+  join: pure fn(A, B) -> R,
+  nodes: [Node<R>],
+  id: Size,
+) -> Bool {
+  id < nodes.size and every point: Point {
+    if value(left, pair.0, point) is some(a) and value(right, pair.1, point) is some(b) {
+      value(nodes, id, point) == some(join(a, b))
+    }
+  }
+}
+
+proof fn prefix_keeps_values<R: Key + Copy + Owned>(earlier: [Node<R>], nodes: [Node<R>]) {
+  require earlier.is_prefix_of(nodes)
+  claim extends(nodes, earlier)
+
+  prove every id: Size {
+    every point: Point {
+      if id < earlier.size { value(nodes, id, point) == value(earlier, id, point) }
+    }
+  } by {
+    prefix_keeps_value(earlier, nodes, id, point)
+  }
+}
+
+proof fn prefix_keeps_value<R: Key + Copy + Owned>(
+  earlier: [Node<R>],
+  nodes: [Node<R>],
+  id: Size,
+  point: Point,
+) {
+  require earlier.is_prefix_of(nodes), id < earlier.size
+  claim value(nodes, id, point) == value(earlier, id, point)
+}
