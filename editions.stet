@@ -3,9 +3,11 @@
 
 pub module
 
+import ./core/answers { answer_for, answers_of, space_of }
 import ./core/check { check_tree }
 import ./core/edition { resolve, shape }
-import ./core/meaning { Shape, is_lean, part_meaning }
+import ./core/fold { fold_tree }
+import ./core/meaning { folded, Shape, is_lean, part_meaning }
 import ./core/part
 import ./core/problem
 import ./core/refactor { Goal, refactor }
@@ -33,6 +35,9 @@ pub type Alternative<T: Key + Copy + Owned> = part.Alternative<T>
 
 // A tree without choices, which has a `label` and `children`.
 pub type Edition<T: Key + Copy + Owned> = edition.Edition<T>
+
+// What a fold returns: an answer for each edition.
+pub type Answers<R: Key + Copy + Owned> = answers.Answers<R>
 
 pub fn node<T: Key + Copy + Owned>(take label: T, take children: List<Part<T>> = []) -> Part<T> {
   :node(label, children)
@@ -129,6 +134,24 @@ pub fn Tree.push_down(self) -> Tree<T> {
   claim result.space == @space and result.agrees_with(self) and result.is_lean()
 
   @refactored(@space, :push_down)
+}
+
+// Returns what `Edition.fold` would for each edition. `step` is only given arguments that folding
+// some edition would give it. The work grows with the number of different answers along the way,
+// and not with the number of editions.
+pub fn Tree.fold<T: Key + Copy + Owned, R: Key + Copy + Owned>(
+  self,
+  empty: R,
+  step: pure fn(R, T, R) -> R,
+) -> Answers<R> {
+  claim space_of(result) == @space
+  claim every config: Configuration {
+    if @space.has(config) {
+      answer_for(result, config) == some(folded(part_meaning(@root, config), empty, empty, step))
+    }
+  }
+
+  answers_of(@space, fold_tree(@root, @space, empty, step))
 }
 
 fn Tree.refactored(self, open: Space, goal: Goal) -> Tree<T> {

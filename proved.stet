@@ -45,3 +45,16 @@ pub fn selecting_changes_no_edition(tree: Tree<Text>, some_picks: [Pick], full: 
   proof shape_decides(whole, selected)
   whole == selected
 }
+
+// If a tree has an edition for a selection, then the fold's answer for it is that edition's.
+pub fn folding_agrees_with_editions(
+  tree: Tree<Text>,
+  empty: Int,
+  step: pure fn(Int, Text, Int) -> Int,
+  full: [Pick],
+) -> Bool {
+  claim succeeds and result
+
+  edition = tree.edition(full) catch _ { return true }
+  tree.fold(empty, step).at(full) == edition.fold(empty, step)
+}

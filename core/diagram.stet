@@ -61,6 +61,17 @@ pub fn Diagram.answer(self, positions: [Size]) -> R {
   }
 }
 
+pub fn Diagram.map<R: Key + Copy + Owned, S: Key + Copy + Owned>(
+  self,
+  change: pure fn(R) -> S,
+) -> Diagram<S> {
+  claim every point: Point {
+    if @at(point) is some(answer) { result.at(point) == some(change(answer)) }
+  }
+
+  combine(self, Diagram<Bool>.constant(true), (answer, _) => change(answer))
+}
+
 // Joins the answers that two diagrams give for the same options. It calls `join` once for each pair
 // of answers that some options lead to.
 pub fn combine<A: Key + Copy + Owned, B: Key + Copy + Owned, R: Key + Copy + Owned>(

@@ -46,3 +46,31 @@ pub spec fn is_lean<T: Key + Copy + Owned>(parts: [Part<T>]) -> Bool {
     }
   }
 }
+
+// The answer after some siblings, if it was `start` before them. A node's children start at
+// `empty`.
+pub spec fn folded<T: Key + Copy + Owned, R: Key + Copy + Owned>(
+  trees: [Shape<T>],
+  start: R,
+  empty: R,
+  step: pure fn(R, T, R) -> R,
+) -> R {
+  if trees.size == 0 { return start }
+  last = trees[trees.size - 1]
+  step(
+    folded(trees[..trees.size - 1], start, empty, step),
+    last.label,
+    folded(last.children, empty, empty, step),
+  )
+}
+
+pub proof fn folded_in_two<T: Key + Copy + Owned, R: Key + Copy + Owned>(
+  first: [Shape<T>],
+  second: [Shape<T>],
+  start: R,
+  empty: R,
+  step: pure fn(R, T, R) -> R,
+) {
+  claim folded(first + second, start, empty, step)
+    == folded(second, folded(first, start, empty, step), empty, step)
+}

@@ -1,4 +1,5 @@
 // The dimensions that a tree varies in, and how a selection narrows them.
+import ./diagram { Point }
 import ./problem { Problem }
 
 pub data Dimension { name: Text, options: List<Text> }
@@ -115,7 +116,26 @@ fn Space.only_configuration(self) -> Configuration fails Problem {
   Configuration { options }
 }
 
+// Where each of a configuration's options is in its dimension.
+pub fn Space.positions(self, config: Configuration) -> List<Size> {
+  claim Point { positions: result } == @point(config)
+
+  @dimensions.map(
+    each => each.options.find(config.options[each.name])
+      else panic("the configuration is from this space")
+  )
+}
+
 // The claims are written in these terms.
+
+pub spec fn Space.point(self, config: Configuration) -> Point {
+  Point { positions: @dimensions.map(each => config.position_in(each)) }
+}
+
+spec fn Configuration.position_in(self, dimension: Dimension) -> Int {
+  option = @options.get(dimension.name) else return -1
+  if dimension.options.find(option) is some(at) { at } else { -1 }
+}
 
 pub spec fn Space.declares(self, pick: Pick) -> Bool {
   @declared.first_where(each => each.name == pick.0) is some(dimension)

@@ -1,5 +1,5 @@
 // Helpers for writing small trees and reading their editions.
-import editions { Alternative, Dimension, Edition, Part, Tree, node }
+import editions { Alternative, Dimension, Edition, Part, Tree, node, only }
 
 pub fn market() -> List<Dimension> {
   [
@@ -37,3 +37,17 @@ fn outline_parts(parts: [Part<Text>]) -> Text {
 fn outline_alternative(alternative: Alternative<Text>) -> Text {
   "{alternative.options.join(",")}: {outline_parts(alternative.parts)}".trim()
 }
+
+// A fold that writes an edition just as `written` does.
+pub fn write_node(before: Text, label: Text, inside: Text) -> Text {
+  own = if inside.is_empty() { label } else { "{label}({inside})" }
+  if before.is_empty() { own } else { "{before} {own}" }
+}
+
+// A price of 100, with extras that cost 1 each and can be ordered in any combination.
+pub fn price_list(extras: Size) -> Tree<Int> {
+  dimensions = List.filled_by(extras, at => Dimension { name: "extra{at}", options: ["no", "yes"] })
+  Tree(dimensions, node(100, dimensions.map(each => only(each.name, ["yes"], [node(1)]))))
+}
+
+pub fn add_up(before: Int, price: Int, inside: Int) -> Int { before + price + inside }

@@ -1,0 +1,173 @@
+// Folds every edition of a tree in one pass. Editions that agree on the answer so far share the
+// work that follows.
+import ./diagram { Diagram, combine }
+import ./edition { position_for }
+import ./meaning { Shape, chosen, folded, folded_in_two, meaning, part_meaning }
+import ./part { Alternative, Part }
+import ./space { Configuration, Space }
+
+pub fn fold_tree<T: Key + Copy + Owned, R: Key + Copy + Owned>(
+  root: Part<T>,
+  space: Space,
+  empty: R,
+  step: pure fn(R, T, R) -> R,
+) -> Diagram<R> {
+  claim every config: Configuration {
+    if space.has(config) {
+      result.at(space.point(config)) == some(folded(part_meaning(root, config), empty, empty, step))
+    }
+  }
+
+  after = fold_part(root, Diagram.constant(Progress.reached(empty)), space, empty, step)
+  after.map(progress => match progress {
+    :reached(answer) => answer
+    :elsewhere => empty  // The claim on fold_part shows that no configuration ends up here.
+  })
+}
+
+// The answer so far, for configurations that reach the part in hand. The others are marked, so that
+// `step` never sees a mixture of alternatives that no edition has.
+type Progress<R: Key + Copy + Owned> = reached(R) | elsewhere
+
+fn fold_parts<T: Key + Copy + Owned, R: Key + Copy + Owned>(
+  parts: [Part<T>],
+  take before: Diagram<Progress<R>>,
+  space: Space,
+  empty: R,
+  step: pure fn(R, T, R) -> R,
+) -> Diagram<Progress<R>> {
+  claim every config: Configuration {
+    if space.has(config) and (old before).at(space.point(config)) is some(start) {
+      result.at(space.point(config)) == some(advanced(start, meaning(parts, config), empty, step))
+    }
+  }
+
+  var after = before
+  for at, part in parts {
+    invariant every config: Configuration {
+      if space.has(config) and (old before).at(space.point(config)) is some(start) {
+        after.at(space.point(config))
+          == some(advanced(start, meaning(parts[..at], config), empty, step))
+      }
+    }
+
+    prove every config: Configuration {
+      every start: R {
+        folded(meaning(parts[..at + 1], config), start, empty, step) == folded(
+          part_meaning(part, config),
+          folded(meaning(parts[..at], config), start, empty, step),
+          empty,
+          step,
+        )
+      }
+    } by {
+      folded_in_two(meaning(parts[..at], config), part_meaning(part, config), start, empty, step)
+    }
+
+    after = fold_part(part, after, space, empty, step)
+  }
+
+  after
+}
+
+fn fold_part<T: Key + Copy + Owned, R: Key + Copy + Owned>(
+  part: Part<T>,
+  before: Diagram<Progress<R>>,
+  space: Space,
+  empty: R,
+  step: pure fn(R, T, R) -> R,
+) -> Diagram<Progress<R>> {
+  claim every config: Configuration {
+    if space.has(config) and before.at(space.point(config)) is some(start) {
+      result.at(space.point(config))
+        == some(advanced(start, part_meaning(part, config), empty, step))
+    }
+  }
+
+  match part {
+    :node(label, children) => {
+      fresh =
+        before.map(progress => if progress is :elsewhere { progress } else { :reached(empty) })
+      inside = fold_parts(children, fresh, space, empty, step)
+      combine(before, inside, (earlier, below) => match (earlier, below) {
+        (:reached(a), :reached(b)) => Progress.reached(step(a, label, b))
+        else => :elsewhere
+      })
+    }
+    :choice(dimension, alternatives) =>
+      fold_choice(dimension, alternatives, before, space, empty, step)
+  }
+}
+
+fn fold_choice<T: Key + Copy + Owned, R: Key + Copy + Owned>(
+  dimension: Str,
+  alternatives: [Alternative<T>],
+  before: Diagram<Progress<R>>,
+  space: Space,
+  empty: R,
+  step: pure fn(R, T, R) -> R,
+) -> Diagram<Progress<R>> {
+  claim every config: Configuration {
+    if space.has(config) and before.at(space.point(config)) is some(start) {
+      result.at(space.point(config)) == some(
+        advanced(start, part_meaning(:choice(dimension, alternatives), config), empty, step)
+      )
+    }
+  }
+
+  taken = alternative_taken(dimension, alternatives, space)
+  var after = Diagram<Progress<R>>.constant(:elsewhere)
+  for at, alternative in alternatives {
+    invariant every config: Configuration {
+      if space.has(config)
+          and before.at(space.point(config)) is some(start)
+          and taken.at(space.point(config)) is some(i) {
+        after.at(space.point(config)) == some(
+          if i < at {
+            advanced(start, meaning(alternatives[i].parts, config), empty, step)
+          } else {
+            :elsewhere
+          }
+        )
+      }
+    }
+
+    entering = combine(before, taken, (progress, i) => if i == at { progress } else { :elsewhere })
+    leaving = fold_parts(alternative.parts, entering, space, empty, step)
+    after = combine(after, leaving, (earlier, own) => if own is :elsewhere { earlier } else { own })
+  }
+
+  after
+}
+
+// The position of the alternative that each configuration takes.
+fn alternative_taken<T: Key + Copy + Owned>(
+  dimension: Str,
+  alternatives: [Alternative<T>],
+  space: Space,
+) -> Diagram<Size> {
+  claim every config: Configuration {
+    if space.has(config) {
+      config.options.get(dimension) is some(option)
+        and result.at(space.point(config)) is some(at)
+        and at == chosen(alternatives, option)
+        and at < alternatives.size
+    }
+  }
+
+  level =
+    space.position(dimension) else panic("Tree.new checks that a choice's dimension is declared")
+  Diagram.by_option(
+    level,
+    space.dimensions[level].options.map(option => position_for(alternatives, option)),
+  )
+}
+
+spec fn advanced<T: Key + Copy + Owned, R: Key + Copy + Owned>(
+  start: Progress<R>,
+  trees: [Shape<T>],
+  empty: R,
+  step: pure fn(R, T, R) -> R,
+) -> Progress<R> {
+  if start is :reached(answer) { :reached(folded(trees, answer, empty, step)) } else { :elsewhere }
+}

@@ -1,0 +1,34 @@
+import editions { Pick, Tree, choice, node, only, otherwise, when }
+import ./model { full_selections, model_edition, random_tree }
+import ./samples { add_up, market, price_list, write_node, written }
+
+test "a fold gives each edition's own answer" (seed: u64) {
+  tree = random_tree(seed)
+  texts = tree.fold("", write_node)
+  for full in full_selections(market()) {
+    expected = written(model_edition(tree, full))
+    expect texts.at(full) == expected
+    expect tree.edition(full).fold("", write_node) == expected
+  }
+
+  expect tree.push_down().fold("", write_node) == texts
+}
+
+test "a fold covers 2^64 editions without listing them" {
+  prices = price_list(64).fold(0, add_up)
+  order: List<Pick> = List.filled_by(64, at => ("extra{at}", if at < 5 { "yes" } else { "no" }))
+  expect prices.at(order) == 105
+  expect prices.at(order[1..]) fails :undecided("extra0")
+}
+
+test "a step never sees a mixture of alternatives that no edition has" {
+  first = choice("plan", [when(["free"], [node(1)]), otherwise([node(2)])])
+  second = choice("plan", [when(["free"], [node(2)]), otherwise([node(1)])])
+  unreachable = only("plan", ["pro"], [node(5, [only("plan", ["free"], [node(0)])])])
+  answers = Tree(market(), node(9, [first, second, unreachable])).fold(0, (before, label, _) => {
+    if before == label { panic("no edition has a label twice in a row, or a 0") }
+    label
+  })
+
+  expect answers.at([("region", "eu"), ("model", "max"), ("plan", "pro")]) == 9
+}
