@@ -58,3 +58,17 @@ pub fn folding_agrees_with_editions(
   edition = tree.edition(full) catch _ { return true }
   tree.fold(empty, step).at(full) == edition.fold(empty, step)
 }
+
+// If selecting and then folding leads to an answer, folding and then selecting leads to the same.
+pub fn folding_commutes_with_selecting(
+  tree: Tree<Text>,
+  empty: Int,
+  step: pure fn(Int, Text, Int) -> Int,
+  some_picks: [Pick],
+  rest: [Pick],
+) -> Bool {
+  claim succeeds and result
+
+  selected_first = tree.select(some_picks).fold(empty, step).at(rest) catch _ { return true }
+  tree.fold(empty, step).select(some_picks).at(rest) == selected_first
+}

@@ -25,6 +25,21 @@ pub fn Answers.at(self, selection: [Pick]) -> R fails Problem {
   @diagram.answer(@space.positions(@space.decide(selection)))
 }
 
+// The answers of just those editions that a selection allows.
+pub fn Answers.select(self, selection: [Pick]) -> Answers<R> fails Problem {
+  claim succeeds == @space.accepts(selection)
+  claim if succeeds { result.space == @space.narrowed(selection) }
+  claim every config: Configuration {
+    if succeeds and result.space.has(config) and answer_for(self, config) is some(answer) {
+      answer_for(result, config) == some(answer)
+    }
+  }
+
+  space = @space.narrowed(selection)
+  diagram = @diagram.narrowed(space.positions_in(@space))
+  Answers { space, diagram }
+}
+
 pub spec fn space_of<R: Key + Copy + Owned>(answers: Answers<R>) -> Space { answers.space }
 
 pub spec fn answer_for<R: Key + Copy + Owned>(answers: Answers<R>, config: Configuration) -> R? {

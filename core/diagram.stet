@@ -72,6 +72,35 @@ pub fn Diagram.map<R: Key + Copy + Owned, S: Key + Copy + Owned>(
   combine(self, Diagram<Bool>.constant(true), (answer, _) => change(answer))
 }
 
+// Keeps only some options of each level, which are then numbered by their positions in `kept`.
+pub fn Diagram.narrowed(self, kept: [List<Size>]) -> Diagram<R> {
+  claim every wide: Point {
+    every narrow: Point {
+      if narrow.stands_for(wide, kept) and @at(wide) is some(answer) {
+        result.at(narrow) == some(answer)
+      }
+    }
+  }
+
+  var builder = Builder<R> {}, moved = List<Size>()
+  for id, node in @nodes {
+    invariant moved.size == id and every to in moved { to < builder.nodes.size }
+    invariant every from, to in moved { is_moved(@nodes, from, kept, builder.nodes, to) }
+
+    target = match node {
+      :answer(_) => builder.add(node)
+      :ask(level, next) =>
+        builder.add_question(level, kept[level].map(option => moved[next[option]]))
+    }
+
+    prove is_moved(@nodes, id, kept, builder.nodes, target)
+    moved.push(target)
+  }
+
+  // Mapping drops the nodes that the root no longer leads to.
+  Diagram { nodes: builder.nodes, root: moved[@root] }.map(answer => answer)
+}
+
 // Joins the answers that two diagrams give for the same options. It calls `join` once for each pair
 // of answers that some options lead to.
 pub fn combine<A: Key + Copy + Owned, B: Key + Copy + Owned, R: Key + Copy + Owned>(
@@ -233,6 +262,32 @@ spec fn is_joined<A: Key + Copy + Owned, B: Key + Copy + Owned, R: Key + Copy + 
   id < nodes.size and every point: Point {
     if value(left, pair.0, point) is some(a) and value(right, pair.1, point) is some(b) {
       value(nodes, id, point) == some(join(a, b))
+    }
+  }
+}
+
+// This point has the same options as `wide`, once they're numbered by their positions in `kept`.
+pub spec fn Point.stands_for(self, wide: Point, kept: [List<Size>]) -> Bool {
+  @positions.size == kept.size
+    and wide.positions.size == kept.size
+    and every level, at in @positions {
+      0 <= at < kept[level].size and kept[level][at] == wide.positions[level]
+    }
+}
+
+// The node `to` gives the answers of the node `from`, for the options that are kept.
+spec fn is_moved<R: Key + Copy + Owned>(
+  before: [Node<R>],
+  from: Size,
+  kept: [List<Size>],
+  after: [Node<R>],
+  to: Size,
+) -> Bool {
+  every wide: Point {
+    every narrow: Point {
+      if narrow.stands_for(wide, kept) and value(before, from, wide) is some(answer) {
+        value(after, to, narrow) == some(answer)
+      }
     }
   }
 }

@@ -126,7 +126,30 @@ pub fn Space.positions(self, config: Configuration) -> List<Size> {
   )
 }
 
+// Where each of this space's options is in the space that it was narrowed from.
+pub fn Space.positions_in(self, wider: Space) -> List<List<Size>> {
+  claim every config: Configuration {
+    if @has(config) and @declares_as(wider) {
+      @point(config).stands_for(wider.point(config), result)
+    }
+  }
+
+  List.filled_by(
+    @dimensions.size,
+    level => @dimensions[level].positions_in(wider.dimensions[level]),
+  )
+}
+
+fn Dimension.positions_in(self, wider: Dimension) -> List<Size> {
+  claim result.size == @options.size
+  claim every at, option in @options { wider.options.find(option) == result[at] }
+
+  @options.map(option => wider.options.find(option) else panic("narrowing adds no option"))
+}
+
 // The claims are written in these terms.
+
+pub spec fn Space.declares_as(self, other: Space) -> Bool { @declared == other.declared }
 
 pub spec fn Space.point(self, config: Configuration) -> Point {
   Point { positions: @dimensions.map(each => config.position_in(each)) }
@@ -173,7 +196,7 @@ spec fn keeps(selection: [Pick], name: Text, option: Text) -> Bool {
 }
 
 pub spec fn Space.is_narrowed(self, wider: Space, selection: [Pick]) -> Bool {
-  @declared == wider.declared
+  @declares_as(wider)
     and @dimensions.size == wider.dimensions.size
     and every at, each in wider.dimensions {
       @dimensions[at].name == each.name

@@ -1,5 +1,5 @@
 import editions { Pick, Tree, choice, node, only, otherwise, when }
-import ./model { full_selections, model_edition, random_tree }
+import ./model { full_selections, model_edition, random_selection, random_tree }
 import ./samples { add_up, market, price_list, write_node, written }
 
 test "a fold gives each edition's own answer" (seed: u64) {
@@ -14,10 +14,18 @@ test "a fold gives each edition's own answer" (seed: u64) {
   expect tree.push_down().fold("", write_node) == texts
 }
 
+test "folding then selecting agrees with selecting then folding" (seed: u64, other_seed: u64) {
+  tree = random_tree(seed)
+  selection = random_selection(other_seed)
+  expect tree.fold("", write_node).select(selection) == tree.select(selection).fold("", write_node)
+}
+
 test "a fold covers 2^64 editions without listing them" {
   prices = price_list(64).fold(0, add_up)
   order: List<Pick> = List.filled_by(64, at => ("extra{at}", if at < 5 { "yes" } else { "no" }))
   expect prices.at(order) == 105
+  expect prices.select(order[..9]).at(order[9..]) == 105
+  expect prices.select([("extra0", "maybe")]) fails :unknown_option("extra0", "maybe")
   expect prices.at(order[1..]) fails :undecided("extra0")
 }
 
