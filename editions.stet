@@ -39,6 +39,16 @@ pub type Edition<T: Key + Copy + Owned> = edition.Edition<T>
 // What a fold returns: an answer for each edition.
 pub type Answers<R: Key + Copy + Owned> = answers.Answers<R>
 
+// An `answer`, and the `selections` that lead to it.
+pub type Group<R: Key + Copy + Owned> = answers.Group<R>
+
+// Writes a selection for a person to read, as in "region=eu|uk, plan=pro".
+pub fn describe(selection: [Pick]) -> Text {
+  if selection.is_empty() { return "every edition" }
+  by_dimension = selection.group_by(pick => pick.0)
+  by_dimension.map((name, picks) => "{name}={picks.map(pick => pick.1).join("|")}").join(", ")
+}
+
 pub fn node<T: Key + Copy + Owned>(take label: T, take children: List<Part<T>> = []) -> Part<T> {
   :node(label, children)
 }

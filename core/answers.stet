@@ -1,12 +1,16 @@
 // What a fold returns.
-import ./diagram { Diagram }
+import ./diagram { Diagram, Node }
 import ./problem { Problem }
-import ./space { Configuration, Pick, Space }
+import ./space { Configuration, Dimension, Pick, Selection, Space }
 
 // An answer for each edition of a tree, stored without listing the editions.
 pub type Answers<R: Key + Copy + Owned> { space: Space, diagram: Diagram<R> }
 
 pub Answers is Equal
+
+// An answer, and the selections that lead to it. They don't overlap, and they leave out any
+// dimension that has no bearing on whether an edition has this answer.
+pub data Group<R: Key + Copy + Owned> { answer: R, selections: List<Selection> }
 
 pub fn answers_of<R: Key + Copy + Owned>(
   take space: Space,
@@ -38,6 +42,66 @@ pub fn Answers.select(self, selection: [Pick]) -> Answers<R> fails Problem {
   space = @space.narrowed(selection)
   diagram = @diagram.narrowed(space.positions_in(@space))
   Answers { space, diagram }
+}
+
+// Each answer that some edition has, once, in the order of their groups.
+pub fn Answers.distinct(self) -> List<R> {
+  @diagram.nodes.filter_map(node => if node is :answer(answer) { some(copy answer) } else { none })
+}
+
+// Each distinct answer, with all the selections that lead to it. Every edition is allowed by
+// exactly one of those selections. If many dimensions all affect the answer, that can be too many
+// to list, so use `distinct` and `selections` then.
+pub fn Answers.groups(self) -> List<Group<R>> {
+  conditions = @diagram.conditions()
+  conditions.roots.map((answer, root) => {
+    var path = List<Pick>(), selections = List<Selection>()
+    list_paths(conditions.nodes, root, @space, none, edit path, edit selections)
+    Group { answer, selections }
+  })
+}
+
+// The first `limit` selections in an answer's group, or all of them if there are fewer. The rest
+// aren't worked out.
+pub fn Answers.selections(self, answer: R, limit: Size) -> List<Selection> {
+  condition = @diagram.map(each => each == answer)
+  var path = List<Pick>(), found = List<Selection>()
+  list_paths(condition.nodes, condition.root, @space, limit, edit path, edit found)
+  found
+}
+
+// Adds a selection for each path from a node to true. Every question in a reduced diagram has such
+// a path, so little time goes to dead ends.
+fn list_paths(
+  nodes: [Node<Bool>],
+  id: Size,
+  space: Space,
+  limit: Size?,
+  edit path: List<Pick>,
+  edit found: List<Selection>,
+) {
+  if limit == found.size { return }
+  match nodes[id] {
+    :answer(is_met) => if is_met { found.push(path) }
+    :ask(level, next) => {
+      Dimension { name, options } = space.dimensions[level]
+      var picks_for = Map<Size, List<Pick>>()
+      for at, target in next {
+        if nodes[target] is not :answer(false) {
+          picks_for.get_or_insert(target, []).push((name, options[at]))
+        }
+      }
+
+      size = path.size
+      for target, picks in picks_for {
+        path.extend(picks)
+
+        // allow(may-not-terminate): each call is at least one level further down.
+        list_paths(nodes, target, space, limit, edit path, edit found)
+        path.truncate(size)
+      }
+    }
+  }
 }
 
 pub spec fn space_of<R: Key + Copy + Owned>(answers: Answers<R>) -> Space { answers.space }

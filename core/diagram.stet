@@ -101,6 +101,49 @@ pub fn Diagram.narrowed(self, kept: [List<Size>]) -> Diagram<R> {
   Diagram { nodes: builder.nodes, root: moved[@root] }.map(answer => answer)
 }
 
+// For each answer, a diagram that says whether the options lead to it. They share their nodes.
+pub data Conditions<R: Key + Copy + Owned> { nodes: List<Node<Bool>>, roots: Map<R, Size> }
+
+// This makes one pass for all the answers, since there may be nearly as many of them as nodes.
+pub fn Diagram.conditions(self) -> Conditions<R> {
+  var builder = Builder<Bool> {}
+  no = builder.add(:answer(false))
+  yes = builder.add(:answer(true))
+
+  // Each node gets a condition for every answer below it, by the position of that answer's node.
+  var below = List<Map<Size, Size>>()
+  for id, node in @nodes {
+    invariant max(no, yes) < builder.nodes.size
+    invariant every roots in below {
+      every _, root in roots { root < builder.nodes.size }
+    }
+
+    var own = Map<Size, Size>()
+    match node {
+      :answer(_) => own[id] = yes
+      :ask(level, next) => for answer in Set.of(next.flat_map(target => below[target].keys())) {
+        invariant max(no, yes) < builder.nodes.size
+        invariant every roots in below + [own] {
+          every _, root in roots { root < builder.nodes.size }
+        }
+
+        own[answer] =
+          builder.add_question(level, next.map(target => below[target].get(answer) else no))
+      }
+    }
+
+    below.push(own)
+  }
+
+  var roots = Map<R, Size>()
+  for id, root in below[@root] {
+    :answer(answer) = @nodes[id] else panic("only an answer's node is a key")
+    roots[answer] = root
+  }
+
+  Conditions { nodes: builder.nodes, roots }
+}
+
 // Joins the answers that two diagrams give for the same options. It calls `join` once for each pair
 // of answers that some options lead to.
 pub fn combine<A: Key + Copy + Owned, B: Key + Copy + Owned, R: Key + Copy + Owned>(
