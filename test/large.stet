@@ -1,0 +1,102 @@
+// Runs each operation on trees that are long, wide or deep, and prints how long it takes.
+import editions { Dimension, Part, Selection, Tree, choice, node, otherwise, when }
+
+fn switches(count: Size) -> List<Dimension> {
+  List.filled_by(count, at => Dimension { name: "switch{at}", options: ["off", "on"] })
+}
+
+fn either(switch: Int, off: List<Part<Text>>, on: List<Part<Text>>) -> Part<Text> {
+  choice("switch{switch}", [when(["off"], off), otherwise(on)])
+}
+
+fn lines(count: Size) -> List<Part<Text>> { List.filled_by(count, at => node("line {at}")) }
+
+// 1,000 chapters of 50 lines, each written twice, and 2^100 editions.
+fn long_manual() -> Tree<Text> {
+  chapters = List.filled_by(
+    1000,
+    at => either(at % 100, [node("chapter {at}", lines(50))], [node("chapter {at}", lines(51))]),
+  )
+  Tree(switches(100), node("manual", chapters))
+}
+
+// 200 countries, each with its own copy of a page.
+fn many_countries() -> Tree<Text> {
+  countries = List.filled_by(200, at => "country{at}")
+  pages = countries.map(country => when([country], [node("page", lines(500) + [node(country)])]))
+  Tree([Dimension { name: "country", options: countries }], choice("country", pages))
+}
+
+// Two long lists that hardly line up.
+fn reversed_list() -> Tree<Text> {
+  Tree(switches(1), node("list", [either(0, lines(50_000), lines(50_000).reversed())]))
+}
+
+// Two long lists of paragraphs, which have nothing in common but their label.
+fn translation() -> Tree<Text> {
+  english = List.filled_by(20_000, at => node("p", [node("line {at}")]))
+  french = List.filled_by(20_000, at => node("p", [node("ligne {at}")]))
+  Tree(switches(1), node("text", [either(0, english, french)]))
+}
+
+fn deep_chains() -> Tree<Text> {
+  var off = node<Text>("off"), on = node<Text>("on")
+  for _ in 0..1000 { (off, on) = (node("level", [off]), node("level", [on])) }
+  Tree(switches(1), either(0, [off], [on]))
+}
+
+// Spells out a whole page for each combination of 14 switches.
+fn spelled_out(settings: List<Part<Text>>) -> Part<Text> {
+  at = settings.size
+  if at >= 14 { return node("page", settings) }
+  either(
+    at,
+    // allow(may-not-terminate): each call has one more of the 14 settings.
+    [spelled_out((copy settings) + [node("off {at}")])],
+    [spelled_out((copy settings) + [node("on {at}")])],
+  )
+}
+
+// The fold's claims are proved again for each step in this project, and need one that can't panic.
+fn count_node(before: Int?, _label: Text, inside: Int?) -> Int? {
+  (try (try before).checked_add(try inside)).checked_add(1)
+}
+
+fn timed<R: Owned, E>(name: Str, work: fn() -> R fails E) -> R fails E {
+  start = Clock.monotonic()
+  outcome = work()
+  Console.print("  {name}: {(Clock.monotonic() - start).ms()} ms")
+  outcome
+}
+
+fn exercise(name: Str, tree: Tree<Text>, nodes_after: Int, sizes: Int) {
+  Console.print("{name}, with {tree.node_count()} nodes")
+  full: Selection = tree.dimensions().map(each => (each.name, each.options[1]))
+  edition = timed("edition", () => tree.edition(full))
+  selected = timed("select", () => tree.select(full[..1]))
+  pushed = timed("push_down", () => tree.push_down())
+  counts = timed("fold", () => pushed.fold(some(0), count_node))
+
+  if selected.edition(full) != edition or pushed.edition(full) != edition {
+    panic("an edition changed")
+  }
+
+  if pushed.node_count() != nodes_after { panic("{pushed.node_count()} nodes are left") }
+  if counts.at(full) != edition.fold(some(0), count_node) or counts.distinct().size != sizes {
+    panic("the fold is wrong")
+  }
+}
+
+fn main() {
+  exercise("A long manual", long_manual(), nodes_after: 52_001, sizes: 101)
+  exercise("Many countries", many_countries(), nodes_after: 701, sizes: 1)
+  exercise("A reversed list", reversed_list(), nodes_after: 100_000, sizes: 1)
+  exercise("A translation", translation(), nodes_after: 60_001, sizes: 1)
+  exercise("Deep chains", deep_chains(), nodes_after: 1002, sizes: 1)
+
+  pages = Tree(switches(14), spelled_out([]))
+  exercise("Every page spelled out", pages, nodes_after: 29, sizes: 1)
+  texts =
+    timed("fold to text", () => pages.fold("", (before, label, inside) => before + label + inside))
+  if timed("groups", () => texts.groups()).size != 1 << 14 { panic("a group is missing") }
+}
