@@ -26,7 +26,7 @@ pub fn Choice.of(dimension: Str, alternatives: [Alternative<T>], scope: Scope) -
 }
 
 pub fn Choice.new(take fork: Fork, take bodies: List<List<Part<T>>>) -> Choice<T> {
-  proved require fork.is_below(bodies.size)
+  require every _, branch in fork.routes { branch < bodies.size }
 
   Choice { fork, bodies }
 }

@@ -171,9 +171,11 @@ fn combine_nodes<A: Key + Copy + Owned, B: Key + Copy + Owned, R: Key + Copy + O
   edit builder: Builder<R>,
   edit done: Map<(Size, Size), Size>,
 ) -> Size {
-  proved require every each, id in done { is_joined(left, right, each, join, builder.nodes, id) }
-  claim every each, id in done { is_joined(left, right, each, join, builder.nodes, id) }
-  claim is_joined(left, right, pair, join, builder.nodes, result)
+  // This isn't a `proved require`, since every importer would have to prove that for its own steps.
+  spec was_right = are_joined(left, right, old done, join, (old builder).nodes)
+
+  claim if was_right { are_joined(left, right, done, join, builder.nodes) }
+  claim if was_right { is_joined(left, right, pair, join, builder.nodes, result) }
   claim extends(builder.nodes, (old builder).nodes)
 
   if done.get(pair) is some(id) { return id }
@@ -184,16 +186,17 @@ fn combine_nodes<A: Key + Copy + Owned, B: Key + Copy + Owned, R: Key + Copy + O
       var next = List<Size>()
       for option in 0..count {
         invariant next.size == option and extends(builder.nodes, (old builder).nodes)
-        invariant every each, id in done { is_joined(left, right, each, join, builder.nodes, id) }
+        invariant if was_right { are_joined(left, right, done, join, builder.nodes) }
         invariant every i, id in next {
-          is_joined(
-            left,
-            right,
-            (follow(left, pair.0, level, i), follow(right, pair.1, level, i)),
-            join,
-            builder.nodes,
-            id,
-          )
+          not was_right
+            or is_joined(
+              left,
+              right,
+              (follow(left, pair.0, level, i), follow(right, pair.1, level, i)),
+              join,
+              builder.nodes,
+              id,
+            )
         }
 
         below = (follow(left, pair.0, level, option), follow(right, pair.1, level, option))
@@ -233,7 +236,7 @@ type Builder<R: Key + Copy + Owned> { nodes: List<Node<R>> = [], ids: Map<Node<R
   claim every id, node in @nodes { links_below(node, id) }
 
 fn Builder.add(edit self, node: Node<R>) -> Size {
-  proved require links_below(node, @nodes.size)
+  require links_below(node, @nodes.size)
   claim result < @nodes.size and @nodes[result] == node and extends(@nodes, old @nodes)
 
   if @ids.get(node) is some(id) { return id }
@@ -245,7 +248,7 @@ fn Builder.add(edit self, node: Node<R>) -> Size {
 }
 
 fn Builder.add_question(edit self, level: Size, next: [Size]) -> Size {
-  proved require every id in next { id < @nodes.size }
+  require every id in next { id < @nodes.size }
   claim result < @nodes.size and extends(@nodes, old @nodes)
   claim every point: Point {
     if point.positions.get(level) is some(at) and 0 <= at < next.size {
@@ -254,6 +257,10 @@ fn Builder.add_question(edit self, level: Size, next: [Size]) -> Size {
   }
 
   if next.all(id => id == next[0]) { next[0] } else { @add(:ask(level, next)) }
+}
+
+fn links_below<R: Key + Copy + Owned>(node: Node<R>, limit: Int) -> Bool {
+  if node is :ask(_, next) { next.all(id => id < limit) } else { true }
 }
 
 // The claims are written in these terms.
@@ -273,14 +280,6 @@ spec fn value<R: Key + Copy + Owned>(nodes: [Node<R>], id: Size, point: Point) -
       below = try next.get(try point.positions.get(level))
       if below < id { value(nodes, below, point) } else { none }
     }
-  }
-}
-
-spec fn links_below<R: Key + Copy + Owned>(node: Node<R>, limit: Int) -> Bool {
-  if node is :ask(_, next) {
-    every id in next { id < limit }
-  } else {
-    true
   }
 }
 
@@ -307,6 +306,16 @@ spec fn is_joined<A: Key + Copy + Owned, B: Key + Copy + Owned, R: Key + Copy + 
       value(nodes, id, point) == some(join(a, b))
     }
   }
+}
+
+spec fn are_joined<A: Key + Copy + Owned, B: Key + Copy + Owned, R: Key + Copy + Owned>(
+  left: [Node<A>],
+  right: [Node<B>],
+  done: Map<(Size, Size), Size>,
+  join: pure fn(A, B) -> R,
+  nodes: [Node<R>],
+) -> Bool {
+  every pair, id in done { is_joined(left, right, pair, join, nodes, id) }
 }
 
 // This point has the same options as `wide`, once they're numbered by their positions in `kept`.
