@@ -12,3 +12,11 @@
 5. After a refactoring, no alternative is out of reach, and no choice has only equal alternatives.
 6. A misspelled name or a forgotten option is refused, and never quietly drops my content.
 7. Having many dimensions doesn't make the package go through every combination.
+
+## Other rules
+- Selections intersect. A later one is refused only if it's misspelled, or would leave a dimension with no option.
+- A full selection has to name even a dimension that no choice uses, unless that has only one option left.
+- A nested choice only has to cover the options that can reach it, but its names are checked even if nothing does.
+- Alternatives are equal if they have the same parts, as written or once refactored. Two that reach the same editions through different choices may both stay, and neighboring choices aren't merged.
+- A refactored choice has no `otherwise`. It lists its options and alternatives in the dimension's declared order.
+- Groups come in the order of their first editions, going by the declared order of dimensions and options.
