@@ -31,8 +31,7 @@ pub fn Diagram.by_option(level: Size, answers: [R]) -> Diagram<R> {
   }
 
   var builder = Builder<R> {}, next = List<Size>()
-  for at, answer in answers {
-    invariant next.size == at
+  for answer in answers {
     invariant every i, id in next {
       id < builder.nodes.size and builder.nodes[id] == :answer(answers[i])
     }
@@ -113,20 +112,10 @@ pub fn Diagram.conditions(self) -> Conditions<R> {
   // Each node gets a condition for every answer below it, by the position of that answer's node.
   var below = List<Map<Size, Size>>()
   for id, node in @nodes {
-    invariant max(no, yes) < builder.nodes.size
-    invariant every roots in below {
-      every _, root in roots { root < builder.nodes.size }
-    }
-
     var own = Map<Size, Size>()
     match node {
       :answer(_) => own[id] = yes
       :ask(level, next) => for answer in Set.of(next.flat_map(target => below[target].keys())) {
-        invariant max(no, yes) < builder.nodes.size
-        invariant every roots in below + [own] {
-          every _, root in roots { root < builder.nodes.size }
-        }
-
         own[answer] =
           builder.add_question(level, next.map(target => below[target].get(answer) else no))
       }

@@ -76,9 +76,7 @@ pub proof fn shape_decides<T: Key + Copy + Owned>(a: Edition<T>, b: Edition<T>) 
   require shape(a) == shape(b)
   claim a == b
 
-  prove a.children.size == b.children.size
   prove every i in 0..a.children.size { a.children[i] == b.children[i] } by {
-    prove shape(a).children[i] == shape(b).children[i]
     shape_decides(a.children[i], b.children[i])
   }
 }

@@ -44,6 +44,7 @@ fn fold_parts<T: Key + Copy + Owned, R: Key + Copy + Owned>(
 
   var after = before
   for at, part in parts {
+    // Each configuration's answer has taken in the parts so far.
     invariant every config: Configuration {
       if space.has(config) and (old before).at(space.point(config)) is some(start) {
         after.at(space.point(config))

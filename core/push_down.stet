@@ -28,10 +28,7 @@ fn below_node<T: Key + Copy + Owned>(choice: Choice<T>) -> List<Part<T>>? {
 
   [[:node(label, _)], ..] = choice.bodies else return none
   var insides = List<List<Part<T>>>()
-  for at, body in choice.bodies {
-    invariant insides.size == at
-    invariant every i in 0..at { choice.bodies[i] == [Part.node(label, insides[i])] }
-
+  for body in choice.bodies {
     [:node(other, children)] = body else return none
     if other != label { return none }
     insides.push(children)
@@ -105,7 +102,6 @@ fn in_pieces<T: Key + Copy + Owned>(choice: Choice<T>) -> List<Part<T>>? {
   var done = List<Part<T>>(), from = List.filled(choice.bodies.size, Size(0))
   ends = cuts + [choice.bodies.map(body => Size(body.size))]
   for at, to in ends {
-    invariant if choice.has_lean_bodies() { is_lean(done) }
     invariant at == 0 or from == ends[at - 1]
     invariant from.size >= choice.bodies.size
       and every i, body in choice.bodies { from[i] <= body.size }

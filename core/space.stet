@@ -224,6 +224,4 @@ pub proof fn narrowing_keeps_decision(space: Space, first: [Pick], full: [Pick])
   require space.decide(full) succeeds
   require space.narrowed(first) succeeds, space.narrowed(first).decide(full) succeeds
   claim space.narrowed(first).decide(full) == space.decide(full)
-
-  prove space.narrowed(first).narrowed(full) == space.narrowed(full)
 }
