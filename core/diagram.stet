@@ -236,6 +236,7 @@ fn Builder.add(edit self, node: Node<R>) -> Size {
   id
 }
 
+// allow(slow-guard): this goes through `next` anyway.
 fn Builder.add_question(edit self, level: Size, next: [Size]) -> Size {
   require every id in next { id < @nodes.size }
   claim result < @nodes.size and extends(@nodes, old @nodes)
