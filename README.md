@@ -69,7 +69,7 @@ A selection is a list of `(dimension, option)` picks. It leaves open the dimensi
 A fold calls `step(before, label, inside)` for each node. `before` is the answer of the node's previous sibling, and `inside` is that of its last child. Each is `empty` if there's no such node. An answer has to be a type that can be a Map's key.
 
 ## What it costs
-Selecting and refactoring depend on the size of the tree, and not on the number of editions. `push_down` takes under 0.2 s for 100,000 nodes, and copies a node once for each level that a choice moves down above it.
+Selecting and refactoring depend on the size of the tree, and not on the number of editions. `push_down` takes about 0.2 s for 100,000 nodes, and copies a node once for each level that a choice moves down above it.
 
 A fold keeps its answers in a decision diagram, so editions that agree so far share their work. Counting the nodes of 2^100 editions of a 52,000-node manual takes about 4 s. But a fold that gives every edition a different answer has to store them all. And if dozens of dimensions each affect an answer, its group is too long to list, so use `distinct` and `selections` in place of `groups`.
 
