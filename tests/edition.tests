@@ -1,6 +1,6 @@
 import editions { Edition, Tree, choice, node, only, otherwise, when }
 import ./model { full_selections, model_edition, random_tree }
-import ./samples { leaves, market, tree_of, written }
+import ./samples { leaves, tree_of, written }
 
 fn manual() -> Tree<Text> {
   tree_of(node("manual", [
@@ -31,5 +31,7 @@ test "a tree without dimensions has one edition" {
 
 test "every edition of a random tree is the model's" (seed: u64) {
   tree = random_tree(seed)
-  for full in full_selections(market()) { expect tree.edition(full) == model_edition(tree, full) }
+  for full in full_selections(tree.dimensions()) {
+    expect tree.edition(full) == model_edition(tree, full)
+  }
 }

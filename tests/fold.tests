@@ -5,7 +5,7 @@ import ./samples { add_up, market, price_list, write_node, written }
 test "a fold gives each edition's own answer" (seed: u64) {
   tree = random_tree(seed)
   texts = tree.fold("", write_node)
-  for full in full_selections(market()) {
+  for full in full_selections(tree.dimensions()) {
     expected = written(model_edition(tree, full))
     expect texts.at(full) == expected
     expect tree.edition(full).fold("", write_node) == expected
@@ -16,7 +16,7 @@ test "a fold gives each edition's own answer" (seed: u64) {
 
 test "folding then selecting agrees with selecting then folding" (seed: u64, other_seed: u64) {
   tree = random_tree(seed)
-  selection = random_selection(other_seed)
+  selection = random_selection(tree.dimensions(), other_seed)
   expect tree.fold("", write_node).select(selection) == tree.select(selection).fold("", write_node)
 }
 

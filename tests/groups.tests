@@ -23,11 +23,11 @@ test "an answer that all editions share needs no picks" {
 
 test "each edition is in exactly one group, that of its own answer" (seed: u64, other_seed: u64) {
   tree = random_tree(seed)
-  selection = random_selection(other_seed)
+  selection = random_selection(tree.dimensions(), other_seed)
   answers = tree.fold("", write_node).select(selection)
   groups = answers.groups()
   var expected = List<Text>()
-  for full in full_selections(market()).filter(each => allows(selection, each)) {
+  for full in full_selections(tree.dimensions()).filter(each => allows(selection, each)) {
     own = written(model_edition(tree, full))
     expected.push_unique(own)
     for group in groups {
@@ -37,7 +37,10 @@ test "each edition is in exactly one group, that of its own answer" (seed: u64, 
 
   expect groups.map(group => group.answer) == expected and answers.distinct() == expected
   for group in groups {
-    expect answers.selections(group.answer, 12) == group.selections
+    expect answers.selections(group.answer, group.selections.size + 1) == group.selections
+    for limit in 0..3 {
+      expect answers.selections(group.answer, limit) == group.selections.first_items(limit)
+    }
   }
 }
 

@@ -4,29 +4,55 @@ import editions {
   Alternative, Dimension, Edition, Part, Pick, Selection, Tree, choice, node, otherwise, when,
 }
 import random { Rng }
-import ./samples { market, tree_of }
 
 // Few labels are used, so that alternatives often have something in common.
 pub fn random_tree(seed: u64) -> Tree<Text> {
   var rng = random.new(seed)
+  dimensions = random_dimensions(edit rng)
   depth = 2 + rng.below(4)
-  tree_of(random_part(edit rng, depth, true))
+  Tree(dimensions, random_part(edit rng, dimensions, depth, true))
 }
 
-fn random_part(edit rng: Rng, depth: Int, is_root: Bool) -> Part<Text> {
+// Up to six dimensions of up to six options, in any order. They all draw on the same names, so an
+// option of one is often an option of another, in a different position.
+fn random_dimensions(edit rng: Rng) -> List<Dimension> {
+  max_editions = 100  // The model goes through them all.
+  var dimensions = List<Dimension>(), editions = 1
+  for name in random_names(edit rng) {
+    options = random_names(edit rng)
+    if editions * options.size > max_editions { continue }
+    editions *= options.size
+    dimensions.push(Dimension { name, options })
+  }
+
+  dimensions
+}
+
+fn random_names(edit rng: Rng) -> List<Text> {
+  var names: List<Text> = ["p", "q", "r", "s", "t", "u"]
+  rng.shuffle(edit names)
+  names.truncate([1, 2, 2, 2, 3, 3, 4, 5, 6][rng.below(9)])
+  names
+}
+
+fn random_part(edit rng: Rng, dimensions: [Dimension], depth: Int, is_root: Bool) -> Part<Text> {
   label: Text = ["a", "b", "c"][rng.below(3)]
   if depth == 0 { return node(label) }
-  if rng.below(2) == 0 { return node(label, random_parts(edit rng, depth - 1, false)) }
+  if rng.below(2) == 0 {
+    return node(label, random_parts(edit rng, dimensions, depth - 1, false))
+  }
 
-  dimension = market()[rng.below(3)]
-  count = 1 + rng.below(4)
-  listed = dimension.options.group_by(_ => rng.below(count))
+  dimension = dimensions[rng.below(dimensions.size)]
+  count = 1 + rng.below(5)
+  var options = copy dimension.options
+  rng.shuffle(edit options)
+  listed = options.group_by(_ => rng.below(count))
   var alternatives = List<Alternative<Text>>()
   for at in 0..count {
     parts = if at > 0 and rng.below(4) == 0 {
       alternatives[rng.below(at)].parts
     } else {
-      random_parts(edit rng, depth - 1, is_root)
+      random_parts(edit rng, dimensions, depth - 1, is_root)
     }
 
     is_otherwise = at == count - 1 and rng.below(2) == 0
@@ -38,9 +64,14 @@ fn random_part(edit rng: Rng, depth: Int, is_root: Bool) -> Part<Text> {
   choice(dimension.name, alternatives)
 }
 
-fn random_parts(edit rng: Rng, depth: Int, is_root: Bool) -> List<Part<Text>> {
+fn random_parts(
+  edit rng: Rng,
+  dimensions: [Dimension],
+  depth: Int,
+  is_root: Bool,
+) -> List<Part<Text>> {
   count = if is_root { 1 } else { rng.below(4) }
-  List.filled_by(count, _ => random_part(edit rng, depth, is_root))
+  List.filled_by(count, _ => random_part(edit rng, dimensions, depth, is_root))
 }
 
 pub fn full_selections(dimensions: [Dimension]) -> List<Selection> {
@@ -75,13 +106,14 @@ fn is_taken(dimension: Str, alternatives: [Alternative<Text>], at: Int, full: [P
   alternatives[at].options.has(option) or (alternatives[at].is_otherwise and not is_listed)
 }
 
-// Some selection reaches each alternative, and no choice has only equal alternatives.
+// Some selection reaches each alternative, and each choice has several, which all differ.
 fn is_tidy(parts: [Part<Text>], reaching: [Selection]) -> Bool {
   for part in parts {
     match part {
       :node(_, children) => if not is_tidy(children, reaching) { return false }
       :choice(dimension, alternatives) => {
-        if alternatives.all(each => each.parts == alternatives[0].parts) { return false }
+        bodies = Set.of(alternatives.map(each => each.parts))
+        if alternatives.size < 2 or bodies.size < alternatives.size { return false }
         for at, alternative in alternatives {
           inside = reaching.filter(full => is_taken(dimension, alternatives, at, full))
           if inside.is_empty() or not is_tidy(alternative.parts, inside) { return false }
@@ -106,9 +138,9 @@ pub fn expect_tidy_version(made: Tree<Text>, original: Tree<Text>) {
 }
 
 // Leaves some dimensions open, and picks one or more options of the others.
-pub fn random_selection(seed: u64) -> Selection {
+pub fn random_selection(dimensions: [Dimension], seed: u64) -> Selection {
   var rng = random.new(seed), picks = List<Pick>()
-  for dimension in market() {
+  for dimension in dimensions {
     for option in dimension.options {
       if rng.below(3) == 0 { picks.push((dimension.name, option)) }
     }

@@ -1,6 +1,6 @@
 import editions { Part, choice, node, only, otherwise, when }
 import ./model { expect_tidy_version, random_tree }
-import ./samples { leaves, market, outline, tree_of }
+import ./samples { leaves, outline, tree_of }
 
 fn pruned(part: Part<Text>) -> Text { outline(tree_of(node("doc", [part])).prune()) }
 
@@ -45,6 +45,6 @@ test "alternatives are equal however their inner choices were written" {
 
 test "pruning a random tree tidies it and changes no edition" (seed: u64) {
   tree = random_tree(seed)
-  expect tree.prune().dimensions() == market()
+  expect tree.prune().dimensions() == tree.dimensions()
   expect_tidy_version(tree.prune(), tree)
 }

@@ -1,6 +1,6 @@
 import editions { Part, choice, node, otherwise, when }
 import ./model { expect_tidy_version, random_tree }
-import ./samples { leaves, market, outline, tree_of }
+import ./samples { leaves, outline, tree_of }
 
 fn by_plan(free: List<Part<Text>>, pro: List<Part<Text>>) -> Part<Text> {
   choice("plan", [when(["free"], free), otherwise(pro)])
@@ -93,7 +93,7 @@ fn is_pushed_down(part: Part<Text>) -> Bool {
 test "pushing a random tree's choices down changes no edition" (seed: u64) {
   tree = random_tree(seed)
   made = tree.push_down()
-  expect made.dimensions() == market()
+  expect made.dimensions() == tree.dimensions()
   expect_tidy_version(made, tree)
   expect is_pushed_down(made.root)
   expect made.node_count() <= tree.prune().node_count() <= tree.node_count()

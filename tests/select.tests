@@ -1,8 +1,9 @@
 import editions { Selection, Tree, choice, node, only, otherwise, when }
+import random { Rng }
 import ./model {
   allows, expect_tidy_version, full_selections, model_edition, random_selection, random_tree,
 }
-import ./samples { leaves, market, outline, tree_of, written }
+import ./samples { leaves, outline, tree_of, written }
 
 fn manual() -> Tree<Text> {
   tree_of(node("manual", [
@@ -36,21 +37,40 @@ test "selections that overlap can be made in either order" {
 
 test "a selected tree has just the editions that were allowed" (seed: u64, other_seed: u64) {
   tree = random_tree(seed)
-  selection = random_selection(other_seed)
+  selection = random_selection(tree.dimensions(), other_seed)
   selected = tree.select(selection)
   expect full_selections(selected.dimensions())
-    == full_selections(market()).filter(full => allows(selection, full))
+    == full_selections(tree.dimensions()).filter(full => allows(selection, full))
   expect_tidy_version(selected, tree)
 }
 
-test "every order of selecting gives the same edition" (seed: u64) {
+// Every order of up to three picks, or six random orders of more.
+fn orders(picks: Selection, edit rng: Rng) -> List<Selection> {
+  if picks.size > 3 {
+    return List.filled_by(6, _ => {
+      var order = copy picks
+      rng.shuffle(edit order)
+      order
+    })
+  }
+
+  if picks.is_empty() { return [[]] }
+  picks.flat_map(
+    first => orders(picks.filter(pick => pick != first), edit rng).map(rest => [first] + rest)
+  )
+}
+
+test "every order of selecting gives the same edition" (seed: u64, other_seed: u64) {
+  set_time_limit(120s)
   tree = random_tree(seed)
-  for full in full_selections(market()) {
-    for order in [[0, 1, 2], [0, 2, 1], [1, 0, 2], [1, 2, 0], [2, 0, 1], [2, 1, 0]] {
+  var rng = random.new(other_seed)
+  for full in full_selections(tree.dimensions()) {
+    (expected, at_once) = (model_edition(tree, full), tree.select(full))
+    for order in orders(full, edit rng) {
       var selected = copy tree
-      for at in order { selected = selected.select([full[at]]) }
-      expect selected.edition([]) == model_edition(tree, full)
-      expect selected == tree.select(full)
+      for pick in order { selected = selected.select([pick]) }
+      expect selected.edition([]) == expected
+      expect selected == at_once
     }
   }
 }
