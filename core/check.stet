@@ -15,6 +15,7 @@ fn check_part<T: Key + Copy + Owned>(part: Part<T>, scope: Scope) fails Problem 
     :node(_, children) => for child in children { check_part(child, scope) }
     :choice(dimension, alternatives) => {
       check_choice(dimension, alternatives, scope)
+      if alternatives.is_empty() { return }
       reaching = scope.options(dimension).group_by(option => position_for(alternatives, option))
       for at, alternative in alternatives {
         inside = scope.within(dimension, reaching.get(at) else [])
@@ -35,7 +36,8 @@ fn check_choice<T: Key + Copy + Owned>(dimension: Str, alternatives: [Alternativ
 
   if alternatives.find_where(alternative => alternative.is_otherwise) is some(at) {
     if at < alternatives.size - 1 { fail :otherwise_not_last(dimension) }
-  } else if scope.options(dimension).first_where(each => not listed.has(each)) is some(option) {
+  } else if not scope.is_empty()
+      and scope.options(dimension).first_where(each => not listed.has(each)) is some(option) {
     fail :missing_alternative(dimension, option)
   }
 }

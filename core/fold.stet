@@ -116,6 +116,9 @@ fn fold_choice<T: Key + Copy + Owned, R: Key + Copy + Owned>(
     }
   }
 
+  // Tree.new allows this where no selection reaches the choice.
+  if alternatives.is_empty() { return before }
+
   taken = alternative_taken(dimension, alternatives, space)
   var after = Diagram<Progress<R>>.constant(:elsewhere)
   for at, alternative in alternatives {

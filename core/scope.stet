@@ -21,6 +21,9 @@ pub fn Scope.within(self, name: Str, options: [Text]) -> Scope {
   Scope { space: @space, enclosing: @enclosing + [Dimension { name, options }] }
 }
 
+// Whether the enclosing alternatives contradict each other, so that nothing reaches this place.
+pub fn Scope.is_empty(self) -> Bool { @enclosing.any(each => each.options.is_empty()) }
+
 // The options of a dimension that can reach this place, in their declared order.
 pub fn Scope.options(self, name: Str) -> [Text] {
   claim every config: Configuration {

@@ -1,5 +1,5 @@
-import editions { Problem, choice, node, only, otherwise, when }
-import ./samples { leaves, tree_of }
+import editions { Part, Problem, choice, node, only, otherwise, when }
+import ./samples { leaves, tree_of, write_node }
 
 test "a misspelled dimension or option is refused" {
   expect tree_of(node("a", [only("plna", ["pro"], [])])) fails :unknown_dimension("plna")
@@ -34,6 +34,20 @@ test "a nested choice only has to cover the options that reach it" {
     when(["uk"], leaves("UL")),
     otherwise([inner]),
   ])) fails :missing_alternative("region", "us")
+}
+
+fn out_of_reach(part: Part<Text>) -> Part<Text> {
+  node("a", [only("plan", ["pro"], [only("plan", ["free"], [part])])])
+}
+
+test "a choice that nothing reaches has no options to cover, in any dimension" {
+  expect tree_of(out_of_reach(choice("plan", [when(["pro"], leaves("b"))]))) succeeds
+  expect tree_of(out_of_reach(choice("region", [when(["eu"], leaves("b"))]))) succeeds
+}
+
+test "so it may have no alternatives, and the tree can still be folded" {
+  tree = tree_of(out_of_reach(choice(each("plan", "region"), [])))
+  expect tree.fold("", write_node).distinct() == ["a"]
 }
 
 test "an option can't lead to two alternatives" {

@@ -100,7 +100,7 @@ fn expand(parts: [Part<Text>], full: [Pick]) -> List<Edition<Text>> {
   editions
 }
 
-fn is_taken(dimension: Str, alternatives: [Alternative<Text>], at: Int, full: [Pick]) -> Bool {
+pub fn is_taken(dimension: Str, alternatives: [Alternative<Text>], at: Int, full: [Pick]) -> Bool {
   (_, option) = full.first_where(pick => pick.0 == dimension) else panic("not a full selection")
   is_listed = alternatives.any(each => each.options.has(option))
   alternatives[at].options.has(option) or (alternatives[at].is_otherwise and not is_listed)

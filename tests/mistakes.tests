@@ -1,0 +1,101 @@
+// Random trees that may have mistakes in them, against a model of which trees are correct.
+import editions { Alternative, Dimension, Part, Selection, Tree, node }
+import random { Rng }
+import ./model { expect_tidy_version, full_selections, is_taken, model_edition, random_tree }
+import ./samples { write_node, written }
+
+// Makes a slip in about one choice of every `rarity`. Some slips leave a tree that's correct.
+fn damage(edit part: Part<Text>, edit rng: Rng, rarity: Int) {
+  match edit part {
+    :node(_, children) => for edit child in children { damage(edit child, edit rng, rarity) }
+    :choice(dimension, alternatives) => {
+      for edit alternative in alternatives {
+        for edit inner in alternative.parts { damage(edit inner, edit rng, rarity) }
+      }
+
+      if rng.below(rarity) == 0 { slip(edit dimension, edit alternatives, edit rng) }
+    }
+  }
+}
+
+fn slip(edit dimension: Text, edit alternatives: List<Alternative<Text>>, edit rng: Rng) {
+  name: Text = ["p", "q", "r", "misspelled"][rng.below(4)]
+  at = rng.below(alternatives.size)
+  match rng.below(8) {
+    0 => dimension = name
+    1 => alternatives[at].options.push(name)
+    2 => _ = alternatives[at].options.pop()
+    3 => alternatives[at].is_otherwise = not alternatives[at].is_otherwise
+    4 => alternatives[at].parts.push(node("extra"))
+    5 => alternatives.reverse()
+    6 => _ = alternatives.remove(at)
+    else => alternatives.clear()
+  }
+}
+
+// Every name is declared and listed once, an `otherwise` comes last, and each full selection that
+// reaches a choice takes exactly one alternative.
+fn is_correct(part: Part<Text>, dimensions: [Dimension], reaching: [Selection]) -> Bool {
+  match part {
+    :node(_, children) => children.all(child => is_correct(child, dimensions, reaching))
+    :choice(name, alternatives) => {
+      dimension = dimensions.first_where(each => each.name == name) else return false
+      listed = alternatives.flat_map(each => each.options)
+      if not listed.all(option => dimension.options.has(option)) { return false }
+      if Set.of(listed).size < listed.size { return false }
+
+      var taken = List<Selection>()
+      for at, alternative in alternatives {
+        if alternative.is_otherwise and at != alternatives.size - 1 { return false }
+        inside = reaching.filter(full => is_taken(name, alternatives, at, full))
+        if not alternative.parts.all(inner => is_correct(inner, dimensions, inside)) {
+          return false
+        }
+
+        taken.extend(inside)
+      }
+
+      taken.sorted() == reaching.sorted()
+    }
+  }
+}
+
+fn is_one_root(part: Part<Text>) -> Bool {
+  :choice(_, alternatives) = part else return true
+  alternatives.all(each => each.parts is [inner] and is_one_root(inner))
+}
+
+// Returns whether the tree was accepted.
+fn expect_right_verdict(dimensions: List<Dimension>, root: Part<Text>) -> Bool {
+  selections = full_selections(dimensions)
+  should_pass = is_correct(root, dimensions, selections) and is_one_root(root)
+  tree = Tree(dimensions, root) catch _ {
+    expect not should_pass
+    return false
+  }
+
+  expect should_pass
+  texts = tree.fold("", write_node)
+  for full in selections {
+    expect tree.edition(full) == model_edition(tree, full)
+    expect texts.at(full) == written(model_edition(tree, full))
+  }
+
+  expect_tidy_version(tree.prune(), tree)
+  expect_tidy_version(tree.push_down(), tree)
+  true
+}
+
+test "a tree is refused just if it has a mistake, and otherwise it works" {
+  set_time_limit(120s)
+  var rng = random.new(1), accepted = 0, refused = 0
+  for seed in 0..2000 {
+    tree = random_tree(u64(seed))
+    var root = copy tree.root
+    damage(edit root, edit rng, 1 + tree.node_count() / 4)
+    if root == tree.root { continue }
+    if expect_right_verdict(copy tree.dimensions(), root) { accepted += 1 } else { refused += 1 }
+  }
+
+  expect accepted > 200 and refused > 200
+}
