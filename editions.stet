@@ -9,6 +9,7 @@ import ./core/edition { resolve, shape }
 import ./core/fold { fold_tree }
 import ./core/meaning { folded, Shape, is_lean, part_meaning }
 import ./core/part
+import ./core/plan { Plan }
 import ./core/problem
 import ./core/refactor { Goal, refactor }
 import ./core/scope { Scope }
@@ -161,7 +162,7 @@ pub fn Tree.fold<T: Key + Copy + Owned, R: Key + Copy + Owned>(
     }
   }
 
-  answers_of(@space, fold_tree(@root, @space, empty, step))
+  answers_of(@space, fold_tree(@root, @space, Plan {}, empty, step))
 }
 
 fn Tree.refactored(self, open: Space, goal: Goal) -> Tree<T> {

@@ -1,12 +1,16 @@
 // What a fold returns.
-import ./diagram { Diagram, Node }
+import ./diagram { Diagram, Remainders }
 import ./problem { Problem }
 import ./space { Configuration, Dimension, Pick, Selection, Space }
 
 // An answer for each edition of a tree, stored without listing the editions.
 pub type Answers<R: Key + Copy + Owned> { space: Space, diagram: Diagram<R> }
 
-pub Answers is Equal
+pub Answers<R> is Equal {
+  fn equals(self, other: Self) -> Bool {
+    @space == other.space and @diagram.agrees_with(other.diagram)
+  }
+}
 
 // An answer, and the selections that lead to it. They don't overlap, and they leave out any
 // dimension that has no bearing on whether an edition has this answer.
@@ -45,35 +49,36 @@ pub fn Answers.select(self, selection: [Pick]) -> Answers<R> fails Problem {
 }
 
 // Each answer that some edition has, once, in the order of their groups.
-pub fn Answers.distinct(self) -> List<R> {
-  @diagram.nodes.filter_map(node => if node is :answer(answer) { some(copy answer) } else { none })
-}
+pub fn Answers.distinct(self) -> List<R> { @diagram.answers() }
 
 // Each distinct answer, with all the selections that lead to it. Every edition is allowed by
 // exactly one of those selections. If many dimensions all affect the answer, that can be too many
 // to list, so use `distinct` and `selections` then.
 pub fn Answers.groups(self) -> List<Group<R>> {
-  conditions = @diagram.conditions()
-  conditions.roots.map((answer, root) => {
+  var conditions = @diagram.conditions(), groups = List<Group<R>>()
+  for answer in take @distinct() {
     var path = List<Pick>(), selections = List<Selection>()
-    list_paths(conditions.nodes, root, @space, none, edit path, edit selections)
-    Group { answer, selections }
-  })
+    root = conditions.roots[answer]
+    list_paths(edit conditions.remainders, root, @space, none, edit path, edit selections)
+    groups.push(Group { answer, selections })
+  }
+
+  groups
 }
 
 // The first `limit` selections in an answer's group, or all of them if there are fewer. The rest
 // aren't worked out.
 pub fn Answers.selections(self, answer: R, limit: Size) -> List<Selection> {
   condition = @diagram.map(each => each == answer)
-  var path = List<Pick>(), found = List<Selection>()
-  list_paths(condition.nodes, condition.root, @space, limit, edit path, edit found)
+  var remainders = condition.remainders(), path = List<Pick>(), found = List<Selection>()
+  list_paths(edit remainders, condition.root, @space, limit, edit path, edit found)
   found
 }
 
-// Adds a selection for each path from a node to true. Every question in a reduced diagram has such
-// a path, so little time goes to dead ends.
+// Adds a selection for each path from a node to true, asking about dimensions in their declared
+// order. Every question in a reduced diagram has such a path, so little time goes to dead ends.
 fn list_paths(
-  nodes: [Node<Bool>],
+  edit remainders: Remainders<Bool>,
   id: Size,
   space: Space,
   limit: Size?,
@@ -81,26 +86,28 @@ fn list_paths(
   edit found: List<Selection>,
 ) {
   if limit == found.size { return }
-  match nodes[id] {
-    :answer(is_met) => if is_met { found.push(path) }
-    :ask(level, next) => {
-      Dimension { name, options } = space.dimensions[level]
-      var picks_for = Map<Size, List<Pick>>()
-      for at, target in next {
-        if nodes[target] is not :answer(false) {
-          picks_for.get_or_insert(target, []).push((name, options[at]))
-        }
-      }
+  if remainders.nodes()[id] is :answer(is_met) {
+    if is_met { found.push(path) }
+    return
+  }
 
-      size = path.size
-      for target, picks in picks_for {
-        path.extend(picks)
-
-        // allow(may-not-terminate): each call is at least one level further down.
-        list_paths(nodes, target, space, limit, edit path, edit found)
-        path.truncate(size)
-      }
+  level = remainders.lowest_level(id) else panic("a question has a level")
+  Dimension { name, options } = space.dimensions[level]
+  var picks_for = Map<Size, List<Pick>>()
+  for at, option in options {
+    target = remainders.given(id, level, at)
+    if remainders.nodes()[target] is not :answer(false) {
+      picks_for.get_or_insert(target, []).push((name, option))
     }
+  }
+
+  size = path.size
+  for target, picks in picks_for {
+    path.extend(picks)
+
+    // allow(may-not-terminate): each call is at least one level further down.
+    list_paths(edit remainders, target, space, limit, edit path, edit found)
+    path.truncate(size)
   }
 }
 

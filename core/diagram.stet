@@ -1,9 +1,13 @@
 // A reduced, ordered decision diagram, which gives an answer for each combination of options.
 //
 // It knows a dimension by its position among the dimensions, which is called its level, and an
-// option by its position in the dimension. Each path asks about levels in rising order, no
+// option by its position in the dimension. Each path asks about levels in the same order, no
 // question has only equal outcomes, and no two nodes are equal. So a sum over n dimensions takes
-// about n² nodes, and diagrams that give the same answers are equal.
+// about n² nodes, and diagrams in one order that give the same answers are equal.
+
+part remainders
+
+import ./plan { Plan }
 
 // `next` has a node's position for each option. Those nodes come before this one.
 pub type Node<R: Key + Copy + Owned> = answer(R) | ask(level: Size, next: List<Size>)
@@ -68,7 +72,7 @@ pub fn Diagram.map<R: Key + Copy + Owned, S: Key + Copy + Owned>(
     if @at(point) is some(answer) { result.at(point) == some(change(answer)) }
   }
 
-  combine(self, Diagram<Bool>.constant(true), (answer, _) => change(answer))
+  combine(self, Diagram<Bool>.constant(true), Plan {}, (answer, _) => change(answer))
 }
 
 // Keeps only some options of each level, which are then numbered by their positions in `kept`.
@@ -100,8 +104,39 @@ pub fn Diagram.narrowed(self, kept: [List<Size>]) -> Diagram<R> {
   Diagram { nodes: builder.nodes, root: moved[@root] }.map(answer => answer)
 }
 
+// The answers, in the order of the first combinations that lead to them. Combinations are ordered
+// by their option at level 0, then at level 1 and so on, whatever order the diagram asks in.
+pub fn Diagram.answers(self) -> List<R> {
+  firsts = @first_combinations()
+  var ids = range_of(@nodes.size).filter(id => @nodes[id] is :answer(_))
+  ids.sort_by(id => firsts[id][..])
+  ids.filter_map(id => if @nodes[id] is :answer(answer) { some(copy answer) } else { none })
+}
+
+fn range_of(size: Size) -> List<Size> { List.filled_by(size, id => Size(id)) }
+
+// The first combination that leads to each answer's node. It's written as a (-level, option) pair
+// for each option that isn't 0, in rising order of levels, since `<` then compares two correctly.
+fn Diagram.first_combinations(self) -> Map<Size, List<(Int, Size)>> {
+  var firsts = Map<Size, List<(Int, Size)>>()
+  firsts[@root] = []
+  for id, node in reverse @nodes {
+    :ask(level, next) = node else continue
+    own = firsts.swap_remove(id) else panic("the root leads to every node")
+    at = own.partition_point(pair => pair.0 > -level)
+    for option, target in next {
+      var combination = copy own
+      if option > 0 { combination.insert(at, (-level, option)) }
+      if firsts.get(target) is some(best) and best <= combination { continue }
+      firsts[target] = combination
+    }
+  }
+
+  firsts
+}
+
 // For each answer, a diagram that says whether the options lead to it. They share their nodes.
-pub data Conditions<R: Key + Copy + Owned> { nodes: List<Node<Bool>>, roots: Map<R, Size> }
+pub data Conditions<R: Key + Copy + Owned> { remainders: Remainders<Bool>, roots: Map<R, Size> }
 
 // This makes one pass for all the answers, since there may be nearly as many of them as nodes.
 pub fn Diagram.conditions(self) -> Conditions<R> {
@@ -130,14 +165,15 @@ pub fn Diagram.conditions(self) -> Conditions<R> {
     roots[answer] = root
   }
 
-  Conditions { nodes: builder.nodes, roots }
+  Conditions { remainders: Remainders { builder }, roots }
 }
 
 // Joins the answers that two diagrams give for the same options. It calls `join` once for each pair
-// of answers that some options lead to.
+// of answers that some options lead to. Both have to ask in the order of the plan.
 pub fn combine<A: Key + Copy + Owned, B: Key + Copy + Owned, R: Key + Copy + Owned>(
   left: Diagram<A>,
   right: Diagram<B>,
+  plan: Plan,
   join: pure fn(A, B) -> R,
 ) -> Diagram<R> {
   claim every point: Point {
@@ -147,8 +183,15 @@ pub fn combine<A: Key + Copy + Owned, B: Key + Copy + Owned, R: Key + Copy + Own
   }
 
   var builder = Builder<R> {}, done = Map<(Size, Size), Size>()
-  root =
-    combine_nodes(left.nodes, right.nodes, (left.root, right.root), join, edit builder, edit done)
+  root = combine_nodes(
+    left.nodes,
+    right.nodes,
+    (left.root, right.root),
+    plan,
+    join,
+    edit builder,
+    edit done,
+  )
   Diagram { nodes: builder.nodes, root }
 }
 
@@ -156,6 +199,7 @@ fn combine_nodes<A: Key + Copy + Owned, B: Key + Copy + Owned, R: Key + Copy + O
   left: [Node<A>],
   right: [Node<B>],
   pair: (Size, Size),
+  plan: Plan,
   join: pure fn(A, B) -> R,
   edit builder: Builder<R>,
   edit done: Map<(Size, Size), Size>,
@@ -171,7 +215,7 @@ fn combine_nodes<A: Key + Copy + Owned, B: Key + Copy + Owned, R: Key + Copy + O
   id = match (left[pair.0], right[pair.1]) {
     (:answer(a), :answer(b)) => builder.add(:answer(join(a, b)))
     else => {
-      (level, count) = first_question(left[pair.0], right[pair.1])
+      (level, count) = first_question(left[pair.0], right[pair.1], plan)
       var next = List<Size>()
       for option in 0..count {
         invariant next.size == option and extends(builder.nodes, (old builder).nodes)
@@ -191,7 +235,7 @@ fn combine_nodes<A: Key + Copy + Owned, B: Key + Copy + Owned, R: Key + Copy + O
         below = (follow(left, pair.0, level, option), follow(right, pair.1, level, option))
 
         // allow(may-not-terminate): each call is at least one level further down.
-        next.push(combine_nodes(left, right, below, join, edit builder, edit done))
+        next.push(combine_nodes(left, right, below, plan, join, edit builder, edit done))
       }
 
       builder.add_question(level, next)
@@ -202,13 +246,14 @@ fn combine_nodes<A: Key + Copy + Owned, B: Key + Copy + Owned, R: Key + Copy + O
   id
 }
 
-// The lower level that either node asks about, and how many options it has.
+// The level that comes first of those that the nodes ask about, and how many options it has.
 fn first_question<A: Key + Copy + Owned, B: Key + Copy + Owned>(
   left: Node<A>,
   right: Node<B>,
+  plan: Plan,
 ) -> (Size, Size) {
   match (left, right) {
-    (:ask(level, _), :ask(other, next)) if other < level => (other, next.size)
+    (:ask(level, _), :ask(other, next)) if plan.asks_first(other, level) => (other, next.size)
     (:ask(level, next), _) | (_, :ask(level, next)) => (level, next.size)
     else => panic("two answers are joined without a question")
   }

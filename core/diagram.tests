@@ -1,7 +1,9 @@
+import ./plan { Plan }
+
 fn sum_of_bits(count: Size) -> Diagram<Int> {
   var sum = Diagram.constant(0)
   for level in 0..count {
-    sum = combine(sum, Diagram.by_option(level, [0, 1]), (a, b) => a + b)
+    sum = combine(sum, Diagram.by_option(level, [0, 1]), Plan {}, (a, b) => a + b)
   }
 
   sum
@@ -16,17 +18,22 @@ test "a sum over 64 dimensions has a node for each subtotal at each level" {
 test "a question whose outcomes are equal isn't asked" {
   bit = Diagram.by_option(0, [0, 1])
   expect Diagram.by_option(0, [7, 7, 7]) == Diagram.constant(7)
-  expect combine(bit, bit, (a, b) => a - b) == Diagram.constant(0)
+  expect combine(bit, bit, Plan {}, (a, b) => a - b) == Diagram.constant(0)
 }
 
 test "diagrams that give the same answers are equal, however they were made" {
   tens = Diagram.by_option(0, [10, 20, 10])
   ones = Diagram.by_option(1, [1, 2])
-  expect combine(tens, ones, (a, b) => a + b) == combine(ones, tens, (a, b) => a + b)
+  expect combine(tens, ones, Plan {}, (a, b) => a + b)
+    == combine(ones, tens, Plan {}, (a, b) => a + b)
 }
 
 test "answers that no options lead to together are never joined" {
-  quotient =
-    combine(Diagram.by_option(0, [1, 2]), Diagram.by_option(0, [2, 1]), (a, b) => 6 / (a - b))
+  quotient = combine(
+    Diagram.by_option(0, [1, 2]),
+    Diagram.by_option(0, [2, 1]),
+    Plan {},
+    (a, b) => 6 / (a - b),
+  )
   expect quotient.answer([0]) == -6 and quotient.answer([1]) == 6
 }

@@ -4,11 +4,13 @@ import ./diagram { Diagram, combine }
 import ./edition { position_for }
 import ./meaning { Shape, chosen, folded, folded_in_two, meaning, part_meaning }
 import ./part { Alternative, Part }
+import ./plan { Plan }
 import ./space { Configuration, Space }
 
 pub fn fold_tree<T: Key + Copy + Owned, R: Key + Copy + Owned>(
   root: Part<T>,
   space: Space,
+  plan: Plan,
   empty: R,
   step: pure fn(R, T, R) -> R,
 ) -> Diagram<R> {
@@ -18,7 +20,7 @@ pub fn fold_tree<T: Key + Copy + Owned, R: Key + Copy + Owned>(
     }
   }
 
-  after = fold_part(root, Diagram.constant(Progress.reached(empty)), space, empty, step)
+  after = fold_part(root, Diagram.constant(Progress.reached(empty)), space, plan, empty, step)
   after.map(progress => match progress {
     :reached(answer) => answer
     :elsewhere => empty  // The claim on fold_part shows that no configuration ends up here.
@@ -33,6 +35,7 @@ fn fold_parts<T: Key + Copy + Owned, R: Key + Copy + Owned>(
   parts: [Part<T>],
   take before: Diagram<Progress<R>>,
   space: Space,
+  plan: Plan,
   empty: R,
   step: pure fn(R, T, R) -> R,
 ) -> Diagram<Progress<R>> {
@@ -65,7 +68,7 @@ fn fold_parts<T: Key + Copy + Owned, R: Key + Copy + Owned>(
       folded_in_two(meaning(parts[..at], config), part_meaning(part, config), start, empty, step)
     }
 
-    after = fold_part(part, after, space, empty, step)
+    after = fold_part(part, after, space, plan, empty, step)
   }
 
   after
@@ -75,6 +78,7 @@ fn fold_part<T: Key + Copy + Owned, R: Key + Copy + Owned>(
   part: Part<T>,
   before: Diagram<Progress<R>>,
   space: Space,
+  plan: Plan,
   empty: R,
   step: pure fn(R, T, R) -> R,
 ) -> Diagram<Progress<R>> {
@@ -89,14 +93,14 @@ fn fold_part<T: Key + Copy + Owned, R: Key + Copy + Owned>(
     :node(label, children) => {
       fresh =
         before.map(progress => if progress is :elsewhere { progress } else { :reached(empty) })
-      inside = fold_parts(children, fresh, space, empty, step)
-      combine(before, inside, (earlier, below) => match (earlier, below) {
+      inside = fold_parts(children, fresh, space, plan, empty, step)
+      combine(before, inside, plan, (earlier, below) => match (earlier, below) {
         (:reached(a), :reached(b)) => Progress.reached(step(a, label, b))
         else => :elsewhere
       })
     }
     :choice(dimension, alternatives) =>
-      fold_choice(dimension, alternatives, before, space, empty, step)
+      fold_choice(dimension, alternatives, before, space, plan, empty, step)
   }
 }
 
@@ -105,6 +109,7 @@ fn fold_choice<T: Key + Copy + Owned, R: Key + Copy + Owned>(
   alternatives: [Alternative<T>],
   before: Diagram<Progress<R>>,
   space: Space,
+  plan: Plan,
   empty: R,
   step: pure fn(R, T, R) -> R,
 ) -> Diagram<Progress<R>> {
@@ -136,9 +141,11 @@ fn fold_choice<T: Key + Copy + Owned, R: Key + Copy + Owned>(
       }
     }
 
-    entering = combine(before, taken, (progress, i) => if i == at { progress } else { :elsewhere })
-    leaving = fold_parts(alternative.parts, entering, space, empty, step)
-    after = combine(after, leaving, (earlier, own) => if own is :elsewhere { earlier } else { own })
+    entering =
+      combine(before, taken, plan, (progress, i) => if i == at { progress } else { :elsewhere })
+    leaving = fold_parts(alternative.parts, entering, space, plan, empty, step)
+    after =
+      combine(after, leaving, plan, (earlier, own) => if own is :elsewhere { earlier } else { own })
   }
 
   after

@@ -1,0 +1,71 @@
+// Reads a diagram in another order than the one that it asks in.
+part of diagram
+
+// A diagram's nodes, and what's left of them once some options are settled. These are all reduced
+// and in the diagram's order, so two that give the same answers are the same node.
+pub type Remainders<R: Key + Copy + Owned> {
+  builder: Builder<R>,
+  lowest: List<Size?> = [],                      // What `lowest_level` has worked out so far.
+  known: Map<(Size, Size, Size), Size> = Map(),  // What `given` has.
+}
+
+pub fn Diagram.remainders(self) -> Remainders<R> {
+  var ids = Map<Node<R>, Size>()
+  for id, node in @nodes { ids[node] = id }
+  Remainders { builder: Builder { nodes: @nodes, ids } }
+}
+
+pub fn Remainders.nodes(self) -> [Node<R>] { @builder.nodes }
+
+// The lowest level that a node's answer depends on, if there's any.
+pub fn Remainders.lowest_level(edit self, id: Size) -> Size? {
+  for node in @builder.nodes[@lowest.size..] {
+    :ask(level, next) = node else {
+      @lowest.push(none)
+      continue
+    }
+
+    var lowest = level
+    for target in next { lowest = min(lowest, @lowest[target] else level) }
+    @lowest.push(lowest)
+  }
+
+  @lowest[id]
+}
+
+// The node for what's left of another, once a level has this option.
+pub fn Remainders.given(edit self, id: Size, level: Size, option: Size) -> Size {
+  if @builder.nodes[id] is :ask(own, next) and own == level { return next[option] }
+  if @lowest_level(id) is not some(lowest) or lowest > level { return id }
+  if @known.get((id, level, option)) is some(rest) { return rest }
+
+  :ask(own, next) = copy @builder.nodes[id] else return id
+  var rests = List<Size>()
+
+  // allow(may-not-terminate): each call gets an earlier node.
+  for target in next { rests.push(@given(target, level, option)) }
+  rest = @builder.add_question(own, rests)
+  @known[(id, level, option)] = rest
+  rest
+}
+
+// Whether two diagrams give the same answers, even if they ask in different orders.
+pub fn Diagram.agrees_with(self, other: Diagram<R>) -> Bool {
+  if self == other { return true }
+
+  // Every path to one of this diagram's nodes has to leave the same remainder of the other.
+  var remainders = other.remainders(), twins = Map<Size, Size>()
+  twins[@root] = other.root
+  for id, node in reverse @nodes {
+    twin = twins[id]
+    match node {
+      :answer(_) => if remainders.nodes()[twin] != node { return false }
+      :ask(level, next) => for option, target in next {
+        rest = remainders.given(twin, level, option)
+        if twins.get_or_insert(target, rest) != rest { return false }
+      }
+    }
+  }
+
+  true
+}
