@@ -9,7 +9,6 @@ import ./core/edition { resolve, shape }
 import ./core/fold { fold_tree }
 import ./core/meaning { folded, Shape, is_lean, part_meaning }
 import ./core/part
-import ./core/plan { Plan }
 import ./core/problem
 import ./core/refactor { Goal, refactor }
 import ./core/scope { Scope }
@@ -149,7 +148,7 @@ pub fn Tree.push_down(self) -> Tree<T> {
 
 // Returns what `Edition.fold` would for each edition. `step` is only given arguments that folding
 // some edition would give it. The work grows with the number of different answers along the way,
-// and not with the number of editions.
+// and with how tangled the dimensions that decide them are. README.md says more under its costs.
 pub fn Tree.fold<T: Key + Copy + Owned, R: Key + Copy + Owned>(
   self,
   empty: R,
@@ -162,7 +161,7 @@ pub fn Tree.fold<T: Key + Copy + Owned, R: Key + Copy + Owned>(
     }
   }
 
-  answers_of(@space, fold_tree(@root, @space, Plan {}, empty, step))
+  answers_of(@space, fold_tree(@root, @space, empty, step))
 }
 
 fn Tree.refactored(self, open: Space, goal: Goal) -> Tree<T> {

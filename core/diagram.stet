@@ -7,7 +7,7 @@
 
 part remainders
 
-import ./plan { Plan }
+import ./plan { Plan, TooBroad }
 
 // `next` has a node's position for each option. Those nodes come before this one.
 pub type Node<R: Key + Copy + Owned> = answer(R) | ask(level: Size, next: List<Size>)
@@ -72,7 +72,9 @@ pub fn Diagram.map<R: Key + Copy + Owned, S: Key + Copy + Owned>(
     if @at(point) is some(answer) { result.at(point) == some(change(answer)) }
   }
 
-  combine(self, Diagram<Bool>.constant(true), Plan {}, (answer, _) => change(answer))
+  combine(self, Diagram<Bool>.constant(true), Plan {}, (answer, _) => change(answer)) catch _ {
+    panic("that plan has no limit")
+  }
 }
 
 // Keeps only some options of each level, which are then numbered by their positions in `kept`.
@@ -175,14 +177,14 @@ pub fn combine<A: Key + Copy + Owned, B: Key + Copy + Owned, R: Key + Copy + Own
   right: Diagram<B>,
   plan: Plan,
   join: pure fn(A, B) -> R,
-) -> Diagram<R> {
+) -> Diagram<R> fails TooBroad {
   claim every point: Point {
-    if left.at(point) is some(a) and right.at(point) is some(b) {
+    if succeeds and left.at(point) is some(a) and right.at(point) is some(b) {
       result.at(point) == some(join(a, b))
     }
   }
 
-  var builder = Builder<R> {}, done = Map<(Size, Size), Size>()
+  var builder = Builder<R> {}, done = Map<(Size, Size), Size>(), joins: Size = 0
   root = combine_nodes(
     left.nodes,
     right.nodes,
@@ -191,6 +193,7 @@ pub fn combine<A: Key + Copy + Owned, B: Key + Copy + Owned, R: Key + Copy + Own
     join,
     edit builder,
     edit done,
+    edit joins,
   )
   Diagram { nodes: builder.nodes, root }
 }
@@ -203,18 +206,23 @@ fn combine_nodes<A: Key + Copy + Owned, B: Key + Copy + Owned, R: Key + Copy + O
   join: pure fn(A, B) -> R,
   edit builder: Builder<R>,
   edit done: Map<(Size, Size), Size>,
-) -> Size {
+  edit joins: Size,
+) -> Size fails TooBroad {
   // This isn't a `proved require`, since every importer would have to prove that for its own steps.
   spec was_right = are_joined(left, right, old done, join, (old builder).nodes)
 
-  claim if was_right { are_joined(left, right, done, join, builder.nodes) }
-  claim if was_right { is_joined(left, right, pair, join, builder.nodes, result) }
+  claim if was_right and succeeds { are_joined(left, right, done, join, builder.nodes) }
+  claim if was_right and succeeds { is_joined(left, right, pair, join, builder.nodes, result) }
   claim extends(builder.nodes, (old builder).nodes)
 
   if done.get(pair) is some(id) { return id }
   id = match (left[pair.0], right[pair.1]) {
-    (:answer(a), :answer(b)) => builder.add(:answer(join(a, b)))
+    (:answer(a), :answer(b)) => {
+      joins += 1
+      builder.add(:answer(join(a, b)))
+    }
     else => {
+      plan.check_size(done.size, joins)
       (level, count) = first_question(left[pair.0], right[pair.1], plan)
       var next = List<Size>()
       for option in 0..count {
@@ -235,7 +243,9 @@ fn combine_nodes<A: Key + Copy + Owned, B: Key + Copy + Owned, R: Key + Copy + O
         below = (follow(left, pair.0, level, option), follow(right, pair.1, level, option))
 
         // allow(may-not-terminate): each call is at least one level further down.
-        next.push(combine_nodes(left, right, below, plan, join, edit builder, edit done))
+        next.push(
+          combine_nodes(left, right, below, plan, join, edit builder, edit done, edit joins)
+        )
       }
 
       builder.add_question(level, next)

@@ -3,19 +3,48 @@
 import ./diagram { Diagram, combine }
 import ./edition { position_for }
 import ./meaning { Shape, chosen, folded, folded_in_two, meaning, part_meaning }
+import ./order { other_orders }
 import ./part { Alternative, Part }
-import ./plan { Plan }
+import ./plan { Plan, TooBroad }
 import ./space { Configuration, Space }
 
+// Which order of dimensions keeps the diagrams small depends on `step`, so this tries a few in
+// turn, and allows them more room in each round.
 pub fn fold_tree<T: Key + Copy + Owned, R: Key + Copy + Owned>(
   root: Part<T>,
   space: Space,
-  plan: Plan,
   empty: R,
   step: pure fn(R, T, R) -> R,
 ) -> Diagram<R> {
   claim every config: Configuration {
     if space.has(config) {
+      result.at(space.point(config)) == some(folded(part_meaning(root, config), empty, empty, step))
+    }
+  }
+
+  orders: List<List<Size>?> = [none] + other_orders(root, space).map(ranks => some(copy ranks))
+
+  // In an order that suits it, a diagram takes a few nodes for each answer and dimension.
+  var breadth: Size = 256 + 8 * space.dimensions.size
+  loop {
+    for ranks in orders {
+      plan = Plan { ranks, breadth: if orders.size > 1 { breadth } else { none } }
+      return fold_by_plan(root, space, plan, empty, step) catch TooBroad(_) { continue }
+    }
+
+    breadth *= 8
+  }
+}
+
+pub fn fold_by_plan<T: Key + Copy + Owned, R: Key + Copy + Owned>(
+  root: Part<T>,
+  space: Space,
+  plan: Plan,
+  empty: R,
+  step: pure fn(R, T, R) -> R,
+) -> Diagram<R> fails TooBroad {
+  claim every config: Configuration {
+    if succeeds and space.has(config) {
       result.at(space.point(config)) == some(folded(part_meaning(root, config), empty, empty, step))
     }
   }
@@ -38,9 +67,9 @@ fn fold_parts<T: Key + Copy + Owned, R: Key + Copy + Owned>(
   plan: Plan,
   empty: R,
   step: pure fn(R, T, R) -> R,
-) -> Diagram<Progress<R>> {
+) -> Diagram<Progress<R>> fails TooBroad {
   claim every config: Configuration {
-    if space.has(config) and (old before).at(space.point(config)) is some(start) {
+    if succeeds and space.has(config) and (old before).at(space.point(config)) is some(start) {
       result.at(space.point(config)) == some(advanced(start, meaning(parts, config), empty, step))
     }
   }
@@ -81,9 +110,9 @@ fn fold_part<T: Key + Copy + Owned, R: Key + Copy + Owned>(
   plan: Plan,
   empty: R,
   step: pure fn(R, T, R) -> R,
-) -> Diagram<Progress<R>> {
+) -> Diagram<Progress<R>> fails TooBroad {
   claim every config: Configuration {
-    if space.has(config) and before.at(space.point(config)) is some(start) {
+    if succeeds and space.has(config) and before.at(space.point(config)) is some(start) {
       result.at(space.point(config))
         == some(advanced(start, part_meaning(part, config), empty, step))
     }
@@ -112,9 +141,9 @@ fn fold_choice<T: Key + Copy + Owned, R: Key + Copy + Owned>(
   plan: Plan,
   empty: R,
   step: pure fn(R, T, R) -> R,
-) -> Diagram<Progress<R>> {
+) -> Diagram<Progress<R>> fails TooBroad {
   claim every config: Configuration {
-    if space.has(config) and before.at(space.point(config)) is some(start) {
+    if succeeds and space.has(config) and before.at(space.point(config)) is some(start) {
       result.at(space.point(config)) == some(
         advanced(start, part_meaning(:choice(dimension, alternatives), config), empty, step)
       )

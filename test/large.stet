@@ -1,5 +1,5 @@
 // Runs each operation on trees that are long, wide or deep, and prints how long it takes.
-import editions { Dimension, Part, Selection, Tree, choice, node, otherwise, when }
+import editions { Dimension, Part, Selection, Tree, choice, node, only, otherwise, when }
 
 fn switches(count: Size) -> List<Dimension> {
   List.filled_by(count, at => Dimension { name: "switch{at}", options: ["off", "on"] })
@@ -57,6 +57,20 @@ fn spelled_out(settings: List<Part<Text>>) -> Part<Text> {
   )
 }
 
+// An edition has a warning if switch 0 and switch 200 are on, or 1 and 201, and so on. A diagram in
+// the declared order would need 2^200 nodes.
+fn distant_pairs() -> Tree<Text> {
+  pairs = List.filled_by(
+    200,
+    at => only("switch{at}", ["on"], [only("switch{200 + at}", ["on"], [node<Text>("warn")])]),
+  )
+  Tree(switches(400), node("manual", pairs))
+}
+
+fn has_warning(before: Bool, label: Text, inside: Bool) -> Bool {
+  before or inside or label == "warn"
+}
+
 // The fold's claims are proved again for each step in this project, and need one that can't panic.
 fn count_node(before: Int?, _label: Text, inside: Int?) -> Int? {
   (try (try before).checked_add(try inside)).checked_add(1)
@@ -99,4 +113,11 @@ fn main() {
   texts =
     timed("fold to text", () => pages.fold("", (before, label, inside) => before + label + inside))
   if timed("groups", () => texts.groups()).size != 1 << 14 { panic("a group is missing") }
+
+  Console.print("Pairs that are declared far apart")
+  warnings = timed("fold", () => distant_pairs().fold(false, has_warning))
+  first = timed("selections", () => warnings.selections(true, 100))
+  if warnings.distinct() != [false, true] or first.size != 100 or first[0].size != 201 {
+    panic("the warnings are wrong")
+  }
 }

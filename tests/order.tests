@@ -1,9 +1,9 @@
 // A fold may ask about dimensions in any order, and a caller mustn't be able to tell which.
-import editions { Answers, Tree }
+import editions { Answers, Dimension, Part, Selection, Tree, describe, node, only }
 import random
 import ../core/answers { answers_of }
-import ../core/fold { fold_tree }
-import ../core/plan { Plan }
+import ../core/fold { fold_by_plan }
+import ../core/plan { Plan, TooBroad }
 import ../core/space { Space }
 import ./model { full_selections, random_selection, random_tree }
 import ./samples { write_node }
@@ -21,7 +21,7 @@ fn folded_in_random_order(
   var rng = random.new(seed), ranks = List.filled_by(tree.dimensions().size, at => Size(at))
   rng.shuffle(edit ranks)
   space = Space(tree.dimensions())
-  answers_of(copy space, fold_tree(tree.root, space, Plan { ranks }, "a", step))
+  answers_of(copy space, fold_by_plan(tree.root, space, Plan { ranks }, "a", step))
 }
 
 fn expect_alike(one: Answers<Text>, other: Answers<Text>) {
@@ -57,3 +57,96 @@ test "answers in any order are equal just if each edition's are" (seed: u64, oth
   expect (one == other)
     == full_selections(tree.dimensions()).all(full => one.at(full) == other.at(full))
 }
+
+fn switches(prefix: Str, count: Size) -> List<Dimension> {
+  List.filled_by(count, at => Dimension { name: "{prefix}{at}", options: ["n", "y"] })
+}
+
+fn if_on(dimension: Str, part: Part<Text>) -> Part<Text> { only(dimension, ["y"], [part]) }
+
+type Layout = nested | side_by_side | in_paragraphs
+type Contents = no_contents | in_order | scrambled
+
+// A manual that has a warning if a0 and b0 are both on, or a1 and b1, and so on. A table of
+// contents uses all the a's first, so the order in which they're used isn't a good one either.
+fn paired(layout: Layout, contents: Contents, count: Size) -> Part<Text> {
+  entries: List<Part<Text>> = match contents {
+    :no_contents => []
+    :in_order => List.filled_by(count, at => if_on("a{at}", node("entry")))
+    :scrambled => List.filled_by(count, at => if_on("a{at * 7 % count}", node("entry")))
+  }
+
+  sections = List.filled_by(count, at => {
+    (gas, flame) = (if_on("a{at}", node("gas")), if_on("b{at}", node("flame")))
+    match layout {
+      :nested => if_on("a{at}", if_on("b{at}", node("warn")))
+      :side_by_side => node("section", [gas, flame])
+      :in_paragraphs => node("section", [node("p", [gas]), node("p", [flame])])
+    }
+  })
+
+  node("manual", [node("contents", entries)] + sections)
+}
+
+fn find_warning(before: Text, label: Text, inside: Text) -> Text {
+  own = if label == "p" { inside } else { label }
+  if [before, own, inside].has("warn") or (before == "gas" and own == "flame") { return "warn" }
+  if own == "gas" or own == "flame" { own } else { "" }
+}
+
+test "pairs of dimensions fold quickly, though they're declared far apart" {
+  (layout, contents) = each(
+    (Layout.nested, Contents.no_contents),
+    (:nested, :scrambled),
+    (:side_by_side, :no_contents),
+    (:side_by_side, :scrambled),
+    (:in_paragraphs, :in_order),
+  )
+  count = 30
+  tree = Tree(switches("a", count) + switches("b", count), paired(layout, contents, count))
+  answers = tree.fold("", find_warning)
+  expect answers.distinct() == ["", "warn"]
+
+  var rng = random.new(1)
+  for _ in 0..50 {
+    full: Selection =
+      tree.dimensions().map(each => (each.name, if rng.below(6) == 0 { "y" } else { "n" }))
+    expect answers.at(full) == tree.edition(full).fold("", find_warning)
+  }
+
+  first = answers.selections("warn", 1)[0]
+  expect first.map(pick => pick.0) == switches("a", count).map(each => each.name) + ["b29"]
+  expect describe(first.filter(pick => pick.1 == "y")) == "a29=y, b29=y"
+
+  // What's left after this is small enough to fold in the declared order.
+  most: Selection = switches("a", count - 3).map(each => (each.name, "n"))
+  expect_alike(answers.select(most), tree.select(most).fold("", find_warning))
+}
+
+test "a fold that no order suits gets more room until it's done" {
+  // About half of all the pairs of switches are nested, and each that's on flips the answer.
+  var rng = random.new(1), pairs = List<Part<Text>>()
+  for a in 0..24 {
+    for b in 0..a {
+      if rng.below(2) == 0 { pairs.push(if_on("s{a}", if_on("s{b}", node("flip")))) }
+    }
+  }
+
+  tree = Tree(switches("s", 24), node("manual", pairs))
+  space = Space(tree.dimensions())
+  expect fold_by_plan(
+    tree.root,
+    space,
+    Plan { breadth: 256 + 8 * 24 },
+    false,
+    flip,
+  ) fails TooBroad {}
+
+  answers = tree.fold(false, flip)
+  for _ in 0..50 {
+    full: Selection = tree.dimensions().map(each => (each.name, each.options[rng.below(2)]))
+    expect answers.at(full) == tree.edition(full).fold(false, flip)
+  }
+}
+
+fn flip(before: Bool, label: Text, inside: Bool) -> Bool { (before != inside) != (label == "flip") }

@@ -1,0 +1,99 @@
+// Proposes orders for a fold to ask about dimensions in. A diagram can double in size for each
+// dimension that it has asked about but has to remember, so these keep related ones together.
+import ./part { Part }
+import ./space { Space }
+
+// For each level that the tree uses, those that it's related to, all in the order of their use.
+type Links = Map<Size, Set<Size>>
+
+// Each kind of link includes the kinds above it.
+type Survey {
+  levels: Map<Text, Size>,
+  nested: Links = Map(),    // from a choice to the one that it's directly inside
+  siblings: Links = Map(),  // to the one before it in the same list of parts
+  nearby: Links = Map(),    // to the one that's written just before it, wherever that is
+  previous: Size? = none,
+}
+
+// Returns each level's rank in each order that's worth trying, other than the declared one. Only
+// nesting matters to a step such as a sum, but other steps also relate a node to its neighbors.
+pub fn other_orders<T: Key + Copy + Owned>(root: Part<T>, space: Space) -> List<List<Size>> {
+  var survey = Survey { levels: Map() }
+  for level, dimension in space.dimensions { survey.levels[dimension.name] = level }
+  _ = survey.visit(root, none, none)
+
+  var found = List<List<Size>>()
+  for order in [following(survey.nested), following(survey.siblings), following(survey.nearby)] {
+    if order.is_sorted() { continue }
+    var ranks = List.filled(space.dimensions.size, Size(0))
+    for rank, level in order { ranks[level] = rank }
+    found.push_unique(ranks)
+  }
+
+  found
+}
+
+fn Survey.visit_all<T: Key + Copy + Owned>(edit self, parts: [Part<T>], outer: Size?) {
+  var sibling: Size? = none
+  for part in parts { sibling = @visit(part, outer, sibling) else sibling }
+}
+
+// Returns the part's level, if it's a choice.
+fn Survey.visit<T: Key + Copy + Owned>(
+  edit self,
+  part: Part<T>,
+  outer: Size?,
+  sibling: Size?,
+) -> Size? {
+  match part {
+    :node(_, children) => {
+      @visit_all(children, outer)
+      none
+    }
+    :choice(dimension, alternatives) => {
+      level = @levels[dimension]
+      link(edit @nested, level, [outer])
+      link(edit @siblings, level, [outer, sibling])
+      link(edit @nearby, level, [outer, sibling, @previous])
+      @previous = level
+      for alternative in alternatives { @visit_all(alternative.parts, level) }
+      level
+    }
+  }
+}
+
+fn link(edit links: Links, level: Size, partners: [Size?]) {
+  if not links.has(level) { links[level] = Set() }
+  for partner in partners {
+    if partner is some(other) and other != level {
+      links[level].add(other)
+      links[other].add(level)
+    }
+  }
+}
+
+// Orders the levels so that few at a time are waiting for one that they're linked to. The next is
+// always a link of the level that's nearest to having all of its own, or the latest of those.
+fn following(links: Links) -> List<Size> {
+  var order = Set<Size>(), waiting = List<Size>(), missing = Map<Size, Int>()
+  for level, others in links { missing[level] = others.size }
+  for start, _ in links {
+    var level = start
+    while not order.has(level) {
+      order.add(level)
+      for other in links[level] { missing[other] -= 1 }
+      waiting.insert(0, level)
+      waiting.retain(each => missing[each] > 0)
+
+      nearest = waiting.min_by(each => missing[each]) else break
+      for other in links[nearest] {
+        if not order.has(other) {
+          level = other
+          break
+        }
+      }
+    }
+  }
+
+  order.keys()
+}
