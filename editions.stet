@@ -186,5 +186,5 @@ pub spec fn Tree.agrees_with(self, other: Tree<T>) -> Bool {
   }
 }
 
-// No choice has only equal alternatives.
+// Each choice has two or more alternatives, which all differ.
 pub spec fn Tree.is_lean(self) -> Bool { is_lean([@root]) }

@@ -1,6 +1,6 @@
 // A choice that has been taken apart for refactoring.
 import ./fork { Fork }
-import ./meaning { Shape, is_lean, meaning, part_meaning }
+import ./meaning { Shape, are_distinct, is_lean, meaning, part_meaning }
 import ./part { Alternative, Part }
 import ./scope { Scope }
 import ./space { Configuration }
@@ -36,7 +36,7 @@ pub fn Choice.new(take fork: Fork, take bodies: List<List<Part<T>>>) -> Choice<T
 pub fn Choice.distinct(self) -> Choice<T> {
   claim every config: Configuration { result.meaning(config) == @meaning(config) }
   claim every body in result.bodies { @bodies.has(body) }
-  claim result.bodies.size < 2 or result.bodies[0] != result.bodies[1]
+  claim are_distinct(result.bodies)
 
   var routes = Map<Text, Size>(), bodies = List<List<Part<T>>>(), moved = Map<Size, Size>()
   for option, branch in @fork.routes {
@@ -50,7 +50,7 @@ pub fn Choice.distinct(self) -> Choice<T> {
 
     invariant every each, _ in @fork.routes { _rest.has(each) or routes.has(each) }
     invariant every body in bodies { @bodies.has(body) }
-    invariant bodies.size < 2 or bodies[0] != bodies[1]
+    invariant are_distinct(bodies)
 
     if not moved.has(branch) {
       found = bodies.find(@bodies[branch])
@@ -67,7 +67,7 @@ pub fn Choice.distinct(self) -> Choice<T> {
 // Puts a distinct choice back together. If it has only one body, the choice is gone.
 pub fn Choice.parts(self) -> List<Part<T>> {
   claim @is_met_by(result)
-  claim if @has_lean_bodies() and (@bodies.size < 2 or @bodies[0] != @bodies[1]) { is_lean(result) }
+  claim if @has_lean_bodies() and are_distinct(@bodies) { is_lean(result) }
 
   if @bodies.size < 2 { return @bodies[0] }
   alternatives = List.filled_by(@bodies.size, at => Alternative {

@@ -35,15 +35,21 @@ pub spec fn chosen<T: Key + Copy + Owned>(alternatives: [Alternative<T>], option
   alternatives.find_where(each => each.options.has(option)) else (alternatives.size - 1)
 }
 
-// Each choice, at any depth, has two alternatives that differ.
+// Each choice, at any depth, has two or more alternatives, and no two of them have the same parts.
 pub spec fn is_lean<T: Key + Copy + Owned>(parts: [Part<T>]) -> Bool {
   every part in parts {
     match part {
       :node(_, children) => is_lean(children)
       :choice(_, alternatives) => alternatives.size >= 2
-        and alternatives[0].parts != alternatives[1].parts
+        and are_distinct(alternatives.map(each => each.parts))
         and every each in alternatives { is_lean(each.parts) }
     }
+  }
+}
+
+pub spec fn are_distinct<Item: Exact + Equal>(items: [Item]) -> Bool {
+  every j in 0..items.size {
+    every i in 0..j { items[i] != items[j] }
   }
 }
 

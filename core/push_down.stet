@@ -1,7 +1,7 @@
 // Moves a choice down to where its alternatives differ.
 import ./align
 import ./choice { Choice }
-import ./meaning { chosen, is_lean, meaning }
+import ./meaning { are_distinct, chosen, is_lean, meaning }
 import ./part { Alternative, Part }
 import ./space { Configuration }
 
@@ -58,7 +58,7 @@ fn below_choice<T: Key + Copy + Owned>(choice: Choice<T>) -> List<Part<T>>? {
   var columns = List<Alternative<T>>()
   for at, alternative in first {
     invariant list_the_same(columns, first[..at])
-    invariant columns.size < 2 or columns[0].parts != columns[1].parts
+    invariant are_distinct(columns.map(column => column.parts))
     invariant if choice.has_lean_bodies() {
       every column in columns { is_lean(column.parts) }
     }
