@@ -10,6 +10,7 @@ import ./core/fold { fold_tree }
 import ./core/meaning { folded, Shape, is_lean, part_meaning }
 import ./core/part
 import ./core/problem
+import ./core/reach { consistent_is_reachable, is_reachable }
 import ./core/refactor { Goal, refactor }
 import ./core/scope { Scope }
 import ./core/space { Configuration, Space }
@@ -124,7 +125,7 @@ pub fn Tree.edition(self, selection: [Pick]) -> Edition<T> fails Problem {
 pub fn Tree.select(self, selection: [Pick]) -> Tree<T> fails Problem {
   claim succeeds == @space.accepts(selection)
   claim if succeeds {
-    result.space == @space.narrowed(selection) and result.agrees_with(self) and result.is_lean()
+    result.space == @space.narrowed(selection) and result.agrees_with(self) and result.is_tidy()
   }
 
   @refactored(@space.narrowed(selection), :prune)
@@ -133,7 +134,7 @@ pub fn Tree.select(self, selection: [Pick]) -> Tree<T> fails Problem {
 // Removes the alternatives that no selection reaches, joins those that are equal, and replaces a
 // choice that has only one left with its parts. Each alternative of the result lists its options.
 pub fn Tree.prune(self) -> Tree<T> {
-  claim result.space == @space and result.agrees_with(self) and result.is_lean()
+  claim result.space == @space and result.agrees_with(self) and result.is_tidy()
 
   @refactored(@space, :prune)
 }
@@ -141,7 +142,7 @@ pub fn Tree.prune(self) -> Tree<T> {
 // Prunes the tree, and moves what a choice's alternatives have in common out of it, so that choices
 // are left around the parts that differ.
 pub fn Tree.push_down(self) -> Tree<T> {
-  claim result.space == @space and result.agrees_with(self) and result.is_lean()
+  claim result.space == @space and result.agrees_with(self) and result.is_tidy()
 
   @refactored(@space, :push_down)
 }
@@ -165,9 +166,11 @@ pub fn Tree.fold<T: Key + Copy + Owned, R: Key + Copy + Owned>(
 }
 
 fn Tree.refactored(self, open: Space, goal: Goal) -> Tree<T> {
-  claim result.space == open and result.agrees_with(self) and result.is_lean()
+  claim result.space == open and result.agrees_with(self) and result.is_tidy()
 
-  Tree { space: open, root: the_root(refactor([@root], Scope(open), goal)) }
+  root = the_root(refactor([@root], Scope(open), goal))
+  proof consistent_is_reachable([root], open, [])
+  Tree { space: open, root }
 }
 
 fn the_root<Root: Owned>(take roots: List<Root>) -> Root {
@@ -186,5 +189,5 @@ pub spec fn Tree.agrees_with(self, other: Tree<T>) -> Bool {
   }
 }
 
-// Each choice has two or more alternatives, which all differ.
-pub spec fn Tree.is_lean(self) -> Bool { is_lean([@root]) }
+// Each choice has two or more alternatives, which all differ, and some selection reaches each.
+pub spec fn Tree.is_tidy(self) -> Bool { is_lean([@root]) and is_reachable([@root], @space, []) }

@@ -2,6 +2,7 @@
 import ./fork { Fork }
 import ./meaning { Shape, are_distinct, is_lean, meaning, part_meaning }
 import ./part { Alternative, Part }
+import ./reach { is_consistent, is_led_to, lists }
 import ./scope { Scope }
 import ./space { Configuration }
 
@@ -13,6 +14,7 @@ pub type Choice<T: Key + Copy + Owned> {
   claim @fork.is_below(@bodies.size)
 
 pub fn Choice.of(dimension: Str, alternatives: [Alternative<T>], scope: Scope) -> Choice<T> {
+  claim every option, _ in result.fork.routes { scope.is_open(result.fork.dimension, option) }
   claim every config: Configuration {
     if scope.has(config) {
       result.meaning(config) == some(part_meaning(:choice(dimension, alternatives), config))
@@ -36,7 +38,10 @@ pub fn Choice.new(take fork: Fork, take bodies: List<List<Part<T>>>) -> Choice<T
 pub fn Choice.distinct(self) -> Choice<T> {
   claim every config: Configuration { result.meaning(config) == @meaning(config) }
   claim every body in result.bodies { @bodies.has(body) }
-  claim are_distinct(result.bodies)
+  claim are_distinct(result.bodies) and result.uses_every_body()
+  claim result.fork.dimension == @fork.dimension
+  claim every option: Text { result.fork.routes.has(option) == @fork.routes.has(option) }
+  claim if @is_consistent() { result.is_consistent() }
 
   var routes = Map<Text, Size>(), bodies = List<List<Part<T>>>(), moved = Map<Size, Size>()
   for option, branch in @fork.routes {
@@ -51,6 +56,10 @@ pub fn Choice.distinct(self) -> Choice<T> {
     invariant every each, _ in @fork.routes { _rest.has(each) or routes.has(each) }
     invariant every body in bodies { @bodies.has(body) }
     invariant are_distinct(bodies)
+    invariant every each, _ in routes { not _rest.has(each) }
+    invariant every at in 0..bodies.size {
+      any _, to in routes { to == at }
+    }
 
     if not moved.has(branch) {
       found = bodies.find(@bodies[branch])
@@ -68,6 +77,7 @@ pub fn Choice.distinct(self) -> Choice<T> {
 pub fn Choice.parts(self) -> List<Part<T>> {
   claim @is_met_by(result)
   claim if @has_lean_bodies() and are_distinct(@bodies) { is_lean(result) }
+  claim if @uses_every_body() { @is_tidily_met_by(result) }
 
   if @bodies.size < 2 { return @bodies[0] }
   alternatives = List.filled_by(@bodies.size, at => Alternative {
@@ -92,4 +102,36 @@ pub spec fn Choice.is_met_by(self, parts: [Part<T>]) -> Bool {
 
 pub spec fn Choice.has_lean_bodies(self) -> Bool {
   every body in @bodies { is_lean(body) }
+}
+
+pub spec fn Choice.uses_every_body(self) -> Bool {
+  every at in 0..@bodies.size {
+    any _, branch in @fork.routes { branch == at }
+  }
+}
+
+// These say of a Choice what reach.stet says of parts.
+
+pub spec fn Choice.lists(self, name: Text, option: Text) -> Bool {
+  (name == @fork.dimension and @fork.routes.has(option))
+    or any body in @bodies { lists(body, name, option) }
+}
+
+pub spec fn Choice.is_consistent(self) -> Bool {
+  every at, body in @bodies {
+    is_consistent(body) and every option: Text {
+      if lists(body, @fork.dimension, option) { @fork.routes.get(option) is some(to) and to == at }
+    }
+  }
+}
+
+// If the choice is consistent, so are these parts, and they list no option that it doesn't.
+pub spec fn Choice.is_tidily_met_by(self, parts: [Part<T>]) -> Bool {
+  if @is_consistent() {
+    is_consistent(parts) and every name: Text {
+      every option: Text {
+        if lists(parts, name, option) { @lists(name, option) }
+      }
+    }
+  }
 }

@@ -15,6 +15,7 @@ pub fn Fork.of<T: Key + Copy + Owned>(
   scope: Scope,
 ) -> Fork {
   claim result.dimension == dimension and result.is_below(alternatives.size)
+  claim every option, _ in result.routes { scope.is_open(dimension, option) }
   claim every config: Configuration {
     if scope.has(config) {
       config.options.get(dimension) is some(option)

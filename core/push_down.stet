@@ -1,13 +1,16 @@
 // Moves a choice down to where its alternatives differ.
+part push_down_proofs
+
 import ./align
 import ./choice { Choice }
 import ./meaning { are_distinct, chosen, is_lean, meaning }
 import ./part { Alternative, Part }
+import ./reach { is_consistent, is_led_to, lists }
 import ./space { Configuration }
 
 // The choices inside this one's bodies have been pushed down already.
 pub fn push_down<T: Key + Copy + Owned>(given: Choice<T>) -> List<Part<T>> {
-  claim given.is_met_by(result)
+  claim given.is_met_by(result) and given.is_tidily_met_by(result)
   claim if given.has_lean_bodies() { is_lean(result) }
 
   choice = given.distinct()
@@ -23,7 +26,7 @@ pub fn push_down<T: Key + Copy + Owned>(given: Choice<T>) -> List<Part<T>> {
 
 // D<n(a), n(b)> becomes n(D<a, b>).
 fn below_node<T: Key + Copy + Owned>(choice: Choice<T>) -> List<Part<T>>? {
-  claim if result is some(parts) { choice.is_met_by(parts) }
+  claim if result is some(parts) { choice.is_met_by(parts) and choice.is_tidily_met_by(parts) }
   claim if result is some(parts) and choice.has_lean_bodies() { is_lean(parts) }
 
   [[:node(label, _)], ..] = choice.bodies else return none
@@ -39,7 +42,8 @@ fn below_node<T: Key + Copy + Owned>(choice: Choice<T>) -> List<Part<T>>? {
 
 // D<E<a, b>, E<a, c>> becomes E<a, D<b, c>>, but only if that stores fewer nodes.
 fn below_choice<T: Key + Copy + Owned>(choice: Choice<T>) -> List<Part<T>>? {
-  claim if result is some(parts) { choice.is_met_by(parts) }
+  require choice.bodies.size >= 2
+  claim if result is some(parts) { choice.is_met_by(parts) and choice.is_tidily_met_by(parts) }
   claim if result is some(parts) and choice.has_lean_bodies() { is_lean(parts) }
 
   [[:choice(dimension, first)], ..] = choice.bodies else return none
@@ -63,6 +67,7 @@ fn below_choice<T: Key + Copy + Owned>(choice: Choice<T>) -> List<Part<T>>? {
       every column in columns { is_lean(column.parts) }
     }
 
+    invariant every column in columns { is_tidy_column(choice, dimension, column) }
     invariant every config: Configuration {
       if choice.fork.branch(config) is some(i) {
         every j in 0..at {
@@ -71,7 +76,13 @@ fn below_choice<T: Key + Copy + Owned>(choice: Choice<T>) -> List<Part<T>>? {
       }
     }
 
-    parts = push_down(Choice(copy choice.fork, rows.map(row => row[at].parts)))
+    inner = Choice(copy choice.fork, rows.map(row => row[at].parts))
+    parts = push_down(inner)
+
+    proof column_is_tidy(choice, dimension, rows, at, inner, Alternative {
+      options: alternative.options,
+      parts,
+    })
 
     // Equal alternatives would undo the pruning.
     if columns.any(column => column.parts == parts) { return none }
@@ -82,6 +93,7 @@ fn below_choice<T: Key + Copy + Owned>(choice: Choice<T>) -> List<Part<T>>? {
     every option: Text { chosen(row, option) == chosen(columns, option) }
   }
 
+  proof swapped_is_tidy(choice, dimension, first, columns)
   swapped = Part.choice(dimension, columns)
   if swapped.node_count() >= choice.bodies.sum(body => body[0].node_count()) { return none }
   [swapped]
@@ -93,7 +105,7 @@ fn list_the_same<T: Key + Copy + Owned>(a: [Alternative<T>], b: [Alternative<T>]
 
 // D<a x b, c x d> becomes D<a, c> D<x, x> D<b, d>.
 fn in_pieces<T: Key + Copy + Owned>(choice: Choice<T>) -> List<Part<T>>? {
-  claim if result is some(parts) { choice.is_met_by(parts) }
+  claim if result is some(parts) { choice.is_met_by(parts) and choice.is_tidily_met_by(parts) }
   claim if result is some(parts) and choice.has_lean_bodies() { is_lean(parts) }
 
   cuts = align.cuts(choice.bodies)
@@ -102,6 +114,7 @@ fn in_pieces<T: Key + Copy + Owned>(choice: Choice<T>) -> List<Part<T>>? {
   var done = List<Part<T>>(), from = List.filled(choice.bodies.size, Size(0))
   ends = cuts + [choice.bodies.map(body => Size(body.size))]
   for at, to in ends {
+    invariant choice.is_tidily_met_by(done)
     invariant at == 0 or from == ends[at - 1]
     invariant from.size >= choice.bodies.size
       and every i, body in choice.bodies { from[i] <= body.size }
@@ -132,7 +145,7 @@ fn between<Item: Copy + Owned>(lists: [List<Item>], from: [Size], to: [Size]) ->
 
 // D<n(a), n(b), c> becomes D<D<n(a), n(b)>, c>, so that the first two can share n.
 fn in_families<T: Key + Copy + Owned>(choice: Choice<T>) -> List<Part<T>>? {
-  claim if result is some(parts) { choice.is_met_by(parts) }
+  claim if result is some(parts) { choice.is_met_by(parts) and choice.is_tidily_met_by(parts) }
   claim if result is some(parts) and choice.has_lean_bodies() { is_lean(parts) }
 
   families = try align.families(choice.bodies)
@@ -140,6 +153,17 @@ fn in_families<T: Key + Copy + Owned>(choice: Choice<T>) -> List<Part<T>>? {
   var bodies = List<List<Part<T>>>()
   for family in 0..(try families.max()) + 1 {
     invariant bodies.size == family
+    invariant every at, body in bodies {
+      choice.is_tidily_met_by(body)
+        and if choice.is_consistent() {
+          every option: Text {
+            if lists(body, outer.dimension, option) {
+              outer.routes.get(option) is some(to) and to == at
+            }
+          }
+        }
+    }
+
     invariant if choice.has_lean_bodies() {
       every body in bodies { is_lean(body) }
     }
@@ -159,6 +183,12 @@ fn in_families<T: Key + Copy + Owned>(choice: Choice<T>) -> List<Part<T>>? {
 // The choice between the bodies of one family.
 fn members<T: Key + Copy + Owned>(choice: Choice<T>, families: [Size], family: Int) -> Choice<T> {
   claim every body in result.bodies { choice.bodies.has(body) }
+  claim result.fork.dimension == choice.fork.dimension
+  claim if choice.is_consistent() { result.is_consistent() }
+  claim every option, _ in result.fork.routes {
+    choice.fork.routes.get(option) is some(at) and at < families.size and families[at] == family
+  }
+
   claim every config: Configuration {
     if choice.fork.branch(config) is some(at) and at < families.size and families[at] == family {
       result.meaning(config) == choice.meaning(config)
@@ -168,9 +198,16 @@ fn members<T: Key + Copy + Owned>(choice: Choice<T>, families: [Size], family: I
   var bodies = List<List<Part<T>>>(), targets = List<Size?>()
   for at, body in choice.bodies {
     invariant targets.size == at
+    invariant every to in 0..bodies.size {
+      any target in targets { target is some(own) and own == to }
+    }
+
     invariant every i in 0..at {
       if targets[i] is some(to) {
-        to < bodies.size and bodies[to] == choice.bodies[i]
+        to < bodies.size
+          and bodies[to] == choice.bodies[i]
+          and i < families.size
+          and families[i] == family
       } else {
         i < families.size and families[i] != family
       }

@@ -3,6 +3,7 @@ import ./choice { Choice }
 import ./meaning { is_lean, meaning }
 import ./part { Part }
 import ./push_down { push_down }
+import ./reach { is_consistent, lists }
 import ./scope { Scope }
 import ./space { Configuration }
 
@@ -14,13 +15,14 @@ pub fn refactor<T: Key + Copy + Owned>(
   scope: Scope,
   goal: Goal,
 ) -> List<Part<T>> {
-  claim is_lean(result)
+  claim is_lean(result) and is_consistent(result) and lists_only_open(result, scope)
   claim every config: Configuration {
     if scope.has(config) { meaning(result, config) == meaning(parts, config) }
   }
 
   var done = List<Part<T>>()
   for at, part in parts {
+    invariant is_lean(done) and is_consistent(done) and lists_only_open(done, scope)
     invariant every config: Configuration {
       if scope.has(config) { meaning(done, config) == meaning(parts[..at], config) }
     }
@@ -49,7 +51,11 @@ fn refactor_bodies<T: Key + Copy + Owned>(
   scope: Scope,
   goal: Goal,
 ) -> Choice<T> {
-  claim result.has_lean_bodies()
+  claim result.has_lean_bodies() and result.is_consistent() and identical(result.fork, choice.fork)
+  claim if every option, _ in choice.fork.routes { scope.is_open(choice.fork.dimension, option) } {
+    every body in result.bodies { lists_only_open(body, scope) }
+  }
+
   claim every config: Configuration {
     if scope.has(config) { result.meaning(config) == choice.meaning(config) }
   }
@@ -58,6 +64,20 @@ fn refactor_bodies<T: Key + Copy + Owned>(
   var bodies = List<List<Part<T>>>()
   for at, body in choice.bodies {
     invariant bodies.size == at
+    invariant every i, done in bodies {
+      is_consistent(done) and every name: Text {
+        every option: Text {
+          if lists(done, name, option) {
+            if name == fork.dimension {
+              fork.routes.get(option) is some(to) and to == i
+            } else {
+              scope.is_open(name, option)
+            }
+          }
+        }
+      }
+    }
+
     invariant every config: Configuration {
       if scope.has(config) and fork.branch(config) is some(taken) and taken < at {
         meaning(bodies[taken], config) == meaning(choice.bodies[taken], config)
@@ -68,4 +88,12 @@ fn refactor_bodies<T: Key + Copy + Owned>(
   }
 
   Choice(fork, bodies)
+}
+
+pub spec fn lists_only_open<T: Key + Copy + Owned>(parts: [Part<T>], scope: Scope) -> Bool {
+  every name: Text {
+    every option: Text {
+      if lists(parts, name, option) { scope.is_open(name, option) }
+    }
+  }
 }

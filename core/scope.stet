@@ -6,6 +6,9 @@ pub type Scope { pub readonly space: read Space, enclosing: List<Dimension> }
 
 pub fn Scope.new(space: read Space) -> Scope {
   claim every config: Configuration { result.has(config) == space.has(config) }
+  claim every name: Text {
+    every option: Text { result.is_open(name, option) == space.is_open(name, option) }
+  }
 
   Scope { space, enclosing: [] }
 }
@@ -13,6 +16,13 @@ pub fn Scope.new(space: read Space) -> Scope {
 // The scope inside an alternative that these options lead to.
 pub fn Scope.within(self, name: Str, options: [Text]) -> Scope {
   claim result.space == @space
+  claim every other: Text {
+    every option: Text {
+      result.is_open(other, option)
+        == if other == name { options.has(option) } else { @is_open(other, option) }
+    }
+  }
+
   claim every config: Configuration {
     result.has(config)
       == (@has(config) and config.options.get(name) is some(option) and options.has(option))
@@ -26,6 +36,7 @@ pub fn Scope.is_empty(self) -> Bool { @enclosing.any(each => each.options.is_emp
 
 // The options of a dimension that can reach this place, in their declared order.
 pub fn Scope.options(self, name: Str) -> [Text] {
+  claim every option in result { @is_open(name, option) }
   claim every config: Configuration {
     if @has(config) {
       config.options.get(name) is some(option) and result.has(option)
@@ -39,4 +50,11 @@ pub fn Scope.options(self, name: Str) -> [Text] {
 
 pub spec fn Scope.has(self, config: Configuration) -> Bool {
   @space.has(config) and every dimension in @enclosing { config.is_in(dimension) }
+}
+
+// The nearest enclosing alternative of this dimension has the option, or else the space does.
+pub spec fn Scope.is_open(self, name: Text, option: Text) -> Bool {
+  nearest =
+    @enclosing.last_where(each => each.name == name) else return @space.is_open(name, option)
+  nearest.options.has(option)
 }

@@ -176,6 +176,10 @@ pub spec fn Space.has(self, config: Configuration) -> Bool {
   every dimension in @dimensions { config.is_in(dimension) }
 }
 
+pub spec fn Space.is_open(self, name: Text, option: Text) -> Bool {
+  any each in @dimensions { each.name == name and each.options.has(option) }
+}
+
 pub spec fn Configuration.is_in(self, dimension: Dimension) -> Bool {
   @options.get(dimension.name) is some(option) and dimension.options.has(option)
 }

@@ -1,0 +1,94 @@
+// Why moving a choice below another leaves no alternative out of reach.
+part of push_down
+
+// The column could be an alternative of a choice of this dimension that replaces the given one.
+spec fn is_tidy_column<T: Key + Copy + Owned>(
+  choice: Choice<T>,
+  dimension: Text,
+  column: Alternative<T>,
+) -> Bool {
+  opaque
+  not column.is_otherwise
+    and choice.is_tidily_met_by(column.parts)
+    and if choice.is_consistent() {
+      every option: Text {
+        if lists(column.parts, dimension, option) { column.options.has(option) }
+      }
+    }
+}
+
+proof fn column_is_tidy<T: Key + Copy + Owned>(
+  choice: Choice<T>,
+  dimension: Text,
+  rows: [List<Alternative<T>>],
+  at: Int,
+  inner: Choice<T>,
+  column: Alternative<T>,
+) {
+  require rows.size == choice.bodies.size, rows.size == inner.bodies.size, rows.size >= 2
+  require every i, row in rows {
+    choice.bodies[i] == [Part.choice(dimension, row)]
+      and 0 <= at < row.size
+      and row[at].options == column.options
+      and inner.bodies[i] == row[at].parts
+  }
+
+  require identical(inner.fork, choice.fork),
+    inner.is_tidily_met_by(column.parts),
+    not column.is_otherwise
+  claim is_tidy_column(choice, dimension, column)
+
+  if choice.is_consistent() {
+    // Two bodies can't both list an option of the choice's own dimension.
+    prove is_consistent(choice.bodies[0]) and column.options.size > 0
+    prove lists(choice.bodies[0], dimension, column.options[0])
+    prove lists(choice.bodies[1], dimension, column.options[0])
+    prove dimension != choice.fork.dimension
+
+    prove every i, body in inner.bodies {
+      is_consistent(body) and every name: Text {
+        every option: Text {
+          if lists(body, name, option) {
+            lists(choice.bodies[i], name, option)
+              and (name != dimension or column.options.has(option))
+          }
+        }
+      }
+    } by {
+      prove is_consistent(choice.bodies[i])
+    }
+
+    prove inner.is_consistent()
+    prove every name: Text {
+      every option: Text {
+        if inner.lists(name, option) { choice.lists(name, option) }
+      }
+    }
+  }
+}
+
+proof fn swapped_is_tidy<T: Key + Copy + Owned>(
+  choice: Choice<T>,
+  dimension: Text,
+  first: List<Alternative<T>>,
+  columns: List<Alternative<T>>,
+) {
+  require choice.bodies.size > 0, choice.bodies[0] == [Part.choice(dimension, first)]
+  require list_the_same(columns, first),
+    every column in columns { is_tidy_column(choice, dimension, column) }
+  claim choice.is_tidily_met_by([Part.choice(dimension, columns)])
+
+  if choice.is_consistent() {
+    prove is_consistent(choice.bodies[0])
+    prove every option: Text { chosen(first, option) == chosen(columns, option) }
+    prove every at, column in columns {
+      is_led_to(first, at) and is_led_to(columns, at) and column.options.size > 0
+    }
+
+    prove every at, column in columns {
+      every option in column.options { lists(choice.bodies[0], dimension, option) }
+    }
+
+    prove is_consistent([Part.choice(dimension, columns)])
+  }
+}
