@@ -14,6 +14,7 @@ import ./core/reach { consistent_is_reachable, is_reachable }
 import ./core/refactor { Goal, refactor }
 import ./core/scope { Scope }
 import ./core/space { Configuration, Space }
+import ./core/validity { is_covered, is_exhaustive, is_one_root, is_well_written }
 
 // Something that editions differ by, such as a region, with the names of its options.
 pub type Dimension = space.Dimension
@@ -95,6 +96,18 @@ pub Tree is Equal
 pub fn Tree.new(take dimensions: List<Dimension>, take root: Part<T>) -> Tree<T> fails Problem {
   claim if succeeds {
     result.dimensions() == old dimensions and result.root == old root
+  }
+
+  claim if succeeds {
+    is_well_written(result.root, result.space) and is_one_root(result.root) and result.is_complete()
+  }
+
+  claim if Space(old dimensions) returns declared {
+    if is_well_written(old root, declared)
+        and is_one_root(old root)
+        and is_exhaustive(old root, declared) {
+      succeeds
+    }
   }
 
   declared = Space(dimensions)
@@ -186,6 +199,13 @@ pub spec fn Tree.agrees_with(self, other: Tree<T>) -> Bool {
     if @space.has(config) {
       part_meaning(@root, config) == part_meaning(other.root, config)
     }
+  }
+}
+
+// No edition falls back on an alternative that wasn't written for it.
+pub spec fn Tree.is_complete(self) -> Bool {
+  every config: Configuration {
+    if @space.has(config) { is_covered(@root, config) }
   }
 }
 

@@ -58,3 +58,11 @@ pub spec fn Scope.is_open(self, name: Text, option: Text) -> Bool {
     @enclosing.last_where(each => each.name == name) else return @space.is_open(name, option)
   nearest.options.has(option)
 }
+
+pub spec fn Scope.is_inside_space(self) -> Bool {
+  every name: Text {
+    every option: Text {
+      if @is_open(name, option) { @space.is_open(name, option) }
+    }
+  }
+}

@@ -1,5 +1,6 @@
 // The dimensions that a tree varies in, and how a selection narrows them.
 import ./diagram { Point }
+import ./meaning { are_distinct }
 import ./problem { Problem }
 
 pub data Dimension { name: Text, options: List<Text> }
@@ -26,7 +27,12 @@ pub type Space { declared: List<Dimension>, pub readonly dimensions: List<Dimens
 pub Space is Equal
 
 pub fn Space.new(take dimensions: List<Dimension>) -> Space fails Problem {
-  claim if succeeds { result.dimensions == old dimensions }
+  claim succeeds
+    == (are_distinct((old dimensions).map(each => each.name))
+      and every each in old dimensions { each.options.size > 0 and are_distinct(each.options) })
+  claim if succeeds {
+    result.dimensions == old dimensions and result.declared == old dimensions
+  }
 
   if first_repeat(dimensions.map(dimension => dimension.name)) is some(name) {
     fail :repeated_dimension(name)
@@ -41,9 +47,7 @@ pub fn Space.new(take dimensions: List<Dimension>) -> Space fails Problem {
 }
 
 pub fn first_repeat(names: [Text]) -> Text? {
-  claim (result is none) == every j in 0..names.size {
-    every i in 0..j { names[i] != names[j] }
-  }
+  claim (result is none) == are_distinct(names)
 
   var seen = Set<Text>()
   for at, name in names {
