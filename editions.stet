@@ -138,7 +138,10 @@ pub fn Tree.edition(self, selection: [Pick]) -> Edition<T> fails Problem {
 pub fn Tree.select(self, selection: [Pick]) -> Tree<T> fails Problem {
   claim succeeds == @space.accepts(selection)
   claim if succeeds {
-    result.space == @space.narrowed(selection) and result.agrees_with(self) and result.is_tidy()
+    result.space == @space.narrowed(selection)
+      and result.agrees_with(self)
+      and result.is_complete()
+      and result.is_tidy()
   }
 
   @refactored(@space.narrowed(selection), :prune)
@@ -147,7 +150,10 @@ pub fn Tree.select(self, selection: [Pick]) -> Tree<T> fails Problem {
 // Removes the alternatives that no selection reaches, joins those that are equal, and replaces a
 // choice that has only one left with its parts. Each alternative of the result lists its options.
 pub fn Tree.prune(self) -> Tree<T> {
-  claim result.space == @space and result.agrees_with(self) and result.is_tidy()
+  claim result.space == @space
+    and result.agrees_with(self)
+    and result.is_complete()
+    and result.is_tidy()
 
   @refactored(@space, :prune)
 }
@@ -155,7 +161,10 @@ pub fn Tree.prune(self) -> Tree<T> {
 // Prunes the tree, and moves what a choice's alternatives have in common out of it, so that choices
 // are left around the parts that differ.
 pub fn Tree.push_down(self) -> Tree<T> {
-  claim result.space == @space and result.agrees_with(self) and result.is_tidy()
+  claim result.space == @space
+    and result.agrees_with(self)
+    and result.is_complete()
+    and result.is_tidy()
 
   @refactored(@space, :push_down)
 }
@@ -179,7 +188,10 @@ pub fn Tree.fold<T: Key + Copy + Owned, R: Key + Copy + Owned>(
 }
 
 fn Tree.refactored(self, open: Space, goal: Goal) -> Tree<T> {
-  claim result.space == open and result.agrees_with(self) and result.is_tidy()
+  claim result.space == open
+    and result.agrees_with(self)
+    and result.is_complete()
+    and result.is_tidy()
 
   root = the_root(refactor([@root], Scope(open), goal))
   proof consistent_is_reachable([root], open, [])

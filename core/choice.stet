@@ -5,6 +5,7 @@ import ./part { Alternative, Part }
 import ./reach { is_consistent, is_led_to, lists }
 import ./scope { Scope }
 import ./space { Configuration }
+import ./validity { are_covered }
 
 // `bodies` has the parts for each of the fork's branches.
 pub type Choice<T: Key + Copy + Owned> {
@@ -42,6 +43,9 @@ pub fn Choice.distinct(self) -> Choice<T> {
   claim result.fork.dimension == @fork.dimension
   claim every option: Text { result.fork.routes.has(option) == @fork.routes.has(option) }
   claim if @is_consistent() { result.is_consistent() }
+  claim every config: Configuration {
+    if @is_covered(config) { result.is_covered(config) }
+  }
 
   var routes = Map<Text, Size>(), bodies = List<List<Part<T>>>(), moved = Map<Size, Size>()
   for option, branch in @fork.routes {
@@ -78,6 +82,7 @@ pub fn Choice.parts(self) -> List<Part<T>> {
   claim @is_met_by(result)
   claim if @has_lean_bodies() and are_distinct(@bodies) { is_lean(result) }
   claim if @uses_every_body() { @is_tidily_met_by(result) }
+  claim @is_fully_met_by(result)
 
   if @bodies.size < 2 { return @bodies[0] }
   alternatives = List.filled_by(@bodies.size, at => Alternative {
@@ -133,5 +138,16 @@ pub spec fn Choice.is_tidily_met_by(self, parts: [Part<T>]) -> Bool {
         if lists(parts, name, option) { @lists(name, option) }
       }
     }
+  }
+}
+
+pub spec fn Choice.is_covered(self, config: Configuration) -> Bool {
+  @fork.branch(config) is some(at) and at < @bodies.size and are_covered(@bodies[at], config)
+}
+
+// If the choice is consistent, these parts forget no option that it covers.
+pub spec fn Choice.is_fully_met_by(self, parts: [Part<T>]) -> Bool {
+  every config: Configuration {
+    if @is_consistent() and @is_covered(config) { are_covered(parts, config) }
   }
 }

@@ -7,10 +7,11 @@ import ./meaning { are_distinct, chosen, is_lean, meaning }
 import ./part { Alternative, Part }
 import ./reach { is_consistent, is_led_to, lists }
 import ./space { Configuration }
+import ./validity { are_covered, is_covered }
 
 // The choices inside this one's bodies have been pushed down already.
 pub fn push_down<T: Key + Copy + Owned>(given: Choice<T>) -> List<Part<T>> {
-  claim given.is_met_by(result) and given.is_tidily_met_by(result)
+  claim given.is_met_by(result) and given.is_tidily_met_by(result) and given.is_fully_met_by(result)
   claim if given.has_lean_bodies() { is_lean(result) }
 
   choice = given.distinct()
@@ -26,7 +27,10 @@ pub fn push_down<T: Key + Copy + Owned>(given: Choice<T>) -> List<Part<T>> {
 
 // D<n(a), n(b)> becomes n(D<a, b>).
 fn below_node<T: Key + Copy + Owned>(choice: Choice<T>) -> List<Part<T>>? {
-  claim if result is some(parts) { choice.is_met_by(parts) and choice.is_tidily_met_by(parts) }
+  claim if result is some(parts) {
+    choice.is_met_by(parts) and choice.is_tidily_met_by(parts) and choice.is_fully_met_by(parts)
+  }
+
   claim if result is some(parts) and choice.has_lean_bodies() { is_lean(parts) }
 
   [[:node(label, _)], ..] = choice.bodies else return none
@@ -43,7 +47,10 @@ fn below_node<T: Key + Copy + Owned>(choice: Choice<T>) -> List<Part<T>>? {
 // D<E<a, b>, E<a, c>> becomes E<a, D<b, c>>, but only if that stores fewer nodes.
 fn below_choice<T: Key + Copy + Owned>(choice: Choice<T>) -> List<Part<T>>? {
   require choice.bodies.size >= 2
-  claim if result is some(parts) { choice.is_met_by(parts) and choice.is_tidily_met_by(parts) }
+  claim if result is some(parts) {
+    choice.is_met_by(parts) and choice.is_tidily_met_by(parts) and choice.is_fully_met_by(parts)
+  }
+
   claim if result is some(parts) and choice.has_lean_bodies() { is_lean(parts) }
 
   [[:choice(dimension, first)], ..] = choice.bodies else return none
@@ -68,6 +75,7 @@ fn below_choice<T: Key + Copy + Owned>(choice: Choice<T>) -> List<Part<T>>? {
     }
 
     invariant every column in columns { is_tidy_column(choice, dimension, column) }
+    invariant every j, column in columns { is_full_column(choice, rows, j, column.parts) }
     invariant every config: Configuration {
       if choice.fork.branch(config) is some(i) {
         every j in 0..at {
@@ -93,6 +101,7 @@ fn below_choice<T: Key + Copy + Owned>(choice: Choice<T>) -> List<Part<T>>? {
     every option: Text { chosen(row, option) == chosen(columns, option) }
   }
 
+  proof swapped_is_full(choice, dimension, rows, columns)
   proof swapped_is_tidy(choice, dimension, first, columns)
   swapped = Part.choice(dimension, columns)
   if swapped.node_count() >= choice.bodies.sum(body => body[0].node_count()) { return none }
@@ -105,7 +114,10 @@ fn list_the_same<T: Key + Copy + Owned>(a: [Alternative<T>], b: [Alternative<T>]
 
 // D<a x b, c x d> becomes D<a, c> D<x, x> D<b, d>.
 fn in_pieces<T: Key + Copy + Owned>(choice: Choice<T>) -> List<Part<T>>? {
-  claim if result is some(parts) { choice.is_met_by(parts) and choice.is_tidily_met_by(parts) }
+  claim if result is some(parts) {
+    choice.is_met_by(parts) and choice.is_tidily_met_by(parts) and choice.is_fully_met_by(parts)
+  }
+
   claim if result is some(parts) and choice.has_lean_bodies() { is_lean(parts) }
 
   cuts = align.cuts(choice.bodies)
@@ -114,7 +126,7 @@ fn in_pieces<T: Key + Copy + Owned>(choice: Choice<T>) -> List<Part<T>>? {
   var done = List<Part<T>>(), from = List.filled(choice.bodies.size, Size(0))
   ends = cuts + [choice.bodies.map(body => Size(body.size))]
   for at, to in ends {
-    invariant choice.is_tidily_met_by(done)
+    invariant choice.is_tidily_met_by(done) and choice.is_fully_met_by(done)
     invariant at == 0 or from == ends[at - 1]
     invariant from.size >= choice.bodies.size
       and every i, body in choice.bodies { from[i] <= body.size }
@@ -145,7 +157,10 @@ fn between<Item: Copy + Owned>(lists: [List<Item>], from: [Size], to: [Size]) ->
 
 // D<n(a), n(b), c> becomes D<D<n(a), n(b)>, c>, so that the first two can share n.
 fn in_families<T: Key + Copy + Owned>(choice: Choice<T>) -> List<Part<T>>? {
-  claim if result is some(parts) { choice.is_met_by(parts) and choice.is_tidily_met_by(parts) }
+  claim if result is some(parts) {
+    choice.is_met_by(parts) and choice.is_tidily_met_by(parts) and choice.is_fully_met_by(parts)
+  }
+
   claim if result is some(parts) and choice.has_lean_bodies() { is_lean(parts) }
 
   families = try align.families(choice.bodies)
@@ -174,6 +189,15 @@ fn in_families<T: Key + Copy + Owned>(choice: Choice<T>) -> List<Part<T>>? {
       }
     }
 
+    invariant every config: Configuration {
+      if choice.is_consistent()
+          and choice.is_covered(config)
+          and outer.branch(config) is some(at)
+          and at < family {
+        are_covered(bodies[at], config)
+      }
+    }
+
     bodies.push(push_down(members(choice, families, family)))
   }
 
@@ -192,6 +216,7 @@ fn members<T: Key + Copy + Owned>(choice: Choice<T>, families: [Size], family: I
   claim every config: Configuration {
     if choice.fork.branch(config) is some(at) and at < families.size and families[at] == family {
       result.meaning(config) == choice.meaning(config)
+        and result.is_covered(config) == choice.is_covered(config)
     }
   }
 

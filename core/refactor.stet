@@ -6,6 +6,7 @@ import ./push_down { push_down }
 import ./reach { is_consistent, lists }
 import ./scope { Scope }
 import ./space { Configuration }
+import ./validity { are_covered }
 
 // Pushing down prunes too.
 pub type Goal = prune | push_down
@@ -17,14 +18,18 @@ pub fn refactor<T: Key + Copy + Owned>(
 ) -> List<Part<T>> {
   claim is_lean(result) and is_consistent(result) and lists_only_open(result, scope)
   claim every config: Configuration {
-    if scope.has(config) { meaning(result, config) == meaning(parts, config) }
+    if scope.has(config) {
+      meaning(result, config) == meaning(parts, config) and are_covered(result, config)
+    }
   }
 
   var done = List<Part<T>>()
   for at, part in parts {
     invariant is_lean(done) and is_consistent(done) and lists_only_open(done, scope)
     invariant every config: Configuration {
-      if scope.has(config) { meaning(done, config) == meaning(parts[..at], config) }
+      if scope.has(config) {
+        meaning(done, config) == meaning(parts[..at], config) and are_covered(done, config)
+      }
     }
 
     match part {
@@ -60,6 +65,10 @@ fn refactor_bodies<T: Key + Copy + Owned>(
     if scope.has(config) { result.meaning(config) == choice.meaning(config) }
   }
 
+  claim every config: Configuration {
+    if scope.has(config) and choice.fork.branch(config) is not none { result.is_covered(config) }
+  }
+
   fork = choice.fork
   var bodies = List<List<Part<T>>>()
   for at, body in choice.bodies {
@@ -81,6 +90,7 @@ fn refactor_bodies<T: Key + Copy + Owned>(
     invariant every config: Configuration {
       if scope.has(config) and fork.branch(config) is some(taken) and taken < at {
         meaning(bodies[taken], config) == meaning(choice.bodies[taken], config)
+          and are_covered(bodies[taken], config)
       }
     }
 

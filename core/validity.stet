@@ -39,6 +39,10 @@ pub spec fn is_covered<T: Key + Copy + Owned>(part: Part<T>, config: Configurati
   }
 }
 
+pub spec fn are_covered<T: Key + Copy + Owned>(parts: [Part<T>], config: Configuration) -> Bool {
+  every part in parts { is_covered(part, config) }
+}
+
 // The alternative lists the option, or it's an `otherwise` and no alternative does.
 pub spec fn is_written_for<T: Key + Copy + Owned>(
   alternatives: [Alternative<T>],
