@@ -1,6 +1,8 @@
 // The package's laws, each as a function that makes the calls that it's about. This file is only
 // here for its proofs, and users can't import it.
+import ./core/answers { matches }
 import ./core/edition { shape_decides }
+import ./core/meaning { are_distinct }
 import ./core/space { narrowing_commutes, narrowing_keeps_decision }
 import ./editions { Pick, Tree }
 
@@ -71,4 +73,29 @@ pub fn folding_commutes_with_selecting(
 
   selected_first = tree.select(some_picks).fold(empty, step).at(rest) catch _ { return true }
   tree.fold(empty, step).select(some_picks).at(rest) == selected_first
+}
+
+// Each edition is allowed by exactly one selection in the group of its own answer, and by none in
+// any other group.
+pub fn groups_sort_the_editions(
+  tree: Tree<Text>,
+  empty: Int,
+  step: pure fn(Int, Text, Int) -> Int,
+  full: [Pick],
+) -> ProofOnly<Bool> {
+  claim if succeeds { result }
+
+  answer = tree.edition(full).fold(empty, step)
+  config = tree.space.decide(full)
+  answers = tree.fold(empty, step)
+  groups = answers.groups()
+  few = answers.selections(answer, 1)
+  proof_only(
+    (any group in groups { group.answer == answer })
+      and are_distinct(groups.map(group => group.answer))
+      and (every group in groups {
+        matches(group.selections, config) == Int(group.answer == answer)
+      })
+      and few.size == 1
+  )
 }

@@ -1,5 +1,6 @@
 // What a fold returns.
 import ./diagram { Diagram, Remainders }
+import ./meaning { are_distinct }
 import ./problem { Problem }
 import ./space { Configuration, Dimension, Pick, Selection, Space }
 
@@ -49,18 +50,40 @@ pub fn Answers.select(self, selection: [Pick]) -> Answers<R> fails Problem {
 }
 
 // Each answer that some edition has, once, in the order of their groups.
-pub fn Answers.distinct(self) -> List<R> { @diagram.answers() }
+pub fn Answers.distinct(self) -> List<R> {
+  claim are_distinct(result)
+  claim every config: Configuration {
+    if answer_for(self, config) is some(answer) { result.has(answer) }
+  }
+
+  @diagram.answers()
+}
 
 // Each distinct answer, with all the selections that lead to it. Every edition is allowed by
 // exactly one of those selections. If many dimensions all affect the answer, that can be too many
 // to list, so use `distinct` and `selections` then.
 pub fn Answers.groups(self) -> List<Group<R>> {
+  claim result.map(group => group.answer) == @distinct()
+  claim are_distinct(result.map(group => group.answer))
+  claim every config: Configuration {
+    if answer_for(self, config) is some(answer) {
+      any group in result { group.answer == answer }
+    }
+  }
+
+  claim every group in result { is_group(self, group.answer, group.selections, true) }
+
   var conditions = @diagram.conditions(), groups = List<Group<R>>()
-  for answer in take @distinct() {
-    var path = List<Pick>(), selections = List<Selection>()
+  spec first = conditions
+  answers = @distinct()
+  for at, answer in answers {
+    invariant conditions.remainders.is_sound() and conditions.remainders.extends(first.remainders)
+    invariant identical(conditions.roots, first.roots)
+    invariant groups.map(group => group.answer) == answers[..at]
+    invariant every group in groups { is_group(self, group.answer, group.selections, true) }
+
     root = conditions.roots[answer]
-    list_paths(edit conditions.remainders, root, @space, none, edit path, edit selections)
-    groups.push(Group { answer, selections })
+    groups.push(Group { answer, selections: paths(edit conditions.remainders, root, @space, none) })
   }
 
   groups
@@ -69,22 +92,65 @@ pub fn Answers.groups(self) -> List<Group<R>> {
 // The first `limit` selections in an answer's group, or all of them if there are fewer. The rest
 // aren't worked out.
 pub fn Answers.selections(self, answer: R, limit: Size) -> List<Selection> {
+  claim result.size <= limit and is_group(self, answer, result, result.size < limit)
+
   condition = @diagram.map(each => each == answer)
-  var remainders = condition.remainders(), path = List<Pick>(), found = List<Selection>()
-  list_paths(edit remainders, condition.root, @space, limit, edit path, edit found)
+  var remainders = condition.remainders()
+  paths(edit remainders, condition.root, @space, limit)
+}
+
+// A selection for each path from a node to true, asking about dimensions in their declared order.
+fn paths(
+  edit remainders: Remainders<Bool>,
+  root: Size,
+  space: Space,
+  limit: Size?,
+) -> List<Selection> {
+  claim remainders.extends(old remainders) and are_open(result, space)
+  claim if limit is some(most) { result.size <= most }
+  claim if (old remainders).is_sound() { remainders.is_sound() }
+  claim every config: Configuration {
+    if (old remainders).is_sound()
+        and space.has(config)
+        and (old remainders).at(root, space.point(config)) is some(is_met) {
+      has_listed(result, config, Int(is_met), limit)
+    }
+  }
+
+  var path = List<Pick>(), found = List<Selection>()
+  list_paths(edit remainders, root, space, 0, limit, edit path, edit found)
   found
 }
 
-// Adds a selection for each path from a node to true, asking about dimensions in their declared
-// order. Every question in a reduced diagram has such a path, so little time goes to dead ends.
+// Adds the selections that begin with `path`, which has settled the levels before `from`. Every
+// question in a reduced diagram has a path to true, so little time goes to dead ends.
 fn list_paths(
   edit remainders: Remainders<Bool>,
   id: Size,
   space: Space,
+  from: Size,
   limit: Size?,
   edit path: List<Pick>,
   edit found: List<Selection>,
 ) {
+  spec was_right = (old remainders).is_sound() and is_before(old path, space, from)
+
+  claim path == old path and remainders.extends(old remainders)
+  claim if limit is some(most) and (old found).size <= most {
+    (old found).size <= found.size <= most
+  }
+
+  claim if limit == (old found).size { found == old found }
+  claim if (old remainders).is_sound() { remainders.is_sound() }
+  claim if is_open(old path, space) and are_open(old found, space) { are_open(found, space) }
+  claim every config: Configuration {
+    if was_right
+        and space.has(config)
+        and share(old remainders, id, space, old path, config) is some(due) {
+      has_listed(found, config, matches(old found, config) + due, limit)
+    }
+  }
+
   if limit == found.size { return }
   if remainders.nodes()[id] is :answer(is_met) {
     if is_met { found.push(path) }
@@ -92,22 +158,185 @@ fn list_paths(
   }
 
   level = remainders.lowest_level(id) else panic("a question has a level")
-  Dimension { name, options } = space.dimensions[level]
+  if level < from {
+    panic("a remainder doesn't ask about a level that's settled")
+  }
+
+  dimension = space.dimensions[level]
+  next = remainders.outcomes(id, level, dimension.options.size)
+  picks_for = picks_by_outcome(dimension, next, remainders)
+
+  spec settled = remainders
+  size = path.size
+  for target, picks in picks_for {
+    invariant path == old path and remainders.extends(settled)
+    invariant if limit is some(most) and (old found).size <= most {
+      (old found).size <= found.size <= most
+    }
+
+    invariant if (old remainders).is_sound() { remainders.is_sound() }
+    invariant if is_open(old path, space) and are_open(old found, space) { are_open(found, space) }
+    invariant every config: Configuration {
+      if was_right
+          and space.has(config)
+          and share(old remainders, id, space, old path, config) is some(due)
+          and next.get(space.point(config).positions[level]) is some(own) {
+        has_listed(
+          found,
+          config,
+          matches(old found, config) + if _rest.has(own) { 0 } else { due },
+          limit,
+        )
+      }
+    }
+
+    prove every config: Configuration {
+      if was_right and space.has(config) {
+        next.get(space.point(config).positions[level]) is some(own)
+          and config.fits(path + picks) == (config.fits(path) and own == target)
+      }
+    } by {
+      picks_narrow_a_path(space, level, next, target, path, picks, config)
+    }
+
+    path.extend(picks)
+    prove if was_right { is_before(path, space, level + 1) }
+    prove every config: Configuration {
+      if was_right
+          and space.has(config)
+          and share(old remainders, id, space, old path, config) is some(due)
+          and next.get(space.point(config).positions[level]) is some(own) {
+        share(remainders, target, space, path, config) == some(if own == target { due } else { 0 })
+      }
+    }
+
+    // allow(may-not-terminate): each call is at least one level further down.
+    list_paths(edit remainders, target, space, level + 1, limit, edit path, edit found)
+    path.truncate(size)
+  }
+}
+
+// The picks that lead to each outcome of a question, apart from false.
+fn picks_by_outcome(
+  dimension: Dimension,
+  next: [Size],
+  remainders: Remainders<Bool>,
+) -> Map<Size, List<Pick>> {
+  require next.size == dimension.options.size
+  claim every target, picks in result { are_picks_for(picks, target, dimension, next) }
+  claim every target in next {
+    result.has(target) or remainders.nodes().get(target) is some(:answer(false))
+  }
+
   var picks_for = Map<Size, List<Pick>>()
-  for at, option in options {
-    target = remainders.given(id, level, at)
+  for at, target in next {
+    invariant every each, picks in picks_for {
+      are_picks_for(picks, each, dimension, next[..at])
+        and remainders.nodes().get(each) is not some(:answer(false))
+    }
+
+    invariant every each in next[..at] {
+      picks_for.has(each) or remainders.nodes().get(each) is some(:answer(false))
+    }
+
     if remainders.nodes()[target] is not :answer(false) {
-      picks_for.get_or_insert(target, []).push((name, option))
+      picks_for.get_or_insert(target, []).push((dimension.name, dimension.options[at]))
     }
   }
 
-  size = path.size
-  for target, picks in picks_for {
-    path.extend(picks)
+  picks_for
+}
 
-    // allow(may-not-terminate): each call is at least one level further down.
-    list_paths(edit remainders, target, space, limit, edit path, edit found)
-    path.truncate(size)
+// The claims are written in these terms.
+
+// No edition with another answer is allowed by any of these selections, and one with this answer
+// is allowed by just one of them, or by at most one if they aren't the whole group.
+pub spec fn is_group<R: Key + Copy + Owned>(
+  answers: Answers<R>,
+  answer: R,
+  selections: [Selection],
+  is_whole: Bool,
+) -> Bool {
+  are_open(selections, answers.space) and every config: Configuration {
+    if answers.space.has(config) and answer_for(answers, config) is some(own) {
+      due = Int(own == answer)
+      if is_whole { matches(selections, config) == due } else { matches(selections, config) <= due }
+    }
+  }
+}
+
+// How many of the selections allow a configuration.
+pub spec fn matches(selections: [Selection], config: Configuration) -> Int {
+  selections.count(selection => config.fits(selection))
+}
+
+// How many of the selections that begin with `path` should allow a configuration.
+spec fn share(
+  remainders: Remainders<Bool>,
+  id: Size,
+  space: Space,
+  path: [Pick],
+  config: Configuration,
+) -> Int? {
+  if config.fits(path) { Int(try remainders.at(id, space.point(config))) } else { 0 }
+}
+
+spec fn has_listed(found: [Selection], config: Configuration, due: Int, limit: Size?) -> Bool {
+  matches(found, config) <= due and (limit == found.size or matches(found, config) == due)
+}
+
+spec fn are_open(selections: [Selection], space: Space) -> Bool {
+  every selection in selections { is_open(selection, space) }
+}
+
+spec fn is_open(picks: [Pick], space: Space) -> Bool {
+  every pick in picks { space.is_open(pick.0, pick.1) }
+}
+
+// The picks name no dimension from this level on.
+spec fn is_before(picks: [Pick], space: Space, level: Int) -> Bool {
+  every pick in picks {
+    every at, each in space.dimensions { at < level or each.name != pick.0 }
+  }
+}
+
+// These are the picks for just the options that lead to the target, and there's at least one.
+spec fn are_picks_for(picks: [Pick], target: Size, dimension: Dimension, next: [Size]) -> Bool {
+  picks.size > 0
+    and next.size <= dimension.options.size
+    and (every at, each in next {
+      each != target or picks.has((dimension.name, dimension.options[at]))
+    })
+    and every pick in picks {
+      pick.0 == dimension.name
+        and any at, each in next { each == target and dimension.options[at] == pick.1 }
+    }
+}
+
+proof fn picks_narrow_a_path(
+  space: Space,
+  level: Size,
+  next: [Size],
+  target: Size,
+  path: [Pick],
+  picks: [Pick],
+  config: Configuration,
+) {
+  require level < space.dimensions.size, next.size == space.dimensions[level].options.size
+  require space.has(config),
+    is_before(path, space, level),
+    are_picks_for(picks, target, space.dimensions[level], next)
+  claim next.get(space.point(config).positions[level]) is some(own)
+    and config.fits(path + picks) == (config.fits(path) and own == target)
+
+  dimension = space.dimensions[level]
+  prove config.is_in(dimension)
+  if config.options.get(dimension.name) is some(option) {
+    at = space.point(config).positions[level]
+    prove 0 <= at < next.size and dimension.options[at] == option
+    prove picks.has((dimension.name, option)) == (next[at] == target)
+    prove every pick in path { pick.0 != dimension.name }
+    prove config.fits(path + picks) == (config.fits(path) and picks.has((dimension.name, option)))
   }
 }
 

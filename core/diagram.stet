@@ -7,6 +7,7 @@
 
 part remainders
 
+import ./meaning { are_distinct }
 import ./plan { Plan, TooBroad }
 
 // `next` has a node's position for each option. Those nodes come before this one.
@@ -17,6 +18,7 @@ pub type Diagram<R: Key + Copy + Owned> {
   pub readonly root: Size,
 }
   claim every id, node in @nodes { links_below(node, id) }
+  claim are_distinct(@nodes)
 
 pub Diagram is Equal
 
@@ -109,13 +111,33 @@ pub fn Diagram.narrowed(self, kept: [List<Size>]) -> Diagram<R> {
 // The answers, in the order of the first combinations that lead to them. Combinations are ordered
 // by their option at level 0, then at level 1 and so on, whatever order the diagram asks in.
 pub fn Diagram.answers(self) -> List<R> {
-  firsts = @first_combinations()
-  var ids = range_of(@nodes.size).filter(id => @nodes[id] is :answer(_))
-  ids.sort_by(id => firsts[id][..])
-  ids.filter_map(id => if @nodes[id] is :answer(answer) { some(copy answer) } else { none })
-}
+  claim are_distinct(result)
+  claim every point: Point {
+    if @at(point) is some(answer) { result.has(answer) }
+  }
 
-fn range_of(size: Size) -> List<Size> { List.filled_by(size, id => Size(id)) }
+  prove every point: Point {
+    if @at(point) is some(answer) {
+      destination(@nodes, @root, point) is some(end) and @nodes[end] == :answer(answer)
+    }
+  }
+
+  firsts = @first_combinations()
+  var found = List<(List<(Int, Size)>, R)>()
+  for id, node in @nodes {
+    invariant are_distinct(found.map(each => each.1))
+    invariant every answer: R {
+      found.map(each => each.1).has(answer) == @nodes[..id].has(:answer(answer))
+    }
+
+    if node is :answer(answer) { found.push((firsts[id], answer)) }
+  }
+
+  spec unsorted = found
+  found.sort_by(each => each.0[..])
+  prove is_permutation(found.map(each => each.1), unsorted.map(each => each.1))
+  found.map(each => each.1)
+}
 
 // The first combination that leads to each answer's node. It's written as a (-level, option) pair
 // for each option that isn't 0, in rising order of levels, since `<` then compares two correctly.
@@ -142,6 +164,15 @@ pub data Conditions<R: Key + Copy + Owned> { remainders: Remainders<Bool>, roots
 
 // This makes one pass for all the answers, since there may be nearly as many of them as nodes.
 pub fn Diagram.conditions(self) -> Conditions<R> {
+  claim result.remainders.is_sound()
+  claim every point: Point {
+    if @at(point) is some(own) {
+      every answer, root in result.roots {
+        result.remainders.at(root, point) == some(answer == own)
+      }
+    }
+  }
+
   var builder = Builder<Bool> {}
   no = builder.add(:answer(false))
   yes = builder.add(:answer(true))
@@ -149,25 +180,62 @@ pub fn Diagram.conditions(self) -> Conditions<R> {
   // Each node gets a condition for every answer below it, by the position of that answer's node.
   var below = List<Map<Size, Size>>()
   for id, node in @nodes {
+    invariant below.size == id and has_truths(builder.nodes, no, yes)
+    invariant every at, each in below { are_conditions(@nodes, at, each, builder.nodes) }
+
     var own = Map<Size, Size>()
     match node {
       :answer(_) => own[id] = yes
-      :ask(level, next) => for answer in Set.of(next.flat_map(target => below[target].keys())) {
-        own[answer] =
-          builder.add_question(level, next.map(target => below[target].get(answer) else no))
-      }
+      :ask(level, next) => own = conditions_at(level, next, below, no, edit builder)
     }
 
+    prove are_conditions(@nodes, id, own, builder.nodes)
     below.push(own)
   }
 
   var roots = Map<R, Size>()
   for id, root in below[@root] {
+    invariant every answer, each in roots {
+      any at, same in below[@root] {
+        same == each and at < @nodes.size and @nodes[at] == :answer(answer)
+      }
+    }
+
     :answer(answer) = @nodes[id] else panic("only an answer's node is a key")
     roots[answer] = root
   }
 
   Conditions { remainders: Remainders { builder }, roots }
+}
+
+// The conditions of a question, from those of the nodes that it leads to.
+fn conditions_at(
+  level: Size,
+  next: [Size],
+  below: [Map<Size, Size>],
+  no: Size,
+  edit builder: Builder<Bool>,
+) -> Map<Size, Size> {
+  claim extends(builder.nodes, (old builder).nodes)
+  claim every target in next {
+    target < below.size and every answer, _ in below[target] { result.has(answer) }
+  }
+
+  claim every answer, id in result {
+    asks_about(answer, level, next, below, no, (old builder).nodes, builder.nodes, id)
+  }
+
+  var own = Map<Size, Size>()
+  for answer in Set.of(next.flat_map(target => below[target].keys())) {
+    invariant extends(builder.nodes, (old builder).nodes)
+    invariant every each, id in own {
+      asks_about(each, level, next, below, no, (old builder).nodes, builder.nodes, id)
+    }
+
+    own[answer] = builder.add_question(level, next.map(target => below[target].get(answer) else no))
+  }
+
+  own
 }
 
 // Joins the answers that two diagrams give for the same options. It calls `join` once for each pair
@@ -277,7 +345,9 @@ fn follow<R: Key + Copy + Owned>(nodes: [Node<R>], id: Size, level: Size, option
 // The nodes of a diagram that's being built, with an index that finds one that's there already.
 type Builder<R: Key + Copy + Owned> { nodes: List<Node<R>> = [], ids: Map<Node<R>, Size> = Map() }
   claim every node, id in @ids { id < @nodes.size and @nodes[id] == node }
-  claim every id, node in @nodes { links_below(node, id) }
+  claim every id, node in @nodes {
+    links_below(node, id) and @ids.get(node) is some(own) and own == id
+  }
 
 fn Builder.add(edit self, node: Node<R>) -> Size {
   require links_below(node, @nodes.size)
@@ -385,6 +455,67 @@ spec fn is_moved<R: Key + Copy + Owned>(
       if narrow.stands_for(wide, kept) and value(before, from, wide) is some(answer) {
         value(after, to, narrow) == some(answer)
       }
+    }
+  }
+}
+
+spec fn has_truths(nodes: [Node<Bool>], no: Size, yes: Size) -> Bool {
+  no < nodes.size
+    and yes < nodes.size
+    and nodes[no] == :answer(false)
+    and nodes[yes] == :answer(true)
+}
+
+// For each answer's node that `id` can lead to, `own` has a test of whether it does.
+spec fn are_conditions<R: Key + Copy + Owned>(
+  nodes: [Node<R>],
+  id: Size,
+  own: Map<Size, Size>,
+  tests: [Node<Bool>],
+) -> Bool {
+  (every _, test in own { test < tests.size }) and every point: Point {
+    if destination(nodes, id, point) is some(end) {
+      own.has(end)
+        and every answer, test in own { value(tests, test, point) == some(answer == end) }
+    }
+  }
+}
+
+// The node `id` asks about a level, and goes on to each outcome's test for one answer.
+spec fn asks_about(
+  answer: Size,
+  level: Size,
+  next: [Size],
+  below: [Map<Size, Size>],
+  no: Size,
+  before: [Node<Bool>],
+  after: [Node<Bool>],
+  id: Size,
+) -> Bool {
+  id < after.size and every point: Point {
+    if point.positions.get(level) is some(at)
+        and next.get(at) is some(target)
+        and target < below.size {
+      test = below[target].get(answer) else no
+      if test < before.size { value(after, id, point) == value(before, test, point) }
+    }
+  }
+}
+
+// The answer's node that a node leads to.
+spec fn destination<R: Key + Copy + Owned>(nodes: [Node<R>], id: Size, point: Point) -> Size? {
+  claim (result is none) == (value(nodes, id, point) is none)
+  claim if result is some(end) {
+    end < nodes.size and nodes[end] is :answer(answer) and value(nodes, id, point) == some(answer)
+  }
+
+  decreases id
+
+  match try nodes.get(id) {
+    :answer(_) => some(id)
+    :ask(level, next) => {
+      below = try next.get(try point.positions.get(level))
+      if below < id { destination(nodes, below, point) } else { none }
     }
   }
 }

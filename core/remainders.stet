@@ -10,6 +10,8 @@ pub type Remainders<R: Key + Copy + Owned> {
 }
 
 pub fn Diagram.remainders(self) -> Remainders<R> {
+  claim result.is_sound() and every point: Point { result.at(@root, point) == @at(point) }
+
   var ids = Map<Node<R>, Size>()
   for id, node in @nodes { ids[node] = id }
   Remainders { builder: Builder { nodes: @nodes, ids } }
@@ -35,6 +37,11 @@ pub fn Remainders.lowest_level(edit self, id: Size) -> Size? {
 
 // The node for what's left of another, once a level has this option.
 pub fn Remainders.given(edit self, id: Size, level: Size, option: Size) -> Size {
+  claim @extends(old self)
+  claim if (old self).is_sound() {
+    @is_sound() and is_given(@builder.nodes, id, level, option, result)
+  }
+
   if @builder.nodes[id] is :ask(own, next) and own == level { return next[option] }
   if @lowest_level(id) is not some(lowest) or lowest > level { return id }
   if @known.get((id, level, option)) is some(rest) { return rest }
@@ -42,11 +49,46 @@ pub fn Remainders.given(edit self, id: Size, level: Size, option: Size) -> Size 
   :ask(own, next) = copy @builder.nodes[id] else return id
   var rests = List<Size>()
 
-  // allow(may-not-terminate): each call gets an earlier node.
-  for target in next { rests.push(@given(target, level, option)) }
+  for target in next {
+    invariant @extends(old self)
+    invariant if (old self).is_sound() {
+      @is_sound()
+        and every at, rest in rests { is_given(@builder.nodes, next[at], level, option, rest) }
+    }
+
+    // allow(may-not-terminate): each call gets an earlier node.
+    rests.push(@given(target, level, option))
+  }
+
   rest = @builder.add_question(own, rests)
   @known[(id, level, option)] = rest
   rest
+}
+
+// What's left of a node for each option of a level.
+pub fn Remainders.outcomes(edit self, id: Size, level: Size, count: Size) -> List<Size> {
+  claim result.size == count and @extends(old self)
+  claim if (old self).is_sound() { @is_sound() }
+  claim every point: Point {
+    if (old self).is_sound()
+        and (old self).at(id, point) is some(answer)
+        and point.positions.get(level) is some(option)
+        and 0 <= option < count {
+      @at(result[option], point) == some(answer)
+    }
+  }
+
+  var next = List<Size>()
+  for option in 0..count {
+    invariant next.size == option and @extends(old self)
+    invariant if (old self).is_sound() {
+      @is_sound() and every at, rest in next { is_given(@builder.nodes, id, level, at, rest) }
+    }
+
+    next.push(@given(id, level, option))
+  }
+
+  next
 }
 
 // Whether two diagrams give the same answers, even if they ask in different orders.
@@ -68,4 +110,32 @@ pub fn Diagram.agrees_with(self, other: Diagram<R>) -> Bool {
   }
 
   true
+}
+
+// The claims are written in these terms.
+
+pub spec fn Remainders.at(self, id: Size, point: Point) -> R? { value(@builder.nodes, id, point) }
+
+pub spec fn Remainders.extends(self, earlier: Remainders<R>) -> Bool {
+  extends(@builder.nodes, earlier.builder.nodes)
+}
+
+// What `given` has remembered is right.
+pub spec fn Remainders.is_sound(self) -> Bool {
+  every key, rest in @known { is_given(@builder.nodes, key.0, key.1, key.2, rest) }
+}
+
+// The node `rest` gives the answers of `id`, wherever this level has this option.
+spec fn is_given<R: Key + Copy + Owned>(
+  nodes: [Node<R>],
+  id: Size,
+  level: Size,
+  option: Int,
+  rest: Size,
+) -> Bool {
+  id < nodes.size and rest < nodes.size and every point: Point {
+    if point.positions.get(level) == option and value(nodes, id, point) is some(answer) {
+      value(nodes, rest, point) == some(answer)
+    }
+  }
 }

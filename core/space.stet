@@ -23,6 +23,7 @@ pub type Space { declared: List<Dimension>, pub readonly dimensions: List<Dimens
   claim every j in 0..@dimensions.size {
     every i in 0..j { @dimensions[i].name != @dimensions[j].name }
   }
+  claim every each in @dimensions { are_distinct(each.options) }
 
 pub Space is Equal
 
