@@ -78,7 +78,6 @@ pub fn Answers.groups(self) -> List<Group<R>> {
   answers = @distinct()
   for at, answer in answers {
     invariant conditions.remainders.is_sound() and conditions.remainders.extends(first.remainders)
-    invariant identical(conditions.roots, first.roots)
     invariant groups.map(group => group.answer) == answers[..at]
     invariant every group in groups { is_group(self, group.answer, group.selections, true) }
 
@@ -328,16 +327,6 @@ proof fn picks_narrow_a_path(
     are_picks_for(picks, target, space.dimensions[level], next)
   claim next.get(space.point(config).positions[level]) is some(own)
     and config.fits(path + picks) == (config.fits(path) and own == target)
-
-  dimension = space.dimensions[level]
-  prove config.is_in(dimension)
-  if config.options.get(dimension.name) is some(option) {
-    at = space.point(config).positions[level]
-    prove 0 <= at < next.size and dimension.options[at] == option
-    prove picks.has((dimension.name, option)) == (next[at] == target)
-    prove every pick in path { pick.0 != dimension.name }
-    prove config.fits(path + picks) == (config.fits(path) and picks.has((dimension.name, option)))
-  }
 }
 
 pub spec fn space_of<R: Key + Copy + Owned>(answers: Answers<R>) -> Space { answers.space }

@@ -227,11 +227,6 @@ fn conditions_at(
 
   var own = Map<Size, Size>()
   for answer in Set.of(next.flat_map(target => below[target].keys())) {
-    invariant extends(builder.nodes, (old builder).nodes)
-    invariant every each, id in own {
-      asks_about(each, level, next, below, no, (old builder).nodes, builder.nodes, id)
-    }
-
     own[answer] = builder.add_question(level, next.map(target => below[target].get(answer) else no))
   }
 

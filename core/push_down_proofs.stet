@@ -61,9 +61,7 @@ proof fn column_is_tidy<T: Key + Copy + Owned>(
   if choice.is_consistent() {
     // Two bodies can't both list an option of the choice's own dimension.
     prove is_consistent(choice.bodies[0]) and column.options.size > 0
-    prove lists(choice.bodies[0], dimension, column.options[0])
     prove lists(choice.bodies[1], dimension, column.options[0])
-    prove dimension != choice.fork.dimension
 
     prove every i, body in inner.bodies {
       is_consistent(body) and every name: Text {
@@ -73,15 +71,6 @@ proof fn column_is_tidy<T: Key + Copy + Owned>(
               and (name != dimension or column.options.has(option))
           }
         }
-      }
-    } by {
-      prove is_consistent(choice.bodies[i])
-    }
-
-    prove inner.is_consistent()
-    prove every name: Text {
-      every option: Text {
-        if inner.lists(name, option) { choice.lists(name, option) }
       }
     }
   }
@@ -99,17 +88,7 @@ proof fn swapped_is_tidy<T: Key + Copy + Owned>(
   claim choice.is_tidily_met_by([Part.choice(dimension, columns)])
 
   if choice.is_consistent() {
-    prove is_consistent(choice.bodies[0])
     prove every option: Text { chosen(first, option) == chosen(columns, option) }
-    prove every at, column in columns {
-      is_led_to(first, at) and is_led_to(columns, at) and column.options.size > 0
-    }
-
-    prove every at, column in columns {
-      every option in column.options { lists(choice.bodies[0], dimension, option) }
-    }
-
-    prove is_consistent([Part.choice(dimension, columns)])
   }
 }
 

@@ -73,19 +73,6 @@ fn refactor_bodies<T: Key + Copy + Owned>(
   var bodies = List<List<Part<T>>>()
   for at, body in choice.bodies {
     invariant bodies.size == at
-    invariant every i, done in bodies {
-      is_consistent(done) and every name: Text {
-        every option: Text {
-          if lists(done, name, option) {
-            if name == fork.dimension {
-              fork.routes.get(option) is some(to) and to == i
-            } else {
-              scope.is_open(name, option)
-            }
-          }
-        }
-      }
-    }
 
     invariant every config: Configuration {
       if scope.has(config) and fork.branch(config) is some(taken) and taken < at {

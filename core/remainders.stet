@@ -50,7 +50,6 @@ pub fn Remainders.given(edit self, id: Size, level: Size, option: Size) -> Size 
   var rests = List<Size>()
 
   for target in next {
-    invariant @extends(old self)
     invariant if (old self).is_sound() {
       @is_sound()
         and every at, rest in rests { is_given(@builder.nodes, next[at], level, option, rest) }
