@@ -13,6 +13,17 @@ pub fn random_tree(seed: u64) -> Tree<Text> {
   Tree(dimensions, random_part(edit rng, dimensions, depth, true))
 }
 
+// A tree of 60 dimensions, which has too many editions for the model to go through.
+pub fn random_wide_tree(seed: u64) -> Tree<Text> {
+  var rng = random.new(seed)
+  dimensions =
+    List.filled_by(60, at => Dimension { name: "d{at}", options: random_names(edit rng) })
+  Tree(
+    dimensions,
+    node("root", List.filled_by(8, _ => random_part(edit rng, dimensions, 3, false))),
+  )
+}
+
 // Up to six dimensions of up to six options, in any order. They all draw on the same names, so an
 // option of one is often an option of another, in a different position.
 fn random_dimensions(edit rng: Rng) -> List<Dimension> {

@@ -5,7 +5,7 @@ import ../core/answers { answers_of }
 import ../core/fold { fold_by_plan }
 import ../core/plan { Plan, TooBroad }
 import ../core/space { Space }
-import ./model { full_selections, random_selection, random_tree }
+import ./model { full_selections, model_edition, random_selection, random_tree, random_wide_tree }
 import ./samples { write_node }
 
 // Many editions share each of its three answers.
@@ -56,6 +56,28 @@ test "answers in any order are equal just if each edition's are" (seed: u64, oth
   )
   expect (one == other)
     == full_selections(tree.dimensions()).all(full => one.at(full) == other.at(full))
+}
+
+test "random trees with 60 dimensions agree with the model on sample editions" {
+  seed = u64(each(0..20))
+  tree = random_wide_tree(seed)
+  (pushed, answers) = (tree.push_down(), tree.fold("a", checksum))
+  expect pushed.fold("a", checksum) == answers
+
+  var rng = random.new(seed)
+  for _ in 0..20 {
+    full: Selection =
+      tree.dimensions().map(each => (each.name, each.options[rng.below(each.options.size)]))
+    expected = model_edition(tree, full)
+    expect pushed.select(full[..30]).edition(full[30..]) == expected
+    expect answers.at(full) == expected.fold("a", checksum)
+  }
+
+  for answer in answers.distinct() {
+    for selection in answers.selections(answer, 3) {
+      expect tree.select(selection).fold("a", checksum).distinct() == [answer]
+    }
+  }
 }
 
 fn switches(prefix: Str, count: Size) -> List<Dimension> {
