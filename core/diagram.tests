@@ -37,3 +37,23 @@ test "answers that no options lead to together are never joined" {
   )
   expect quotient.answer([0]) == -6 and quotient.answer([1]) == 6
 }
+
+// The diagram of three levels whose eight answers are the bits of a number.
+fn truth_table(bits: Int, plan: Plan) -> Diagram<Int> {
+  var row = Diagram.constant(0)
+  for level in 0..3 {
+    row = combine(row, Diagram.by_option(level, [0, 1]), plan, (a, b) => a * 2 + b)
+  }
+
+  row.map(at => (bits >> at) & 1)
+}
+
+test "diagrams in different orders agree just if they give the same answers" {
+  reordered = List.filled_by(256, bits => truth_table(bits, Plan { ranks: [2, 0, 1] }))
+  for bits in 0..256 {
+    declared = truth_table(bits, Plan {})
+    for other_bits, other in reordered {
+      expect declared.agrees_with(other) == (bits == other_bits)
+    }
+  }
+}

@@ -58,6 +58,11 @@ test "answers in any order are equal just if each edition's are" (seed: u64, oth
     == full_selections(tree.dimensions()).all(full => one.at(full) == other.at(full))
 }
 
+test "answers aren't equal if they're for different editions" {
+  answers = Tree(switches("s", 1), node("manual")).fold("a", checksum)
+  expect answers.select([("s0", "y")]) != answers.select([("s0", "n")])
+}
+
 test "random trees with 60 dimensions agree with the model on sample editions" {
   seed = u64(each(0..20))
   tree = random_wide_tree(seed)
@@ -143,6 +148,25 @@ test "pairs of dimensions fold quickly, though they're declared far apart" {
   // What's left after this is small enough to fold in the declared order.
   most: Selection = switches("a", count - 3).map(each => (each.name, "n"))
   expect_alike(answers.select(most), tree.select(most).fold("", find_warning))
+}
+
+test "so do nested pairs that are repeated in other orders" {
+  var rng = random.new(1), chapters = List<Part<Text>>()
+  for _ in 0..4 {
+    var pairs = List.filled_by(100, at => if_on("a{at}", if_on("b{at}", node("warn"))))
+    rng.shuffle(edit pairs)
+    chapters.push(node("chapter", pairs))
+  }
+
+  // Each b also stands alone in an index, among others that it has nothing to do with.
+  for _ in 0..4 {
+    var entries = List.filled_by(100, at => if_on("b{at}", node("entry")))
+    rng.shuffle(edit entries)
+    chapters.push(node("index", entries))
+  }
+
+  tree = Tree(switches("a", 100) + switches("b", 100), node("manual", chapters))
+  expect tree.fold("", find_warning).distinct() == ["", "warn"]
 }
 
 test "a fold that no order suits gets more room until it's done" {
