@@ -1,6 +1,7 @@
 # Notes
 
 ## Open questions
+- **How far does "without expanding every combination" go for a fold?** No method can keep rule 7 for every fold, since nested choices can spell out any Boolean formula. Here a fold tries the declared order of dimensions and up to three that follow the tree, and is slow if none suits it. It has no limit at which it gives up.
 - **May an alternative be empty, or hold several nodes?** SPEC.md doesn't say. Here it may, and its nodes join the parent's children. Otherwise a chapter with n optional sections would need 2^n copies. At the root each alternative holds exactly one, so an edition is always one tree.
 - **Is a choice between equal alternatives removed as the tree is built?** Here a new tree stays as it was written. Selecting, pruning and pushing down each remove such choices.
 
@@ -16,7 +17,9 @@
 ## Other rules
 - Selections intersect. A later one is refused only if it's misspelled, or would leave a dimension with no option.
 - A full selection has to name even a dimension that no choice uses, unless that has only one option left.
-- A nested choice only has to cover the options that can reach it, but its names are checked even if nothing does.
+- A nested choice only has to cover the options that can reach it. If nothing does, it may even have no alternatives, but its names are still checked.
 - Alternatives are equal if they have the same parts, as written or once refactored. Two that reach the same editions through different choices may both stay, and neighboring choices aren't merged.
 - A refactored choice has no `otherwise`. It lists its options and alternatives in the dimension's declared order.
 - Groups come in the order of their first editions, going by the declared order of dimensions and options.
+- A group's selections split the editions by dimensions in their declared order, and list their picks in that order.
+- Two `Answers` are equal if they have the same dimensions, both as declared and as still open, and the same answer for each edition. They can't be a Map's key.

@@ -73,17 +73,25 @@ Selecting and refactoring depend on the size of the tree, and not on the number 
 
 A fold keeps its answers in a decision diagram, so editions that agree so far share their work. Counting the nodes of 2^100 editions of a 52,000-node manual takes about 4 s. But a fold that gives every edition a different answer has to store them all. And if dozens of dimensions each affect an answer, its group is too long to list, so use `distinct` and `selections` in place of `groups`.
 
+The diagram's size also depends on the order in which it asks about dimensions. A fold starts with the declared order. If that blows up, it tries up to three others that keep nested and neighboring choices together, so 200 nested pairs fold in about 50 ms even if each pair is declared far apart. The order never shows in the results.
+
+A fold can still take exponential time if the dimensions that decide its answer are too tangled for all of those orders. With half of all the pairs among 24 switches nested, one takes about 1 s, and among 30 about 20 s. In that case `select` some dimensions first. If you know an order that puts dimensions near those that they interact with, declare them in it.
+
 ## What's proved
-- An edition has the alternatives that its selection names, so choices of the same name switch together.
+- `Tree` refuses a misspelled name or a repeated option anywhere in a tree, an `otherwise` that isn't last, and a root that isn't one part. It also refuses a tree in which some edition reaches a choice that has no alternative for it. It accepts a tree without those mistakes if its dimensions are valid and each choice covers its whole dimension.
+- An edition has the alternatives that its selection names, so choices of the same name switch together. Each one lists the selected option, or is an `otherwise` where none does. That holds for a new tree and for a refactored one.
 - `prune` and `push_down` never change or lose the edition for any full selection, and `select` doesn't change those that it keeps.
 - Two selections lead to the same edition in either order.
 - A fold's answer for a selection is that edition's own. Folding and then selecting gives the answer that selecting and then folding does.
-- After `select`, `prune` or `push_down`, every choice has two alternatives that differ.
+- In `groups`, each edition is allowed by exactly one selection, which is in the group of its own answer. `distinct` has every edition's answer, once. `selections` allows only editions with the given answer, none of them twice, and all of them if it stops short of its limit.
+- After `select`, `prune` or `push_down`, every choice has two or more alternatives, and no two of them have the same parts. None is out of reach: each lists an option, and lists only those that are still open and that the alternatives around it allow.
 
-proved.stet has the laws, and core/meaning.stet defines what a tree means. The proofs are checked for Text labels, and for Int answers with any step that doesn't panic. They cover the calls that return.
+proved.stet and the claims in editions.stet and core/answers.stet have the laws. core/meaning.stet defines what a tree means, core/validity.stet what a mistake is, and core/reach.stet what's in reach. The proofs are checked for Text labels, and for Int answers with any step that doesn't panic. They cover the calls that return, and say nothing about time or memory.
 
-These are only tested, by examples and mostly also against a model that expands every combination:
-- `groups`, `distinct` and `selections` list the right editions and answers.
-- No unreachable alternative is left, and `push_down` moves out what the alternatives share.
-- A tree with a mistake is refused, and a correct tree and a full selection are accepted.
-- The calls end without a panic, and cope with large trees.
+These are only tested, by examples and mostly also against a model that expands every combination of random trees and dimensions:
+- Every answer in `distinct` and `groups` belongs to some edition, and they come in the order of their first editions. `selections` gives the start of the group, and a selection leaves out dimensions that have no bearing.
+- `==` on `Answers` says whether they have the same editions with the same answers.
+- `push_down` moves out what the alternatives share.
+- A nested choice that covers only the options that reach it is accepted, and so is a full selection. A refusal names the right mistake.
+- The calls end without a panic, and cope with large trees and many dimensions. A few facts about the package's own data are checked on every call, such as that an edition has one root, and it would panic if one were false.
+- A program that imports the package passes its own proofs, even if its fold step can panic (test/importer.sh).

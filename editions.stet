@@ -203,7 +203,8 @@ fn the_root<Root: Owned>(take roots: List<Root>) -> Root {
   roots.remove(0)
 }
 
-// The claims above are written in these terms, and those of core/meaning.stet.
+// The claims above are written in these terms, and those of meaning.stet, reach.stet and
+// validity.stet in core/.
 
 // Each edition of this tree is the one that the other has for the same configuration.
 pub spec fn Tree.agrees_with(self, other: Tree<T>) -> Bool {

@@ -11,6 +11,7 @@ pub fn Plan.asks_first(self, level: Size, other: Size) -> Bool {
   if @ranks is some(ranks) { ranks[level] < ranks[other] } else { level < other }
 }
 
+// Gives up if the nodes so far are too many for the answers so far.
 pub fn Plan.check_size(self, nodes: Size, answers: Size) fails TooBroad {
   if @breadth is some(breadth) and nodes / breadth > answers { fail TooBroad {} }
 }
