@@ -1,12 +1,12 @@
 // A fold may ask about dimensions in any order, and a caller mustn't be able to tell which.
-import editions { Answers, Dimension, Part, Selection, Tree, describe, node, only }
+import editions { Answers, Part, Selection, Tree, describe, node, only }
 import random
 import ../core/answers { answers_of }
 import ../core/fold { fold_by_plan }
 import ../core/plan { Plan, TooBroad }
 import ../core/space { Space }
 import ./model { full_selections, model_edition, random_selection, random_tree, random_wide_tree }
-import ./samples { write_node }
+import ./samples { switches, write_node }
 
 // Many editions share each of its three answers.
 fn checksum(before: Text, label: Text, inside: Text) -> Text {
@@ -83,10 +83,6 @@ test "random trees with 60 dimensions agree with the model on sample editions" {
       expect tree.select(selection).fold("a", checksum).distinct() == [answer]
     }
   }
-}
-
-fn switches(prefix: Str, count: Size) -> List<Dimension> {
-  List.filled_by(count, at => Dimension { name: "{prefix}{at}", options: ["n", "y"] })
 }
 
 fn if_on(dimension: Str, part: Part<Text>) -> Part<Text> { only(dimension, ["y"], [part]) }

@@ -9,6 +9,10 @@ pub fn market() -> List<Dimension> {
   ]
 }
 
+pub fn switches(prefix: Str, count: Size) -> List<Dimension> {
+  List.filled_by(count, at => Dimension { name: "{prefix}{at}", options: ["n", "y"] })
+}
+
 pub fn tree_of(root: Part<Text>) -> Tree<Text> { Tree(market(), root) }
 
 // A node without children for each word.
