@@ -1,5 +1,6 @@
 // A group that a few selections can describe mustn't be listed combination by combination.
-import editions { Dimension, Tree, choice, describe, node, only, when }
+import editions { Dimension, Part, Tree, choice, describe, node, only, when }
+import random { Rng }
 import ./samples { add_up, switches }
 
 // Each model has an extra of its own, which adds 10 to its price. The model is declared last.
@@ -13,4 +14,43 @@ test "a model's price doesn't list the extras of the other models" {
   groups = catalog(12).fold(0, add_up).groups()
   expect groups.map(group => (group.answer, group.selections.size)) == [(100, 12), (110, 12)]
   expect groups[1].selections.map(describe) == List.filled_by(12, at => "model=m{at}, extra{at}=y")
+}
+
+type Growth = bushy | wide | chain
+
+// Nested choices that lead to `count` prices from 0 to 2. Each adds a dimension of its own.
+fn decisions(
+  count: Size,
+  growth: Growth,
+  edit dimensions: List<Dimension>,
+  edit rng: Rng,
+) -> Part<Int> {
+  if count < 2 { return node(rng.below(3)) }
+
+  width = min(count, 2 + rng.below(if growth == :wide { 30 } else { 2 }))
+  var shares = List.filled(width, Size(1))
+  for _ in width..count {
+    shares[if growth == :chain { 0 } else { rng.below(width) }] += 1
+  }
+
+  rng.shuffle(edit shares)
+
+  name = "d{dimensions.size}"
+  dimensions.push(Dimension { name, options: List.filled_by(width, at => "{at}") })
+  choice(name, List.filled_by(width, at => {
+    when(["{at}"], [decisions(shares[at], growth, edit dimensions, edit rng)])
+  }))
+}
+
+test "nested choices give no group longer than the tree, however they're declared" {
+  var rng = random.new(u64(each(0..10))), dimensions = List<Dimension>()
+  root = decisions(120, each(Growth.all), edit dimensions, edit rng)
+  rng.shuffle(edit dimensions)
+  tree = Tree(dimensions, root)
+  answers = tree.fold(0, add_up)
+
+  // The limit makes this fail quickly where `groups` would run out of memory.
+  listed = answers.distinct().map(answer => answers.selections(answer, tree.node_count() + 1))
+  for selections in listed { expect selections.size <= tree.node_count() }
+  expect answers.groups().map(group => group.selections) == listed
 }
