@@ -21,5 +21,6 @@
 - Alternatives are equal if they have the same parts, as written or once refactored. Two that reach the same editions through different choices may both stay, and neighboring choices aren't merged.
 - A refactored choice has no `otherwise`. It lists its options and alternatives in the dimension's declared order.
 - Groups come in the order of their first editions, going by the declared order of dimensions and options.
-- A group's selections split the editions by dimensions in their declared order, and list their picks in that order.
+- A group's selections split the editions by dimensions in their declared order. If that takes more than 100, and it takes fewer to start with the dimensions that can make others irrelevant, they do that. Each lists its picks in the order of splitting.
+- `selections` returns the whole group if it stops short of its limit. Otherwise it returns the first selections in the declared order, which aren't the start of a group that was split in another.
 - Two `Answers` are equal if they have the same dimensions, both as declared and as still open, and the same answer for each edition. They can't be a Map's key.

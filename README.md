@@ -64,16 +64,18 @@ A selection is a list of `(dimension, option)` picks. It leaves open the dimensi
 | `tree.fold(empty, step)` | `Answers`, which has what `edition.fold(empty, step)` returns for each edition. |
 | `answers.groups()` | Each distinct answer, with the selections that lead to it. |
 | `answers.at(full)`, `answers.select(selection)` | One edition's answer, or the answers of some. |
-| `answers.distinct()`, `answers.selections(answer, limit)` | Just the answers, or the first few selections for one. |
+| `answers.distinct()`, `answers.selections(answer, limit)` | Just the answers, or up to `limit` selections for one. |
 
 A fold calls `step(before, label, inside)` for each node. `before` is the answer of the node's previous sibling, and `inside` is that of its last child. Each is `empty` if there's no such node. An answer has to be a type that can be a Map's key.
 
 ## What it costs
 Selecting and refactoring depend on the size of the tree, and not on the number of editions. `push_down` takes about 0.2 s for 100,000 nodes, and copies a node once for each level that a choice moves down above it.
 
-A fold keeps its answers in a decision diagram, so editions that agree so far share their work. Counting the nodes of 2^100 editions of a 52,000-node manual takes about 4 s. But a fold that gives every edition a different answer has to store them all. And if dozens of dimensions each affect an answer, its group is too long to list, so use `distinct` and `selections` in place of `groups`.
+A fold keeps its answers in a decision diagram, so editions that agree so far share their work. Counting the nodes of 2^100 editions of a 52,000-node manual takes about 4 s. But a fold that gives every edition a different answer has to store them all.
 
-The diagram's size also depends on the order in which it asks about dimensions. A fold starts with the declared order. If that blows up, it tries up to three others that keep nested and neighboring choices together, so 200 nested pairs fold in about 50 ms even if each pair is declared far apart. The order never shows in the results.
+A group's selections split the editions by dimensions in their declared order. If that takes more than 100, it also tries starting with the dimensions that can make others irrelevant, and keeps the shorter list. So 200 models with an extra each take 200 selections for a price, wherever the model is declared. Where that search finds little, it can make `groups` several times slower. And if dozens of dimensions all affect an answer at once, its group is too long to list in any order, so use `distinct` and `selections` in place of `groups`.
+
+The diagram's size also depends on the order in which it asks about dimensions. A fold starts with the declared order. If that blows up, it tries up to three others that keep nested and neighboring choices together, so 200 nested pairs fold in about 50 ms even if each pair is declared far apart. The fold's order never shows in the results.
 
 A fold can still take exponential time if the dimensions that decide its answer are too tangled for all of those orders. With half of all the pairs among 24 switches nested, one takes about 1 s, and among 30 about 20 s. In that case `select` some dimensions first. If you know an order that puts dimensions near those that they interact with, declare them in it.
 
@@ -89,7 +91,8 @@ A fold can still take exponential time if the dimensions that decide its answer 
 proved.stet and the claims in editions.stet and core/answers.stet have the laws. core/meaning.stet defines what a tree means, core/validity.stet what a mistake is, and core/reach.stet what's in reach. The proofs are checked for Text labels, and for Int answers with any step that doesn't panic. They cover the calls that return, and say nothing about time or memory.
 
 These are only tested, by examples and mostly also against a model that expands every combination of random trees and dimensions:
-- Every answer in `distinct` and `groups` belongs to some edition, and they come in the order of their first editions. `selections` gives the start of the group, and a selection leaves out dimensions that have no bearing.
+- Every answer in `distinct` and `groups` belongs to some edition, and they come in the order of their first editions. A selection leaves out dimensions that have no bearing.
+- A group is never longer than in the declared order, and `selections` gives its start unless it was shortened.
 - `==` on `Answers` says whether they have the same editions with the same answers.
 - `push_down` moves out what the alternatives share.
 - A nested choice that covers only the options that reach it is accepted, and so is a full selection. A refusal names the right mistake.

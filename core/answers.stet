@@ -1,8 +1,12 @@
 // What a fold returns.
-import ./diagram { Diagram, Remainders }
+import ./diagram { Diagram, Remainders, rank_of }
 import ./meaning { are_distinct }
 import ./problem { Problem }
 import ./space { Configuration, Dimension, Pick, Selection, Space }
+import ./splitting { shorter_order }
+
+// A group of at most this many selections isn't worth the search for a shorter way to list it.
+const short_group = 100
 
 // An answer for each edition of a tree, stored without listing the editions.
 pub type Answers<R: Key + Copy + Owned> { space: Space, diagram: Diagram<R> }
@@ -82,23 +86,57 @@ pub fn Answers.groups(self) -> List<Group<R>> {
     invariant every group in groups { is_group(self, group.answer, group.selections, true) }
 
     root = conditions.roots[answer]
-    groups.push(Group { answer, selections: paths(edit conditions.remainders, root, @space, none) })
+    groups.push(Group {
+      answer,
+      selections: listed(edit conditions.remainders, root, @space, none),
+    })
   }
 
   groups
 }
 
-// The first `limit` selections in an answer's group, or all of them if there are fewer. The rest
-// aren't worked out.
+// An answer's group if it has fewer than `limit` selections. Otherwise this returns that many
+// selections that lead to the answer and don't overlap, and the rest aren't worked out.
 pub fn Answers.selections(self, answer: R, limit: Size) -> List<Selection> {
   claim result.size <= limit and is_group(self, answer, result, result.size < limit)
 
   condition = @diagram.map(each => each == answer)
   var remainders = condition.remainders()
-  paths(edit remainders, condition.root, @space, limit)
+  listed(edit remainders, condition.root, @space, limit)
 }
 
-// A selection for each path from a node to true, asking about dimensions in their declared order.
+// The paths from a node to true. They're in the declared order of dimensions, unless that makes a
+// long list and another order makes a shorter one.
+fn listed(
+  edit remainders: Remainders<Bool>,
+  root: Size,
+  space: Space,
+  limit: Size?,
+) -> List<Selection> {
+  claim remainders.extends(old remainders) and are_open(result, space)
+  claim if limit is some(most) { result.size <= most }
+  claim if (old remainders).is_sound() { remainders.is_sound() }
+  claim every config: Configuration {
+    if (old remainders).is_sound()
+        and space.has(config)
+        and (old remainders).at(root, space.point(config)) is some(is_met) {
+      has_listed(result, config, Int(is_met), limit)
+    }
+  }
+
+  if limit is some(most) and most <= short_group {
+    return paths(edit remainders, root, space, limit)
+  }
+
+  start = paths(edit remainders, root, space, short_group + 1)
+  if start.size <= short_group { return start }
+
+  condition = remainders.diagram(root)
+  var reordered = condition.remainders(shorter_order(condition, space, limit))
+  paths(edit reordered, condition.root, space, limit)
+}
+
+// A selection for each path from a node to true, in the order that the remainders are read in.
 fn paths(
   edit remainders: Remainders<Bool>,
   root: Size,
@@ -121,7 +159,7 @@ fn paths(
   found
 }
 
-// Adds the selections that begin with `path`, which has settled the levels before `from`. Every
+// Adds the selections that begin with `path`, which has settled the ranks before `from`. Every
 // question in a reduced diagram has a path to true, so little time goes to dead ends.
 fn list_paths(
   edit remainders: Remainders<Bool>,
@@ -132,7 +170,8 @@ fn list_paths(
   edit path: List<Pick>,
   edit found: List<Selection>,
 ) {
-  spec was_right = (old remainders).is_sound() and is_before(old path, space, from)
+  spec was_right =
+    (old remainders).is_sound() and is_before(old path, space, (old remainders).ranks, from)
 
   claim path == old path and remainders.extends(old remainders)
   claim if limit is some(most) and (old found).size <= most {
@@ -156,8 +195,9 @@ fn list_paths(
     return
   }
 
-  level = remainders.lowest_level(id) else panic("a question has a level")
-  if level < from {
+  level = remainders.first_level(id) else panic("a question has a level")
+  rank = rank_of(level, remainders.ranks)
+  if rank < from {
     panic("a remainder doesn't ask about a level that's settled")
   }
 
@@ -199,7 +239,7 @@ fn list_paths(
     }
 
     path.extend(picks)
-    prove if was_right { is_before(path, space, level + 1) }
+    prove if was_right { is_before(path, space, remainders.ranks, rank + 1) }
     prove every config: Configuration {
       if was_right
           and space.has(config)
@@ -209,8 +249,8 @@ fn list_paths(
       }
     }
 
-    // allow(may-not-terminate): each call is at least one level further down.
-    list_paths(edit remainders, target, space, level + 1, limit, edit path, edit found)
+    // allow(may-not-terminate): each call is at least one rank further on.
+    list_paths(edit remainders, target, space, rank + 1, limit, edit path, edit found)
     path.truncate(size)
   }
 }
@@ -292,10 +332,10 @@ spec fn is_open(picks: [Pick], space: Space) -> Bool {
   every pick in picks { space.is_open(pick.0, pick.1) }
 }
 
-// The picks name no dimension from this level on.
-spec fn is_before(picks: [Pick], space: Space, level: Int) -> Bool {
+// The picks name no dimension from this rank on.
+spec fn is_before(picks: [Pick], space: Space, ranks: [Size], rank: Int) -> Bool {
   every pick in picks {
-    every at, each in space.dimensions { at < level or each.name != pick.0 }
+    every at, each in space.dimensions { (ranks.get(at) else at) < rank or each.name != pick.0 }
   }
 }
 
@@ -323,7 +363,7 @@ proof fn picks_narrow_a_path(
 ) {
   require level < space.dimensions.size, next.size == space.dimensions[level].options.size
   require space.has(config),
-    is_before(path, space, level),
+    every pick in path { pick.0 != space.dimensions[level].name },
     are_picks_for(picks, target, space.dimensions[level], next)
   claim next.get(space.point(config).positions[level]) is some(own)
     and config.fits(path + picks) == (config.fits(path) and own == target)

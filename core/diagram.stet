@@ -74,9 +74,35 @@ pub fn Diagram.map<R: Key + Copy + Owned, S: Key + Copy + Owned>(
     if @at(point) is some(answer) { result.at(point) == some(change(answer)) }
   }
 
-  combine(self, Diagram<Bool>.constant(true), Plan {}, (answer, _) => change(answer)) catch _ {
+  map_nodes(@nodes, @root, change)
+}
+
+// This only visits the nodes that `id` leads to.
+fn map_nodes<R: Key + Copy + Owned, S: Key + Copy + Owned>(
+  nodes: [Node<R>],
+  id: Size,
+  change: pure fn(R) -> S,
+) -> Diagram<S> {
+  claim every point: Point {
+    if value(nodes, id, point) is some(answer) { result.at(point) == some(change(answer)) }
+  }
+
+  var builder = Builder<S> {}, done = Map<(Size, Size), Size>(), joins: Size = 0
+  unit: List<Node<Bool>> = [:answer(true)]
+  root = combine_nodes(
+    nodes,
+    unit,
+    (id, 0),
+    Plan {},
+    (answer, _) => change(answer),
+    edit builder,
+    edit done,
+    edit joins,
+  ) catch _ {
     panic("that plan has no limit")
   }
+
+  Diagram { nodes: builder.nodes, root }
 }
 
 // Keeps only some options of each level, which are then numbered by their positions in `kept`.

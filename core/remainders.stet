@@ -2,37 +2,71 @@
 part of diagram
 
 // A diagram's nodes, and what's left of them once some options are settled. These are all reduced
-// and in the diagram's order, so two that give the same answers are the same node.
+// and in the diagram's order, so two that give the same answers are the same node. `ranks` has each
+// level's place in the order that they're read in, or is empty for the declared order.
 pub type Remainders<R: Key + Copy + Owned> {
   builder: Builder<R>,
-  lowest: List<Size?> = [],                      // What `lowest_level` has worked out so far.
+  pub readonly ranks: List<Size> = [],
+  firsts: List<Size?> = [],                      // What `first_level` has worked out so far.
   known: Map<(Size, Size, Size), Size> = Map(),  // What `given` has.
 }
 
-pub fn Diagram.remainders(self) -> Remainders<R> {
+pub fn Diagram.remainders(self, take ranks: List<Size> = []) -> Remainders<R> {
   claim result.is_sound() and every point: Point { result.at(@root, point) == @at(point) }
 
   var ids = Map<Node<R>, Size>()
   for id, node in @nodes { ids[node] = id }
-  Remainders { builder: Builder { nodes: @nodes, ids } }
+  Remainders { builder: Builder { nodes: @nodes, ids }, ranks }
 }
 
 pub fn Remainders.nodes(self) -> [Node<R>] { @builder.nodes }
 
-// The lowest level that a node's answer depends on, if there's any.
-pub fn Remainders.lowest_level(edit self, id: Size) -> Size? {
-  for node in @builder.nodes[@lowest.size..] {
+// The diagram that a node stands for.
+pub fn Remainders.diagram(self, id: Size) -> Diagram<R> {
+  claim every point: Point {
+    if @at(id, point) is some(answer) { result.at(point) == some(answer) }
+  }
+
+  map_nodes(@builder.nodes, id, answer => answer)
+}
+
+// The levels that a node's answer depends on.
+pub fn Remainders.levels(self, id: Size) -> Set<Size> {
+  var levels = Set<Size>(), seen = Set<Size>(), waiting: List<Size> = [id]
+  while waiting.pop() is some(each) {
+    if not seen.has(each) and @builder.nodes[each] is :ask(level, next) {
+      seen.add(each)
+      levels.add(level)
+      waiting.extend(next)
+    }
+  }
+
+  levels
+}
+
+// The first of those in the order of reading, if there's any.
+pub fn Remainders.first_level(edit self, id: Size) -> Size? {
+  for node in @builder.nodes[@firsts.size..] {
     :ask(level, next) = node else {
-      @lowest.push(none)
+      @firsts.push(none)
       continue
     }
 
-    var lowest = level
-    for target in next { lowest = min(lowest, @lowest[target] else level) }
-    @lowest.push(lowest)
+    var first = level
+    for target in next {
+      if @firsts[target] is some(other) and rank_of(other, @ranks) < rank_of(first, @ranks) {
+        first = other
+      }
+    }
+
+    @firsts.push(first)
   }
 
-  @lowest[id]
+  @firsts[id]
+}
+
+pub fn rank_of(level: Size, ranks: [Size]) -> Size {
+  if ranks.is_empty() { level } else { ranks[level] }
 }
 
 // The node for what's left of another, once a level has this option.
@@ -43,7 +77,10 @@ pub fn Remainders.given(edit self, id: Size, level: Size, option: Size) -> Size 
   }
 
   if @builder.nodes[id] is :ask(own, next) and own == level { return next[option] }
-  if @lowest_level(id) is not some(lowest) or lowest > level { return id }
+  if @first_level(id) is not some(first) or rank_of(first, @ranks) > rank_of(level, @ranks) {
+    return id
+  }
+
   if @known.get((id, level, option)) is some(rest) { return rest }
 
   :ask(own, next) = copy @builder.nodes[id] else return id
@@ -116,7 +153,7 @@ pub fn Diagram.agrees_with(self, other: Diagram<R>) -> Bool {
 pub spec fn Remainders.at(self, id: Size, point: Point) -> R? { value(@builder.nodes, id, point) }
 
 pub spec fn Remainders.extends(self, earlier: Remainders<R>) -> Bool {
-  extends(@builder.nodes, earlier.builder.nodes)
+  extends(@builder.nodes, earlier.builder.nodes) and @ranks == earlier.ranks
 }
 
 // What `given` has remembered is right.

@@ -67,6 +67,16 @@ fn distant_pairs() -> Tree<Text> {
   Tree(switches(400), node("manual", pairs))
 }
 
+// Each of 200 switches overrides the voltage that those before it set.
+fn overrides() -> Tree<Text> {
+  settings = List.filled_by(200, at => either(at, [], [node(["120 V", "230 V"][at % 2])]))
+  Tree(switches(200), node("", settings))
+}
+
+fn last_setting(_before: Text, label: Text, inside: Text) -> Text {
+  if inside.is_empty() { label } else { inside }
+}
+
 fn has_warning(before: Bool, label: Text, inside: Bool) -> Bool {
   before or inside or label == "warn"
 }
@@ -120,4 +130,8 @@ fn main() {
   if warnings.distinct() != [false, true] or first.size != 100 or first[0].size != 201 {
     panic("the warnings are wrong")
   }
+
+  Console.print("Switches that override each other")
+  voltages = timed("groups", () => overrides().fold("", last_setting).groups())
+  if voltages.map(group => group.selections.size) != [1, 100, 100] { panic("a group is too long") }
 }

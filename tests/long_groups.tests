@@ -54,3 +54,16 @@ test "nested choices give no group longer than the tree, however they're declare
   for selections in listed { expect selections.size <= tree.node_count() }
   expect answers.groups().map(group => group.selections) == listed
 }
+
+test "the declared order stays if the deciding dimensions seldom matter" {
+  // s8 and s9 can each make the other irrelevant, but only count if the first eight are all alike.
+  var parts = List.filled_by(8, at => only("s{at}", ["y"], [node(1)]))
+  for option in ["n", "y"] {
+    var rare = only("s8", ["y"], [only("s9", ["y"], [node(1)])])
+    for at in 0..8 { rare = only("s{at}", [option], [rare]) }
+    parts.push(rare)
+  }
+
+  parity = Tree(switches("s", 10), node(0, parts)).fold(0, (a, b, c) => add_up(a, b, c) % 2)
+  expect parity.groups().map(group => group.selections.size) == [130, 130]
+}

@@ -1,6 +1,6 @@
 // A fold may ask about dimensions in any order, and a caller mustn't be able to tell which.
-import editions { Answers, Part, Selection, Tree, describe, node, only }
-import random
+import editions { Answers, Group, Part, Selection, Tree, choice, describe, node, only, when }
+import random { Rng }
 import ../core/answers { answers_of }
 import ../core/fold { fold_by_plan }
 import ../core/plan { Plan, TooBroad }
@@ -192,3 +192,43 @@ test "a fold that no order suits gets more room until it's done" {
 }
 
 fn flip(before: Bool, label: Text, inside: Bool) -> Bool { (before != inside) != (label == "flip") }
+
+// How many selections it takes to split a table of switches in their declared order.
+fn declared_length(is_met: [Bool]) -> Int {
+  if is_met.size == 1 { return Int(is_met[0]) }
+  (off, on) = (is_met[..is_met.size / 2], is_met[is_met.size / 2..])
+  if off == on { declared_length(off) } else { declared_length(off) + declared_length(on) }
+}
+
+fn random_switching(depth: Int, edit rng: Rng) -> Part<Text> {
+  if depth == 0 { return node(["a", "b", "c"][rng.below(3)]) }
+  (off, on) = (random_switching(depth - 1, edit rng), random_switching(depth - 1, edit rng))
+  choice("s{rng.below(11)}", [when(["n"], [off]), when(["y"], [on])])
+}
+
+test "a long group is only ever shortened, and alike whatever the order of questions" {
+  var rng = random.new(1), shortened = 0, kept = 0
+  for seed in 0..20 {
+    tree = Tree(switches("s", 11), node("a", List.filled_by(7, _ => random_switching(3, edit rng))))
+    answers = tree.fold("a", checksum)
+    shuffled = folded_in_random_order(tree, checksum, u64(seed))
+    expect answers.groups() == shuffled.groups()
+
+    table =
+      full_selections(tree.dimensions()).map(full => model_edition(tree, full).fold("a", checksum))
+    for Group { answer, selections } in answers.groups() {
+      usual = declared_length(table.map(each => each == answer))
+      expect if usual <= 100 { selections.size == usual } else { selections.size <= usual }
+      if selections.size < usual { shortened += 1 } else if usual > 100 { kept += 1 }
+
+      expect shuffled.selections(answer, max(selections.size, 100) + 1) == selections
+      for limit in [100, 101, selections.size] {
+        expect answers.selections(answer, limit) == shuffled.selections(answer, limit)
+        expect answers.selections(answer, limit).size == limit
+          or answers.selections(answer, limit) == selections
+      }
+    }
+  }
+
+  expect shortened > 2 and kept > 2
+}
