@@ -55,6 +55,17 @@ test "alternatives share a node even if another lacks it" {
   expect pushed(legal) == "doc(region<eu,uk: legal(long text region<eu: CE | uk: UKCA>) | us:>)"
 }
 
+test "so they do if the node is inside another choice" {
+  app = by_plan([], [node("app", leaves("long text"))])
+  marks: Part<Text> = choice("region", [
+    when(["eu"], [app, node("CE")]),
+    when(["uk"], [app, node("UKCA")]),
+    when(["us"], []),
+  ])
+  expect pushed(marks)
+    == "doc(region<eu,uk: plan<free: | pro: app(long text)> region<eu: CE | uk: UKCA> | us:>)"
+}
+
 test "an alternative that could share with two others shares the larger node" {
   large = node("large", leaves("a b c"))
   three = choice("region", [
