@@ -1,4 +1,4 @@
-import editions { Part, choice, node, otherwise, when }
+import editions { Dimension, Part, Tree, choice, node, otherwise, when }
 import ./model { expect_tidy_version, random_tree }
 import ./samples { leaves, outline, tree_of }
 
@@ -108,4 +108,22 @@ test "pushing a random tree's choices down changes no edition" (seed: u64) {
   expect_tidy_version(made, tree)
   expect is_pushed_down(made.root)
   expect made.node_count() <= tree.prune().node_count() <= tree.node_count()
+}
+
+test "two alternatives share as much when an unrelated one stands beside them" (seed: u64) {
+  // Two versions of one random tree have much in common, in parts of every kind.
+  source = random_tree(seed)
+  Dimension { name, options } = source.dimensions()[0]
+  first = source.select([(name, options[0])]).root
+  second = source.select([(name, options[options.size - 1])]).root
+
+  version = Dimension { name: "version", options: ["first", "second", "other"] }
+  versions = choice("version", [
+    when(["first"], [first, node("1")]),
+    when(["second"], [second, node("2")]),
+    when(["other"], leaves("unrelated")),
+  ])
+  tree = Tree([version] + source.dimensions(), node("doc", [versions]))
+  pair = tree.select([("version", "first"), ("version", "second")])
+  expect tree.push_down().node_count() == pair.push_down().node_count() + 1
 }
