@@ -13,7 +13,7 @@ pub fn cuts<T: Key + Copy + Owned>(bodies: [List<Part<T>>]) -> List<List<Size>> 
   if bodies.all(body => body.size <= 1) { return [] }
 
   for likeness in Likeness.all {
-    rows = line_up(bodies.map(body => body.map(part => sketch(part, likeness))))
+    rows = line_up(sketches(bodies, likeness))
     if not rows.is_empty() {
       var found = List<List<Size>>()
       for row in rows { found.append([row, row.map(at => Size(at + 1))]) }
@@ -25,19 +25,20 @@ pub fn cuts<T: Key + Copy + Owned>(bodies: [List<Part<T>>]) -> List<List<Size>> 
   []
 }
 
-// Sorts bodies into families whose members have a node with the same label, and returns each body's
+// Sorts bodies into families whose members have a part that could line up, and returns each body's
 // family. They're numbered from 0, without gaps. Returns none if no two bodies belong together.
 pub fn families<T: Key + Copy + Owned>(bodies: [List<Part<T>>]) -> List<Size>? {
-  // A body can only be in one family, so the labels with the most nodes below them go first.
-  var weights = Map<T, Int>()
+  var weights = Map<Part<T>, Int>()
   for body in bodies {
     for part in body {
-      if part is :node(label, _) { weights.get_or_insert(label, 0) += part.node_count() }
+      weights.get_or_insert(sketch(part, :label), 0) += part.node_count()
     }
   }
 
-  var owners = owners_of(bodies.map(body => labels(body))).into_list()
-  owners.sort_by(((label, _)) => -weights[label])
+  // A body can only be in one family, so the parts with the most nodes go first. Choices come after
+  // nodes, since two that list the same options may still have nothing in common.
+  var owners = owners_of(sketches(bodies, :label)).into_list()
+  owners.sort_by(((part, _)) => (part is :choice(_, _), -weights[part]))
 
   var family_of = Map<Size, Size>(), count: Size = 0
   for (_, candidates) in owners {
@@ -51,8 +52,11 @@ pub fn families<T: Key + Copy + Owned>(bodies: [List<Part<T>>]) -> List<Size>? {
   List.filled_by(bodies.size, at => family_of.get(at) else replace(edit count, count + 1))
 }
 
-fn labels<T: Key + Copy + Owned>(parts: [Part<T>]) -> List<T> {
-  parts.filter_map(part => if part is :node(label, _) { some(copy label) } else { none })
+fn sketches<T: Key + Copy + Owned>(
+  bodies: [List<Part<T>>],
+  likeness: Likeness,
+) -> List<List<Part<T>>> {
+  bodies.map(body => body.map(part => sketch(part, likeness)))
 }
 
 // The piece of a part that has to be equal.

@@ -104,7 +104,7 @@ fn below_choice<T: Key + Copy + Owned>(choice: Choice<T>) -> List<Part<T>>? {
   proof swapped_is_full(choice, dimension, rows, columns)
   proof swapped_is_tidy(choice, dimension, first, columns)
   swapped = Part.choice(dimension, columns)
-  if swapped.node_count() >= choice.bodies.sum(body => body[0].node_count()) { return none }
+  if swapped.node_count() >= node_count(choice.bodies) { return none }
   [swapped]
 }
 
@@ -155,7 +155,8 @@ fn between<Item: Copy + Owned>(lists: [List<Item>], from: [Size], to: [Size]) ->
   pieces
 }
 
-// D<n(a), n(b), c> becomes D<D<n(a), n(b)>, c>, so that the first two can share n.
+// D<n(a), n(b), c> becomes D<D<n(a), n(b)>, c>, so that the first two can share n. It returns
+// none if that stores no fewer nodes.
 fn in_families<T: Key + Copy + Owned>(choice: Choice<T>) -> List<Part<T>>? {
   claim if result is some(parts) {
     choice.is_met_by(parts) and choice.is_tidily_met_by(parts) and choice.is_fully_met_by(parts)
@@ -201,7 +202,12 @@ fn in_families<T: Key + Copy + Owned>(choice: Choice<T>) -> List<Part<T>>? {
     bodies.push(push_down(members(choice, families, family)))
   }
 
+  if node_count(bodies) >= node_count(choice.bodies) { return none }
   Choice(outer, bodies).distinct().parts()
+}
+
+fn node_count<T: Key + Copy + Owned>(bodies: [List<Part<T>>]) -> Int {
+  bodies.sum(body => body.sum(part => part.node_count()))
 }
 
 // The choice between the bodies of one family.

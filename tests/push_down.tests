@@ -66,6 +66,15 @@ test "so they do if the node is inside another choice" {
     == "doc(region<eu,uk: plan<free: | pro: app(long text)> region<eu: CE | uk: UKCA> | us:>)"
 }
 
+test "alternatives aren't brought together if their choices share nothing" {
+  offers: Part<Text> = choice("region", [
+    when(["eu"], [by_plan([], leaves("a"))]),
+    when(["uk"], [by_plan([], leaves("b"))]),
+    when(["us"], []),
+  ])
+  expect pushed(offers) == "doc(region<eu: plan<free: | pro: a> | uk: plan<free: | pro: b> | us:>)"
+}
+
 test "an alternative that could share with two others shares the larger node" {
   large = node("large", leaves("a b c"))
   three = choice("region", [
