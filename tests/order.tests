@@ -1,5 +1,7 @@
 // A fold may ask about dimensions in any order, and a caller mustn't be able to tell which.
-import editions { Answers, Group, Part, Selection, Tree, choice, describe, node, only, when }
+import editions {
+  Answers, Dimension, Group, Part, Selection, Tree, choice, describe, node, only, when,
+}
 import random { Rng }
 import ../core/answers { answers_of }
 import ../core/fold { fold_by_plan }
@@ -163,6 +165,26 @@ test "so do nested pairs that are repeated in other orders" {
 
   tree = Tree(switches("a", 100) + switches("b", 100), node("manual", chapters))
   expect tree.fold("", find_warning).distinct() == ["", "warn"]
+}
+
+fn shared_dimensions(models: Size) -> List<Dimension> {
+  [
+    Dimension { name: "region", options: ["eu", "us"] },
+    Dimension { name: "model", options: List.filled_by(models, at => "m{at}") },
+    Dimension { name: "plan", options: ["free", "pro"] },
+  ]
+}
+
+test "so do extras that each depend on the region, the model and the plan" {
+  entries = List.filled_by(30, at => if_on("extra{at}", only("region", ["eu"], [node("entry")])))
+  warnings = List.filled_by(30, at => {
+    warning = only<Text>("model", ["m{at}"], [only("plan", ["pro"], [node("warn")])])
+    if_on("extra{at}", only("region", ["eu"], [warning]))
+  })
+
+  tree = Tree(switches("extra", 30) + shared_dimensions(30), node("manual", entries + warnings))
+  groups = tree.fold("", find_warning).groups()
+  expect groups.map(group => (group.answer, group.selections.size)) == [("", 32), ("warn", 30)]
 }
 
 test "a fold that no order suits gets more room until it's done" {
