@@ -187,6 +187,35 @@ test "so do extras that each depend on the region, the model and the plan" {
   expect groups.map(group => (group.answer, group.selections.size)) == [("", 32), ("warn", 30)]
 }
 
+test "any tree folds quickly if its switches only meet a few shared dimensions" {
+  var rng = random.new(u64(each(0..20))), common = shared_dimensions(50)
+  var parts = List<Part<Text>>()
+  rng.shuffle(edit common)
+
+  // One chapter nests every switch with some of the shared dimensions, and the next with them all.
+  for depth in [1 + rng.below(2), common.size] {
+    place = rng.below(depth + 1)
+    for switch in switches("s", 80) {
+      var nesting = copy common[..depth]
+      var part = node<Text>(if depth == common.size { "flip" } else { "entry" })
+      nesting.insert(place, switch)
+      for Dimension { name, options } in reverse nesting {
+        part = only(name, [options[rng.below(options.size)]], [part])
+      }
+
+      parts.push(part)
+    }
+  }
+
+  tree = Tree(switches("s", 80) + common, node("manual", parts))
+  answers = tree.fold(false, flip)
+  for _ in 0..20 {
+    full: Selection =
+      tree.dimensions().map(each => (each.name, each.options[rng.below(each.options.size)]))
+    expect answers.at(full) == tree.edition(full).fold(false, flip)
+  }
+}
+
 test "a fold that no order suits gets more room until it's done" {
   // About half of all the pairs of switches are nested, and each that's on flips the answer.
   var rng = random.new(1), pairs = List<Part<Text>>()
