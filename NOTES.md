@@ -1,7 +1,7 @@
 # Notes
 
 ## Open questions
-- **How far does "without expanding every combination" go for a fold?** No method can keep rule 7 for every fold, since nested choices can spell out any Boolean formula. Here a fold tries the declared order of dimensions and up to three that follow the tree, and is slow if none suits it. It has no limit at which it gives up.
+- **How far does "without expanding every combination" go for a fold?** No method can keep rule 7 for every fold, since nested choices can spell out any Boolean formula. Here a fold tries the declared order of dimensions and up to four that follow the tree, and is slow if none suits it. It has no limit at which it gives up.
 - **May an alternative be empty, or hold several nodes?** SPEC.md doesn't say. Here it may, and its nodes join the parent's children. Otherwise a chapter with n optional sections would need 2^n copies. At the root each alternative holds exactly one, so an edition is always one tree.
 - **Is a choice between equal alternatives removed as the tree is built?** Here a new tree stays as it was written. Selecting, pruning and pushing down each remove such choices.
 

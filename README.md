@@ -75,7 +75,7 @@ A fold keeps its answers in a decision diagram, so editions that agree so far sh
 
 A group's selections split the editions by dimensions in their declared order. If that takes more than 100, it also tries starting with the dimensions that can make others irrelevant, and keeps the shorter list. So 200 models with an extra each take 200 selections for a price, wherever the model is declared. Where that search finds little, it can make `groups` several times slower. And if dozens of dimensions all affect an answer at once, its group is too long to list in any order, so use `distinct` and `selections` in place of `groups`.
 
-The diagram's size also depends on the order in which it asks about dimensions. A fold starts with the declared order. If that blows up, it tries up to three others that keep nested and neighboring choices together, so 200 nested pairs fold in about 50 ms even if each pair is declared far apart. The fold's order never shows in the results.
+The diagram's size also depends on the order in which it asks about dimensions. A fold starts with the declared order. If that blows up, it tries up to four others, which keep nested and neighboring choices together or start with the most used dimensions. So 200 nested pairs fold in about 50 ms even if each pair is declared far apart. The fold's order never shows in the results.
 
 A fold can still take exponential time if the dimensions that decide its answer are too tangled for all of those orders. With half of all the pairs among 24 switches nested, one takes about 1 s, and among 30 about 20 s. In that case `select` some dimensions first. If you know an order that puts dimensions near those that they interact with, declare them in it.
 

@@ -13,6 +13,7 @@ type Survey {
   siblings: Links = Map(),  // to the one before it in the same list of parts
   nearby: Links = Map(),    // to the one that's written just before it, wherever that is
   previous: Size? = none,
+  choice_counts: Map<Size, Int> = Map(),
 }
 
 // Returns each level's rank in each order that's worth trying, other than the declared one. Only
@@ -22,8 +23,15 @@ pub fn other_orders<T: Key + Copy + Owned>(root: Part<T>, space: Space) -> List<
   for level, dimension in space.dimensions { survey.levels[dimension.name] = level }
   _ = survey.visit(root, none, none)
 
+  orders = [
+    following(survey.nested),
+    following(survey.siblings),
+    following(survey.nearby),
+    most_used_first(survey.choice_counts),
+  ]
+
   var found = List<List<Size>>()
-  for order in [following(survey.nested), following(survey.siblings), following(survey.nearby)] {
+  for order in orders {
     if order.is_sorted() { continue }
     var ranks = List.filled(space.dimensions.size, Size(0))
     for rank, level in order { ranks[level] = rank }
@@ -56,6 +64,7 @@ fn Survey.visit<T: Key + Copy + Owned>(
       link(edit @siblings, level, [outer, sibling])
       link(edit @nearby, level, [outer, sibling, @previous])
       @previous = level
+      @choice_counts.increment(level)
       for alternative in alternatives { @visit_all(alternative.parts, level) }
       level
     }
@@ -70,6 +79,12 @@ fn link(edit links: Links, level: Size, partners: [Size?]) {
       links[other].add(level)
     }
   }
+}
+
+// A few dimensions that are used everywhere, such as a region and a model, may be all that ties the
+// others together. Once they're settled, little has to be remembered.
+fn most_used_first(choice_counts: Map<Size, Int>) -> List<Size> {
+  choice_counts.keys().sorted_by(level => -choice_counts[level])
 }
 
 // Orders the levels so that few at a time are waiting for one that they're linked to. The next is
