@@ -81,6 +81,7 @@ A fold can still take exponential time if the dimensions that decide its answer 
 
 ## What's proved
 - `Tree` refuses a misspelled name or a repeated option anywhere in a tree, an `otherwise` that isn't last, and a root that isn't one part. It also refuses a tree in which some edition reaches a choice that has no alternative for it. It accepts a tree without those mistakes if its dimensions are valid and each choice covers its whole dimension.
+- `edition` and `at` accept a selection just if it's spelled right and leaves exactly one option of each dimension.
 - An edition has the alternatives that its selection names, so choices of the same name switch together. Each one lists the selected option, or is an `otherwise` where none does. That holds for a new tree and for a refactored one.
 - `prune` and `push_down` never change or lose the edition for any full selection, and `select` doesn't change those that it keeps.
 - Two selections lead to the same edition in either order.
@@ -93,8 +94,9 @@ proved.stet and the claims in editions.stet and core/answers.stet have the laws.
 These are only tested, by examples and mostly also against a model that expands every combination of random trees and dimensions:
 - Every answer in `distinct` and `groups` belongs to some edition, and they come in the order of their first editions. A selection leaves out dimensions that have no bearing.
 - A group is never longer than in the declared order, and `selections` gives its start unless it was shortened.
+- A fold only calls `step` with arguments that folding some edition would give it.
 - `==` on `Answers` says whether they have the same editions with the same answers.
 - `push_down` moves out what the alternatives share.
-- A nested choice that covers only the options that reach it is accepted, and so is a full selection. A refusal names the right mistake.
+- A nested choice that covers only the options that reach it is accepted. A refusal names the right mistake.
 - The calls end without a panic, and cope with large trees and many dimensions. A few facts about the package's own data are checked on every call, such as that an edition has one root, and it would panic if one were false.
 - A program that imports the package passes its own proofs, even if its fold step can panic (test/importer.sh).

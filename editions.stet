@@ -124,7 +124,7 @@ pub fn Tree.node_count(self) -> Int { @root.node_count() }
 // Returns the edition for a full selection. That may leave out a dimension that has only one
 // option left.
 pub fn Tree.edition(self, selection: [Pick]) -> Edition<T> fails Problem {
-  claim succeeds == (@space.decide(selection) succeeds)
+  claim succeeds == @space.is_full(selection)
   claim if succeeds {
     [shape(result)] == part_meaning(@root, @space.decide(selection))
   }

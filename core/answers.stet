@@ -30,7 +30,7 @@ pub fn answers_of<R: Key + Copy + Owned>(
 
 // The answer for a full selection.
 pub fn Answers.at(self, selection: [Pick]) -> R fails Problem {
-  claim succeeds == (@space.decide(selection) succeeds)
+  claim succeeds == @space.is_full(selection)
   claim if succeeds and answer_for(self, @space.decide(selection)) is some(answer) {
     result == answer
   }

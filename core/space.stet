@@ -103,6 +103,7 @@ fn Dimension.narrowed(self, selection: [Pick]) -> Dimension {
 
 // Checks that a selection leaves only one configuration, and returns that.
 pub fn Space.decide(self, selection: [Pick]) -> Configuration fails Problem {
+  claim succeeds == @is_full(selection)
   claim if succeeds { @has(result) and result.fits(selection) }
 
   @narrowed(selection).only_configuration()
@@ -175,6 +176,12 @@ pub spec fn Space.accepts(self, selection: [Pick]) -> Bool {
   (every pick in selection { @declares(pick) }) and every each in @dimensions {
     any option in each.options { keeps(selection, each.name, option) }
   }
+}
+
+// The selection is spelled right, and leaves exactly one option of each dimension.
+pub spec fn Space.is_full(self, selection: [Pick]) -> Bool {
+  (every pick in selection { @declares(pick) })
+    and every each in @dimensions { kept(each.options, each.name, selection).size == 1 }
 }
 
 pub spec fn Space.has(self, config: Configuration) -> Bool {

@@ -1,4 +1,4 @@
-import editions { Pick, Tree, choice, node, only, otherwise, when }
+import editions { Edition, Pick, Tree, choice, node, only, otherwise, when }
 import ./model { full_selections, model_edition, random_selection, random_tree }
 import ./samples { add_up, market, price_list, write_node, written }
 
@@ -39,4 +39,31 @@ test "a step never sees a mixture of alternatives that no edition has" {
   })
 
   expect answers.at([("region", "eu"), ("model", "max"), ("plan", "pro")]) == 9
+}
+
+// Folds some siblings with `write_node`, and notes the arguments of each step.
+fn note_steps(siblings: [Edition<Text>], edit steps: Set<(Text, Text, Text)>) -> Text {
+  var before = ""
+  for each in siblings {
+    inside = note_steps(each.children, edit steps)
+    steps.add((before, each.label, inside))
+    before = write_node(before, each.label, inside)
+  }
+
+  before
+}
+
+test "nor does it in a random tree" (seed: u64) {
+  tree = random_tree(seed)
+  var steps = Set<(Text, Text, Text)>(), texts = Set<Text>()
+  for full in full_selections(tree.dimensions()) {
+    texts.add(note_steps([model_edition(tree, full)], edit steps))
+  }
+
+  answers = tree.fold("", (before, label, inside) => {
+    if not steps.has((before, label, inside)) { panic("no edition takes this step") }
+    write_node(before, label, inside)
+  })
+
+  expect answers.distinct() == texts.keys()
 }

@@ -50,3 +50,18 @@ test "the answers of 2^64 editions can be explored" {
   expect prices.selections(164, 9).size == 1
   expect prices.selections(132, 3).map(order => prices.at(order)) == [132, 132, 132]
 }
+
+test "a group names just the dimensions that have a bearing on its answer" (seed: u64) {
+  tree = random_tree(seed)
+  editions =
+    full_selections(tree.dimensions()).map(full => (copy full, written(model_edition(tree, full))))
+  for group in tree.fold("", write_node).groups() {
+    members = editions.filter(each => each.1 == group.answer).map(each => each.0)
+    for dimension in tree.dimensions() {
+      // Without a bearing, members that agree on the other dimensions come with every option.
+      alike = members.group_by(full => full.filter(pick => pick.0 != dimension.name))
+      expect group.selections.any(selection => selection.any(pick => pick.0 == dimension.name))
+        == alike.any((_, fulls) => fulls.size < dimension.options.size)
+    }
+  }
+}
