@@ -270,7 +270,12 @@ test "a long group is only ever shortened, and alike whatever the order of quest
     for Group { answer, selections } in answers.groups() {
       usual = declared_length(table.map(each => each == answer))
       expect if usual <= 100 { selections.size == usual } else { selections.size <= usual }
-      if selections.size < usual { shortened += 1 } else if usual > 100 { kept += 1 }
+      if selections.size < usual {
+        shortened += 1
+      } else if usual > 100 {
+        kept += 1
+        expect answers.selections(answer, 101) == selections.first_items(101)
+      }
 
       expect shuffled.selections(answer, max(selections.size, 100) + 1) == selections
       for limit in [100, 101, selections.size] {
