@@ -69,15 +69,15 @@ A selection is a list of `(dimension, option)` picks. It leaves open the dimensi
 A fold calls `step(before, label, inside)` for each node. `before` is the answer of the node's previous sibling, and `inside` is that of its last child. Each is `empty` if there's no such node. An answer has to be a type that can be a Map's key.
 
 ## What it costs
-Selecting and refactoring depend on the size of the tree, and not on the number of editions. `push_down` takes about 0.2 s for 100,000 nodes, and copies a node once for each level that a choice moves down above it.
+Selecting and refactoring depend on the size of the tree, and not on the number of editions. `push_down` usually takes about 0.2 s for 100,000 nodes. But a refactoring holds a copy of a node for each choice around it, and `push_down` for each time that it moves or splits a choice above it. So 1,000 nested choices take 200 MB, and 300 versions of a page that each add a line take 2 s and 900 MB.
 
-A fold keeps its answers in a decision diagram, so editions that agree so far share their work. Counting the nodes of 2^100 editions of a 52,000-node manual takes about 4 s. But a fold that gives every edition a different answer has to store them all.
+A fold keeps its answers in a decision diagram, so editions that agree so far share their work. Counting the nodes of 2^100 editions of a 52,000-node manual takes about 4 s. But a fold that gives every edition a different answer has to store them all. The cost also grows with the square of a choice's alternatives: 10,000 that all differ take 7 s to fold, and their groups take 1.5 GB.
 
-A group's selections split the editions by dimensions in their declared order. If that takes more than 100, it also tries starting with the dimensions that can make others irrelevant, and keeps the shorter list. So 200 models with an extra each take 200 selections for a price, wherever the model is declared. Where that search finds little, it can make `groups` several times slower. And if dozens of dimensions all affect an answer at once, its group is too long to list in any order, so use `distinct` and `selections` in place of `groups`.
+A group's selections split the editions by dimensions in their declared order. If that takes more than 100, it also tries starting with the dimensions that can make others irrelevant, and keeps the shorter list. So 200 models with an extra each take 200 selections for a price, wherever the model is declared. Where that search finds little, it can make `groups` several times slower. And if dozens of dimensions all affect an answer at once, its group can be too long to list in any order, so use `distinct` and `selections` in place of `groups`.
 
 The diagram's size also depends on the order in which it asks about dimensions. A fold starts with the declared order. If that blows up, it tries up to four others, which keep nested and neighboring choices together or start with the most used dimensions. So 200 nested pairs fold in about 50 ms even if each pair is declared far apart. The fold's order never shows in the results.
 
-A fold can still take exponential time if the dimensions that decide its answer are too tangled for all of those orders. With half of all the pairs among 24 switches nested, one takes about 1 s, and among 30 about 20 s. In that case `select` some dimensions first. If you know an order that puts dimensions near those that they interact with, declare them in it.
+A fold can still take exponential time if the dimensions that decide its answer are too tangled for all of those orders. With half of all the pairs among 24 switches nested, one takes about 1 s, and among 30 about 25 s. The orders are guesses, so they can also miss a good one that exists. In either case `select` some dimensions first. If you know an order that puts dimensions near those that they interact with, declare them in it.
 
 ## What's proved
 - `Tree` refuses a misspelled name or a repeated option anywhere in a tree, an `otherwise` that isn't last, and a root that isn't one part. It also refuses a tree in which some edition reaches a choice that has no alternative for it. It accepts a tree without those mistakes if its dimensions are valid and each choice covers its whole dimension.
@@ -96,7 +96,7 @@ These are only tested, by examples and mostly also against a model that expands 
 - A group is never longer than in the declared order, and `selections` gives its start unless it was shortened.
 - A fold only calls `step` with arguments that folding some edition would give it.
 - `==` on `Answers` says whether they have the same editions with the same answers.
-- `push_down` moves out what the alternatives share.
+- `push_down` moves out a node that all of a choice's alternatives have, and two alternatives share as much beside an unrelated one as they do alone.
 - A nested choice that covers only the options that reach it is accepted. A refusal names the right mistake.
 - The calls end without a panic, and cope with large trees and many dimensions. A few facts about the package's own data are checked on every call, such as that an edition has one root, and it would panic if one were false.
 - A program that imports the package passes its own proofs, even if its fold step can panic (test/importer.sh).
