@@ -128,8 +128,6 @@ fn in_pieces<T: Key + Copy + Owned>(choice: Choice<T>) -> List<Part<T>>? {
   for at, to in ends {
     invariant choice.is_tidily_met_by(done) and choice.is_fully_met_by(done)
     invariant at == 0 or from == ends[at - 1]
-    invariant from.size >= choice.bodies.size
-      and every i, body in choice.bodies { from[i] <= body.size }
     invariant every config: Configuration {
       if choice.fork.branch(config) is some(i) {
         meaning(done, config) == meaning(choice.bodies[i][..from[i]], config)
