@@ -201,7 +201,14 @@ fn in_families<T: Key + Copy + Owned>(choice: Choice<T>) -> List<Part<T>>? {
   }
 
   if node_count(bodies) >= node_count(choice.bodies) { return none }
-  Choice(outer, bodies).distinct().parts()
+  nested = Choice(outer, bodies)
+
+  // This step keeps the proof quick.
+  prove every config: Configuration {
+    if choice.meaning(config) is not none { nested.meaning(config) == choice.meaning(config) }
+  }
+
+  nested.distinct().parts()
 }
 
 fn node_count<T: Key + Copy + Owned>(bodies: [List<Part<T>>]) -> Int {
