@@ -12,6 +12,7 @@ import ./core/part
 import ./core/problem
 import ./core/reach { consistent_is_reachable, is_reachable }
 import ./core/refactor { Goal, refactor }
+import ./core/rule
 import ./core/scope { Scope }
 import ./core/space { Configuration, Space }
 import ./core/validity { is_covered, is_exhaustive, is_one_root, is_well_written }
@@ -25,6 +26,9 @@ pub type Pick = space.Pick
 // A list of picks. It leaves open the dimensions that it doesn't name. If it names one several
 // times, it allows each of those options.
 pub type Selection = space.Selection
+
+// A named rule that forbids some combinations. Build one with `forbid` or `requires`.
+pub type Rule = rule.Rule
 
 // Why a tree or a selection was refused.
 pub type Problem = problem.Problem
@@ -85,6 +89,14 @@ pub fn only<T: Key + Copy + Owned>(
   choice(dimension, [when(options, parts), otherwise([])])
 }
 
+// "Never A": forbids each combination that the selection allows.
+pub fn forbid(name: Str, take selection: Selection) -> Rule { Rule { name, selection } }
+
+// "A requires B": forbids each combination that `selection` allows and `required` doesn't.
+pub fn requires(name: Str, take selection: Selection, take required: Selection) -> Rule {
+  Rule { name, selection, required }
+}
+
 // All the editions of a tree whose nodes have labels of type T.
 pub type Tree<T: Key + Copy + Owned> { internal space: Space, pub readonly root: Part<T> }
 
@@ -93,7 +105,11 @@ pub Tree is Equal
 // Checks a tree, and keeps it as it's written. Every name has to be declared, and each option that
 // can reach a choice needs one alternative there. If the root is a choice, each of its alternatives
 // has to hold exactly one part.
-pub fn Tree.new(take dimensions: List<Dimension>, take root: Part<T>) -> Tree<T> fails Problem {
+pub fn Tree.new(
+  take dimensions: List<Dimension>,
+  take root: Part<T>,
+  take rules: List<Rule> = [],
+) -> Tree<T> fails Problem {
   claim if succeeds {
     result.dimensions() == old dimensions and result.root == old root
   }
@@ -110,13 +126,16 @@ pub fn Tree.new(take dimensions: List<Dimension>, take root: Part<T>) -> Tree<T>
     }
   }
 
-  declared = Space(dimensions)
+  declared = Space(dimensions).with_rules(rules)
   check_tree(root, declared)
   Tree { space: declared, root }
 }
 
 // The dimensions, each with the options that are still open.
 pub fn Tree.dimensions(self) -> [Dimension] { @space.dimensions }
+
+// The rules, as they were written.
+pub fn Tree.rules(self) -> [Rule] { @space.rules }
 
 // How many nodes the tree stores, in all of its alternatives.
 pub fn Tree.node_count(self) -> Int { @root.node_count() }

@@ -3,6 +3,7 @@ pub type Problem =
   | repeated_dimension(dimension: Text)
   | no_options(dimension: Text)
   | repeated_option(dimension: Text, option: Text)
+  | repeated_rule(name: Text)
   | unknown_dimension(dimension: Text)
   | unknown_option(dimension: Text, option: Text)
   | missing_alternative(dimension: Text, option: Text)
@@ -17,6 +18,7 @@ Problem is Shown {
       :repeated_dimension(dimension) => "there are two dimensions named {dimension}"
       :no_options(dimension) => "{dimension} has no options"
       :repeated_option(dimension, option) => "{dimension}={option} is listed twice"
+      :repeated_rule(name) => "there are two rules named {name}"
       :unknown_dimension(dimension) => "there is no dimension named {dimension}"
       :unknown_option(dimension, option) => "{dimension} has no option {option}"
       :missing_alternative(dimension, option) =>

@@ -2,6 +2,7 @@
 import ./diagram { Point }
 import ./meaning { are_distinct }
 import ./problem { Problem }
+import ./rule { Rule }
 
 pub data Dimension { name: Text, options: List<Text> }
 
@@ -17,7 +18,11 @@ pub data Configuration { options: Map<Text, Text> }
 
 // `dimensions` has the options that are still open. Spelling is checked against `declared`, so that
 // whether a selection is accepted doesn't depend on the order in which selections are made.
-pub type Space { declared: List<Dimension>, pub readonly dimensions: List<Dimension> }
+pub type Space {
+  declared: List<Dimension>,
+  pub readonly dimensions: List<Dimension>,
+  pub readonly rules: List<Rule> = [],
+}
   claim @declared.size == @dimensions.size
   claim every at, each in @declared { each.name == @dimensions[at].name }
   claim every j in 0..@dimensions.size {
@@ -45,6 +50,16 @@ pub fn Space.new(take dimensions: List<Dimension>) -> Space fails Problem {
   }
 
   Space { declared: dimensions, dimensions }
+}
+
+// The same dimensions under some rules, in place of any that this has.
+pub fn Space.with_rules(self, take rules: List<Rule>) -> Space fails Problem {
+  if first_repeat(rules.map(rule => rule.name)) is some(name) { fail :repeated_rule(name) }
+  for rule in rules {
+    for (name, option) in rule.picks() { @check(name, option) }
+  }
+
+  Space { ..self, rules }
 }
 
 pub fn first_repeat(names: [Text]) -> Text? {
@@ -89,7 +104,7 @@ pub fn Space.narrowed(self, selection: [Pick]) -> Space fails Problem {
     if dimension.options.is_empty() { fail :ruled_out(dimension.name) }
   }
 
-  Space { declared: @declared, dimensions }
+  Space { declared: @declared, dimensions, rules: @rules }
 }
 
 fn Dimension.narrowed(self, selection: [Pick]) -> Dimension {

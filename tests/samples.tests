@@ -1,11 +1,19 @@
 // Helpers for writing small trees and reading their editions.
-import editions { Alternative, Dimension, Edition, Part, Tree, node, only }
+import editions { Alternative, Dimension, Edition, Part, Rule, Tree, forbid, node, only, requires }
 
 pub fn market() -> List<Dimension> {
   [
     Dimension { name: "region", options: ["eu", "uk", "us"] },
     Dimension { name: "model", options: ["mini", "max"] },
     Dimension { name: "plan", options: ["free", "pro"] },
+  ]
+}
+
+// These leave 8 of the market's 12 combinations.
+pub fn market_rules() -> List<Rule> {
+  [
+    forbid("uncertified", [("region", "us"), ("model", "mini")]),
+    requires("needs-wifi", [("plan", "pro")], [("model", "max")]),
   ]
 }
 
