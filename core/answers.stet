@@ -2,7 +2,7 @@
 import ./diagram { Diagram, Remainders, rank_of }
 import ./meaning { are_distinct }
 import ./problem { Problem }
-import ./space { Configuration, Dimension, Pick, Selection, Space }
+import ./space { Configuration, Dimension, Pick, Selection, Space, positions_in }
 import ./splitting { shorter_order }
 
 // A group of at most this many selections isn't worth the search for a shorter way to list it.
@@ -49,7 +49,7 @@ pub fn Answers.select(self, selection: [Pick]) -> Answers<R> fails Problem {
   }
 
   space = @space.narrowed(selection)
-  diagram = @diagram.narrowed(space.positions_in(@space))
+  diagram = @diagram.narrowed(positions_in(space.dimensions, @space.dimensions))
   Answers { space, diagram }
 }
 

@@ -10,6 +10,7 @@ pub type Problem =
   | otherwise_not_last(dimension: Text)
   | not_one_root(dimension: Text)
   | ruled_out(dimension: Text)
+  | forbidden(rules: List<Text>)
   | undecided(dimension: Text)
 
 Problem is Shown {
@@ -28,6 +29,7 @@ Problem is Shown {
       :not_one_root(dimension) =>
         "a choice of {dimension} at the root needs exactly one part in each alternative"
       :ruled_out(dimension) => "an earlier selection ruled out what was picked for {dimension}"
+      :forbidden(rules) => "no edition is left by these rules: {rules.join(", ")}"
       :undecided(dimension) => "exactly one option of {dimension} has to be selected"
     }
   }

@@ -1,8 +1,12 @@
 // The dimensions that a tree varies in, and how a selection narrows them.
-import ./diagram { Point }
+
+part open
+
+import ./diagram { Diagram, Point, find_true }
 import ./meaning { are_distinct }
+import ./plan { Plan }
 import ./problem { Problem }
-import ./rule { Rule }
+import ./rule { Rule, allowed_by, obeys }
 
 pub data Dimension { name: Text, options: List<Text> }
 
@@ -22,6 +26,8 @@ pub type Space {
   declared: List<Dimension>,
   pub readonly dimensions: List<Dimension>,
   pub readonly rules: List<Rule> = [],
+  // Whether each combination of the open options breaks no rule.
+  allowed: Diagram<Bool> = Diagram.constant(true),
 }
   claim @declared.size == @dimensions.size
   claim every at, each in @declared { each.name == @dimensions[at].name }
@@ -52,14 +58,18 @@ pub fn Space.new(take dimensions: List<Dimension>) -> Space fails Problem {
   Space { declared: dimensions, dimensions }
 }
 
-// The same dimensions under some rules, in place of any that this has.
-pub fn Space.with_rules(self, take rules: List<Rule>) -> Space fails Problem {
+// Leaves out the combinations that some rules forbid.
+pub fn Space.with_rules(take self, take rules: List<Rule>) -> Space fails Problem {
+  require @rules.is_empty()
+
+  if rules.is_empty() { return self }
   if first_repeat(rules.map(rule => rule.name)) is some(name) { fail :repeated_rule(name) }
   for rule in rules {
     for (name, option) in rule.picks() { @check(name, option) }
   }
 
-  Space { ..self, rules }
+  allowed = allowed_by(rules, @dimensions, Plan {}) catch _ { panic("that plan has no limit") }
+  Space { ..self, rules, allowed }.narrowed([])
 }
 
 pub fn first_repeat(names: [Text]) -> Text? {
@@ -98,13 +108,34 @@ pub fn Space.narrowed(self, selection: [Pick]) -> Space fails Problem {
 
   claim if succeeds { result.is_narrowed(self, selection) }
 
-  for (name, option) in selection { @check(name, option) }
-  dimensions = @dimensions.map(dimension => dimension.narrowed(selection))
-  for dimension in dimensions {
-    if dimension.options.is_empty() { fail :ruled_out(dimension.name) }
+  dimensions = @left_open(selection)
+  allowed = if @rules.is_empty() {
+    @allowed
+  } else {
+    @allowed.narrowed(positions_in(dimensions, @dimensions))
   }
 
-  Space { declared: @declared, dimensions, rules: @rules }
+  Space { declared: @declared, dimensions, rules: @rules, allowed }
+}
+
+// The dimensions, each with the options of the editions that a selection allows.
+fn Space.left_open(self, selection: [Pick]) -> List<Dimension> fails Problem {
+  for (name, option) in selection { @check(name, option) }
+  @open_within(narrow(@dimensions, selection)) else fail @refusal(selection)
+}
+
+// Why a selection leaves no edition.
+fn Space.refusal(self, selection: [Pick]) -> Problem {
+  picked = narrow(@dimensions, selection)
+  if picked.first_where(each => each.options.is_empty()) is some(each) {
+    return :ruled_out(each.name)
+  }
+
+  :forbidden(@rules.map(rule => rule.name))
+}
+
+fn narrow(dimensions: [Dimension], selection: [Pick]) -> List<Dimension> {
+  dimensions.map(dimension => dimension.narrowed(selection))
 }
 
 fn Dimension.narrowed(self, selection: [Pick]) -> Dimension {
@@ -116,20 +147,20 @@ fn Dimension.narrowed(self, selection: [Pick]) -> Dimension {
   Dimension { name: @name, options: @options.filter(option => picks.any(pick => pick.1 == option)) }
 }
 
-// Checks that a selection leaves only one configuration, and returns that.
+// Checks that a selection leaves only one edition, and returns that.
 pub fn Space.decide(self, selection: [Pick]) -> Configuration fails Problem {
   claim succeeds == @is_full(selection)
   claim if succeeds { @has(result) and result.fits(selection) }
 
-  @narrowed(selection).only_configuration()
+  only_configuration(@left_open(selection))
 }
 
-fn Space.only_configuration(self) -> Configuration fails Problem {
-  claim succeeds == every dimension in @dimensions { dimension.options.size == 1 }
-  claim if succeeds { @has(result) }
+fn only_configuration(dimensions: [Dimension]) -> Configuration fails Problem {
+  claim succeeds == every dimension in dimensions { dimension.options.size == 1 }
+  claim if succeeds { result.is_within(dimensions) }
 
   var options = Map<Text, Text>()
-  for dimension in @dimensions {
+  for dimension in dimensions {
     [option] = dimension.options else fail :undecided(dimension.name)
     options[dimension.name] = option
   }
@@ -147,18 +178,15 @@ pub fn Space.positions(self, config: Configuration) -> List<Size> {
   )
 }
 
-// Where each of this space's options is in the space that it was narrowed from.
-pub fn Space.positions_in(self, wider: Space) -> List<List<Size>> {
+// Where each of these dimensions' options is in those that they were narrowed from.
+pub fn positions_in(dimensions: [Dimension], wider: [Dimension]) -> List<List<Size>> {
   claim every config: Configuration {
-    if @has(config) and @declares_as(wider) {
-      @point(config).stands_for(wider.point(config), result)
+    if config.is_within(dimensions) and are_named_alike(dimensions, wider) {
+      config.point_in(dimensions).stands_for(config.point_in(wider), result)
     }
   }
 
-  List.filled_by(
-    @dimensions.size,
-    level => @dimensions[level].positions_in(wider.dimensions[level]),
-  )
+  List.filled_by(dimensions.size, level => dimensions[level].positions_in(wider[level]))
 }
 
 fn Dimension.positions_in(self, wider: Dimension) -> List<Size> {
@@ -172,8 +200,14 @@ fn Dimension.positions_in(self, wider: Dimension) -> List<Size> {
 
 pub spec fn Space.declares_as(self, other: Space) -> Bool { @declared == other.declared }
 
-pub spec fn Space.point(self, config: Configuration) -> Point {
-  Point { positions: @dimensions.map(each => config.position_in(each)) }
+pub spec fn are_named_alike(dimensions: [Dimension], others: [Dimension]) -> Bool {
+  dimensions.size == others.size and every at, each in dimensions { each.name == others[at].name }
+}
+
+pub spec fn Space.point(self, config: Configuration) -> Point { config.point_in(@dimensions) }
+
+pub spec fn Configuration.point_in(self, dimensions: [Dimension]) -> Point {
+  Point { positions: dimensions.map(each => @position_in(each)) }
 }
 
 spec fn Configuration.position_in(self, dimension: Dimension) -> Int {
@@ -199,8 +233,13 @@ pub spec fn Space.is_full(self, selection: [Pick]) -> Bool {
     and every each in @dimensions { kept(each.options, each.name, selection).size == 1 }
 }
 
+// The configuration is one of the editions.
 pub spec fn Space.has(self, config: Configuration) -> Bool {
-  every dimension in @dimensions { config.is_in(dimension) }
+  config.is_within(@dimensions) and obeys(config, @rules)
+}
+
+pub spec fn Configuration.is_within(self, limits: [Dimension]) -> Bool {
+  every limit in limits { @is_in(limit) }
 }
 
 pub spec fn Space.is_open(self, name: Text, option: Text) -> Bool {

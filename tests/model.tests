@@ -1,7 +1,8 @@
 // Random trees, and a slow model that goes through every combination. The model calls none of the
 // package's logic.
 import editions {
-  Alternative, Dimension, Edition, Part, Pick, Selection, Tree, choice, node, otherwise, when,
+  Alternative, Dimension, Edition, Part, Pick, Rule, Selection, Tree, choice, forbid, node,
+  otherwise, requires, when,
 }
 import random { Rng }
 
@@ -163,4 +164,71 @@ pub fn random_selection(dimensions: [Dimension], seed: u64) -> Selection {
 
 pub fn allows(selection: [Pick], full: [Pick]) -> Bool {
   full.all(pick => selection.has(pick) or not selection.any(each => each.0 == pick.0))
+}
+
+// Up to six rules. Most name one or two dimensions on each side, and a few name none or three.
+pub fn random_rules(dimensions: [Dimension], edit rng: Rng) -> List<Rule> {
+  List.filled_by(1 + rng.below(6), at => {
+    (first, second) = (random_side(dimensions, edit rng), random_side(dimensions, edit rng))
+    if rng.below(2) == 0 {
+      forbid("r{at}", first + second)
+    } else {
+      requires("r{at}", first, second)
+    }
+  })
+}
+
+fn random_side(dimensions: [Dimension], edit rng: Rng) -> Selection {
+  var picks = List<Pick>()
+  for _ in 0..[0, 1, 1, 1, 1, 1, 1, 1, 2, 2, 2, 3][rng.below(12)] {
+    Dimension { name, options } = dimensions[rng.below(dimensions.size)]
+    for _ in 0..1 + rng.below(options.size.ceil_div(2)) {
+      picks.push((name, options[rng.below(options.size)]))
+    }
+  }
+
+  picks
+}
+
+pub fn breaks(full: [Pick], rule: Rule) -> Bool {
+  match rule.required {
+    none => allows(rule.selection, full)
+    some(required) => allows(rule.selection, full) and not allows(required, full)
+  }
+}
+
+// The combinations that no rule forbids, in their declared order.
+pub fn model_editions(dimensions: [Dimension], rules: [Rule]) -> List<Selection> {
+  full_selections(dimensions).filter(full => not rules.any(rule => breaks(full, rule)))
+}
+
+// The dimensions, each with the options that one of these editions has.
+pub fn model_open(dimensions: [Dimension], editions: [Selection]) -> List<Dimension> {
+  dimensions.map(each => Dimension {
+    name: each.name,
+    options: each.options.filter(option => editions.any(full => full.has((each.name, option)))),
+  })
+}
+
+// A random tree as it is without rules, and the same tree under some that leave it an edition.
+pub data Ruled { plain: Tree<Text>, tree: Tree<Text>, editions: List<Selection> }
+
+pub fn random_ruled(seed: u64) -> Ruled {
+  var rng = random.new(seed), dimensions = List<Dimension>()
+  while dimensions.count(each => each.options.size > 1) < 2 {
+    dimensions = random_dimensions(edit rng)
+  }
+
+  plain = Tree(dimensions, random_part(edit rng, dimensions, 2 + rng.below(4), true))
+
+  var rules = List<Rule>()
+  for rule in random_rules(dimensions, edit rng) {
+    if not model_editions(dimensions, rules + [rule]).is_empty() { rules.push(rule) }
+  }
+
+  Ruled {
+    plain,
+    tree: Tree(dimensions, plain.root, rules),
+    editions: model_editions(dimensions, rules),
+  }
 }

@@ -1,5 +1,8 @@
 // Helpers for writing small trees and reading their editions.
-import editions { Alternative, Dimension, Edition, Part, Rule, Tree, forbid, node, only, requires }
+import editions {
+  Alternative, Dimension, Edition, Part, Rule, Selection, Tree, choice, forbid, node, only,
+  requires, when,
+}
 
 pub fn market() -> List<Dimension> {
   [
@@ -15,6 +18,33 @@ pub fn market_rules() -> List<Rule> {
     forbid("uncertified", [("region", "us"), ("model", "mini")]),
     requires("needs-wifi", [("plan", "pro")], [("model", "max")]),
   ]
+}
+
+// Its mini has a plug for each of these regions.
+pub fn kettle_root(regions: [Text] = ["eu", "uk", "us"]) -> Part<Text> {
+  plugs =
+    regions.map(region => when([region], leaves(if region == "eu" { "Schuko" } else { "TypeG" })))
+  by_model =
+    choice("model", [when(["mini"], [choice("region", plugs)]), when(["max"], leaves("Base"))])
+  app = choice("model", [when(["mini"], leaves("NoApp")), when(["max"], leaves("App"))])
+  node("Kettle", [by_model, only("plan", ["pro"], [app])])
+}
+
+pub fn kettle(further: [Rule] = []) -> Tree<Text> {
+  Tree(market(), kettle_root(), market_rules() + further)
+}
+
+// Reads a selection such as "region=eu model=mini".
+pub fn picks(words: Str) -> Selection {
+  words.words().map(word => {
+    (name, option) = word.cut('=')
+    (copy name, copy (option else panic("a pick has an option")))
+  })
+}
+
+// Writes the options that are open, as in "eu uk, mini, free".
+pub fn open_options(tree: Tree<Text>) -> Text {
+  tree.dimensions().map(each => each.options.join(" ")).join(", ")
 }
 
 pub fn switches(prefix: Str, count: Size) -> List<Dimension> {
