@@ -20,6 +20,31 @@ pub fn allowed_by(rules: [Rule], dimensions: [Dimension], plan: Plan) -> Diagram
   allowed
 }
 
+// The names of some rules that together forbid every combination, with none to spare, in the order
+// that they were written. All the rules together have to forbid every one.
+pub fn to_blame(rules: [Rule], dimensions: [Dimension], plan: Plan) -> List<Text> fails TooBroad {
+  nothing = Diagram.constant(false)
+
+  // Each rule that's taken in is kept with what the ones before it allow.
+  var suspects = List<(Rule, Diagram<Bool>)>(), allowed = Diagram.constant(true)
+  for rule in rules {
+    if allowed == nothing { break }
+    next = both(allowed, rule.diagram(dimensions, plan), plan)
+    suspects.push((rule, replace(edit allowed, next)))
+  }
+
+  // A rule is needed if the ones before it, and the needed ones after it, leave something.
+  var needed = Set<Text>(), after = Diagram.constant(true)
+  for (rule, before) in reverse suspects {
+    if both(before, after, plan) != nothing {
+      needed.add(rule.name)
+      after = both(after, rule.diagram(dimensions, plan), plan)
+    }
+  }
+
+  rules.map(rule => rule.name).filter(name => needed.has(name))
+}
+
 // Whether each combination keeps this rule.
 fn Rule.diagram(self, dimensions: [Dimension], plan: Plan) -> Diagram<Bool> fails TooBroad {
   applies = fitting(@selection, dimensions, plan)

@@ -6,7 +6,7 @@ import ./diagram { Diagram, Point, find_true }
 import ./meaning { are_distinct }
 import ./plan { Plan }
 import ./problem { Problem }
-import ./rule { Rule, allowed_by, obeys }
+import ./rule { Rule, allowed_by, obeys, to_blame }
 
 pub data Dimension { name: Text, options: List<Text> }
 
@@ -24,6 +24,8 @@ pub data Configuration { options: Map<Text, Text> }
 // whether a selection is accepted doesn't depend on the order in which selections are made.
 pub type Space {
   declared: List<Dimension>,
+  // What the picks so far would leave open without the rules, which is what a refusal explains.
+  picked: List<Dimension>,
   pub readonly dimensions: List<Dimension>,
   pub readonly rules: List<Rule> = [],
   // Whether each combination of the open options breaks no rule.
@@ -55,7 +57,7 @@ pub fn Space.new(take dimensions: List<Dimension>) -> Space fails Problem {
     if first_repeat(options) is some(option) { fail :repeated_option(name, option) }
   }
 
-  Space { declared: dimensions, dimensions }
+  Space { declared: dimensions, picked: dimensions, dimensions }
 }
 
 // Leaves out the combinations that some rules forbid.
@@ -115,7 +117,13 @@ pub fn Space.narrowed(self, selection: [Pick]) -> Space fails Problem {
     @allowed.narrowed(positions_in(dimensions, @dimensions))
   }
 
-  Space { declared: @declared, dimensions, rules: @rules, allowed }
+  Space {
+    declared: @declared,
+    picked: narrow(@picked, selection),
+    dimensions,
+    rules: @rules,
+    allowed,
+  }
 }
 
 // The dimensions, each with the options of the editions that a selection allows.
@@ -126,12 +134,12 @@ fn Space.left_open(self, selection: [Pick]) -> List<Dimension> fails Problem {
 
 // Why a selection leaves no edition.
 fn Space.refusal(self, selection: [Pick]) -> Problem {
-  picked = narrow(@dimensions, selection)
+  picked = narrow(@picked, selection)
   if picked.first_where(each => each.options.is_empty()) is some(each) {
     return :ruled_out(each.name)
   }
 
-  :forbidden(@rules.map(rule => rule.name))
+  :forbidden(to_blame(@rules, picked, Plan {}) catch _ { panic("that plan has no limit") })
 }
 
 fn narrow(dimensions: [Dimension], selection: [Pick]) -> List<Dimension> {
