@@ -166,7 +166,7 @@ pub fn Tree.select(self, selection: [Pick]) -> Tree<T> fails Problem {
   @refactored(@space.narrowed(selection), :prune)
 }
 
-// Removes the alternatives that no selection reaches, joins those that are equal, and replaces a
+// Removes the alternatives that no edition reaches, joins those that are equal, and replaces a
 // choice that has only one left with its parts. Each alternative of the result lists its options.
 pub fn Tree.prune(self) -> Tree<T> {
   claim result.space == @space
@@ -185,7 +185,9 @@ pub fn Tree.push_down(self) -> Tree<T> {
     and result.is_complete()
     and result.is_tidy()
 
-  @refactored(@space, :push_down)
+  // Under rules, fewer options may reach a choice once it has moved inside another.
+  pushed = @refactored(@space, :push_down)
+  if @space.rules.is_empty() { pushed } else { pushed.prune() }
 }
 
 // Returns what `Edition.fold` would for each edition. `step` is only given arguments that folding

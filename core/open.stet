@@ -17,6 +17,11 @@ fn Space.open_within(self, take limits: List<Dimension>) -> List<Dimension>? {
   limits
 }
 
+// The options of one dimension that some edition within all the limits has.
+pub fn Space.options_within(self, limits: [Dimension], level: Size) -> List<Text> {
+  @options_in(@box(limits), level)
+}
+
 // For each dimension, the positions of its options that are within all the limits.
 fn Space.box(self, limits: [Dimension]) -> List<List<Size>> {
   @dimensions.map(dimension => dimension.positions_within(limits))

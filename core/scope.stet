@@ -34,8 +34,8 @@ pub fn Scope.within(self, name: Str, options: [Text]) -> Scope {
 // Whether the enclosing alternatives contradict each other, so that nothing reaches this place.
 pub fn Scope.is_empty(self) -> Bool { @enclosing.any(each => each.options.is_empty()) }
 
-// The options of a dimension that can reach this place, in their declared order.
-pub fn Scope.options(self, name: Str) -> [Text] {
+// The options of a dimension that some edition brings to this place, in their declared order.
+pub fn Scope.options(self, name: Str) -> List<Text> {
   claim every option in result { @is_open(name, option) }
   claim every config: Configuration {
     if @has(config) {
@@ -43,9 +43,13 @@ pub fn Scope.options(self, name: Str) -> [Text] {
     }
   }
 
+  if not @space.rules.is_empty() { return @space.options_within(@enclosing, @level(name)) }
   if @enclosing.last_where(each => each.name == name) is some(nearest) { return nearest.options }
-  at = @space.position(name) else panic("Tree.new checks that a choice's dimension is declared")
-  @space.dimensions[at].options
+  @space.dimensions[@level(name)].options
+}
+
+fn Scope.level(self, name: Str) -> Size {
+  @space.position(name) else panic("Tree.new checks that a choice's dimension is declared")
 }
 
 pub spec fn Scope.has(self, config: Configuration) -> Bool {

@@ -1,7 +1,9 @@
 // Random trees that may have mistakes in them, against a model of which trees are correct.
-import editions { Alternative, Dimension, Part, Selection, Tree, node }
+import editions { Alternative, Dimension, Part, Rule, Selection, Tree, node }
 import random { Rng }
-import ./model { expect_tidy_version, full_selections, is_taken, model_edition, random_tree }
+import ./model {
+  expect_tidy_version, Ruled, is_taken, model_edition, model_editions, random_ruled, random_tree,
+}
 import ./samples { write_node, written }
 
 // Makes a slip in about one choice of every `rarity`. Some slips leave a tree that's correct.
@@ -66,10 +68,10 @@ fn is_one_root(part: Part<Text>) -> Bool {
 }
 
 // Returns whether the tree was accepted.
-fn expect_right_verdict(dimensions: List<Dimension>, root: Part<Text>) -> Bool {
-  selections = full_selections(dimensions)
+fn expect_right_verdict(dimensions: List<Dimension>, root: Part<Text>, rules: [Rule] = []) -> Bool {
+  selections = model_editions(dimensions, rules)
   should_pass = is_correct(root, dimensions, selections) and is_one_root(root)
-  tree = Tree(dimensions, root) catch _ {
+  tree = Tree(dimensions, root, rules) catch _ {
     expect not should_pass
     return false
   }
@@ -98,4 +100,21 @@ test "a tree is refused just if it has a mistake, and otherwise it works" {
   }
 
   expect accepted > 200 and refused > 200
+}
+
+test "under rules, it only has to cover what some edition brings to each choice" {
+  set_time_limit(120s)
+  var rng = random.new(1), excused = 0, refused = 0
+  for seed in 0..1500 {
+    Ruled { plain, tree, .. } = random_ruled(u64(seed))
+    var root = copy tree.root
+    damage(edit root, edit rng, 1 + tree.node_count() / 4)
+    if not expect_right_verdict(copy plain.dimensions(), root, tree.rules()) {
+      refused += 1
+    } else if not is_correct(root, plain.dimensions(), model_editions(plain.dimensions(), [])) {
+      excused += 1
+    }
+  }
+
+  expect excused > 20 and refused > 200
 }

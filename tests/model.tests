@@ -118,7 +118,8 @@ pub fn is_taken(dimension: Str, alternatives: [Alternative<Text>], at: Int, full
   alternatives[at].options.has(option) or (alternatives[at].is_otherwise and not is_listed)
 }
 
-// Some selection reaches each alternative, and each choice has several, which all differ.
+// Some selection reaches each alternative with each option that it lists, and each choice has
+// several alternatives, which all differ.
 fn is_tidy(parts: [Part<Text>], reaching: [Selection]) -> Bool {
   for part in parts {
     match part {
@@ -128,6 +129,10 @@ fn is_tidy(parts: [Part<Text>], reaching: [Selection]) -> Bool {
         if alternatives.size < 2 or bodies.size < alternatives.size { return false }
         for at, alternative in alternatives {
           inside = reaching.filter(full => is_taken(dimension, alternatives, at, full))
+          for option in alternative.options {
+            if not inside.any(full => full.has((dimension, option))) { return false }
+          }
+
           if inside.is_empty() or not is_tidy(alternative.parts, inside) { return false }
         }
       }
@@ -139,14 +144,14 @@ fn is_tidy(parts: [Part<Text>], reaching: [Selection]) -> Bool {
 
 // What has to hold of any tree that was made from another.
 pub fn expect_tidy_version(made: Tree<Text>, original: Tree<Text>) {
-  selections = full_selections(made.dimensions())
+  selections = model_editions(made.dimensions(), made.rules())
   for full in selections {
     expect model_edition(made, full) == model_edition(original, full)
   }
 
   expect is_tidy([made.root], selections)
   expect made.prune() == made
-  expect Tree(made.dimensions(), made.root).root == made.root
+  if made.rules().is_empty() { expect Tree(made.dimensions(), made.root).root == made.root }
 }
 
 // Leaves some dimensions open, and picks one or more options of the others.

@@ -20,10 +20,9 @@ pub fn market_rules() -> List<Rule> {
   ]
 }
 
-// Its mini has a plug for each of these regions.
-pub fn kettle_root(regions: [Text] = ["eu", "uk", "us"]) -> Part<Text> {
-  plugs =
-    regions.map(region => when([region], leaves(if region == "eu" { "Schuko" } else { "TypeG" })))
+// Its mini has no plug for the US.
+pub fn kettle_root() -> Part<Text> {
+  plugs = [when(["eu"], leaves("Schuko")), when(["uk"], leaves("TypeG"))]
   by_model =
     choice("model", [when(["mini"], [choice("region", plugs)]), when(["max"], leaves("Base"))])
   app = choice("model", [when(["mini"], leaves("NoApp")), when(["max"], leaves("App"))])
