@@ -8,12 +8,13 @@ import ./splitting { shorter_order }
 // A group of at most this many selections isn't worth the search for a shorter way to list it.
 const short_group = 100
 
-// An answer for each edition of a tree, stored without listing the editions.
-pub type Answers<R: Key + Copy + Owned> { space: Space, diagram: Diagram<R> }
+// An answer for each edition of a tree, stored without listing the editions. The diagram has none
+// for a combination that a rule forbids.
+pub type Answers<R: Key + Copy + Owned> { space: Space, diagram: Diagram<R?> }
 
 pub Answers<R> is Equal {
   fn equals(self, other: Self) -> Bool {
-    @space == other.space and @diagram.agrees_with(other.diagram)
+    @space.is_open_as(other.space) and @diagram.agrees_with(other.diagram)
   }
 }
 
@@ -23,7 +24,7 @@ pub data Group<R: Key + Copy + Owned> { answer: R, selections: List<Selection> }
 
 pub fn answers_of<R: Key + Copy + Owned>(
   take space: Space,
-  take diagram: Diagram<R>,
+  take diagram: Diagram<R?>,
 ) -> Answers<R> {
   Answers { space, diagram }
 }
@@ -36,6 +37,7 @@ pub fn Answers.at(self, selection: [Pick]) -> R fails Problem {
   }
 
   @diagram.answer(@space.positions(@space.decide(selection)))
+    else panic("every edition has an answer")
 }
 
 // The answers of just those editions that a selection allows.
@@ -60,7 +62,7 @@ pub fn Answers.distinct(self) -> List<R> {
     if answer_for(self, config) is some(answer) { result.has(answer) }
   }
 
-  @diagram.answers()
+  @diagram.answers().filter_map(answer => answer)
 }
 
 // Each distinct answer, with all the selections that lead to it. Every edition is allowed by
@@ -85,7 +87,7 @@ pub fn Answers.groups(self) -> List<Group<R>> {
     invariant groups.map(group => group.answer) == answers[..at]
     invariant every group in groups { is_group(self, group.answer, group.selections, true) }
 
-    root = conditions.roots[answer]
+    root = conditions.roots[some(answer)]
     groups.push(Group {
       answer,
       selections: listed(edit conditions.remainders, root, @space, none),
@@ -100,7 +102,7 @@ pub fn Answers.groups(self) -> List<Group<R>> {
 pub fn Answers.selections(self, answer: R, limit: Size) -> List<Selection> {
   claim result.size <= limit and is_group(self, answer, result, result.size < limit)
 
-  condition = @diagram.map(each => each == answer)
+  condition = @diagram.map(each => each == some(answer))
   var remainders = condition.remainders()
   listed(edit remainders, condition.root, @space, limit)
 }
@@ -372,5 +374,5 @@ proof fn picks_narrow_a_path(
 pub spec fn space_of<R: Key + Copy + Owned>(answers: Answers<R>) -> Space { answers.space }
 
 pub spec fn answer_for<R: Key + Copy + Owned>(answers: Answers<R>, config: Configuration) -> R? {
-  answers.diagram.at(answers.space.point(config))
+  try answers.diagram.at(answers.space.point(config))
 }

@@ -6,19 +6,21 @@ import ./meaning { Shape, chosen, folded, folded_in_two, meaning, part_meaning }
 import ./order { other_orders }
 import ./part { Alternative, Part }
 import ./plan { Plan, TooBroad }
+import ./rule { allowed_by }
 import ./space { Configuration, Space }
 
 // Which order of dimensions keeps the diagrams small depends on `step`, so this tries a few in
-// turn, and allows them more room in each round.
+// turn, and allows them more room in each round. A combination that a rule forbids gets no answer.
 pub fn fold_tree<T: Key + Copy + Owned, R: Key + Copy + Owned>(
   root: Part<T>,
   space: Space,
   empty: R,
   step: pure fn(R, T, R) -> R,
-) -> Diagram<R> {
+) -> Diagram<R?> {
   claim every config: Configuration {
     if space.has(config) {
-      result.at(space.point(config)) == some(folded(part_meaning(root, config), empty, empty, step))
+      result.at(space.point(config))
+        == some(some(folded(part_meaning(root, config), empty, empty, step)))
     }
   }
 
@@ -42,22 +44,22 @@ pub fn fold_by_plan<T: Key + Copy + Owned, R: Key + Copy + Owned>(
   plan: Plan,
   empty: R,
   step: pure fn(R, T, R) -> R,
-) -> Diagram<R> fails TooBroad {
+) -> Diagram<R?> fails TooBroad {
   claim every config: Configuration {
     if succeeds and space.has(config) {
-      result.at(space.point(config)) == some(folded(part_meaning(root, config), empty, empty, step))
+      result.at(space.point(config))
+        == some(some(folded(part_meaning(root, config), empty, empty, step)))
     }
   }
 
-  after = fold_part(root, Diagram.constant(Progress.reached(empty)), space, plan, empty, step)
-  after.map(progress => match progress {
-    :reached(answer) => answer
-    :elsewhere => empty  // The claim on fold_part shows that no configuration ends up here.
-  })
+  start = allowed_by(space.rules, space.dimensions, plan)
+    .map(is_edition => if is_edition { Progress.reached(empty) } else { :elsewhere })
+  fold_part(root, start, space, plan, empty, step)
+    .map(progress => if progress is :reached(answer) { some(answer) } else { none })
 }
 
-// The answer so far, for configurations that reach the part in hand. The others are marked, so that
-// `step` never sees a mixture of alternatives that no edition has.
+// The answer so far, for editions that reach the part in hand. Other combinations are marked, so
+// that `step` never sees a mixture of alternatives that no edition has.
 type Progress<R: Key + Copy + Owned> = reached(R) | elsewhere
 
 fn fold_parts<T: Key + Copy + Owned, R: Key + Copy + Owned>(

@@ -88,6 +88,11 @@ pub fn first_repeat(names: [Text]) -> Text? {
   none
 }
 
+// Whether both have the same dimensions, as declared and as still open, whatever led to that.
+pub fn Space.is_open_as(self, other: Space) -> Bool {
+  @declared == other.declared and @dimensions == other.dimensions
+}
+
 pub fn Space.position(self, name: Str) -> Size? {
   @dimensions.find_where(dimension => dimension.name == name)
 }

@@ -1,6 +1,6 @@
-import editions { Edition, Pick, Tree, choice, node, only, otherwise, when }
+import editions { Pick, Tree, choice, node, only, otherwise, when }
 import ./model { full_selections, model_edition, random_selection, random_tree }
-import ./samples { add_up, market, price_list, write_node, written }
+import ./samples { add_up, market, note_steps, price_list, write_node, written }
 
 test "a fold gives each edition's own answer" (seed: u64) {
   tree = random_tree(seed)
@@ -39,18 +39,6 @@ test "a step never sees a mixture of alternatives that no edition has" {
   })
 
   expect answers.at([("region", "eu"), ("model", "max"), ("plan", "pro")]) == 9
-}
-
-// Folds some siblings with `write_node`, and notes the arguments of each step.
-fn note_steps(siblings: [Edition<Text>], edit steps: Set<(Text, Text, Text)>) -> Text {
-  var before = ""
-  for each in siblings {
-    inside = note_steps(each.children, edit steps)
-    steps.add((before, each.label, inside))
-    before = write_node(before, each.label, inside)
-  }
-
-  before
 }
 
 test "nor does it in a random tree" (seed: u64) {

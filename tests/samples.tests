@@ -85,6 +85,8 @@ pub fn write_node(before: Text, label: Text, inside: Text) -> Text {
   if before.is_empty() { own } else { "{before} {own}" }
 }
 
+pub fn count_node(before: Int, _label: Text, inside: Int) -> Int { before + 1 + inside }
+
 // A price of 100, with extras that cost 1 each and can be ordered in any combination.
 pub fn price_list(extras: Size) -> Tree<Int> {
   dimensions = List.filled_by(extras, at => Dimension { name: "extra{at}", options: ["no", "yes"] })
@@ -92,3 +94,15 @@ pub fn price_list(extras: Size) -> Tree<Int> {
 }
 
 pub fn add_up(before: Int, price: Int, inside: Int) -> Int { before + price + inside }
+
+// Folds some siblings with `write_node`, and notes the arguments of each step.
+pub fn note_steps(siblings: [Edition<Text>], edit steps: Set<(Text, Text, Text)>) -> Text {
+  var before = ""
+  for each in siblings {
+    inside = note_steps(each.children, edit steps)
+    steps.add((before, each.label, inside))
+    before = write_node(before, each.label, inside)
+  }
+
+  before
+}
