@@ -57,3 +57,31 @@ test "diagrams in different orders agree just if they give the same answers" {
     }
   }
 }
+
+// The diagram of three levels with these eight answers, of which a ? is a gap.
+fn with_gaps(answers: Str, plan: Plan) -> (Remainders<u8>, Size) {
+  var row = Diagram.constant(0)
+  for level in 0..3 {
+    row = combine(row, Diagram.by_option(level, [0, 1]), plan, (a, b) => a * 2 + b)
+  }
+
+  diagram = row.map(at => answers[at])
+  (diagram.remainders(gaps: Gaps { answer: '?', plan }), diagram.root)
+}
+
+test "a level is left out if the others tell the answers apart, in any order of questions" {
+  (answers, needed) = each(
+    ("a?a??a?a", ""),   // One answer needs no question.
+    ("ab?ba?ab", "2"),  // The others only lead to gaps.
+    ("a??????b", "0"),  // Any level would do, so it's the first.
+    ("a??b?b?b", "2"),  // The last can stand in for the first two.
+    ("a????bbb", "0"),  // The first can stand in for the last two.
+    ("abbb????", "1 2"),
+  )
+  var (remainders, root) = with_gaps(answers, each(Plan {}, Plan { ranks: [2, 0, 1] }))
+  rest = remainders.without_spare_levels(root)
+  expect remainders.levels(rest).keys().sorted().map(level => "{level}").join(" ") == needed
+  for at, answer in answers.bytes {
+    expect answer == '?' or remainders.diagram(rest).answer([at / 4, at / 2 % 2, at % 2]) == answer
+  }
+}

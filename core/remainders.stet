@@ -7,16 +7,22 @@ part of diagram
 pub type Remainders<R: Key + Copy + Owned> {
   builder: Builder<R>,
   pub readonly ranks: List<Size> = [],
+  pub readonly gaps: Gaps<R>? = none,
   firsts: List<Size?> = [],                      // What `first_level` has worked out so far.
   known: Map<(Size, Size, Size), Size> = Map(),  // What `given` has.
+  merges: Map<(Size, Size), Size?> = Map(),      // What `merged` has.
 }
 
-pub fn Diagram.remainders(self, take ranks: List<Size> = []) -> Remainders<R> {
+pub fn Diagram.remainders(
+  self,
+  take ranks: List<Size> = [],
+  take gaps: Gaps<R>? = none,
+) -> Remainders<R> {
   claim result.is_sound() and every point: Point { result.at(@root, point) == @at(point) }
 
   var ids = Map<Node<R>, Size>()
   for id, node in @nodes { ids[node] = id }
-  Remainders { builder: Builder { nodes: @nodes, ids }, ranks }
+  Remainders { builder: Builder { nodes: @nodes, ids }, ranks, gaps }
 }
 
 pub fn Remainders.nodes(self) -> [Node<R>] { @builder.nodes }
@@ -32,16 +38,25 @@ pub fn Remainders.diagram(self, id: Size) -> Diagram<R> {
 
 // The levels that a node's answer depends on.
 pub fn Remainders.levels(self, id: Size) -> Set<Size> {
-  var levels = Set<Size>(), seen = Set<Size>(), waiting: List<Size> = [id]
+  var levels = Set<Size>()
+  for question in @questions(id) {
+    if @builder.nodes[question] is :ask(level, _) { levels.add(level) }
+  }
+
+  levels
+}
+
+// The questions that a node leads to, including itself.
+fn Remainders.questions(self, id: Size) -> Set<Size> {
+  var seen = Set<Size>(), waiting: List<Size> = [id]
   while waiting.pop() is some(each) {
-    if not seen.has(each) and @builder.nodes[each] is :ask(level, next) {
+    if not seen.has(each) and @builder.nodes[each] is :ask(_, next) {
       seen.add(each)
-      levels.add(level)
       waiting.extend(next)
     }
   }
 
-  levels
+  seen
 }
 
 // The first of those in the order of reading, if there's any.
