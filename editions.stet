@@ -205,7 +205,8 @@ pub fn Tree.fold<T: Key + Copy + Owned, R: Key + Copy + Owned>(
     }
   }
 
-  answers_of(@space, fold_tree(@root, @space, empty, step))
+  (diagram, plan) = fold_tree(@root, @space, empty, step)
+  answers_of(@space, diagram, plan)
 }
 
 fn Tree.refactored(self, open: Space, goal: Goal) -> Tree<T> {

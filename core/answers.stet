@@ -1,6 +1,8 @@
 // What a fold returns.
-import ./diagram { Diagram, Remainders, rank_of }
+import ./condition { Condition, branches, simplified }
+import ./diagram { Diagram, Gaps, Remainders, combine, rank_of }
 import ./meaning { are_distinct }
+import ./plan { Plan }
 import ./problem { Problem }
 import ./space { Configuration, Dimension, Pick, Selection, Space, positions_in }
 import ./splitting { shorter_order }
@@ -9,8 +11,8 @@ import ./splitting { shorter_order }
 const short_group = 100
 
 // An answer for each edition of a tree, stored without listing the editions. The diagram has none
-// for a combination that a rule forbids.
-pub type Answers<R: Key + Copy + Owned> { space: Space, diagram: Diagram<R?> }
+// for a combination that a rule forbids, and asks in the order of the plan.
+pub type Answers<R: Key + Copy + Owned> { space: Space, diagram: Diagram<R?>, plan: Plan }
 
 pub Answers<R> is Equal {
   fn equals(self, other: Self) -> Bool {
@@ -18,15 +20,17 @@ pub Answers<R> is Equal {
   }
 }
 
-// An answer, and the selections that lead to it. They don't overlap, and they leave out any
-// dimension that has no bearing on whether an edition has this answer.
+// An answer, and the selections that lead to it. No edition is allowed by two of them, and they
+// leave out any dimension that has no bearing on whether an edition has this answer. They're read
+// under the tree's rules, so they may span forbidden combinations.
 pub data Group<R: Key + Copy + Owned> { answer: R, selections: List<Selection> }
 
 pub fn answers_of<R: Key + Copy + Owned>(
   take space: Space,
   take diagram: Diagram<R?>,
+  take plan: Plan,
 ) -> Answers<R> {
-  Answers { space, diagram }
+  Answers { space, diagram, plan }
 }
 
 // The answer for a full selection.
@@ -52,7 +56,7 @@ pub fn Answers.select(self, selection: [Pick]) -> Answers<R> fails Problem {
 
   space = @space.narrowed(selection)
   diagram = @diagram.narrowed(positions_in(space.dimensions, @space.dimensions))
-  Answers { space, diagram }
+  Answers { space, diagram, plan: @plan }
 }
 
 // Each answer that some edition has, once, in the order of their groups.
@@ -82,16 +86,25 @@ pub fn Answers.groups(self) -> List<Group<R>> {
   var conditions = @diagram.conditions(), groups = List<Group<R>>()
   spec first = conditions
   answers = @distinct()
+  editions = if @space.rules.is_empty() {
+    none
+  } else {
+    some(@diagram.map(each => each is not none))
+  }
+
   for at, answer in answers {
     invariant conditions.remainders.is_sound() and conditions.remainders.extends(first.remainders)
     invariant groups.map(group => group.answer) == answers[..at]
     invariant every group in groups { is_group(self, group.answer, group.selections, true) }
 
     root = conditions.roots[some(answer)]
-    groups.push(Group {
-      answer,
-      selections: listed(edit conditions.remainders, root, @space, none),
-    })
+    selections = if editions is some(is_edition) {
+      @listed_under_rules(with_gaps(conditions.remainders.diagram(root), is_edition, @plan), none)
+    } else {
+      listed(edit conditions.remainders, root, @space, none)
+    }
+
+    groups.push(Group { answer, selections })
   }
 
   groups
@@ -102,15 +115,34 @@ pub fn Answers.groups(self) -> List<Group<R>> {
 pub fn Answers.selections(self, answer: R, limit: Size) -> List<Selection> {
   claim result.size <= limit and is_group(self, answer, result, result.size < limit)
 
-  condition = @diagram.map(each => each == some(answer))
+  condition = @diagram.map(each => if each is some(own) { some(own == answer) } else { none })
+  if not @space.rules.is_empty() { return @listed_under_rules(condition, limit) }
+
   var remainders = condition.remainders()
   listed(edit remainders, condition.root, @space, limit)
+}
+
+fn with_gaps(condition: Diagram<Bool?>, is_edition: Diagram<Bool>, plan: Plan) -> Diagram<Bool?> {
+  combine(condition, is_edition, plan, (is_met, is_kept) => if is_kept {
+    is_met
+  } else {
+    none
+  }) catch _ {
+    panic("that plan has no limit")
+  }
+}
+
+// Lists a condition that has gaps, without naming what only tells those from the editions.
+fn Answers.listed_under_rules(self, condition: Diagram<Bool?>, limit: Size?) -> List<Selection> {
+  var remainders = condition.remainders(gaps: Gaps { answer: none, plan: @plan })
+  root = remainders.without_spare_levels(condition.root)
+  listed(edit remainders, root, @space, limit).map(selection => @space.trimmed(selection))
 }
 
 // The paths from a node to true. They're in the declared order of dimensions, unless that makes a
 // long list and another order makes a shorter one.
 fn listed(
-  edit remainders: Remainders<Bool>,
+  edit remainders: Remainders<Bool?>,
   root: Size,
   space: Space,
   limit: Size?,
@@ -121,7 +153,7 @@ fn listed(
   claim every config: Configuration {
     if (old remainders).is_sound()
         and space.has(config)
-        and (old remainders).at(root, space.point(config)) is some(is_met) {
+        and (old remainders).at(root, space.point(config)) is some(some(is_met)) {
       has_listed(result, config, Int(is_met), limit)
     }
   }
@@ -133,14 +165,14 @@ fn listed(
   start = paths(edit remainders, root, space, short_group + 1)
   if start.size <= short_group { return start }
 
-  condition = remainders.diagram(root)
+  condition = Condition { diagram: remainders.diagram(root), gaps: remainders.gaps }
   var reordered = condition.remainders(shorter_order(condition, space, limit))
-  paths(edit reordered, condition.root, space, limit)
+  paths(edit reordered, condition.diagram.root, space, limit)
 }
 
 // A selection for each path from a node to true, in the order that the remainders are read in.
 fn paths(
-  edit remainders: Remainders<Bool>,
+  edit remainders: Remainders<Bool?>,
   root: Size,
   space: Space,
   limit: Size?,
@@ -151,20 +183,21 @@ fn paths(
   claim every config: Configuration {
     if (old remainders).is_sound()
         and space.has(config)
-        and (old remainders).at(root, space.point(config)) is some(is_met) {
+        and (old remainders).at(root, space.point(config)) is some(some(is_met)) {
       has_listed(result, config, Int(is_met), limit)
     }
   }
 
   var path = List<Pick>(), found = List<Selection>()
-  list_paths(edit remainders, root, space, 0, limit, edit path, edit found)
+  start = simplified(edit remainders, root, space)
+  list_paths(edit remainders, start, space, 0, limit, edit path, edit found)
   found
 }
 
 // Adds the selections that begin with `path`, which has settled the ranks before `from`. Every
 // question in a reduced diagram has a path to true, so little time goes to dead ends.
 fn list_paths(
-  edit remainders: Remainders<Bool>,
+  edit remainders: Remainders<Bool?>,
   id: Size,
   space: Space,
   from: Size,
@@ -193,7 +226,7 @@ fn list_paths(
 
   if limit == found.size { return }
   if remainders.nodes()[id] is :answer(is_met) {
-    if is_met { found.push(path) }
+    if is_met == true { found.push(path) }
     return
   }
 
@@ -204,7 +237,7 @@ fn list_paths(
   }
 
   dimension = space.dimensions[level]
-  next = remainders.outcomes(id, level, dimension.options.size)
+  next = branches(edit remainders, id, level, space)
   picks_for = picks_by_outcome(dimension, next, remainders)
 
   spec settled = remainders
@@ -261,26 +294,26 @@ fn list_paths(
 fn picks_by_outcome(
   dimension: Dimension,
   next: [Size],
-  remainders: Remainders<Bool>,
+  remainders: Remainders<Bool?>,
 ) -> Map<Size, List<Pick>> {
   require next.size == dimension.options.size
   claim every target, picks in result { are_picks_for(picks, target, dimension, next) }
   claim every target in next {
-    result.has(target) or remainders.nodes().get(target) is some(:answer(false))
+    result.has(target) or remainders.nodes().get(target) is some(:answer(some(false)))
   }
 
   var picks_for = Map<Size, List<Pick>>()
   for at, target in next {
     invariant every each, picks in picks_for {
       are_picks_for(picks, each, dimension, next[..at])
-        and remainders.nodes().get(each) is not some(:answer(false))
+        and remainders.nodes().get(each) is not some(:answer(some(false)))
     }
 
     invariant every each in next[..at] {
-      picks_for.has(each) or remainders.nodes().get(each) is some(:answer(false))
+      picks_for.has(each) or remainders.nodes().get(each) is some(:answer(some(false)))
     }
 
-    if remainders.nodes()[target] is not :answer(false) {
+    if remainders.nodes()[target] is not :answer(some(false)) {
       picks_for.get_or_insert(target, []).push((dimension.name, dimension.options[at]))
     }
   }
@@ -313,13 +346,13 @@ pub spec fn matches(selections: [Selection], config: Configuration) -> Int {
 
 // How many of the selections that begin with `path` should allow a configuration.
 spec fn share(
-  remainders: Remainders<Bool>,
+  remainders: Remainders<Bool?>,
   id: Size,
   space: Space,
   path: [Pick],
   config: Configuration,
 ) -> Int? {
-  if config.fits(path) { Int(try remainders.at(id, space.point(config))) } else { 0 }
+  if config.fits(path) { Int(try try remainders.at(id, space.point(config))) } else { 0 }
 }
 
 spec fn has_listed(found: [Selection], config: Configuration, due: Int, limit: Size?) -> Bool {

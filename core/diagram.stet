@@ -186,7 +186,7 @@ fn Diagram.first_combinations(self) -> Map<Size, List<(Int, Size)>> {
 }
 
 // For each answer, a diagram that says whether the options lead to it. They share their nodes.
-pub data Conditions<R: Key + Copy + Owned> { remainders: Remainders<Bool>, roots: Map<R, Size> }
+pub data Conditions<R: Key + Copy + Owned> { remainders: Remainders<Bool?>, roots: Map<R, Size> }
 
 // This makes one pass for all the answers, since there may be nearly as many of them as nodes.
 pub fn Diagram.conditions(self) -> Conditions<R> {
@@ -194,14 +194,14 @@ pub fn Diagram.conditions(self) -> Conditions<R> {
   claim every point: Point {
     if @at(point) is some(own) {
       every answer, root in result.roots {
-        result.remainders.at(root, point) == some(answer == own)
+        result.remainders.at(root, point) == some(some(answer == own))
       }
     }
   }
 
-  var builder = Builder<Bool> {}
-  no = builder.add(:answer(false))
-  yes = builder.add(:answer(true))
+  var builder = Builder<Bool?> {}
+  no = builder.add(:answer(some(false)))
+  yes = builder.add(:answer(some(true)))
 
   // Each node gets a condition for every answer below it, by the position of that answer's node.
   var below = List<Map<Size, Size>>()
@@ -240,7 +240,7 @@ fn conditions_at(
   next: [Size],
   below: [Map<Size, Size>],
   no: Size,
-  edit builder: Builder<Bool>,
+  edit builder: Builder<Bool?>,
 ) -> Map<Size, Size> {
   claim extends(builder.nodes, (old builder).nodes)
   claim every target in next {
@@ -480,11 +480,11 @@ spec fn is_moved<R: Key + Copy + Owned>(
   }
 }
 
-spec fn has_truths(nodes: [Node<Bool>], no: Size, yes: Size) -> Bool {
+spec fn has_truths(nodes: [Node<Bool?>], no: Size, yes: Size) -> Bool {
   no < nodes.size
     and yes < nodes.size
-    and nodes[no] == :answer(false)
-    and nodes[yes] == :answer(true)
+    and nodes[no] == :answer(some(false))
+    and nodes[yes] == :answer(some(true))
 }
 
 // For each answer's node that `id` can lead to, `own` has a test of whether it does.
@@ -492,12 +492,12 @@ spec fn are_conditions<R: Key + Copy + Owned>(
   nodes: [Node<R>],
   id: Size,
   own: Map<Size, Size>,
-  tests: [Node<Bool>],
+  tests: [Node<Bool?>],
 ) -> Bool {
   (every _, test in own { test < tests.size }) and every point: Point {
     if destination(nodes, id, point) is some(end) {
       own.has(end)
-        and every answer, test in own { value(tests, test, point) == some(answer == end) }
+        and every answer, test in own { value(tests, test, point) == some(some(answer == end)) }
     }
   }
 }
@@ -509,8 +509,8 @@ spec fn asks_about(
   next: [Size],
   below: [Map<Size, Size>],
   no: Size,
-  before: [Node<Bool>],
-  after: [Node<Bool>],
+  before: [Node<Bool?>],
+  after: [Node<Bool?>],
   id: Size,
 ) -> Bool {
   id < after.size and every point: Point {

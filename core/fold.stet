@@ -11,15 +11,16 @@ import ./space { Configuration, Space }
 
 // Which order of dimensions keeps the diagrams small depends on `step`, so this tries a few in
 // turn, and allows them more room in each round. A combination that a rule forbids gets no answer.
+// Also returns the order that the diagram asks in, as a plan with no limit.
 pub fn fold_tree<T: Key + Copy + Owned, R: Key + Copy + Owned>(
   root: Part<T>,
   space: Space,
   empty: R,
   step: pure fn(R, T, R) -> R,
-) -> Diagram<R?> {
+) -> (Diagram<R?>, Plan) {
   claim every config: Configuration {
     if space.has(config) {
-      result.at(space.point(config))
+      result.0.at(space.point(config))
         == some(some(folded(part_meaning(root, config), empty, empty, step)))
     }
   }
@@ -31,7 +32,8 @@ pub fn fold_tree<T: Key + Copy + Owned, R: Key + Copy + Owned>(
   loop {
     for ranks in orders {
       plan = Plan { ranks, breadth: if orders.size > 1 { breadth } else { none } }
-      return fold_by_plan(root, space, plan, empty, step) catch TooBroad(_) { continue }
+      diagram = fold_by_plan(root, space, plan, empty, step) catch TooBroad(_) { continue }
+      return (diagram, Plan { ranks })
     }
 
     breadth *= 8

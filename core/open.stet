@@ -22,6 +22,20 @@ pub fn Space.options_within(self, limits: [Dimension], level: Size) -> List<Text
   @options_in(@box(limits), level)
 }
 
+// Leaves out the picks that none of a selection's editions has. It has to allow an edition.
+pub fn Space.trimmed(self, selection: [Pick]) -> Selection {
+  box = @box(narrow(@dimensions, selection))
+  var picks = copy selection
+  for level, dimension in @dimensions {
+    if selection.count(pick => pick.0 == dimension.name) < 2 { continue }
+    options = @options_in(box, level)
+    if options.is_empty() { panic("the selection allows an edition") }
+    picks.retain(pick => pick.0 != dimension.name or options.has(pick.1))
+  }
+
+  picks
+}
+
 // For each dimension, the positions of its options that are within all the limits.
 fn Space.box(self, limits: [Dimension]) -> List<List<Size>> {
   @dimensions.map(dimension => dimension.positions_within(limits))

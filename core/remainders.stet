@@ -27,6 +27,9 @@ pub fn Diagram.remainders(
 
 pub fn Remainders.nodes(self) -> [Node<R>] { @builder.nodes }
 
+// The node that always gives this answer.
+pub fn Remainders.constant(edit self, take answer: R) -> Size { @builder.add(:answer(answer)) }
+
 // The diagram that a node stands for.
 pub fn Remainders.diagram(self, id: Size) -> Diagram<R> {
   claim every point: Point {

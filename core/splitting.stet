@@ -1,11 +1,12 @@
 // Proposes the order of dimensions in which a long group's selections split the editions. Any order
 // gives a right list, but one may need a selection for every combination where another needs few.
-import ./diagram { Diagram, Remainders }
+import ./condition { Condition, branches, simplified }
+import ./diagram { Remainders }
 import ./space { Space }
 
 // Returns each level's rank. That's the declared order, unless asking about the deciding dimensions
 // first takes fewer selections, and also fewer than `limit`.
-pub fn shorter_order(condition: Diagram<Bool>, space: Space, limit: Size?) -> List<Size> {
+pub fn shorter_order(condition: Condition, space: Space, limit: Size?) -> List<Size> {
   declared = List.filled_by(space.dimensions.size, level => Size(level))
   deciding = deciding_first(condition, space) else return declared
 
@@ -21,8 +22,8 @@ pub fn shorter_order(condition: Diagram<Bool>, space: Space, limit: Size?) -> Li
 
 // Ranks the levels by how many others they can make irrelevant, as a model does to the extras of
 // the other models. Returns none if that's the declared order.
-fn deciding_first(condition: Diagram<Bool>, space: Space) -> List<Size>? {
-  levels = condition.remainders().levels(condition.root)
+fn deciding_first(condition: Condition, space: Space) -> List<Size>? {
+  levels = condition.remainders().levels(condition.diagram.root)
   reach = Map.of(levels.keys(), level => (level, count_settled(condition, levels, level, space)))
   order = levels.keys().sorted_by(level => (-reach[level], level))
   if order.is_sorted() { return none }
@@ -33,38 +34,39 @@ fn deciding_first(condition: Diagram<Bool>, space: Space) -> List<Size>? {
 }
 
 // How many of a condition's levels stop mattering for at least one option of this level.
-fn count_settled(condition: Diagram<Bool>, levels: Set<Size>, level: Size, space: Space) -> Size {
+fn count_settled(condition: Condition, levels: Set<Size>, level: Size, space: Space) -> Size {
   var remainders = condition.remainders(), settled = Set<Size>()
   count = space.dimensions[level].options.size
-  for rest in Set.of(remainders.outcomes(condition.root, level, count)) {
-    settled.add_all(levels.difference(remainders.levels(rest)))
+  for rest in Set.of(remainders.outcomes(condition.diagram.root, level, count)) {
+    settled.add_all(levels.difference(remainders.deciding_levels(rest)))
   }
 
   settled.size
 }
 
 // How many selections an order takes, or `most` if it's more.
-fn count_selections(condition: Diagram<Bool>, space: Space, ranks: [Size], most: Size) -> Size {
+fn count_selections(condition: Condition, space: Space, ranks: [Size], most: Size) -> Size {
   var remainders = condition.remainders(ranks), counts = Map<Size, Size>()
-  count_paths(edit remainders, condition.root, space, most, edit counts)
+  root = simplified(edit remainders, condition.diagram.root, space)
+  count_paths(edit remainders, root, space, most, edit counts)
 }
 
 fn count_paths(
-  edit remainders: Remainders<Bool>,
+  edit remainders: Remainders<Bool?>,
   id: Size,
   space: Space,
   most: Size,
   edit counts: Map<Size, Size>,
 ) -> Size {
   if remainders.nodes()[id] is :answer(is_met) {
-    return if is_met { 1 } else { 0 }
+    return if is_met == true { 1 } else { 0 }
   }
 
   if counts.get(id) is some(count) { return count }
 
   level = remainders.first_level(id) else panic("a question has a level")
   var count: Size = 0
-  for rest in Set.of(remainders.outcomes(id, level, space.dimensions[level].options.size)) {
+  for rest in Set.of(branches(edit remainders, id, level, space)) {
     // allow(may-not-terminate): each call has settled one more level.
     count = min(count + count_paths(edit remainders, rest, space, most, edit counts), most)
     if count == most { break }

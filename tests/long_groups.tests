@@ -1,19 +1,29 @@
 // A group that a few selections can describe mustn't be listed combination by combination.
-import editions { Dimension, Part, Tree, choice, describe, node, only, when }
+import editions { Dimension, Part, Tree, Rule, choice, describe, node, only, requires, when }
 import random { Rng }
-import ./samples { add_up, switches }
+import ./samples { add_up, picks, switches }
 
 // Each model has an extra of its own, which adds 10 to its price. The model is declared last.
-fn catalog(count: Size) -> Tree<Int> {
+fn catalog(count: Size, rules: List<Rule> = []) -> Tree<Int> {
   model = Dimension { name: "model", options: List.filled_by(count, at => "m{at}") }
   offers = List.filled_by(count, at => when(["m{at}"], [only("extra{at}", ["y"], [node(10)])]))
-  Tree(switches("extra", count) + [model], node(100, [choice("model", offers)]))
+  Tree(switches("extra", count) + [model], node(100, [choice("model", offers)]), rules)
 }
 
 test "a model's price doesn't list the extras of the other models" {
   groups = catalog(12).fold(0, add_up).groups()
   expect groups.map(group => (group.answer, group.selections.size)) == [(100, 12), (110, 12)]
   expect groups[1].selections.map(describe) == List.filled_by(12, at => "model=m{at}, extra{at}=y")
+}
+
+test "nor does it if rules tie the extras together" {
+  rules = List.filled_by(
+    10,
+    at => requires("r{at}", picks("extra{2 * at}=y"), picks("extra{2 * at + 1}=y")),
+  )
+  groups = catalog(20, rules).fold(0, add_up).groups()
+  expect groups.map(group => (group.answer, group.selections.size)) == [(100, 20), (110, 20)]
+  expect groups[1].selections.map(describe) == List.filled_by(20, at => "model=m{at}, extra{at}=y")
 }
 
 type Growth = bushy | wide | chain

@@ -1,29 +1,28 @@
 // A fold may ask about dimensions in any order, and a caller mustn't be able to tell which.
 import editions {
-  Answers, Dimension, Group, Part, Selection, Tree, choice, describe, node, only, when,
+  Answers, Dimension, Group, Part, Rule, Selection, Tree, choice, describe, node, only, when,
 }
 import random { Rng }
 import ../core/answers { answers_of }
 import ../core/fold { fold_by_plan }
 import ../core/plan { Plan, TooBroad }
 import ../core/space { Space }
-import ./model { full_selections, model_edition, random_selection, random_tree, random_wide_tree }
-import ./samples { switches, write_node }
-
-// Many editions share each of its three answers.
-fn checksum(before: Text, label: Text, inside: Text) -> Text {
-  ["a", "b", "c"][(Int(before[0]) * 2 + Int(label[0]) + Int(inside[0])) % 3]
+import ./model {
+  Ruled, full_selections, model_edition, random_ruled, random_selection, random_tree,
+  random_wide_tree,
 }
+import ./samples { checksum, switches, write_node }
 
 fn folded_in_random_order(
   tree: Tree<Text>,
   step: pure fn(Text, Text, Text) -> Text,
   seed: u64,
+  rules: [Rule] = [],
 ) -> Answers<Text> {
   var rng = random.new(seed), ranks = List.filled_by(tree.dimensions().size, at => Size(at))
   rng.shuffle(edit ranks)
-  space = Space(tree.dimensions())
-  answers_of(copy space, fold_by_plan(tree.root, space, Plan { ranks }, "a", step))
+  (space, plan) = (Space(tree.dimensions()).with_rules(rules), Plan { ranks })
+  answers_of(copy space, fold_by_plan(tree.root, space, plan, "a", step), plan)
 }
 
 fn expect_alike(one: Answers<Text>, other: Answers<Text>) {
@@ -42,6 +41,18 @@ test "the order of questions changes nothing that a caller sees" (seed: u64, oth
   shuffled = folded_in_random_order(tree, checksum, other_seed)
   expect_alike(tree.fold("a", checksum), shuffled)
   expect_alike(tree.select(selection).fold("a", checksum), shuffled.select(selection))
+}
+
+test "nor does it under rules" (seed: u64, other_seed: u64) {
+  Ruled { plain, tree, .. } = random_ruled(seed)
+  expect_alike(
+    tree.fold("a", write_node),
+    folded_in_random_order(plain, write_node, other_seed, tree.rules()),
+  )
+  expect_alike(
+    tree.fold("a", checksum),
+    folded_in_random_order(plain, checksum, other_seed, tree.rules()),
+  )
 }
 
 test "answers in any order are equal just if each edition's are" (seed: u64, other_seed: u64) {

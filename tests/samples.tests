@@ -106,3 +106,8 @@ pub fn note_steps(siblings: [Edition<Text>], edit steps: Set<(Text, Text, Text)>
 
   before
 }
+
+// Many editions share each of its three answers.
+pub fn checksum(before: Text, label: Text, inside: Text) -> Text {
+  ["a", "b", "c"][(Int(before[0]) * 2 + Int(label[0]) + Int(inside[0])) % 3]
+}
