@@ -25,10 +25,14 @@ pub fn fold_tree<T: Key + Copy + Owned, R: Key + Copy + Owned>(
     }
   }
 
-  orders: List<List<Size>?> = [none] + other_orders(root, space).map(ranks => some(copy ranks))
+  // The order that suits the rules comes first. Without rules, that's the declared one.
+  var orders: List<List<Size>?> = [space.plan.ranks]
+  orders.push_unique(none)
+  for ranks in other_orders(root, space) { orders.push_unique(ranks) }
 
-  // In an order that suits it, a diagram takes a few nodes for each answer and dimension.
-  var breadth: Size = 256 + 8 * space.dimensions.size
+  // In an order that suits it, a diagram takes a few nodes for each answer and dimension, or for
+  // each answer and node of the rules' own diagram.
+  var breadth: Size = 256 + 8 * max(space.dimensions.size, space.allowed.nodes.size)
   loop {
     for ranks in orders {
       plan = Plan { ranks, breadth: if orders.size > 1 { breadth } else { none } }

@@ -1,9 +1,11 @@
-// Proposes orders for a fold to ask about dimensions in. A diagram can double in size for each
+// Proposes orders for a diagram to ask about dimensions in. It can double in size for each
 // dimension that it has asked about but has to remember, so these keep related ones together.
 import ./part { Part }
+import ./rule { Rule }
 import ./space { Space }
 
-// For each level that the tree uses, those that it's related to, all in the order of their use.
+// For each level that the tree or a rule uses, those that it's related to, all in the order of
+// their use.
 type Links = Map<Size, Set<Size>>
 
 // Each kind of link includes the kinds above it.
@@ -19,9 +21,9 @@ type Survey {
 // Returns each level's rank in each order that's worth trying, other than the declared one. Only
 // nesting matters to a step such as a sum, but other steps also relate a node to its neighbors.
 pub fn other_orders<T: Key + Copy + Owned>(root: Part<T>, space: Space) -> List<List<Size>> {
-  var survey = Survey { levels: Map() }
-  for level, dimension in space.dimensions { survey.levels[dimension.name] = level }
+  var survey = Survey(space)
   _ = survey.visit(root, none, none)
+  for rule in space.rules { survey.visit_rule(rule) }
 
   orders = [
     following(survey.nested),
@@ -39,6 +41,42 @@ pub fn other_orders<T: Key + Copy + Owned>(root: Part<T>, space: Space) -> List<
   }
 
   found
+}
+
+// Returns each level's rank in each order that's worth trying for the rules alone.
+pub fn rule_orders(rules: [Rule], space: Space) -> List<List<Size>> {
+  var survey = Survey(space)
+  for rule in rules { survey.visit_rule(rule) }
+
+  var found = List<List<Size>>()
+  for order in [following(survey.nested), [], most_used_first(survey.choice_counts)] {
+    // A fold can use this order too, so it has to rank the levels that no rule names.
+    var levels = Set.of(order), ranks = List.filled(space.dimensions.size, Size(0))
+    for level in 0..space.dimensions.size { levels.add(level) }
+    for rank, level in levels.keys() { ranks[level] = rank }
+    found.push_unique(ranks)
+  }
+
+  found
+}
+
+fn Survey.new(space: Space) -> Survey {
+  var levels = Map<Text, Size>()
+  for level, dimension in space.dimensions { levels[dimension.name] = level }
+  Survey { levels }
+}
+
+// A rule ties its dimensions together as nesting does. One that names many costs little in any
+// order, so each is only linked to a few, or it would drown out the other links.
+fn Survey.visit_rule(edit self, rule: Rule) {
+  levels = Set.of(rule.picks().map(pick => @levels[pick.0])).keys()
+  for at, level in levels {
+    partners = levels[..at].last_items(3).map(other => some(other))
+    link(edit @nested, level, partners)
+    link(edit @siblings, level, partners)
+    link(edit @nearby, level, partners)
+    @choice_counts.increment(level)
+  }
 }
 
 fn Survey.visit_all<T: Key + Copy + Owned>(edit self, parts: [Part<T>], outer: Size?) {

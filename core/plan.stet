@@ -7,6 +7,10 @@ pub data Plan { ranks: List<Size>? = none, breadth: Size? = none }
 // A diagram grew far larger than its answers account for, so another order may suit it better.
 pub data TooBroad {}
 
+pub fn Plan.rank(self, level: Size) -> Size {
+  if @ranks is some(ranks) { ranks[level] } else { level }
+}
+
 pub fn Plan.asks_first(self, level: Size, other: Size) -> Bool {
   if @ranks is some(ranks) { ranks[level] < ranks[other] } else { level < other }
 }

@@ -13,7 +13,7 @@ internal fn Rule.picks(self) -> Selection { @selection + (@required else []) }
 pub fn allowed_by(rules: [Rule], dimensions: [Dimension], plan: Plan) -> Diagram<Bool>
     fails TooBroad {
   var allowed = Diagram.constant(true)
-  for rule in rules {
+  for rule in in_order(rules, dimensions, plan) {
     allowed = both(allowed, rule.diagram(dimensions, plan), plan)
   }
 
@@ -27,7 +27,7 @@ pub fn to_blame(rules: [Rule], dimensions: [Dimension], plan: Plan) -> List<Text
 
   // Each rule that's taken in is kept with what the ones before it allow.
   var suspects = List<(Rule, Diagram<Bool>)>(), allowed = Diagram.constant(true)
-  for rule in rules {
+  for rule in in_order(rules, dimensions, plan) {
     if allowed == nothing { break }
     next = both(allowed, rule.diagram(dimensions, plan), plan)
     suspects.push((rule, replace(edit allowed, next)))
@@ -43,6 +43,14 @@ pub fn to_blame(rules: [Rule], dimensions: [Dimension], plan: Plan) -> List<Text
   }
 
   rules.map(rule => rule.name).filter(name => needed.has(name))
+}
+
+// Sorts the rules by the last of their dimensions that a plan asks about. Some rules can take a far
+// larger diagram than all of them do, but seldom those about its first dimensions.
+fn in_order(rules: [Rule], dimensions: [Dimension], plan: Plan) -> List<Rule> {
+  var ranks = Map<Text, Size>()
+  for level, dimension in dimensions { ranks[dimension.name] = plan.rank(level) }
+  rules.sorted_by(rule => rule.picks().map(pick => ranks[pick.0]).max() else 0)
 }
 
 // Whether each combination keeps this rule.

@@ -4,7 +4,8 @@ part open
 
 import ./diagram { Diagram, Point, find_true }
 import ./meaning { are_distinct }
-import ./plan { Plan }
+import ./order { rule_orders }
+import ./plan { Plan, TooBroad }
 import ./problem { Problem }
 import ./rule { Rule, allowed_by, obeys, to_blame }
 
@@ -28,8 +29,9 @@ pub type Space {
   picked: List<Dimension>,
   pub readonly dimensions: List<Dimension>,
   pub readonly rules: List<Rule> = [],
-  // Whether each combination of the open options breaks no rule.
-  allowed: Diagram<Bool> = Diagram.constant(true),
+  // Whether each combination of the open options breaks no rule, and the order that it asks in.
+  pub readonly allowed: Diagram<Bool> = Diagram.constant(true),
+  pub readonly plan: Plan = Plan {},
 }
   claim @declared.size == @dimensions.size
   claim every at, each in @declared { each.name == @dimensions[at].name }
@@ -70,8 +72,20 @@ pub fn Space.with_rules(take self, take rules: List<Rule>) -> Space fails Proble
     for (name, option) in rule.picks() { @check(name, option) }
   }
 
-  allowed = allowed_by(rules, @dimensions, Plan {}) catch _ { panic("that plan has no limit") }
-  Space { ..self, rules, allowed }.narrowed([])
+  // Like a fold, this tries a few orders in turn, and allows them more room in each round.
+  orders = rule_orders(rules, self)
+  var breadth: Size = 256 + 8 * @dimensions.size
+  loop {
+    for ranks in orders {
+      allowed = allowed_by(rules, @dimensions, Plan { ranks, breadth }) catch TooBroad(_) {
+        continue
+      }
+
+      return Space { ..self, rules, allowed, plan: Plan { ranks } }.narrowed([])
+    }
+
+    breadth *= 8
+  }
 }
 
 pub fn first_repeat(names: [Text]) -> Text? {
@@ -128,6 +142,7 @@ pub fn Space.narrowed(self, selection: [Pick]) -> Space fails Problem {
     dimensions,
     rules: @rules,
     allowed,
+    plan: @plan,
   }
 }
 
@@ -144,7 +159,7 @@ fn Space.refusal(self, selection: [Pick]) -> Problem {
     return :ruled_out(each.name)
   }
 
-  :forbidden(to_blame(@rules, picked, Plan {}) catch _ { panic("that plan has no limit") })
+  :forbidden(to_blame(@rules, picked, @plan) catch _ { panic("that plan has no limit") })
 }
 
 fn narrow(dimensions: [Dimension], selection: [Pick]) -> List<Dimension> {
