@@ -127,6 +127,10 @@ fn fold_part<T: Key + Copy + Owned, R: Key + Copy + Owned>(
   }
 
   match part {
+    :node(label, []) => before.map(progress => match progress {
+      :reached(answer) => Progress.reached(step(answer, label, empty))
+      :elsewhere => :elsewhere
+    })
     :node(label, children) => {
       fresh =
         before.map(progress => if progress is :elsewhere { progress } else { :reached(empty) })
@@ -158,11 +162,11 @@ fn fold_choice<T: Key + Copy + Owned, R: Key + Copy + Owned>(
     }
   }
 
-  // Tree.new allows this where no selection reaches the choice.
+  // Tree.new allows this where no edition reaches the choice.
   if alternatives.is_empty() { return before }
 
   taken = alternative_taken(dimension, alternatives, space)
-  var after = Diagram<Progress<R>>.constant(:elsewhere)
+  var after = copy before
   for at, alternative in alternatives {
     invariant every config: Configuration {
       if space.has(config)
@@ -172,12 +176,13 @@ fn fold_choice<T: Key + Copy + Owned, R: Key + Copy + Owned>(
           if i < at {
             advanced(start, meaning(alternatives[i].parts, config), empty, step)
           } else {
-            :elsewhere
+            start
           }
         )
       }
     }
 
+    if alternative.parts.is_empty() { continue }
     entering =
       combine(before, taken, plan, (progress, i) => if i == at { progress } else { :elsewhere })
     leaving = fold_parts(alternative.parts, entering, space, plan, empty, step)
