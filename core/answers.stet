@@ -1,6 +1,6 @@
 // What a fold returns.
 import ./condition { Condition, branches, simplified }
-import ./diagram { Diagram, Gaps, Remainders, combine, rank_of }
+import ./diagram { Diagram, Remainders, combine, rank_of }
 import ./meaning { are_distinct }
 import ./plan { Plan }
 import ./problem { Problem }
@@ -99,7 +99,10 @@ pub fn Answers.groups(self) -> List<Group<R>> {
 
     root = conditions.roots[some(answer)]
     selections = if editions is some(is_edition) {
-      @listed_under_rules(with_gaps(conditions.remainders.diagram(root), is_edition, @plan), none)
+      @listed_under_rules(
+        editions_only(conditions.remainders.diagram(root), is_edition, @plan),
+        none,
+      )
     } else {
       listed(edit conditions.remainders, root, @space, none)
     }
@@ -122,7 +125,11 @@ pub fn Answers.selections(self, answer: R, limit: Size) -> List<Selection> {
   listed(edit remainders, condition.root, @space, limit)
 }
 
-fn with_gaps(condition: Diagram<Bool?>, is_edition: Diagram<Bool>, plan: Plan) -> Diagram<Bool?> {
+fn editions_only(
+  condition: Diagram<Bool?>,
+  is_edition: Diagram<Bool>,
+  plan: Plan,
+) -> Diagram<Bool?> {
   combine(condition, is_edition, plan, (is_met, is_kept) => if is_kept {
     is_met
   } else {
@@ -132,11 +139,12 @@ fn with_gaps(condition: Diagram<Bool?>, is_edition: Diagram<Bool>, plan: Plan) -
   }
 }
 
-// Lists a condition that has gaps, without naming what only tells those from the editions.
-fn Answers.listed_under_rules(self, condition: Diagram<Bool?>, limit: Size?) -> List<Selection> {
-  var remainders = condition.remainders(gaps: Gaps { answer: none, plan: @plan })
-  root = remainders.without_spare_levels(condition.root)
-  listed(edit remainders, root, @space, limit).map(selection => @space.trimmed(selection))
+// The selections that lead to true in a diagram that has gaps.
+fn Answers.listed_under_rules(self, diagram: Diagram<Bool?>, limit: Size?) -> List<Selection> {
+  condition = Condition.with_gaps(diagram, @plan)
+  var remainders = condition.remainders(@space)
+  listed(edit remainders, condition.diagram.root, @space, limit)
+    .map(selection => @space.trimmed(selection))
 }
 
 // The paths from a node to true. They're in the declared order of dimensions, unless that makes a
@@ -166,7 +174,7 @@ fn listed(
   if start.size <= short_group { return start }
 
   condition = Condition { diagram: remainders.diagram(root), gaps: remainders.gaps }
-  var reordered = condition.remainders(shorter_order(condition, space, limit))
+  var reordered = condition.remainders(space, shorter_order(condition, space, limit))
   paths(edit reordered, condition.diagram.root, space, limit)
 }
 

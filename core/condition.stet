@@ -1,12 +1,31 @@
 // Whether an edition has some answer. A forbidden combination is a gap, which a selection may allow
 // or not, whichever is shorter.
-import ./diagram { Diagram, Gaps, Remainders }
+import ./diagram { Diagram, Gaps, Remainders, rank_of }
+import ./plan { Plan }
 import ./space { Space }
 
 // `gaps` is none if there are no rules.
 pub data Condition { diagram: Diagram<Bool?>, gaps: Gaps<Bool?>? }
 
-pub fn Condition.remainders(self, take ranks: List<Size> = []) -> Remainders<Bool?> {
+// The condition of a diagram that asks in the order of a plan, without the dimensions that only
+// tell its gaps from the editions.
+pub fn Condition.with_gaps(diagram: Diagram<Bool?>, plan: Plan) -> Condition {
+  var remainders = diagram.remainders(gaps: Gaps { answer: none, plan })
+  (root, tangled) = remainders.without_spare_levels(diagram.root)
+  Condition { diagram: remainders.diagram(root), gaps: Gaps { answer: none, plan, tangled } }
+}
+
+// Reads the condition in the order of some ranks, or the declared one. Tangled levels come last,
+// where the answer is seldom still open.
+pub fn Condition.remainders(self, space: Space, take ranks: List<Size> = []) -> Remainders<Bool?> {
+  if @gaps is some(gaps) and not gaps.tangled.is_empty() {
+    count = space.dimensions.size
+    ranks = List.filled_by(
+      count,
+      level => rank_of(level, ranks) + if gaps.tangled.has(level) { count } else { 0 },
+    )
+  }
+
   @diagram.remainders(ranks, @gaps)
 }
 
@@ -37,7 +56,7 @@ pub fn branches(
 // Merges a node into the first family that it agrees with, or a new one, and returns its position.
 fn join(edit remainders: Remainders<Bool?>, edit families: List<Size>, id: Size) -> Size {
   for at, edit family in families {
-    if remainders.merged(family, id) is some(both) {
+    if remainders.merged([family, id]) is some(both) {
       family = both
       return at
     }
@@ -52,7 +71,7 @@ fn join(edit remainders: Remainders<Bool?>, edit families: List<Size>, id: Size)
 pub fn simplified(edit remainders: Remainders<Bool?>, id: Size, space: Space) -> Size {
   if remainders.gaps is none { return id }
   for is_met in [false, true] {
-    if remainders.merged(remainders.constant(is_met), id) is some(constant) { return constant }
+    if remainders.merged([remainders.constant(is_met), id]) is some(constant) { return constant }
   }
 
   var rest = id
@@ -60,7 +79,7 @@ pub fn simplified(edit remainders: Remainders<Bool?>, id: Size, space: Space) ->
   // allow(may-not-terminate): each pass settles one more level.
   while remainders.first_level(rest) is some(level) {
     outcomes = remainders.outcomes(rest, level, space.dimensions[level].options.size)
-    rest = remainders.all_merged(outcomes) else break
+    rest = remainders.merged(outcomes) else break
   }
 
   rest

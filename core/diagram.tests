@@ -79,7 +79,7 @@ test "a level is left out if the others tell the answers apart, in any order of 
     ("abbb????", "1 2"),
   )
   var (remainders, root) = with_gaps(answers, each(Plan {}, Plan { ranks: [2, 0, 1] }))
-  rest = remainders.without_spare_levels(root)
+  (rest, _) = remainders.without_spare_levels(root)
   expect remainders.levels(rest).keys().sorted().map(level => "{level}").join(" ") == needed
   for at, answer in answers.bytes {
     expect answer == '?' or remainders.diagram(rest).answer([at / 4, at / 2 % 2, at % 2]) == answer

@@ -10,7 +10,11 @@ pub type Remainders<R: Key + Copy + Owned> {
   pub readonly gaps: Gaps<R>? = none,
   firsts: List<Size?> = [],                      // What `first_level` has worked out so far.
   known: Map<(Size, Size, Size), Size> = Map(),  // What `given` has.
-  merges: Map<(Size, Size), Size?> = Map(),      // What `merged` has.
+  merges: Map<(Size, Size), Size?> = Map(),      // What `merge` has.
+  // How many more pairs of nodes the merge in hand may visit, and how many each starts with.
+  // Leaving out a model that rules tie to dozens of extras could otherwise take exponential room.
+  room: Size = 0,
+  full_room: Size = 0,
 }
 
 pub fn Diagram.remainders(
@@ -22,7 +26,12 @@ pub fn Diagram.remainders(
 
   var ids = Map<Node<R>, Size>()
   for id, node in @nodes { ids[node] = id }
-  Remainders { builder: Builder { nodes: @nodes, ids }, ranks, gaps }
+  Remainders {
+    builder: Builder { nodes: @nodes, ids },
+    ranks,
+    gaps,
+    full_room: 4096 + 4 * @nodes.size,
+  }
 }
 
 pub fn Remainders.nodes(self) -> [Node<R>] { @builder.nodes }

@@ -23,7 +23,7 @@ pub fn shorter_order(condition: Condition, space: Space, limit: Size?) -> List<S
 // Ranks the levels by how many others they can make irrelevant, as a model does to the extras of
 // the other models. Returns none if that's the declared order.
 fn deciding_first(condition: Condition, space: Space) -> List<Size>? {
-  levels = condition.remainders().levels(condition.diagram.root)
+  levels = condition.remainders(space).levels(condition.diagram.root)
   reach = Map.of(levels.keys(), level => (level, count_settled(condition, levels, level, space)))
   order = levels.keys().sorted_by(level => (-reach[level], level))
   if order.is_sorted() { return none }
@@ -35,7 +35,7 @@ fn deciding_first(condition: Condition, space: Space) -> List<Size>? {
 
 // How many of a condition's levels stop mattering for at least one option of this level.
 fn count_settled(condition: Condition, levels: Set<Size>, level: Size, space: Space) -> Size {
-  var remainders = condition.remainders(), settled = Set<Size>()
+  var remainders = condition.remainders(space), settled = Set<Size>()
   count = space.dimensions[level].options.size
   for rest in Set.of(remainders.outcomes(condition.diagram.root, level, count)) {
     settled.add_all(levels.difference(remainders.deciding_levels(rest)))
@@ -46,7 +46,7 @@ fn count_settled(condition: Condition, levels: Set<Size>, level: Size, space: Sp
 
 // How many selections an order takes, or `most` if it's more.
 fn count_selections(condition: Condition, space: Space, ranks: [Size], most: Size) -> Size {
-  var remainders = condition.remainders(ranks), counts = Map<Size, Size>()
+  var remainders = condition.remainders(space, ranks), counts = Map<Size, Size>()
   root = simplified(edit remainders, condition.diagram.root, space)
   count_paths(edit remainders, root, space, most, edit counts)
 }

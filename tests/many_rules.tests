@@ -66,3 +66,37 @@ test "any forest of rules is quick, however it's shuffled" {
   expect has_label(tree, "s7") == ["s7=no", "s7=yes"]
   expect tree.select(picks("s100=yes s1=no")) fails :forbidden(_)
 }
+
+// Each extra is sold with about half of 40 models. Which sets of extras some model has would take
+// millions of nodes to say without the model.
+fn extras_by_model() -> Tree<Text> {
+  var rng = random.new(1)
+  model = Dimension { name: "model", options: List.filled_by(40, at => "m{at}") }
+  extras = numbered("extra", 60)
+  rules = extras.map(
+    each => requires(
+      each.name,
+      picks("{each.name}=yes"),
+      List.filled_by(40, _ => ("model", "m{rng.below(40)}")),
+    )
+  )
+  Tree(
+    [model] + extras,
+    node("root", extras.map(each => only(each.name, ["yes"], leaves("extra")))),
+    rules,
+  )
+}
+
+test "a model that limits many extras isn't spelled out in a group that only they decide" {
+  set_time_limit(120s)
+  answers =
+    extras_by_model().fold(false, (before, label, inside) => before or inside or label == "extra")
+  groups = answers.groups()
+  expect groups.map(group => group.selections.size) == [1, 60]
+  for group in groups {
+    for selection in group.selections {
+      expect selection.all(pick => pick.0 != "model")
+      expect answers.select(selection).distinct() == [group.answer]
+    }
+  }
+}
