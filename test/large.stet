@@ -1,5 +1,7 @@
 // Runs each operation on trees that are long, wide or deep, and prints how long it takes.
-import editions { Dimension, Part, Selection, Tree, choice, node, only, otherwise, when }
+import editions {
+  Dimension, Part, Rule, Selection, Tree, choice, node, only, otherwise, requires, when,
+}
 
 fn switches(count: Size) -> List<Dimension> {
   List.filled_by(count, at => Dimension { name: "switch{at}", options: ["off", "on"] })
@@ -73,6 +75,19 @@ fn overrides() -> Tree<Text> {
   Tree(switches(200), node("", settings))
 }
 
+fn needs(switch: Int, other: Int) -> Rule {
+  requires("rule {switch}", [("switch{switch}", "on")], [("switch{other}", "on")])
+}
+
+// 100 switches, each with a part that's there if it's on.
+fn optional_parts(rules: List<Rule>) -> Tree<Text> {
+  Tree(
+    switches(100),
+    node("parts", List.filled_by(100, at => either(at, [], [node("part {at}")]))),
+    rules,
+  )
+}
+
 fn last_setting(_before: Text, label: Text, inside: Text) -> Text {
   if inside.is_empty() { label } else { inside }
 }
@@ -111,6 +126,20 @@ fn exercise(name: Str, tree: Tree<Text>, nodes_after: Int, sizes: Int) {
   }
 }
 
+fn exercise_rules(name: Str, rules: List<Rule>, sizes: Int) {
+  Console.print(name)
+  tree = timed("build", () => optional_parts(rules))
+  pushed = timed("push_down", () => tree.push_down())
+  counts = timed("fold", () => pushed.fold(some(0), count_node))
+  if counts.distinct().size != sizes { panic("the fold is wrong") }
+
+  has_part = tree.fold(false, (before, label, inside) => before or inside or label == "part 7")
+  groups = timed("groups", () => has_part.groups())
+  if groups.map(group => group.selections) != [[[("switch7", "off")]], [[("switch7", "on")]]] {
+    panic("a group spells out the rules")
+  }
+}
+
 fn main() {
   exercise("A long manual", long_manual(), nodes_after: 52_001, sizes: 101)
   exercise("Many countries", many_countries(), nodes_after: 701, sizes: 1)
@@ -134,4 +163,14 @@ fn main() {
   Console.print("Switches that override each other")
   voltages = timed("groups", () => overrides().fold("", last_setting).groups())
   if voltages.map(group => group.selections.size) != [1, 100, 100] { panic("a group is too long") }
+
+  exercise_rules("Rules in pairs", List.filled_by(50, at => needs(50 + at, at)), sizes: 101)
+  exercise_rules("A chain of rules", List.filled_by(99, at => needs(at, at + 1)), sizes: 101)
+  exercise_rules("A tree of rules", List.filled_by(99, at => needs(at + 1, at / 2)), sizes: 101)
+
+  Console.print("Every page spelled out, under a rule")
+  ruled = timed("build", () => Tree(switches(14), pages.root, [needs(3, 11)]))
+  ruled_texts =
+    timed("fold to text", () => ruled.fold("", (before, label, inside) => before + label + inside))
+  if timed("groups", () => ruled_texts.groups()).size != 3 << 12 { panic("a group is missing") }
 }
