@@ -12,10 +12,12 @@ import ./core/part
 import ./core/problem
 import ./core/reach { consistent_is_reachable, is_reachable }
 import ./core/refactor { Goal, refactor }
-import ./core/rule
+import ./core/rule { obeys }
 import ./core/scope { Scope }
 import ./core/space { Configuration, Space }
-import ./core/validity { is_covered, is_exhaustive, is_one_root, is_well_written }
+import ./core/validity {
+  closing_adds_no_mistake, is_covered, is_exhaustive, is_one_root, is_well_written,
+}
 
 // Something that editions differ by, such as a region, with the names of its options.
 pub type Dimension = space.Dimension
@@ -102,16 +104,27 @@ pub type Tree<T: Key + Copy + Owned> { internal space: Space, pub readonly root:
 
 pub Tree is Equal
 
-// Checks a tree, and keeps it as it's written. Every name has to be declared, and each option that
-// can reach a choice needs one alternative there. If the root is a choice, each of its alternatives
-// has to hold exactly one part.
+// Checks a tree, and keeps it as it's written. Its editions are the combinations that no rule
+// forbids, and there has to be one. Every name has to be declared, and each option that some
+// edition brings to a choice needs one alternative there. If the root is a choice, each of its
+// alternatives has to hold exactly one part.
 pub fn Tree.new(
   take dimensions: List<Dimension>,
   take root: Part<T>,
   take rules: List<Rule> = [],
 ) -> Tree<T> fails Problem {
-  claim if succeeds {
-    result.dimensions() == old dimensions and result.root == old root
+  claim if succeeds { result.root == old root and result.rules() == old rules }
+
+  claim if succeeds and (old rules).is_empty() { result.dimensions() == old dimensions }
+  claim if succeeds and not (old rules).is_empty() { result.space.is_tight() }
+  claim every config: Configuration {
+    if succeeds {
+      result.space.has(config) == (config.is_within(old dimensions) and obeys(config, old rules))
+    }
+  }
+
+  claim if succeeds and not (old rules).is_empty() {
+    Space(old dimensions).accepts_rules(old rules)
   }
 
   claim if succeeds {
@@ -119,19 +132,23 @@ pub fn Tree.new(
   }
 
   claim if Space(old dimensions) returns declared {
-    if is_well_written(old root, declared)
+    if ((old rules).is_empty() or declared.accepts_rules(old rules))
+        and is_well_written(old root, declared)
         and is_one_root(old root)
         and is_exhaustive(old root, declared) {
       succeeds
     }
   }
 
-  declared = Space(dimensions).with_rules(rules)
+  plain = Space(dimensions)
+  spec wider = plain
+  declared = plain.with_rules(rules)
+  proof closing_adds_no_mistake(root, wider, declared)
   check_tree(root, declared)
   Tree { space: declared, root }
 }
 
-// The dimensions, each with the options that are still open.
+// The dimensions, each with the options that are still open, which some edition has.
 pub fn Tree.dimensions(self) -> [Dimension] { @space.dimensions }
 
 // The rules, as they were written.
@@ -140,8 +157,8 @@ pub fn Tree.rules(self) -> [Rule] { @space.rules }
 // How many nodes the tree stores, in all of its alternatives.
 pub fn Tree.node_count(self) -> Int { @root.node_count() }
 
-// Returns the edition for a full selection. That may leave out a dimension that has only one
-// option left.
+// Returns the edition for a full selection, which is one that leaves exactly one. It may leave out
+// a dimension that the rules or earlier selections settle.
 pub fn Tree.edition(self, selection: [Pick]) -> Edition<T> fails Problem {
   claim succeeds == @space.is_full(selection)
   claim if succeeds {
@@ -153,7 +170,7 @@ pub fn Tree.edition(self, selection: [Pick]) -> Edition<T> fails Problem {
 
 // Returns the tree of just those editions that a selection allows, pruned. A dimension that's
 // selected stays in `dimensions()` with the options that were picked, so a later selection may
-// narrow it further, and fails if it would leave none.
+// narrow it further, and fails if it would leave no edition.
 pub fn Tree.select(self, selection: [Pick]) -> Tree<T> fails Problem {
   claim succeeds == @space.accepts(selection)
   claim if succeeds {

@@ -1,10 +1,42 @@
 // The package's laws, each as a function that makes the calls that it's about. This file is only
 // here for its proofs, and users can't import it.
 import ./core/answers { matches }
-import ./core/edition { shape_decides }
-import ./core/meaning { are_distinct }
-import ./core/space { narrowing_commutes, narrowing_keeps_decision }
-import ./editions { Pick, Tree }
+import ./core/edition { shape, shape_decides }
+import ./core/meaning { are_distinct, part_meaning }
+import ./core/rule { obeys }
+import ./core/space {
+  accepting_commutes, like_spaces_decide_alike, narrowing_commutes, narrowing_keeps_decision,
+  rules_keep_decision, Space,
+}
+import ./editions { Dimension, Part, Pick, Rule, Tree }
+
+// A combination that breaks a rule has no edition and no answer. One that breaks none has both, and
+// its edition is what the parts mean without any rules.
+pub fn rules_remove_just_what_they_forbid(
+  dimensions: [Dimension],
+  root: Part<Text>,
+  rules: [Rule],
+  step: pure fn(Int, Text, Int) -> Int,
+  full: [Pick],
+) -> ProofOnly<Bool> {
+  claim if succeeds { result }
+
+  plain = Space(dimensions)
+  combination = plain.decide(full)
+  tree = Tree(dimensions, root, rules)
+  proof rules_keep_decision(plain, tree.space, full)
+
+  answer: Int? = tree.fold(0, step).at(full) catch _ { none }
+  edition = tree.edition(full) catch _ {
+    return proof_only(answer is none and not obeys(combination, rules))
+  }
+
+  proof_only(
+    answer is not none
+      and obeys(combination, rules)
+      and [shape(edition)] == part_meaning(root, combination)
+  )
+}
 
 // If a tree has an edition for a selection, then the pruned tree has the same one.
 pub fn pruning_changes_no_edition(tree: Tree<Text>, full: [Pick]) -> Bool {
@@ -26,15 +58,27 @@ pub fn pushing_down_changes_no_edition(tree: Tree<Text>, full: [Pick]) -> Bool {
   before == after
 }
 
-// If two selections and then the rest lead to an edition, the other order leads to the same one.
+// If two selections are accepted, so is the other order, and it leaves the same options open. If
+// the rest then leads to an edition, it leads to the same one there.
 pub fn selections_commute(tree: Tree<Text>, first: [Pick], second: [Pick], rest: [Pick]) -> Bool {
   claim succeeds and result
 
-  one = tree.select(first).select(second).edition(rest) catch _ { return true }
-  proof narrowing_commutes(tree.space, first, second)
-  other = tree.select(second).select(first).edition(rest)
-  proof shape_decides(one, other)
-  one == other
+  once = tree.select(first) catch _ { return true }
+  twice = once.select(second) catch _ { return true }
+  proof accepting_commutes(tree.space, once.space, once.space, first, second)
+  other = tree.select(second)
+  proof accepting_commutes(tree.space, once.space, other.space, first, second)
+  other_twice = other.select(first)
+  proof narrowing_commutes(
+    tree.space, once.space, twice.space, other.space, other_twice.space, first, second,
+  )
+  if twice.dimensions() != other_twice.dimensions() { return false }
+
+  proof like_spaces_decide_alike(twice.space, other_twice.space, rest)
+  edition = twice.edition(rest) catch _ { return true }
+  other_edition = other_twice.edition(rest)
+  proof shape_decides(edition, other_edition)
+  edition == other_edition
 }
 
 // An edition of a selected tree is the one that the whole tree has for the same full selection.

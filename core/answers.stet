@@ -1,6 +1,6 @@
 // What a fold returns.
-import ./condition { Condition, branches, simplified }
-import ./diagram { Diagram, Remainders, combine, rank_of }
+import ./condition { Condition, branches, is_readable, simplified }
+import ./diagram { Diagram, Point, Remainders, combine, rank_of }
 import ./meaning { are_distinct }
 import ./plan { Plan }
 import ./problem { Problem }
@@ -93,7 +93,8 @@ pub fn Answers.groups(self) -> List<Group<R>> {
   }
 
   for at, answer in answers {
-    invariant conditions.remainders.is_sound() and conditions.remainders.extends(first.remainders)
+    invariant is_readable(conditions.remainders, @space)
+      and conditions.remainders.extends(first.remainders)
     invariant groups.map(group => group.answer) == answers[..at]
     invariant every group in groups { is_group(self, group.answer, group.selections, true) }
 
@@ -130,6 +131,12 @@ fn editions_only(
   is_edition: Diagram<Bool>,
   plan: Plan,
 ) -> Diagram<Bool?> {
+  claim every point: Point {
+    if condition.at(point) is some(is_met) and is_edition.at(point) == some(true) {
+      result.at(point) == some(is_met)
+    }
+  }
+
   combine(condition, is_edition, plan, (is_met, is_kept) => if is_kept {
     is_met
   } else {
@@ -141,10 +148,38 @@ fn editions_only(
 
 // The selections that lead to true in a diagram that has gaps.
 fn Answers.listed_under_rules(self, diagram: Diagram<Bool?>, limit: Size?) -> List<Selection> {
-  condition = Condition.with_gaps(diagram, @plan)
+  claim are_open(result, @space)
+  claim if limit is some(most) { result.size <= most }
+  claim every config: Configuration {
+    if @space.has(config) and diagram.at(@space.point(config)) is some(some(is_met)) {
+      has_listed(result, config, Int(is_met), limit)
+    }
+  }
+
+  condition = Condition.with_gaps(diagram, @plan, @space)
   var remainders = condition.remainders(@space)
-  listed(edit remainders, condition.diagram.root, @space, limit)
-    .map(selection => @space.trimmed(selection))
+  trimmed(listed(edit remainders, condition.diagram.root, @space, limit), @space)
+}
+
+fn trimmed(selections: [Selection], space: Space) -> List<Selection> {
+  claim result.size == selections.size
+  claim if are_open(selections, space) { are_open(result, space) }
+  claim every config: Configuration {
+    if space.has(config) { matches(result, config) == matches(selections, config) }
+  }
+
+  var done = List<Selection>()
+  for at, selection in selections {
+    invariant done.size == at
+    invariant if are_open(selections, space) { are_open(done, space) }
+    invariant every config: Configuration {
+      if space.has(config) { matches(done, config) == matches(selections[..at], config) }
+    }
+
+    done.push(space.trimmed(selection))
+  }
+
+  done
 }
 
 // The paths from a node to true. They're in the declared order of dimensions, unless that makes a
@@ -157,9 +192,9 @@ fn listed(
 ) -> List<Selection> {
   claim remainders.extends(old remainders) and are_open(result, space)
   claim if limit is some(most) { result.size <= most }
-  claim if (old remainders).is_sound() { remainders.is_sound() }
+  claim if is_readable(old remainders, space) { is_readable(remainders, space) }
   claim every config: Configuration {
-    if (old remainders).is_sound()
+    if is_readable(old remainders, space)
         and space.has(config)
         and (old remainders).at(root, space.point(config)) is some(some(is_met)) {
       has_listed(result, config, Int(is_met), limit)
@@ -187,9 +222,9 @@ fn paths(
 ) -> List<Selection> {
   claim remainders.extends(old remainders) and are_open(result, space)
   claim if limit is some(most) { result.size <= most }
-  claim if (old remainders).is_sound() { remainders.is_sound() }
+  claim if is_readable(old remainders, space) { is_readable(remainders, space) }
   claim every config: Configuration {
-    if (old remainders).is_sound()
+    if is_readable(old remainders, space)
         and space.has(config)
         and (old remainders).at(root, space.point(config)) is some(some(is_met)) {
       has_listed(result, config, Int(is_met), limit)
@@ -214,7 +249,7 @@ fn list_paths(
   edit found: List<Selection>,
 ) {
   spec was_right =
-    (old remainders).is_sound() and is_before(old path, space, (old remainders).ranks, from)
+    is_readable(old remainders, space) and is_before(old path, space, (old remainders).ranks, from)
 
   claim path == old path and remainders.extends(old remainders)
   claim if limit is some(most) and (old found).size <= most {
@@ -222,7 +257,7 @@ fn list_paths(
   }
 
   claim if limit == (old found).size { found == old found }
-  claim if (old remainders).is_sound() { remainders.is_sound() }
+  claim if is_readable(old remainders, space) { is_readable(remainders, space) }
   claim if is_open(old path, space) and are_open(old found, space) { are_open(found, space) }
   claim every config: Configuration {
     if was_right
@@ -256,7 +291,7 @@ fn list_paths(
       (old found).size <= found.size <= most
     }
 
-    invariant if (old remainders).is_sound() { remainders.is_sound() }
+    invariant if is_readable(old remainders, space) { is_readable(remainders, space) }
     invariant if is_open(old path, space) and are_open(old found, space) { are_open(found, space) }
     invariant every config: Configuration {
       if was_right

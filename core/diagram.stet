@@ -190,7 +190,7 @@ pub data Conditions<R: Key + Copy + Owned> { remainders: Remainders<Bool?>, root
 
 // This makes one pass for all the answers, since there may be nearly as many of them as nodes.
 pub fn Diagram.conditions(self) -> Conditions<R> {
-  claim result.remainders.is_sound()
+  claim result.remainders.is_sound() and result.remainders.gaps is none
   claim every point: Point {
     if @at(point) is some(own) {
       every answer, root in result.roots {

@@ -66,7 +66,7 @@ fn with_gaps(answers: Str, plan: Plan) -> (Remainders<u8>, Size) {
   }
 
   diagram = row.map(at => answers[at])
-  (diagram.remainders(gaps: Gaps { answer: '?', plan }), diagram.root)
+  (diagram.remainders(gaps: Gaps { answer: '?', plan, counts: [2, 2, 2] }), diagram.root)
 }
 
 test "a level is left out if the others tell the answers apart, in any order of questions" {

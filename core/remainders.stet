@@ -23,6 +23,7 @@ pub fn Diagram.remainders(
   take gaps: Gaps<R>? = none,
 ) -> Remainders<R> {
   claim result.is_sound() and every point: Point { result.at(@root, point) == @at(point) }
+  claim identical(result.gaps, old gaps)
 
   var ids = Map<Node<R>, Size>()
   for id, node in @nodes { ids[node] = id }
@@ -37,7 +38,12 @@ pub fn Diagram.remainders(
 pub fn Remainders.nodes(self) -> [Node<R>] { @builder.nodes }
 
 // The node that always gives this answer.
-pub fn Remainders.constant(edit self, take answer: R) -> Size { @builder.add(:answer(answer)) }
+pub fn Remainders.constant(edit self, take answer: R) -> Size {
+  claim @extends(old self) and @nodes().get(result) == some(:answer(old answer))
+  claim if (old self).is_sound() { @is_sound() }
+
+  @builder.add(:answer(answer))
+}
 
 // The diagram that a node stands for.
 pub fn Remainders.diagram(self, id: Size) -> Diagram<R> {
@@ -180,12 +186,19 @@ pub fn Diagram.agrees_with(self, other: Diagram<R>) -> Bool {
 pub spec fn Remainders.at(self, id: Size, point: Point) -> R? { value(@builder.nodes, id, point) }
 
 pub spec fn Remainders.extends(self, earlier: Remainders<R>) -> Bool {
-  extends(@builder.nodes, earlier.builder.nodes) and @ranks == earlier.ranks
+  extends(@builder.nodes, earlier.builder.nodes)
+    and @ranks == earlier.ranks
+    and identical(@gaps, earlier.gaps)
 }
 
-// What `given` has remembered is right.
+// What `given` and `merge` have remembered is right.
 pub spec fn Remainders.is_sound(self) -> Bool {
-  every key, rest in @known { is_given(@builder.nodes, key.0, key.1, key.2, rest) }
+  (every key, rest in @known { is_given(@builder.nodes, key.0, key.1, key.2, rest) })
+    and every pair, both in @merges {
+      both is not some(id)
+        or (is_filled(@builder.nodes, @gaps, pair.0, id)
+          and is_filled(@builder.nodes, @gaps, pair.1, id))
+    }
 }
 
 // The node `rest` gives the answers of `id`, wherever this level has this option.

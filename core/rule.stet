@@ -1,5 +1,5 @@
 // Rules between dimensions, which say that some combinations of options aren't editions.
-import ./diagram { Diagram, combine }
+import ./diagram { Diagram, Point, combine }
 import ./plan { Plan, TooBroad }
 import ./space { Configuration, Dimension, Pick, Selection }
 
@@ -12,8 +12,17 @@ internal fn Rule.picks(self) -> Selection { @selection + (@required else []) }
 // Whether each combination of these dimensions' options breaks none of the rules.
 pub fn allowed_by(rules: [Rule], dimensions: [Dimension], plan: Plan) -> Diagram<Bool>
     fails TooBroad {
+  claim if succeeds { tells_editions(result, dimensions, rules) }
+
+  sorted = in_order(rules, dimensions, plan)
   var allowed = Diagram.constant(true)
-  for rule in in_order(rules, dimensions, plan) {
+  for at, rule in sorted {
+    invariant every config: Configuration {
+      if config.is_within(dimensions) {
+        allowed.at(config.point_in(dimensions)) == some(obeys(config, sorted[..at]))
+      }
+    }
+
     allowed = both(allowed, rule.diagram(dimensions, plan), plan)
   }
 
@@ -48,6 +57,8 @@ pub fn to_blame(rules: [Rule], dimensions: [Dimension], plan: Plan) -> List<Text
 // Sorts the rules by the last of their dimensions that a plan asks about. Some rules can take a far
 // larger diagram than all of them do, but seldom those about its first dimensions.
 fn in_order(rules: [Rule], dimensions: [Dimension], plan: Plan) -> List<Rule> {
+  claim every rule: Rule { result.has(rule) == rules.has(rule) }
+
   var ranks = Map<Text, Size>()
   for level, dimension in dimensions { ranks[dimension.name] = plan.rank(level) }
   rules.sorted_by(rule => rule.picks().map(pick => ranks[pick.0]).max() else 0)
@@ -55,6 +66,12 @@ fn in_order(rules: [Rule], dimensions: [Dimension], plan: Plan) -> List<Rule> {
 
 // Whether each combination keeps this rule.
 fn Rule.diagram(self, dimensions: [Dimension], plan: Plan) -> Diagram<Bool> fails TooBroad {
+  claim every config: Configuration {
+    if succeeds and config.is_within(dimensions) {
+      result.at(config.point_in(dimensions)) == some(not @forbids(config))
+    }
+  }
+
   applies = fitting(@selection, dimensions, plan)
   required = @required else return applies.map(does_apply => not does_apply)
   combine(applies, fitting(required, dimensions, plan), plan, (a, b) => not a or b)
@@ -62,18 +79,48 @@ fn Rule.diagram(self, dimensions: [Dimension], plan: Plan) -> Diagram<Bool> fail
 
 // Whether a selection allows each combination.
 fn fitting(selection: [Pick], dimensions: [Dimension], plan: Plan) -> Diagram<Bool> fails TooBroad {
-  var fits = Diagram.constant(true)
-  for level, dimension in dimensions {
-    if selection.any(pick => pick.0 == dimension.name) {
-      picked = dimension.options.map(option => selection.has((dimension.name, option)))
-      fits = both(fits, Diagram.by_option(level, picked), plan)
+  claim every config: Configuration {
+    if succeeds and config.is_within(dimensions) {
+      result.at(config.point_in(dimensions)) == some(config.fits(selection))
     }
+  }
+
+  var fits = Diagram.constant(true)
+  for at, (name, _) in selection {
+    invariant every config: Configuration {
+      if config.is_within(dimensions) {
+        fits.at(config.point_in(dimensions))
+          == some(every pick in selection[..at] { config.fits_on(pick.0, selection) })
+      }
+    }
+
+    if selection[..at].any(pick => pick.0 == name) { continue }
+    fits = both(fits, fitting_on(name, selection, dimensions), plan)
   }
 
   fits
 }
 
+// Whether a selection picks each option of one dimension.
+fn fitting_on(name: Text, selection: [Pick], dimensions: [Dimension]) -> Diagram<Bool> {
+  claim every config: Configuration {
+    if config.is_within(dimensions) {
+      result.at(config.point_in(dimensions)) == some(config.fits_on(name, selection))
+    }
+  }
+
+  level = dimensions.find_where(each => each.name == name)
+    else panic("Tree.new checks that a rule's dimensions are declared")
+  Diagram.by_option(level, dimensions[level].options.map(option => selection.has((name, option))))
+}
+
 fn both(left: Diagram<Bool>, right: Diagram<Bool>, plan: Plan) -> Diagram<Bool> fails TooBroad {
+  claim every point: Point {
+    if succeeds and left.at(point) is some(a) and right.at(point) is some(b) {
+      result.at(point) == some(a and b)
+    }
+  }
+
   combine(left, right, plan, (a, b) => a and b)
 }
 
@@ -85,4 +132,14 @@ internal spec fn Rule.forbids(self, config: Configuration) -> Bool {
 
 pub spec fn obeys(config: Configuration, rules: [Rule]) -> Bool {
   every rule in rules { not rule.forbids(config) }
+}
+
+// The diagram says whether each combination of these dimensions' options obeys the rules.
+pub spec fn tells_editions(diagram: Diagram<Bool>, dimensions: [Dimension], rules: [Rule]) -> Bool {
+  opaque
+  every config: Configuration {
+    if config.is_within(dimensions) {
+      diagram.at(config.point_in(dimensions)) == some(obeys(config, rules))
+    }
+  }
 }

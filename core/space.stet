@@ -1,13 +1,13 @@
 // The dimensions that a tree varies in, and how a selection narrows them.
 
-part open
+part open, space_proofs
 
 import ./diagram { Diagram, Point, find_true }
 import ./meaning { are_distinct }
 import ./order { rule_orders }
 import ./plan { Plan, TooBroad }
 import ./problem { Problem }
-import ./rule { Rule, allowed_by, obeys, to_blame }
+import ./rule { Rule, allowed_by, obeys, tells_editions, to_blame }
 
 pub data Dimension { name: Text, options: List<Text> }
 
@@ -39,6 +39,8 @@ pub type Space {
     every i in 0..j { @dimensions[i].name != @dimensions[j].name }
   }
   claim every each in @dimensions { are_distinct(each.options) }
+  claim tells_editions(@allowed, @dimensions, @rules)
+  claim @dimensions.size < 1 << 32  // So a Configuration can hold them all.
 
 pub Space is Equal
 
@@ -47,7 +49,9 @@ pub fn Space.new(take dimensions: List<Dimension>) -> Space fails Problem {
     == (are_distinct((old dimensions).map(each => each.name))
       and every each in old dimensions { each.options.size > 0 and are_distinct(each.options) })
   claim if succeeds {
-    result.dimensions == old dimensions and result.declared == old dimensions
+    result.dimensions == old dimensions
+      and result.declared == old dimensions
+      and result.rules.is_empty()
   }
 
   if first_repeat(dimensions.map(dimension => dimension.name)) is some(name) {
@@ -65,12 +69,24 @@ pub fn Space.new(take dimensions: List<Dimension>) -> Space fails Problem {
 // Leaves out the combinations that some rules forbid.
 pub fn Space.with_rules(take self, take rules: List<Rule>) -> Space fails Problem {
   require @rules.is_empty()
+  claim succeeds == ((old rules).is_empty() or (old self).accepts_rules(old rules))
+  claim if (old rules).is_empty() { succeeds and result.dimensions == (old self).dimensions }
+  claim if succeeds { result.rules == old rules and result.declares_as(old self) }
+  claim if succeeds and not (old rules).is_empty() { result.is_tight() }
+  claim every name: Text {
+    every option: Text {
+      if succeeds and result.is_open(name, option) { (old self).is_open(name, option) }
+    }
+  }
+
+  claim every config: Configuration {
+    if succeeds {
+      result.has(config) == ((old self).has(config) and obeys(config, old rules))
+    }
+  }
 
   if rules.is_empty() { return self }
-  if first_repeat(rules.map(rule => rule.name)) is some(name) { fail :repeated_rule(name) }
-  for rule in rules {
-    for (name, option) in rule.picks() { @check(name, option) }
-  }
+  @check_rules(rules)
 
   // Like a fold, this tries a few orders in turn, and allows them more room in each round.
   orders = rule_orders(rules, self)
@@ -88,12 +104,25 @@ pub fn Space.with_rules(take self, take rules: List<Rule>) -> Space fails Proble
   }
 }
 
+fn Space.check_rules(self, rules: [Rule]) fails Problem {
+  claim succeeds == @spells_rules(rules)
+
+  if first_repeat(rules.map(rule => rule.name)) is some(name) { fail :repeated_rule(name) }
+  for rule in rules {
+    for (name, option) in rule.selection { @check(name, option) }
+    required = rule.required else continue
+    for (name, option) in required { @check(name, option) }
+  }
+}
+
 pub fn first_repeat(names: [Text]) -> Text? {
   claim (result is none) == are_distinct(names)
+  claim result is not none or names.size < 1 << 32
 
   var seen = Set<Text>()
   for at, name in names {
     invariant every other: Text { seen.has(other) == names[..at].has(other) }
+    invariant seen.size == at
 
     if seen.has(name) { return name }
     seen.add(name)
@@ -106,6 +135,9 @@ pub fn first_repeat(names: [Text]) -> Text? {
 pub fn Space.is_open_as(self, other: Space) -> Bool {
   @declared == other.declared and @dimensions == other.dimensions
 }
+
+// How many options of each dimension are open.
+pub fn Space.counts(self) -> List<Size> { @dimensions.map(each => Size(each.options.size)) }
 
 pub fn Space.position(self, name: Str) -> Size? {
   @dimensions.find_where(dimension => dimension.name == name)
@@ -121,20 +153,10 @@ pub fn Space.check(self, name: Str, option: Str) fails Problem {
 
 pub fn Space.narrowed(self, selection: [Pick]) -> Space fails Problem {
   claim succeeds == @accepts(selection)
-  claim if succeeds {
-    every config: Configuration {
-      result.has(config) == (@has(config) and config.fits(selection))
-    }
-  }
-
-  claim if succeeds { result.is_narrowed(self, selection) }
+  claim if succeeds { result.is_narrowed(self, selection) and result.is_tight() }
 
   dimensions = @left_open(selection)
-  allowed = if @rules.is_empty() {
-    @allowed
-  } else {
-    @allowed.narrowed(positions_in(dimensions, @dimensions))
-  }
+  allowed = @allowed_among(dimensions)
 
   Space {
     declared: @declared,
@@ -146,10 +168,27 @@ pub fn Space.narrowed(self, selection: [Pick]) -> Space fails Problem {
   }
 }
 
+// The rules' diagram, for dimensions that were narrowed from these.
+fn Space.allowed_among(self, dimensions: [Dimension]) -> Diagram<Bool> {
+  claim if are_named_alike(dimensions, @dimensions) { tells_editions(result, dimensions, @rules) }
+
+  if @rules.is_empty() { return Diagram.constant(true) }
+  @allowed.narrowed(positions_in(dimensions, @dimensions))
+}
+
 // The dimensions, each with the options of the editions that a selection allows.
 fn Space.left_open(self, selection: [Pick]) -> List<Dimension> fails Problem {
+  claim succeeds == @accepts(selection)
+  claim if succeeds { @leaves_open(selection, result) }
+  claim every config: Configuration {
+    if succeeds {
+      (config.is_within(result) and obeys(config, @rules))
+        == (@has(config) and config.fits(selection))
+    }
+  }
+
   for (name, option) in selection { @check(name, option) }
-  @open_within(narrow(@dimensions, selection)) else fail @refusal(selection)
+  @open_under(selection) else fail @refusal(selection)
 }
 
 // Why a selection leaves no edition.
@@ -163,6 +202,8 @@ fn Space.refusal(self, selection: [Pick]) -> Problem {
 }
 
 fn narrow(dimensions: [Dimension], selection: [Pick]) -> List<Dimension> {
+  claim is_kept(result, dimensions, selection)
+
   dimensions.map(dimension => dimension.narrowed(selection))
 }
 
@@ -185,7 +226,7 @@ pub fn Space.decide(self, selection: [Pick]) -> Configuration fails Problem {
 
 fn only_configuration(dimensions: [Dimension]) -> Configuration fails Problem {
   claim succeeds == every dimension in dimensions { dimension.options.size == 1 }
-  claim if succeeds { result.is_within(dimensions) }
+  claim if succeeds and are_named_apart(dimensions) { result.is_within(dimensions) }
 
   var options = Map<Text, Text>()
   for dimension in dimensions {
@@ -210,7 +251,8 @@ pub fn Space.positions(self, config: Configuration) -> List<Size> {
 pub fn positions_in(dimensions: [Dimension], wider: [Dimension]) -> List<List<Size>> {
   claim every config: Configuration {
     if config.is_within(dimensions) and are_named_alike(dimensions, wider) {
-      config.point_in(dimensions).stands_for(config.point_in(wider), result)
+      config.is_within(wider)
+        and config.point_in(dimensions).stands_for(config.point_in(wider), result)
     }
   }
 
@@ -227,6 +269,12 @@ fn Dimension.positions_in(self, wider: Dimension) -> List<Size> {
 // The claims are written in these terms.
 
 pub spec fn Space.declares_as(self, other: Space) -> Bool { @declared == other.declared }
+
+spec fn are_named_apart(dimensions: [Dimension]) -> Bool {
+  every j in 0..dimensions.size {
+    every i in 0..j { dimensions[i].name != dimensions[j].name }
+  }
+}
 
 pub spec fn are_named_alike(dimensions: [Dimension], others: [Dimension]) -> Bool {
   dimensions.size == others.size and every at, each in dimensions { each.name == others[at].name }
@@ -248,17 +296,50 @@ pub spec fn Space.declares(self, pick: Pick) -> Bool {
     and dimension.options.has(pick.1)
 }
 
-// The selection is spelled right, and leaves an option of each dimension.
-pub spec fn Space.accepts(self, selection: [Pick]) -> Bool {
-  (every pick in selection { @declares(pick) }) and every each in @dimensions {
-    any option in each.options { keeps(selection, each.name, option) }
+// The rules are well written, and leave an edition.
+pub spec fn Space.accepts_rules(self, rules: [Rule]) -> Bool {
+  @spells_rules(rules) and any config: Configuration { @has(config) and obeys(config, rules) }
+}
+
+// The rules have different names, and each pick in them is declared.
+pub spec fn Space.spells_rules(self, rules: [Rule]) -> Bool {
+  are_distinct(rules.map(rule => rule.name)) and every rule in rules {
+    @spells(rule.selection) and (rule.required is not some(required) or @spells(required))
   }
 }
 
-// The selection is spelled right, and leaves exactly one option of each dimension.
+pub spec fn Space.spells(self, selection: [Pick]) -> Bool {
+  every pick in selection { @declares(pick) }
+}
+
+// The selection is spelled right, and leaves an edition.
+pub spec fn Space.accepts(self, selection: [Pick]) -> Bool {
+  @spells(selection) and any config: Configuration { @has(config) and config.fits(selection) }
+}
+
+// The selection is spelled right, and leaves exactly one edition.
 pub spec fn Space.is_full(self, selection: [Pick]) -> Bool {
-  (every pick in selection { @declares(pick) })
-    and every each in @dimensions { kept(each.options, each.name, selection).size == 1 }
+  @accepts(selection) and every one: Configuration {
+    every other: Configuration {
+      if @has(one) and one.fits(selection) and @has(other) and other.fits(selection) {
+        every each in @dimensions { one.options.get(each.name) == other.options.get(each.name) }
+      }
+    }
+  }
+}
+
+// Some edition that the selection allows has this option.
+pub spec fn Space.offers(self, selection: [Pick], name: Text, option: Text) -> Bool {
+  any config: Configuration {
+    @has(config) and config.fits(selection) and config.options.get(name) == some(option)
+  }
+}
+
+// Some edition has each option that's open.
+pub spec fn Space.is_tight(self) -> Bool {
+  every each in @dimensions {
+    every option in each.options { @offers([], each.name, option) }
+  }
 }
 
 // The configuration is one of the editions.
@@ -280,9 +361,11 @@ pub spec fn Configuration.is_in(self, dimension: Dimension) -> Bool {
 
 // For each dimension that the selection names, this has one of the options that it names.
 pub spec fn Configuration.fits(self, selection: [Pick]) -> Bool {
-  every pick in selection {
-    @options.get(pick.0) is some(option) and selection.has((pick.0, option))
-  }
+  every pick in selection { @fits_on(pick.0, selection) }
+}
+
+pub spec fn Configuration.fits_on(self, name: Text, selection: [Pick]) -> Bool {
+  @options.get(name) is some(option) and selection.has((name, option))
 }
 
 spec fn kept(options: [Text], name: Text, selection: [Pick]) -> List<Text> {
@@ -293,33 +376,34 @@ spec fn keeps(selection: [Pick], name: Text, option: Text) -> Bool {
   selection.has((name, option)) or every pick in selection { pick.0 != name }
 }
 
-pub spec fn Space.is_narrowed(self, wider: Space, selection: [Pick]) -> Bool {
-  @declares_as(wider)
-    and @dimensions.size == wider.dimensions.size
-    and every at, each in wider.dimensions {
-      @dimensions[at].name == each.name
-        and @dimensions[at].options == kept(each.options, each.name, selection)
-    }
-}
-
-pub proof fn narrowing_commutes(space: Space, first: [Pick], second: [Pick]) {
-  require space.narrowed(first) succeeds, space.narrowed(first).narrowed(second) succeeds
-  claim space.narrowed(second).narrowed(first) == space.narrowed(first).narrowed(second)
-
-  one = space.narrowed(first).narrowed(second)
-  other = space.narrowed(second).narrowed(first)
-  prove every at, each in space.dimensions { one.dimensions[at] == other.dimensions[at] } by {
-    keeping_commutes(each.options, each.name, first, second)
+spec fn is_kept(dimensions: [Dimension], wider: [Dimension], selection: [Pick]) -> Bool {
+  are_named_alike(dimensions, wider) and every at, each in wider {
+    dimensions[at].options == kept(each.options, each.name, selection)
   }
 }
 
-proof fn keeping_commutes(options: [Text], name: Text, first: [Pick], second: [Pick]) {
-  claim kept(kept(options, name, first), name, second)
-    == kept(kept(options, name, second), name, first)
+// These are the dimensions with just the options that the selection leaves open, in their order.
+spec fn Space.leaves_open(self, selection: [Pick], dimensions: [Dimension]) -> Bool {
+  are_named_alike(dimensions, @dimensions)
+    and every at, each in dimensions { @is_left_open(selection, at, each.options) }
 }
 
-pub proof fn narrowing_keeps_decision(space: Space, first: [Pick], full: [Pick]) {
-  require space.decide(full) succeeds
-  require space.narrowed(first) succeeds, space.narrowed(first).decide(full) succeeds
-  claim space.narrowed(first).decide(full) == space.decide(full)
+spec fn Space.is_left_open(self, selection: [Pick], level: Int, options: [Text]) -> Bool {
+  @dimensions.get(level) is some(each)
+    and options == each.options.filter(option => @offers(selection, each.name, option))
+}
+
+// This has just the editions that the selection allows, and just their options are open.
+pub spec fn Space.is_narrowed(self, wider: Space, selection: [Pick]) -> Bool {
+  @declares_as(wider)
+    and @rules == wider.rules
+    and wider.leaves_open(selection, @dimensions)
+    and every config: Configuration {
+      @has(config) == (wider.has(config) and config.fits(selection))
+    }
+}
+
+// Both have the same rules and open options, and so the same editions.
+pub spec fn Space.is_like(self, other: Space) -> Bool {
+  @declares_as(other) and @rules == other.rules and @dimensions == other.dimensions
 }

@@ -83,3 +83,41 @@ pub spec fn is_one_root<T: Key + Copy + Owned>(part: Part<T>) -> Bool {
   :choice(_, alternatives) = part else return true
   every each in alternatives { each.parts.size == 1 and is_one_root(each.parts[0]) }
 }
+
+// Closing some options puts no mistake in a tree.
+pub proof fn closing_adds_no_mistake<T: Key + Copy + Owned>(
+  part: Part<T>,
+  wider: Space,
+  space: Space,
+) {
+  require space.declares_as(wider)
+  require every name: Text {
+    every option: Text {
+      if space.is_open(name, option) { wider.is_open(name, option) }
+    }
+  }
+
+  claim is_no_worse(part, wider, space)
+
+  match part {
+    :node(_, children) => prove every child in children { is_no_worse(child, wider, space) } by {
+      closing_adds_no_mistake(child, wider, space)
+    }
+    :choice(name, alternatives) => {
+      prove if is_spelled_right(name, alternatives, wider) {
+        is_spelled_right(name, alternatives, space)
+      }
+
+      prove every each in alternatives {
+        every inner in each.parts { is_no_worse(inner, wider, space) }
+      } by {
+        closing_adds_no_mistake(inner, wider, space)
+      }
+    }
+  }
+}
+
+spec fn is_no_worse<T: Key + Copy + Owned>(part: Part<T>, wider: Space, space: Space) -> Bool {
+  (not is_well_written(part, wider) or is_well_written(part, space))
+    and (not is_exhaustive(part, wider) or is_exhaustive(part, space))
+}
