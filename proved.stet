@@ -5,8 +5,8 @@ import ./core/edition { shape, shape_decides }
 import ./core/meaning { are_distinct, part_meaning }
 import ./core/rule { obeys }
 import ./core/space {
-  accepting_commutes, like_spaces_decide_alike, narrowing_commutes, narrowing_keeps_decision,
-  rules_keep_decision, Space,
+  like_spaces_decide_alike, narrowing_commutes, narrowing_keeps_decision, rules_keep_decision,
+  Space,
 }
 import ./editions { Dimension, Part, Pick, Rule, Tree }
 
@@ -65,9 +65,7 @@ pub fn selections_commute(tree: Tree<Text>, first: [Pick], second: [Pick], rest:
 
   once = tree.select(first) catch _ { return true }
   twice = once.select(second) catch _ { return true }
-  proof accepting_commutes(tree.space, once.space, once.space, first, second)
   other = tree.select(second)
-  proof accepting_commutes(tree.space, once.space, other.space, first, second)
   other_twice = other.select(first)
   proof narrowing_commutes(
     tree.space, once.space, twice.space, other.space, other_twice.space, first, second,

@@ -168,18 +168,7 @@ fn trimmed(selections: [Selection], space: Space) -> List<Selection> {
     if space.has(config) { matches(result, config) == matches(selections, config) }
   }
 
-  var done = List<Selection>()
-  for at, selection in selections {
-    invariant done.size == at
-    invariant if are_open(selections, space) { are_open(done, space) }
-    invariant every config: Configuration {
-      if space.has(config) { matches(done, config) == matches(selections[..at], config) }
-    }
-
-    done.push(space.trimmed(selection))
-  }
-
-  done
+  selections.map(selection => space.trimmed(selection))
 }
 
 // The paths from a node to true. They're in the declared order of dimensions, unless that makes a

@@ -32,14 +32,7 @@ fn Remainders.merge_all(edit self, ids: [Size]) -> Size? {
   }
 
   var all = ids[0]
-  for at, id in ids {
-    invariant @extends(old self)
-    invariant if (old self).is_sound() {
-      @is_sound() and every done in ids[..at] { @keeps(old self, done, all) }
-    }
-
-    all = try @merge(all, id)
-  }
+  for id in ids { all = try @merge(all, id) }
 
   all
 }
@@ -183,7 +176,6 @@ fn Remainders.without_each(edit self, id: Size, take levels: List<Size>) -> (Siz
 
     var tangled = List<Size>()
     for level in levels {
-      invariant @extends(old self)
       invariant if (old self).is_sound() { @is_sound() and @keeps(old self, id, rest) }
 
       if @without(rest, Set.of([level])) is some(fewer) {

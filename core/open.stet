@@ -12,7 +12,6 @@ fn Space.open_under(self, selection: [Pick]) -> List<Dimension>? {
 
   var dimensions = narrow(@dimensions, selection)
   spec limits = dimensions
-  proof narrowing_limits(self, selection, limits)
   if dimensions.any(each => each.options.is_empty()) { return none }
   if @rules.is_empty() {
     proof unruled_is_open(self, selection, limits)
@@ -23,8 +22,6 @@ fn Space.open_under(self, selection: [Pick]) -> List<Dimension>? {
   proof narrowing_boxes(self, selection, limits, box)
   if not @has_edition_in(box) { return none }
   for level in 0..dimensions.size {
-    invariant are_named_alike(dimensions, limits)
-    invariant every at in level..limits.size { dimensions[at] == limits[at] }
     invariant if @spells(selection) {
       every at in 0..level { @is_left_open(selection, at, dimensions[at].options) }
     }
@@ -90,11 +87,7 @@ fn Dimension.positions_within(self, limits: [Dimension]) -> List<Size> {
   }
 
   var positions = List.filled_by(@options.size, at => Size(at))
-  for done, limit in limits {
-    invariant every at: Size {
-      positions.has(at) == (at < @options.size and is_allowed(limits[..done], @name, @options[at]))
-    }
-
+  for limit in limits {
     if limit.name == @name { positions.retain(at => limit.options.has(@options[at])) }
   }
 
@@ -110,12 +103,6 @@ fn Space.options_in(self, box: [List<Size>], level: Size) -> List<Text> {
 
   var options = List<Text>(), tried = copy box
   for at, option in @dimensions[level].options {
-    invariant tried.size == box.size
-      and every other in 0..box.size { other == level or tried[other] == box[other] }
-    invariant if @is_box(box) {
-      options == @dimensions[level].options[..at].filter(each => @holds(box, level, each))
-    }
-
     tried[level] = if box[level].has(at) { [at] } else { [] }
     proof trying_one_option(self, box, tried, level, at)
     if @has_edition_in(tried) { options.push(option) }

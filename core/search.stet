@@ -41,7 +41,6 @@ fn descend(
   if dead_ends.has(id) { return false }
 
   for at, option in box[level] {
-    invariant if Point { positions: old positions }.is_in(box) { Point { positions }.is_in(box) }
     invariant if was_right {
       (every end in dead_ends { is_dead_end(nodes, end, box) })
         and every tried in box[level][..at] {

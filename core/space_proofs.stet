@@ -16,11 +16,7 @@ fn configuration_at(dimensions: [Dimension], positions: [Size]) -> Configuration
   }
 
   var options = Map<Text, Text>()
-  for level, each in dimensions {
-    invariant options.size <= level
-
-    options[each.name] = each.options[positions[level]]
-  }
+  for level, each in dimensions { options[each.name] = each.options[positions[level]] }
 
   Configuration { options }
 }
@@ -51,7 +47,6 @@ proof fn found_is_edition(space: Space, box: [List<Size>], positions: [Size]) {
   if space.is_box(box) {
     config = example(space.dimensions, positions)
     prove space.point(config) == Point { positions }
-    prove space.has(config)
   }
 }
 
@@ -72,15 +67,6 @@ proof fn trying_one_option(
   claim if space.is_box(box) {
     space.is_box(tried)
       and space.meets(tried) == space.holds(box, level, space.dimensions[level].options[at])
-  }
-
-  dimension = space.dimensions[level]
-  prove every config: Configuration {
-    if space.is_box(box) and space.has(config) {
-      space.point(config).is_in(tried)
-        == (space.point(config).is_in(box)
-          and config.options.get(dimension.name) == some(dimension.options[at]))
-    }
   }
 }
 
@@ -108,9 +94,6 @@ proof fn narrowing_boxes(space: Space, selection: [Pick], limits: [Dimension], b
   }
 
   narrowing_limits(space, selection, limits)
-  prove every config: Configuration {
-    if space.has(config) { space.point(config).is_in(box) == config.is_within(limits) }
-  }
 }
 
 // Without rules, each option that a selection keeps has an edition, if each dimension keeps one.
@@ -178,20 +161,6 @@ proof fn found_open(
   }
 }
 
-// If one selection and then another are accepted, so is the other order, whose first step is
-// `other`.
-pub proof fn accepting_commutes(
-  space: Space,
-  once: Space,
-  other: Space,
-  first: [Pick],
-  second: [Pick],
-) {
-  require space.accepts(first), once.is_narrowed(space, first), once.accepts(second)
-  claim space.accepts(second)
-  claim if other.is_narrowed(space, second) { other.accepts(first) }
-}
-
 // The two orders leave the same editions and the same options open.
 pub proof fn narrowing_commutes(
   space: Space,
@@ -234,12 +203,6 @@ proof fn narrowing_twice(
   )
 
   Dimension { name, options } = space.dimensions[at]
-  prove space.is_left_open(first, at, once.dimensions[at].options)
-    and once.is_left_open(second, at, twice.dimensions[at].options)
-  prove every option: Text {
-    twice.offers([], name, option)
-      == (space.offers(first, name, option) and once.offers(second, name, option))
-  }
 
   filtering_twice(space, once, twice, first, second, name, options)
 }
@@ -270,13 +233,6 @@ pub proof fn like_spaces_decide_alike(one: Space, other: Space, full: [Pick]) {
   claim one.is_full(full) == other.is_full(full)
   claim if one.decide(full) returns config {
     if other.decide(full) returns same { identical(config, same) }
-  }
-
-  prove every config: Configuration { one.has(config) == other.has(config) }
-  prove every name: Text {
-    every option: Text {
-      one.offers(full, name, option) == other.offers(full, name, option)
-    }
   }
 }
 

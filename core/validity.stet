@@ -104,10 +104,6 @@ pub proof fn closing_adds_no_mistake<T: Key + Copy + Owned>(
       closing_adds_no_mistake(child, wider, space)
     }
     :choice(name, alternatives) => {
-      prove if is_spelled_right(name, alternatives, wider) {
-        is_spelled_right(name, alternatives, space)
-      }
-
       prove every each in alternatives {
         every inner in each.parts { is_no_worse(inner, wider, space) }
       } by {
