@@ -237,3 +237,10 @@ pub fn random_ruled(seed: u64) -> Ruled {
     editions: model_editions(dimensions, rules),
   }
 }
+
+// Nested choices among 11 switches, which make for long groups.
+pub fn random_switching(depth: Int, edit rng: Rng) -> Part<Text> {
+  if depth == 0 { return node(["a", "b", "c"][rng.below(3)]) }
+  (off, on) = (random_switching(depth - 1, edit rng), random_switching(depth - 1, edit rng))
+  choice("s{rng.below(11)}", [when(["n"], [off]), when(["y"], [on])])
+}

@@ -8,8 +8,8 @@ import ../core/fold { fold_by_plan }
 import ../core/plan { Plan, TooBroad }
 import ../core/space { Space }
 import ./model {
-  Ruled, full_selections, model_edition, random_ruled, random_selection, random_tree,
-  random_wide_tree,
+  Ruled, full_selections, model_edition, random_ruled, random_selection, random_switching,
+  random_tree, random_wide_tree,
 }
 import ./samples { checksum, switches, write_node }
 
@@ -260,12 +260,6 @@ fn declared_length(is_met: [Bool]) -> Int {
   if is_met.size == 1 { return Int(is_met[0]) }
   (off, on) = (is_met[..is_met.size / 2], is_met[is_met.size / 2..])
   if off == on { declared_length(off) } else { declared_length(off) + declared_length(on) }
-}
-
-fn random_switching(depth: Int, edit rng: Rng) -> Part<Text> {
-  if depth == 0 { return node(["a", "b", "c"][rng.below(3)]) }
-  (off, on) = (random_switching(depth - 1, edit rng), random_switching(depth - 1, edit rng))
-  choice("s{rng.below(11)}", [when(["n"], [off]), when(["y"], [on])])
 }
 
 test "a long group is only ever shortened, and alike whatever the order of questions" {

@@ -5,7 +5,7 @@ import editions {
 }
 import random
 import ./model {
-  Ruled, allows, model_edition, model_editions, random_rules, random_ruled, random_tree,
+  Ruled, allows, model_edition, model_editions, random_rules, random_ruled, random_switching,
 }
 import ./samples {
   checksum, count_node, kettle, leaves, market, market_rules, picks, switches, write_node,
@@ -44,7 +44,12 @@ test "a dimension isn't spelled out by the many that imply it" {
   expect described(tree.fold(0, count_node)) == ["base0=n", "base0=y"]
 }
 
-fn expect_right_groups(ruled: Ruled, empty: Text, step: pure fn(Text, Text, Text) -> Text) {
+fn expect_right_groups(
+  ruled: Ruled,
+  empty: Text,
+  step: pure fn(Text, Text, Text) -> Text,
+  is_long: Bool = false,
+) {
   answers = ruled.tree.fold(empty, step)
   groups = answers.groups()
   expected = ruled.editions.map(full => model_edition(ruled.plain, full).fold(empty, step))
@@ -61,8 +66,12 @@ fn expect_right_groups(ruled: Ruled, empty: Text, step: pure fn(Text, Text, Text
       expect not own.is_empty() and selection.all(pick => own.any(full => full.has(pick)))
     }
 
-    for limit in [0, 1, 2, selections.size + 1] {
-      expect answers.selections(answer, limit) == selections.first_items(limit)
+    expect answers.selections(
+      answer,
+      1 + if is_long { max(selections.size, 100) } else { selections.size },
+    ) == selections
+    for limit in 0..3 {
+      expect is_long or answers.selections(answer, limit) == selections.first_items(limit)
     }
   }
 }
@@ -70,6 +79,24 @@ fn expect_right_groups(ruled: Ruled, empty: Text, step: pure fn(Text, Text, Text
 test "each edition is in one selection of its own group, and each pick has an edition" (seed: u64) {
   expect_right_groups(random_ruled(seed), "", write_node)
   expect_right_groups(random_ruled(seed), "a", checksum)
+}
+
+test "so it is in long groups, which may be split in another order" {
+  set_time_limit(120s)
+  var rng = random.new(u64(each(0..4)))
+  dimensions = switches("s", 11)
+  plain = Tree(dimensions, node("a", List.filled_by(7, _ => random_switching(3, edit rng))))
+  rules = List.filled_by(
+    3,
+    at => requires("r{at}", picks("s{rng.below(11)}=y"), picks("s{rng.below(11)}=n")),
+  )
+  tree = Tree(dimensions, plain.root, rules)
+  expect_right_groups(
+    Ruled { plain, tree, editions: model_editions(dimensions, rules) },
+    "a",
+    checksum,
+    is_long: true,
+  )
 }
 
 test "rules between other dimensions change no group, wherever those are declared" (
