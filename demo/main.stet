@@ -1,5 +1,8 @@
 // A kettle's manual, which varies by region, model and plan.
-import editions { Dimension, Edition, Part, Tree, choice, describe, node, only, otherwise, when }
+import editions {
+  Dimension, Edition, Part, Rule, Tree, choice, describe, forbid, node, only, otherwise, requires,
+  when,
+}
 
 // Each region's power chapter was written out in full, though they differ by one line.
 fn power_chapter(voltage: Str) -> Part<Text> {
@@ -10,6 +13,14 @@ fn power_chapter(voltage: Str) -> Part<Text> {
   ])
 }
 
+// Only 8 of the 12 combinations are sold.
+fn range_rules() -> List<Rule> {
+  [
+    forbid("uncertified", [("region", "us"), ("model", "mini")]),
+    requires("needs-wifi", [("plan", "pro")], [("model", "max")]),
+  ]
+}
+
 fn manual() -> Tree<Text> {
   dimensions: List<Dimension> = [
     Dimension { name: "region", options: ["eu", "uk", "us"] },
@@ -17,7 +28,7 @@ fn manual() -> Tree<Text> {
     Dimension { name: "plan", options: ["free", "pro"] },
   ]
 
-  Tree(dimensions, node("Kettle", [
+  root = node("Kettle", [
     choice("region", [when(["us"], [power_chapter("120 V")]), otherwise([power_chapter("230 V")])]),
     choice("model", [
       when(["mini"], [node("It holds 0.8 liters.")]),
@@ -33,7 +44,9 @@ fn manual() -> Tree<Text> {
         ]),
       ],
     ),
-  ]))
+  ])
+
+  Tree(dimensions, root, range_rules())
 }
 
 fn print_part(part: Part<Text>, indent: Str) {
@@ -70,14 +83,17 @@ fn main() {
   )
   print_part(tree.root, "  ")
 
-  Console.print("\nThe American manuals:")
+  Console.print("\nThe American manuals, which the rules leave just one model:")
   american = tree.select([("region", "us")])
   print_part(american.root, "  ")
 
   Console.print("\nOne of those:")
-  print_edition(american.edition([("model", "max"), ("plan", "free")]), "  ")
+  print_edition(american.edition([("plan", "free")]), "  ")
 
-  Console.print("\nThe longest line in each of the 12 editions:")
+  Console.print("\nAn American mini:")
+  _ = american.select([("model", "mini")]) catch problem { Console.print("  {problem}") }
+
+  Console.print("\nThe longest line in each of the 8 editions:")
   widths = tree.fold(0, (before, line, inside) => max(line.size, max(before, inside)))
   for group in widths.groups() {
     Console.print("  {group.answer} columns: {group.selections.map(describe).join("; ")}")
