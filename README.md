@@ -39,7 +39,7 @@ Use 120 V
 5 words: region=us, plan=free
 8 words: region=us, plan=pro
 ```
-demo/main.stet is a longer example, which also prints a tree with its choices. Build it with `stet build demo/main.stet -o tmp/demo`.
+demo/main.stet is a longer example, which also has rules and prints a tree with its choices. Build it with `stet build demo/main.stet -o tmp/demo`.
 
 ## Building a tree
 | Call | What it makes |
@@ -49,10 +49,12 @@ demo/main.stet is a longer example, which also prints a tree with its choices. B
 | `when(options, parts)` | The alternative for some options. It may have any number of parts. |
 | `otherwise(parts)` | The last alternative, for the options that aren't listed. |
 | `only(dimension, options, parts)` | A choice between some parts and nothing. |
-| `Tree(dimensions, root)` | The tree. It fails with a `Problem` if a name is misspelled, an option has no alternative or two, or a choice at the root has an alternative that isn't exactly one part. |
+| `forbid(name, a)` | The rule "never A", which forbids each combination that selection `a` allows. |
+| `requires(name, a, b)` | The rule "A requires B", which forbids each that `a` allows and `b` doesn't. |
+| `Tree(dimensions, root, rules)` | The tree. The rules may be left out. It fails with a `Problem` if a name is misspelled, two rules have one name, the rules leave no edition, an option has two alternatives, an edition has none, or a choice at the root has an alternative that isn't exactly one part. |
 
 ## Using it
-A selection is a list of `(dimension, option)` picks. It leaves open the dimensions that it doesn't name, and naming one twice allows either option. A full selection leaves one option of each dimension.
+A selection is a list of `(dimension, option)` picks. It leaves open the dimensions that it doesn't name, and naming one twice allows either option. A full selection leaves exactly one edition.
 
 | Call | What it returns |
 |-|-|
@@ -60,13 +62,51 @@ A selection is a list of `(dimension, option)` picks. It leaves open the dimensi
 | `tree.edition(full)` | One `Edition`, which has a `label` and `children`. |
 | `tree.prune()` | The tree without unreachable alternatives, or choices whose alternatives are all equal. |
 | `tree.push_down()` | The pruned tree, with what the alternatives have in common moved out of each choice. It isn't always the smallest possible tree. |
-| `tree.root`, `tree.dimensions()`, `tree.node_count()` | Its parts, the options that are still open, and how many nodes it stores. |
+| `tree.root`, `tree.dimensions()`, `tree.rules()`, `tree.node_count()` | Its parts, the options that are still open, its rules, and how many nodes it stores. |
 | `tree.fold(empty, step)` | `Answers`, which has what `edition.fold(empty, step)` returns for each edition. |
 | `answers.groups()` | Each distinct answer, with the selections that lead to it. |
 | `answers.at(full)`, `answers.select(selection)` | One edition's answer, or the answers of some. |
 | `answers.distinct()`, `answers.selections(answer, limit)` | Just the answers, or up to `limit` selections for one. |
 
 A fold calls `step(before, label, inside)` for each node. `before` is the answer of the node's previous sibling, and `inside` is that of its last child. Each is `empty` if there's no such node. An answer has to be a type that can be a Map's key.
+
+## Rules
+The editions are the combinations that no rule forbids. Rules stay in force through selecting, refactoring and folding.
+
+```stet
+import acme/editions { Dimension, Tree, describe, forbid, node, only, requires }
+
+fn main() {
+  region = Dimension { name: "region", options: ["eu", "uk", "us"] }
+  model = Dimension { name: "model", options: ["mini", "max"] }
+  plan = Dimension { name: "plan", options: ["free", "pro"] }
+  root = node<Text>("Kettle", [only("plan", ["pro"], [node("App")])])
+  manual = Tree([region, model, plan], root, [
+    forbid("uncertified", [("region", "us"), ("model", "mini")]),
+    requires("needs-wifi", [("plan", "pro")], [("model", "max")]),
+  ])
+
+  // One pick can settle other dimensions.
+  mini = manual.select([("model", "mini")])
+  Console.print(mini.dimensions().map(each => each.options.join("|")).join(", "))
+  _ = mini.select([("region", "us")]) catch problem { Console.print("{problem}") }
+
+  // A group doesn't spell out the rules.
+  for group in manual.fold(0, (before, _, inside) => before + 1 + inside).groups() {
+    Console.print("{group.answer}: {group.selections.map(describe).join("; ")}")
+  }
+}
+```
+```text
+eu|uk, mini, free
+no edition is left by these rules: uncertified
+1: plan=free
+2: plan=pro
+```
+- An option is open just if some remaining edition has it.
+- A choice only has to cover the options that some edition brings to it, and a refactored one lists no others.
+- If the rules leave no edition, the `Problem` is `:forbidden(names)`. Those rules together forbid all that's been picked so far, with none to spare, and come in the order written. Picks that contradict each other without any rule are `:ruled_out(dimension)`.
+- A fold only goes through editions. A group's selections are read under the rules, so they may span forbidden combinations. Each allows an edition, and lists no option that none of its editions has.
 
 ## What it costs
 Selecting and refactoring depend on the size of the tree, and not on the number of editions. `push_down` usually takes about 0.2 s for 100,000 nodes. But a refactoring holds a copy of a node for each choice around it, and `push_down` for each time that it moves or splits a choice above it. So 1,000 nested choices take 200 MB, and 300 versions of a page that each add a line take 2 s and 900 MB.
@@ -75,28 +115,47 @@ A fold keeps its answers in a decision diagram, so editions that agree so far sh
 
 A group's selections split the editions by dimensions in their declared order. If that takes more than 100, it also tries starting with the dimensions that can make others irrelevant, and keeps the shorter list. So 200 models with an extra each take 200 selections for a price, wherever the model is declared. Where that search finds little, it can make `groups` several times slower. And if dozens of dimensions all affect an answer at once, its group can be too long to list in any order, so use `distinct` and `selections` in place of `groups`.
 
-The diagram's size also depends on the order in which it asks about dimensions. A fold starts with the declared order. If that blows up, it tries up to four others, which keep nested and neighboring choices together or start with the most used dimensions. So 200 nested pairs fold in about 50 ms even if each pair is declared far apart. The fold's order never shows in the results.
+The diagram's size also depends on the order in which it asks about dimensions. A fold starts with the declared order. If that blows up, it tries up to four others, which keep nested and neighboring choices together or start with the most used dimensions. So 200 nested pairs fold in about 50 ms even if each pair is declared far apart. The fold's order never shows in the results, except that under badly tangled rules it can change how a group is split.
 
 A fold can still take exponential time if the dimensions that decide its answer are too tangled for all of those orders. With half of all the pairs among 24 switches nested, one takes about 1 s, and among 30 about 25 s. The orders are guesses, so they can also miss a good one that exists. In either case `select` some dimensions first. If you know an order that puts dimensions near those that they interact with, declare them in it.
 
+Rules are kept in a decision diagram too, in the first of three orders that suits them, and the other costs grow with its size. The times below are for 100 dimensions with an optional part each.
+
+| Rules | Building | Folding to a yes or no | Counting nodes |
+|-|-|-|-|
+| 50 pairs, a chain of 99, or a tree of 99 | 10 ms | 50 ms | 0.1 to 1.5 s |
+| Each part needs one of some of 20 models | 10 ms | 0.1 s | 1 s |
+| 100 between random pairs | 10 ms | 0.1 s | 1 s |
+| 150 between random pairs | 0.1 s | 0.6 s | 9 s |
+| Each part is forbidden with two options from three dimensions of six | 0.1 s | 0.3 s | 10 s |
+| 200 between random pairs | up to 2 s | up to 15 s | up to minutes |
+
+So the limit is about 150 rules that tie 100 dimensions together at random. Past that, even building can take exponential time and memory, and nothing gives up. Selecting and refactoring took a tenth of the time of building or less. A fold passes over the rules' diagram for each node, so 50 pairs make the 52,000-node manual take 12 s. Listing a group that dozens of dimensions decide is slower still: for a count in the second row, `selections` takes up to 3 s with a limit of 50 and 25 s with one of 200, and in the fifth row, 30 s and minutes.
+
 ## What's proved
-- `Tree` refuses a misspelled name or a repeated option anywhere in a tree, an `otherwise` that isn't last, and a root that isn't one part. It also refuses a tree in which some edition reaches a choice that has no alternative for it. It accepts a tree without those mistakes if its dimensions are valid and each choice covers its whole dimension.
-- `edition` and `at` accept a selection just if it's spelled right and leaves exactly one option of each dimension.
+- A combination that breaks a rule gets no edition and no answer. One that breaks none gets both, and its edition is what it would be without rules.
+- `Tree` refuses a misspelled rule, two rules of one name, and rules that leave no edition.
+- `Tree` refuses a misspelled name or a repeated option anywhere in a tree, an `otherwise` that isn't last, and a root that isn't one part. It also refuses a tree in which some edition reaches a choice that has no alternative for it. It accepts a tree without those mistakes if its dimensions and rules are valid and each choice covers its whole dimension.
+- `edition` and `at` accept a selection just if it's spelled right and leaves exactly one edition. `select` accepts one just if it's spelled right and leaves any.
+- An option is open just if some remaining edition has it. That rests on a search of the rules, whose finds are checked on every call.
 - An edition has the alternatives that its selection names, so choices of the same name switch together. Each one lists the selected option, or is an `otherwise` where none does. That holds for a new tree and for a refactored one.
 - `prune` and `push_down` never change or lose the edition for any full selection, and `select` doesn't change those that it keeps.
-- Two selections lead to the same edition in either order.
+- Two selections are accepted in both orders or in neither, and then leave the same options open and lead to the same editions.
 - A fold's answer for a selection is that edition's own. Folding and then selecting gives the answer that selecting and then folding does.
 - In `groups`, each edition is allowed by exactly one selection, which is in the group of its own answer. `distinct` has every edition's answer, once. `selections` allows only editions with the given answer, none of them twice, and all of them if it stops short of its limit.
-- After `select`, `prune` or `push_down`, every choice has two or more alternatives, and no two of them have the same parts. None is out of reach: each lists an option, and lists only those that are still open and that the alternatives around it allow.
+- After `select`, `prune` or `push_down`, every choice has two or more alternatives, and no two of them have the same parts. Each lists an option, and lists only those that are still open and that the alternatives around it allow. Without rules, that puts it in reach. With them, reach is only tested.
 
-proved.stet and the claims in editions.stet and core/answers.stet have the laws. core/meaning.stet defines what a tree means, core/validity.stet what a mistake is, and core/reach.stet what's in reach. The proofs are checked for Text labels, and for Int answers with any step that doesn't panic. They cover the calls that return, and say nothing about time or memory.
+proved.stet and the claims in editions.stet and core/answers.stet have the laws. core/meaning.stet defines what a tree means, core/rule.stet what a rule forbids, core/validity.stet what a mistake is, and core/reach.stet what's in reach. The proofs are checked for Text labels, and for Int answers with any step that doesn't panic. They cover the calls that return, and say nothing about time or memory.
 
-These are only tested, by examples and mostly also against a model that expands every combination of random trees and dimensions:
+These are only tested, by examples and mostly also against a model that expands every combination of random trees, dimensions and rules:
 - Every answer in `distinct` and `groups` belongs to some edition, and they come in the order of their first editions. A selection leaves out dimensions that have no bearing.
-- A group is never longer than in the declared order, and `selections` gives its start unless it was shortened.
+- Under rules, each of a group's selections allows an edition, and each of its picks has one. A sole answer's group is "every edition", and rules between other dimensions change no group.
+- Under rules, some edition reaches each alternative of a refactored tree with each option that it lists.
+- A refusal names enough rules and none to spare, and names none if the picks contradict each other.
+- Without rules, a group is never longer than in the declared order, and `selections` gives its start unless it was shortened.
 - A fold only calls `step` with arguments that folding some edition would give it.
 - `==` on `Answers` says whether they have the same editions with the same answers.
 - `push_down` moves out a node that all of a choice's alternatives have, and two alternatives share as much beside an unrelated one as they do alone.
-- A nested choice that covers only the options that reach it is accepted. A refusal names the right mistake.
+- A choice that covers only the options that some edition brings to it is accepted. A refusal names the right mistake.
 - The calls end without a panic, and cope with large trees and many dimensions. A few facts about the package's own data are checked on every call, such as that an edition has one root, and it would panic if one were false.
 - A program that imports the package passes its own proofs, even if its fold step can panic (test/importer.sh).
