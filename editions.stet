@@ -138,12 +138,14 @@ pub fn Tree.new(
         and is_exhaustive(old root, declared) {
       succeeds
     }
+  } by {
+    // As a step in the body, this would stop an importer's proofs (test/importer.sh).
+    if Space(old dimensions) returns plain and plain.with_rules(old rules) returns ruled {
+      closing_adds_no_mistake(old root, plain, ruled)
+    }
   }
 
-  plain = Space(dimensions)
-  spec wider = plain
-  declared = plain.with_rules(rules)
-  proof closing_adds_no_mistake(root, wider, declared)
+  declared = Space(dimensions).with_rules(rules)
   check_tree(root, declared)
   Tree { space: declared, root }
 }

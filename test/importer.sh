@@ -11,7 +11,7 @@ cd "$program"
 stet new . tool empty > /dev/null
 stet add "$package" acme/editions > /dev/null
 cat > src/main.stet <<'END'
-import acme/editions { Dimension, Tree, describe, node, only }
+import acme/editions { Dimension, Tree, describe, forbid, node, only }
 
 data Item { name: Text, cents: Int }
 
@@ -43,6 +43,9 @@ fn main() {
   Console.print(names.distinct()[0].trim())
   Console.print("{prices.selections(3500, 1).size} {pro.edition([]).fold(0, add_up)}")
   Console.print("{prices.select([("plan", "pro")]) == pro.fold(0, add_up)} {names.at([]).size}")
+
+  paid = Tree([plan], tree.root, [forbid("no-free", [("plan", "free")])])
+  Console.print("{paid.rules()[0].name} {paid.fold(0, add_up).at([])}")
 }
 END
 
@@ -54,4 +57,5 @@ diff printed - <<'END'
 kettle app
 1 3500
 true 11
+no-free 3500
 END
