@@ -62,6 +62,9 @@ fn check_part<T: Key + Copy + Owned>(part: Part<T>, scope: Scope) fails Problem 
           }
         }
 
+        // This step keeps the proof quick.
+        prove if scope.is_inside_space() { inside.is_inside_space() }
+
         for i, inner in alternative.parts {
           invariant every config: Configuration {
             if inside.has(config) {
