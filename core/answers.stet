@@ -4,7 +4,9 @@ import ./diagram { Diagram, Point, Remainders, combine, rank_of }
 import ./meaning { are_distinct }
 import ./plan { Plan }
 import ./problem { Problem }
-import ./space { Configuration, Dimension, Pick, Selection, Space, positions_in }
+import ./space {
+  Configuration, Dimension, Pick, Selection, Space, editions_are_below_counts, positions_in,
+}
 import ./splitting { shorter_order }
 
 // A group of at most this many selections isn't worth the search for a shorter way to list it.
@@ -158,6 +160,15 @@ fn Answers.listed_under_rules(self, diagram: Diagram<Bool?>, limit: Size?) -> Li
 
   condition = Condition.with_gaps(diagram, @plan, @space)
   var remainders = condition.remainders(@space)
+
+  // These steps keep the proof quick.
+  proof editions_are_below_counts(@space)
+  prove every config: Configuration {
+    if @space.has(config) and diagram.at(@space.point(config)) is some(some(is_met)) {
+      remainders.at(condition.diagram.root, @space.point(config)) == some(some(is_met))
+    }
+  }
+
   trimmed(listed(edit remainders, condition.diagram.root, @space, limit), @space)
 }
 
@@ -269,6 +280,7 @@ fn list_paths(
   }
 
   dimension = space.dimensions[level]
+  proof editions_are_below_counts(space)  // This keeps the proof quick.
   next = branches(edit remainders, id, level, space)
   picks_for = picks_by_outcome(dimension, next, remainders)
 

@@ -77,6 +77,12 @@ fn Remainders.merge(edit self, one: Size, other: Size) -> Size? {
   }
 
   both = @builder.add_question(level, next)
+
+  // This step keeps the proof quick.
+  prove if (old self).is_sound() {
+    is_filled(@builder.nodes, @gaps, one, both) and is_filled(@builder.nodes, @gaps, other, both)
+  }
+
   @merges[(one, other)] = some(both)
   both
 }

@@ -188,7 +188,9 @@ fn Space.left_open(self, selection: [Pick]) -> List<Dimension> fails Problem {
   }
 
   for (name, option) in selection { @check(name, option) }
-  @open_under(selection) else fail @refusal(selection)
+  open = @open_under(selection) else fail @refusal(selection)
+  proof open_options_keep_editions(self, selection, open)  // This keeps the proof quick.
+  open
 }
 
 // Why a selection leaves no edition.

@@ -257,3 +257,29 @@ pub proof fn rules_keep_decision(plain: Space, ruled: Space, full: [Pick]) {
     if ruled.has(config) and config.fits(full) { obeys(combination, ruled.rules) }
   }
 }
+
+pub proof fn editions_are_below_counts(space: Space) {
+  claim every config: Configuration {
+    if space.has(config) { space.point(config).is_below(space.counts()) }
+  }
+}
+
+// The editions within the options that a selection leaves open are the ones that it allows.
+proof fn open_options_keep_editions(space: Space, selection: [Pick], open: [Dimension]) {
+  require space.spells(selection), space.leaves_open(selection, open)
+  claim every config: Configuration {
+    if space.has(config) and config.fits(selection) { config.is_within(open) }
+  }
+
+  claim every config: Configuration {
+    if config.is_within(open) {
+      config.is_within(space.dimensions) and config.fits(selection)
+    }
+  }
+
+  prove every level, each in open {
+    every option in each.options {
+      space.dimensions[level].options.has(option) and keeps(selection, each.name, option)
+    }
+  }
+}
