@@ -130,7 +130,7 @@ Rules are kept in a decision diagram too, in the first of three orders that suit
 | Each part is forbidden with two options from three dimensions of six | 0.1 s | 0.3 s | 10 s |
 | 200 between random pairs | up to 2 s | up to 15 s | up to minutes |
 
-So the limit is about 150 rules that tie 100 dimensions together at random. Past that, even building can take exponential time and memory, and nothing gives up. Selecting and refactoring took a tenth of the time of building or less. A fold passes over the rules' diagram for each node, so 50 pairs make the 52,000-node manual take 12 s. Listing a group that dozens of dimensions decide is slower still: for a count in the second row, `selections` takes up to 3 s with a limit of 50 and 25 s with one of 200, and in the fifth row, 30 s and minutes.
+So the limit is about 150 rules that tie 100 dimensions together at random. Past that, even building can take exponential time and memory, and nothing gives up. In every row, selecting and refactoring take under 0.3 s. A fold passes over the rules' diagram for each node, so 50 pairs make the 52,000-node manual take 12 s. Listing a group that dozens of dimensions decide is slower still: for a count in the second row, `selections` takes up to 3 s with a limit of 50 and 25 s with one of 200, and in the fifth row, 30 s and minutes.
 
 ## What's proved
 - A combination that breaks a rule gets no edition and no answer. One that breaks none gets both, and its edition is what it would be without rules.

@@ -161,8 +161,9 @@ fn Answers.listed_under_rules(self, diagram: Diagram<Bool?>, limit: Size?) -> Li
   condition = Condition.with_gaps(diagram, @plan, @space)
   var remainders = condition.remainders(@space)
 
-  // These steps keep the proof quick.
   proof editions_are_below_counts(@space)
+
+  // This step keeps the proof quick.
   prove every config: Configuration {
     if @space.has(config) and diagram.at(@space.point(config)) is some(some(is_met)) {
       remainders.at(condition.diagram.root, @space.point(config)) == some(some(is_met))

@@ -22,6 +22,7 @@ fn Space.open_under(self, selection: [Pick]) -> List<Dimension>? {
   proof narrowing_boxes(self, selection, limits, box)
   if not @has_edition_in(box) { return none }
   for level in 0..dimensions.size {
+    // The dimensions so far have just the options that some edition has.
     invariant if @spells(selection) {
       every at in 0..level { @is_left_open(selection, at, dimensions[at].options) }
     }
