@@ -1,7 +1,9 @@
 # Notes
 
 ## Open questions
-- **Is an alternative at the root excused from holding exactly one part, if no edition reaches it?** Content that no edition reaches is accepted, but trees without rules have to be refused as before. Here its form is still checked along with its names: one part at the root, no option listed twice, and `otherwise` last. So at the root, leave out the alternative for a forbidden option, and don't use `only`.
+- **What does a new edition hold, if its content was pruned before the rule was lifted?** Selecting the lamp's mini prunes V120, and lifting "uncertified" then brings the US back. Here the new edition holds what was first written for it, as rules 1 and 2 ask, so a tree with rules keeps its first parts out of sight.
+- **Can a rule be lifted if a choice has no alternative for a new edition?** Here it's refused with `:missing_alternative`, as rule 6 asks, even if that choice has since been pruned away. The alternative has to be added where the tree is built.
+- **Does a tree have to be a Map's key, or one with rules a `const`?** Here neither compiles. The first is the price of leaving the hidden parts out of `==`, and the second of sharing them, so that a selection doesn't copy them.
 
 ## Rules that must always hold
 1. An edition has the alternatives that my selection names, and choices of the same name switch together.
@@ -12,15 +14,19 @@
 6. A misspelled name or a forgotten option is refused, and never quietly drops my content.
 7. Having many dimensions doesn't make the package go through every combination, unless its choices or rules are badly tangled.
 8. A combination that breaks a rule never gets an edition or an answer, and one that breaks none is never lost.
+9. Every edition that I had before lifting a rule is still there afterwards, and holds the same.
+10. The rules that I didn't lift stay in force.
 
 ## Other rules
 - Selections intersect. A later one is refused only if it's misspelled, or would leave no edition.
 - A refusal names rules only if the picks so far don't contradict each other. An option that a rule settled doesn't count as picked, so that rule is named too.
 - A full selection has to name even a dimension that no choice uses, unless the picks and the rules leave it only one option.
 - A choice only has to cover the options that some edition brings to it. If none does, it may even have no alternatives, but its names are still checked.
-- A new tree stays as it was written. An alternative may hold any number of parts, except at the root.
+- A new tree stays as it was written. An alternative may hold any number of parts, but one at the root holds exactly one, even if no edition reaches it.
 - Alternatives are equal if they have the same parts, as written or once refactored. Those that only mean the same aren't joined.
 - `rules()` returns the rules as they were written, even those that name an option that's no longer open.
+- Lifting a rule keeps my picks, even one of an option that the rule had closed or settled. An option that only a rule settled was never picked.
+- A lifted tree is as it was written, unless the old one had been selected, pruned or pushed down. Then it's pruned afresh, and pushed down if the old one ever was.
 - A refactored choice has no `otherwise`. It lists its options and alternatives in the dimension's declared order.
 - Groups come in the order of their first editions, going by the declared order of dimensions and options.
 - A group's selections split the editions by dimensions in their declared order. If that takes more than 100, and it takes fewer to start with the dimensions that can make others irrelevant, they do that. Each lists its picks in the order of splitting.
@@ -28,4 +34,4 @@
 - If leaving a dimension out would take exponential room, as with a model that rules tie to dozens of extras, the group splits by it last. Only then can a group's form depend on the fold's order, or on rules that are unconnected to it.
 - `selections` returns the whole group if it stops short of its limit. Otherwise it returns the first selections in the declared order, which aren't the start of a group that was split in another.
 - Two `Answers` are equal if they have the same declared dimensions, the same editions and the same answer for each, whichever rules and picks led to those. They can't be a Map's key.
-- Two trees are equal if they have the same declared dimensions, rules and parts, and their picks alone allow the same options.
+- Two trees are equal if they have the same declared dimensions, rules and parts, and their picks alone allow the same options. What was pruned from them doesn't count, so they may differ once a rule is lifted.
