@@ -6,6 +6,7 @@ pub type Problem =
   | repeated_rule(name: Text)
   | unknown_dimension(dimension: Text)
   | unknown_option(dimension: Text, option: Text)
+  | unknown_rule(name: Text)
   | missing_alternative(dimension: Text, option: Text)
   | otherwise_not_last(dimension: Text)
   | not_one_root(dimension: Text)
@@ -22,6 +23,7 @@ Problem is Shown {
       :repeated_rule(name) => "there are two rules named {name}"
       :unknown_dimension(dimension) => "there is no dimension named {dimension}"
       :unknown_option(dimension, option) => "{dimension} has no option {option}"
+      :unknown_rule(name) => "there is no rule named {name}"
       :missing_alternative(dimension, option) =>
         "a choice has no alternative for {dimension}={option}"
       :otherwise_not_last(dimension) =>

@@ -25,7 +25,8 @@ pub data Configuration { options: Map<Text, Text> }
 // whether a selection is accepted doesn't depend on the order in which selections are made.
 pub type Space {
   declared: List<Dimension>,
-  // What the picks so far would leave open without the rules, which is what a refusal explains.
+  // What the picks so far would leave open without the rules, which is what a refusal explains,
+  // and what lifting a rule starts from.
   picked: List<Dimension>,
   pub readonly dimensions: List<Dimension>,
   pub readonly rules: List<Rule> = [],
@@ -102,6 +103,13 @@ pub fn Space.with_rules(take self, take rules: List<Rule>) -> Space fails Proble
 
     breadth *= 8
   }
+}
+
+// Takes back the combinations that the picks so far allow, and only this rule forbids.
+pub fn Space.without_rule(self, name: Str) -> Space fails Problem {
+  if not @rules.any(rule => rule.name == name) { fail :unknown_rule(name) }
+  unruled = Space { declared: @declared, picked: @picked, dimensions: @picked }
+  unruled.with_rules(@rules.filter(rule => rule.name != name))
 }
 
 fn Space.check_rules(self, rules: [Rule]) fails Problem {

@@ -32,3 +32,12 @@ test "a full selection leaves one option of each dimension" {
   expect pro.decide([]) fails :undecided("region")
   expect pro.decide([("region", "uk"), ("region", "eu")]) fails :undecided("region")
 }
+
+test "without a rule, what it settled is open again, and what was picked stays picked" {
+  paid = market().with_rules([Rule { name: "no-free", selection: [("plan", "free")] }])
+  expect paid.without_rule("no-free") == market()
+  expect paid.without_rule("no-fee") fails :unknown_rule("no-fee")
+
+  pick: Pick = each(("region", "uk"), ("plan", "pro"))
+  expect paid.narrowed([pick]).without_rule("no-free") == market().narrowed([pick])
+}
