@@ -32,7 +32,7 @@ pub type Selection = space.Selection
 // A named rule that forbids some combinations. Build one with `forbid` or `requires`.
 pub type Rule = rule.Rule
 
-// Why a tree or a selection was refused.
+// Why a tree, a selection or the lifting of a rule was refused.
 pub type Problem = problem.Problem
 
 // A node or a choice. Build one with `node`, `choice` or `only`, and read one with `match`.
@@ -100,9 +100,21 @@ pub fn requires(name: Str, take selection: Selection, take required: Selection) 
 }
 
 // All the editions of a tree whose nodes have labels of type T.
-pub type Tree<T: Key + Copy + Owned> { internal space: Space, pub readonly root: Part<T> }
+pub type Tree<T: Key + Copy + Owned> {
+  internal space: Space,
+  pub readonly root: Part<T>,
+  // Refactoring drops what the rules put out of reach, which lifting one needs back. So a tree that
+  // was built with rules keeps its first root, and shares that with the trees that are made from
+  // it.
+  written: Frozen<Part<T>>?,
+  // How far `root` has been refactored since then.
+  goal: Goal? = none,
+}
 
-pub Tree is Equal
+// What was refactored away doesn't count.
+pub Tree<T> is Equal {
+  fn equals(self, other: Self) -> Bool { @space.is_given_as(other.space) and @root == other.root }
+}
 
 // Checks a tree, and keeps it as it's written. Its editions are the combinations that no rule
 // forbids, and there has to be one. Every name has to be declared, and each option that some
@@ -147,7 +159,8 @@ pub fn Tree.new(
 
   declared = Space(dimensions).with_rules(rules)
   check_tree(root, declared)
-  Tree { space: declared, root }
+  written = if declared.rules.is_empty() { none } else { some(Frozen.of(root)) }
+  Tree { space: declared, root, written }
 }
 
 // The dimensions, each with the options that are still open, which some edition has.
@@ -183,6 +196,21 @@ pub fn Tree.select(self, selection: [Pick]) -> Tree<T> fails Problem {
   }
 
   @refactored(@space.narrowed(selection), :prune)
+}
+
+// Returns the tree without one of its rules. What's been picked stays picked. Each new edition
+// holds what was first written for it, and the tree is pruned or pushed down again if this one was.
+// It fails if there's no such rule, or if a choice as written has no alternative for a new edition.
+pub fn Tree.lift(self, name: Str) -> Tree<T> fails Problem {
+  wider = @space.without_rule(name)
+  written = @written else panic("a tree with rules keeps its first root")
+  check_tree(written.value, wider)
+  lifted = Tree { space: wider, root: written.value, written }
+  match @goal {
+    none => lifted
+    :prune => lifted.prune()
+    :push_down => lifted.push_down()
+  }
 }
 
 // Removes the alternatives that no edition reaches, joins those that are equal, and replaces a
@@ -236,7 +264,8 @@ fn Tree.refactored(self, open: Space, goal: Goal) -> Tree<T> {
 
   root = the_root(refactor([@root], Scope(open), goal))
   proof consistent_is_reachable([root], open, [])
-  Tree { space: open, root }
+  furthest = if @goal == :push_down { Goal.push_down } else { goal }
+  Tree { space: open, root, written: @written, goal: furthest }
 }
 
 fn the_root<Root: Owned>(take roots: List<Root>) -> Root {

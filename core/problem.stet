@@ -1,4 +1,4 @@
-// Why a tree or a selection was refused.
+// Why a tree, a selection or the lifting of a rule was refused.
 pub type Problem =
   | repeated_dimension(dimension: Text)
   | no_options(dimension: Text)

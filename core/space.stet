@@ -144,6 +144,12 @@ pub fn Space.is_open_as(self, other: Space) -> Bool {
   @declared == other.declared and @dimensions == other.dimensions
 }
 
+// Whether both were given the same dimensions, rules and picks. Their plans may still differ, since
+// lifting a rule chooses one for just the picked options.
+pub fn Space.is_given_as(self, other: Space) -> Bool {
+  @declared == other.declared and @picked == other.picked and @rules == other.rules
+}
+
 // How many options of each dimension are open.
 pub fn Space.counts(self) -> List<Size> { @dimensions.map(each => Size(each.options.size)) }
 
