@@ -37,7 +37,7 @@ fn slip(edit dimension: Text, edit alternatives: List<Alternative<Text>>, edit r
 
 // Every name is declared and listed once, an `otherwise` comes last, and each full selection that
 // reaches a choice takes exactly one alternative.
-fn is_correct(part: Part<Text>, dimensions: [Dimension], reaching: [Selection]) -> Bool {
+pub fn is_correct(part: Part<Text>, dimensions: [Dimension], reaching: [Selection]) -> Bool {
   match part {
     :node(_, children) => children.all(child => is_correct(child, dimensions, reaching))
     :choice(name, alternatives) => {

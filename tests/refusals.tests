@@ -51,7 +51,7 @@ fn leaves_an_edition(dimensions: [Dimension], rules: [Rule], selections: [Select
     .any(full => selections.all(selection => allows(selection, full)))
 }
 
-fn expect_explained(
+pub fn expect_explained(
   problem: Problem,
   dimensions: [Dimension],
   rules: [Rule],
