@@ -138,6 +138,23 @@ fn exercise_rules(name: Str, rules: List<Rule>, sizes: Int) {
   if groups.map(group => group.selections) != [[[("switch7", "off")]], [[("switch7", "on")]]] {
     panic("a group spells out the rules")
   }
+
+  lifted = timed("lift", () => pushed.lift(rules[0].name))
+  if lifted != optional_parts(rules[1..]).push_down() { panic("lifting differs from rebuilding") }
+}
+
+// The selections have to share the 100,000 nodes that were written, or they'd take gigabytes.
+fn exercise_lifting() {
+  Console.print("Many countries, of which a rule leaves 199")
+  plain = many_countries()
+  countries: Selection = plain.dimensions()[0].options.map(country => ("country", country))
+  tree = timed("build", () => Tree(plain.dimensions(), plain.root, [
+    requires("embargo", [], countries[1..]),
+  ]))
+
+  pairs = timed("select each", () => countries[1..].map(each => tree.select([countries[0], each])))
+  lifted = timed("lift", () => pairs[0].lift("embargo"))
+  if lifted != plain.select(countries[..2]) { panic("a country didn't get its page back") }
 }
 
 fn main() {
@@ -167,6 +184,7 @@ fn main() {
   exercise_rules("Rules in pairs", List.filled_by(50, at => needs(50 + at, at)), sizes: 101)
   exercise_rules("A chain of rules", List.filled_by(99, at => needs(at, at + 1)), sizes: 101)
   exercise_rules("A tree of rules", List.filled_by(99, at => needs(at + 1, at / 2)), sizes: 101)
+  exercise_lifting()
 
   Console.print("Every page spelled out, under a rule")
   ruled = timed("build", () => Tree(switches(14), pages.root, [needs(3, 11)]))
