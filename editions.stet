@@ -12,7 +12,7 @@ import ./core/part
 import ./core/problem
 import ./core/reach { consistent_is_reachable, is_reachable }
 import ./core/refactor { Goal, refactor }
-import ./core/rule { obeys }
+import ./core/rule { obeys, obeys_all_but }
 import ./core/scope { Scope }
 import ./core/space { Configuration, Space }
 import ./core/validity {
@@ -101,7 +101,7 @@ pub fn requires(name: Str, take selection: Selection, take required: Selection) 
 
 // All the editions of a tree whose nodes have labels of type T.
 pub type Tree<T: Key + Copy + Owned> {
-  internal space: Space,
+  internal readonly space: Space,
   pub readonly root: Part<T>,
   // Refactoring drops what the rules put out of reach, which lifting one needs back. So a tree that
   // was built with rules keeps its first root, and shares that with the trees that are made from
@@ -110,6 +110,12 @@ pub type Tree<T: Key + Copy + Owned> {
   // How far `root` has been refactored since then.
   goal: Goal? = none,
 }
+  claim @space.rules.is_empty() or @written is not none
+  claim every config: Configuration {
+    if @written is some(first) and @space.has(config) {
+      part_meaning(@root, config) == part_meaning(first.value, config)
+    }
+  }
 
 // What was refactored away doesn't count.
 pub Tree<T> is Equal {
@@ -126,12 +132,14 @@ pub fn Tree.new(
   take rules: List<Rule> = [],
 ) -> Tree<T> fails Problem {
   claim if succeeds { result.root == old root and result.rules() == old rules }
+  claim if succeeds and not (old rules).is_empty() { result.was_written_as(old root) }
 
   claim if succeeds and (old rules).is_empty() { result.dimensions() == old dimensions }
   claim if succeeds and not (old rules).is_empty() { result.space.is_tight() }
   claim every config: Configuration {
     if succeeds {
       result.space.has(config) == (config.is_within(old dimensions) and obeys(config, old rules))
+        and result.space.is_picked(config) == config.is_within(old dimensions)
     }
   }
 
@@ -202,6 +210,27 @@ pub fn Tree.select(self, selection: [Pick]) -> Tree<T> fails Problem {
 // holds what was first written for it, and the tree is pruned or pushed down again if this one was.
 // It fails if there's no such rule, or if a choice as written has no alternative for a new edition.
 pub fn Tree.lift(self, name: Str) -> Tree<T> fails Problem {
+  claim if not @space.has_rule(name) { fails :unknown_rule(given) and given == name }
+  claim if succeeds {
+    result.space == @space.without_rule(name)
+      and result.rules() == @rules().filter(rule => rule.name != name)
+      and result.is_complete()
+  }
+
+  // No edition is lost or changed.
+  claim if succeeds { @agrees_with(result) }
+  claim every config: Configuration {
+    if succeeds and @space.has(config) { result.space.has(config) }
+  }
+
+  // The picks and the other rules stay in force, and nothing else does.
+  claim every config: Configuration {
+    if succeeds {
+      result.space.has(config)
+        == (@space.is_picked(config) and obeys_all_but(config, @rules(), name))
+    }
+  }
+
   wider = @space.without_rule(name)
   written = @written else panic("a tree with rules keeps its first root")
   check_tree(written.value, wider)
@@ -257,6 +286,11 @@ pub fn Tree.fold<T: Key + Copy + Owned, R: Key + Copy + Owned>(
 }
 
 fn Tree.refactored(self, open: Space, goal: Goal) -> Tree<T> {
+  proved require open.rules == @space.rules
+  proved require every config: Configuration {
+    if open.has(config) { @space.has(config) }
+  }
+
   claim result.space == open
     and result.agrees_with(self)
     and result.is_complete()
@@ -276,9 +310,14 @@ fn the_root<Root: Owned>(take roots: List<Root>) -> Root {
 // The claims above are written in these terms, and those of meaning.stet, reach.stet and
 // validity.stet in core/.
 
-// Each edition of this tree is the one that the other has for the same configuration.
+pub spec fn Tree.was_written_as(self, root: Part<T>) -> Bool {
+  @written is some(first) and first.value == root
+}
+
+// Both keep the same first root, and each edition of this tree is the one that the other has for
+// the same configuration.
 pub spec fn Tree.agrees_with(self, other: Tree<T>) -> Bool {
-  every config: Configuration {
+  @written == other.written and every config: Configuration {
     if @space.has(config) {
       part_meaning(@root, config) == part_meaning(other.root, config)
     }

@@ -3,7 +3,7 @@
 import ./core/answers { matches }
 import ./core/edition { shape, shape_decides }
 import ./core/meaning { are_distinct, part_meaning }
-import ./core/rule { obeys }
+import ./core/rule { obeys, obeys_all_but }
 import ./core/space {
   like_spaces_decide_alike, narrowing_commutes, narrowing_keeps_decision, rules_keep_decision,
   Space,
@@ -36,6 +36,30 @@ pub fn rules_remove_just_what_they_forbid(
       and obeys(combination, rules)
       and [shape(edition)] == part_meaning(root, combination)
   )
+}
+
+// Once a rule is lifted, a combination has an edition just if the picks and the other rules allow
+// it. It holds what was first written for it, even if that had been refactored away.
+pub fn lifting_restores_what_was_written(
+  dimensions: [Dimension],
+  root: Part<Text>,
+  rules: [Rule],
+  some_picks: [Pick],
+  name: Str,
+  full: [Pick],
+) -> ProofOnly<Bool> {
+  claim if succeeds { result }
+
+  plain = Space(dimensions)
+  combination = plain.decide(full)
+  lifted = Tree(dimensions, root, rules).select(some_picks).push_down().lift(name)
+  spec is_edition = combination.fits(some_picks) and obeys_all_but(combination, rules, name)
+  prove lifted.space.has(combination) == is_edition
+  prove lifted.was_written_as(root)
+  proof rules_keep_decision(plain, lifted.space, full)
+
+  edition = lifted.edition(full) catch _ { return proof_only(not is_edition) }
+  proof_only(is_edition and [shape(edition)] == part_meaning(root, combination))
 }
 
 // If a tree has an edition for a selection, then the pruned tree has the same one.
@@ -86,6 +110,7 @@ pub fn selecting_changes_no_edition(tree: Tree<Text>, some_picks: [Pick], full: 
   whole = tree.edition(full)
   selected = tree.select(some_picks).edition(full)
   proof narrowing_keeps_decision(tree.space, some_picks, full)
+  prove tree.space.narrowed(some_picks).has(tree.space.decide(full))
   proof shape_decides(whole, selected)
   whole == selected
 }

@@ -134,6 +134,10 @@ pub spec fn obeys(config: Configuration, rules: [Rule]) -> Bool {
   every rule in rules { not rule.forbids(config) }
 }
 
+pub spec fn obeys_all_but(config: Configuration, rules: [Rule], name: Str) -> Bool {
+  every rule in rules { rule.name == name or not rule.forbids(config) }
+}
+
 // The diagram says whether each combination of these dimensions' options obeys the rules.
 pub spec fn tells_editions(diagram: Diagram<Bool>, dimensions: [Dimension], rules: [Rule]) -> Bool {
   opaque

@@ -7,7 +7,7 @@ import ./meaning { are_distinct }
 import ./order { rule_orders }
 import ./plan { Plan, TooBroad }
 import ./problem { Problem }
-import ./rule { Rule, allowed_by, obeys, tells_editions, to_blame }
+import ./rule { Rule, allowed_by, obeys, obeys_all_but, tells_editions, to_blame }
 
 pub data Dimension { name: Text, options: List<Text> }
 
@@ -41,6 +41,8 @@ pub type Space {
   }
   claim every each in @dimensions { are_distinct(each.options) }
   claim tells_editions(@allowed, @dimensions, @rules)
+  claim only_rules_close(@dimensions, @picked, @rules)
+  claim @spells_rules(@rules)
   claim @dimensions.size < 1 << 32  // So a Configuration can hold them all.
 
 pub Space is Equal
@@ -52,6 +54,7 @@ pub fn Space.new(take dimensions: List<Dimension>) -> Space fails Problem {
   claim if succeeds {
     result.dimensions == old dimensions
       and result.declared == old dimensions
+      and result.picked == old dimensions
       and result.rules.is_empty()
   }
 
@@ -83,6 +86,7 @@ pub fn Space.with_rules(take self, take rules: List<Rule>) -> Space fails Proble
   claim every config: Configuration {
     if succeeds {
       result.has(config) == ((old self).has(config) and obeys(config, old rules))
+        and result.is_picked(config) == (old self).is_picked(config)
     }
   }
 
@@ -107,6 +111,24 @@ pub fn Space.with_rules(take self, take rules: List<Rule>) -> Space fails Proble
 
 // Takes back the combinations that the picks so far allow, and only this rule forbids.
 pub fn Space.without_rule(self, name: Str) -> Space fails Problem {
+  claim if not @has_rule(name) { fails :unknown_rule(given) and given == name }
+  claim every config: Configuration {
+    if @has_rule(name) and @has(config) { succeeds and result.has(config) }
+  }
+
+  claim if succeeds {
+    result.rules == @rules.filter(rule => rule.name != name) and result.declares_as(self)
+  }
+
+  claim every config: Configuration {
+    if succeeds {
+      result.has(config) == (@is_picked(config) and obeys_all_but(config, @rules, name))
+        and result.is_picked(config) == @is_picked(config)
+    }
+  }
+
+  claim if succeeds and not result.rules.is_empty() { result.is_tight() }
+
   if not @rules.any(rule => rule.name == name) { fail :unknown_rule(name) }
   unruled = Space { declared: @declared, picked: @picked, dimensions: @picked }
   unruled.with_rules(@rules.filter(rule => rule.name != name))
@@ -168,18 +190,18 @@ pub fn Space.check(self, name: Str, option: Str) fails Problem {
 pub fn Space.narrowed(self, selection: [Pick]) -> Space fails Problem {
   claim succeeds == @accepts(selection)
   claim if succeeds { result.is_narrowed(self, selection) and result.is_tight() }
+  claim every config: Configuration {
+    if succeeds {
+      result.is_picked(config) == (@is_picked(config) and config.fits(selection))
+    }
+  }
 
   dimensions = @left_open(selection)
   allowed = @allowed_among(dimensions)
+  picked = narrow(@picked, selection)
+  proof narrowing_picks(self, selection, picked, dimensions)
 
-  Space {
-    declared: @declared,
-    picked: narrow(@picked, selection),
-    dimensions,
-    rules: @rules,
-    allowed,
-    plan: @plan,
-  }
+  Space { declared: @declared, picked, dimensions, rules: @rules, allowed, plan: @plan }
 }
 
 // The rules' diagram, for dimensions that were narrowed from these.
@@ -361,6 +383,23 @@ pub spec fn Space.is_tight(self) -> Bool {
 // The configuration is one of the editions.
 pub spec fn Space.has(self, config: Configuration) -> Bool {
   config.is_within(@dimensions) and obeys(config, @rules)
+}
+
+// Each selection so far allows the configuration, whether or not the rules do.
+pub spec fn Space.is_picked(self, config: Configuration) -> Bool { config.is_within(@picked) }
+
+pub spec fn Space.has_rule(self, name: Str) -> Bool {
+  any rule in @rules { rule.name == name }
+}
+
+// The open options and the picked ones have the same editions.
+spec fn only_rules_close(open: [Dimension], picked: [Dimension], rules: [Rule]) -> Bool {
+  opaque
+  are_named_alike(picked, open)
+    and (every each in picked { are_distinct(each.options) })
+    and every config: Configuration {
+      if obeys(config, rules) { config.is_within(open) == config.is_within(picked) }
+    }
 }
 
 pub spec fn Configuration.is_within(self, limits: [Dimension]) -> Bool {

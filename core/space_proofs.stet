@@ -80,6 +80,22 @@ proof fn narrowing_limits(space: Space, selection: [Pick], limits: [Dimension]) 
   }
 }
 
+// The same goes for the picked options, so they still have the same editions as the open ones.
+proof fn narrowing_picks(space: Space, selection: [Pick], picked: [Dimension], open: [Dimension]) {
+  require space.spells(selection), is_kept(picked, space.picked, selection)
+  require are_named_alike(open, space.dimensions)
+  require every config: Configuration {
+    (config.is_within(open) and obeys(config, space.rules))
+      == (space.has(config) and config.fits(selection))
+  }
+
+  claim every config: Configuration {
+    config.is_within(picked) == (space.is_picked(config) and config.fits(selection))
+  }
+
+  claim only_rules_close(open, picked, space.rules)
+}
+
 // An edition is in the box of the narrowed dimensions just if it fits the selection.
 proof fn narrowing_boxes(space: Space, selection: [Pick], limits: [Dimension], box: [List<Size>]) {
   require is_kept(limits, space.dimensions, selection), space.is_box_for(box, limits)
@@ -239,22 +255,22 @@ pub proof fn like_spaces_decide_alike(one: Space, other: Space, full: [Pick]) {
 pub proof fn narrowing_keeps_decision(space: Space, first: [Pick], full: [Pick]) {
   require space.decide(full) succeeds
   require space.narrowed(first) succeeds, space.narrowed(first).decide(full) succeeds
-  claim space.narrowed(first).decide(full) == space.decide(full)
+  claim identical(space.narrowed(first).decide(full), space.decide(full))
 }
 
-// A selection that's full without rules is full under them just if it obeys them.
+// A selection that's full without rules or picks is full under them just if they allow its edition.
 pub proof fn rules_keep_decision(plain: Space, ruled: Space, full: [Pick]) {
   require plain.rules.is_empty(), ruled.declares_as(plain), plain.decide(full) succeeds
   require every config: Configuration {
-    ruled.has(config) == (plain.has(config) and obeys(config, ruled.rules))
+    if ruled.has(config) { plain.has(config) }
   }
 
-  claim ruled.is_full(full) == obeys(plain.decide(full), ruled.rules)
+  claim ruled.is_full(full) == ruled.has(plain.decide(full))
   claim if ruled.decide(full) returns config { identical(config, plain.decide(full)) }
 
   combination = plain.decide(full)
   prove every config: Configuration {
-    if ruled.has(config) and config.fits(full) { obeys(combination, ruled.rules) }
+    if ruled.has(config) and config.fits(full) { ruled.has(combination) }
   }
 }
 
