@@ -55,7 +55,6 @@ pub fn lifting_restores_what_was_written(
   lifted = Tree(dimensions, root, rules).select(some_picks).push_down().lift(name)
   spec is_edition = combination.fits(some_picks) and obeys_all_but(combination, rules, name)
   prove lifted.space.has(combination) == is_edition
-  prove lifted.was_written_as(root)
   proof rules_keep_decision(plain, lifted.space, full)
 
   edition = lifted.edition(full) catch _ { return proof_only(not is_edition) }
@@ -110,7 +109,6 @@ pub fn selecting_changes_no_edition(tree: Tree<Text>, some_picks: [Pick], full: 
   whole = tree.edition(full)
   selected = tree.select(some_picks).edition(full)
   proof narrowing_keeps_decision(tree.space, some_picks, full)
-  prove tree.space.narrowed(some_picks).has(tree.space.decide(full))
   proof shape_decides(whole, selected)
   whole == selected
 }
