@@ -104,8 +104,7 @@ pub type Tree<T: Key + Copy + Owned> {
   internal readonly space: Space,
   pub readonly root: Part<T>,
   // Refactoring drops what the rules put out of reach, which lifting one needs back. So a tree that
-  // was built with rules keeps its first root, and shares that with the trees that are made from
-  // it.
+  // was built with rules keeps its first root, and shares that with the trees made from it.
   written: Frozen<Part<T>>?,
   // How far `root` has been refactored since then.
   goal: Goal? = none,
@@ -203,7 +202,8 @@ pub fn Tree.select(self, selection: [Pick]) -> Tree<T> fails Problem {
       and result.is_tidy()
   }
 
-  @refactored(@space.narrowed(selection), :prune)
+  open = @space.narrowed(selection)
+  Tree { ..self, space: open, root: @refactored_root(open, :prune), goal: @goal else :prune }
 }
 
 // Returns the tree without one of its rules. What's been picked stays picked. Each new edition
@@ -250,7 +250,7 @@ pub fn Tree.prune(self) -> Tree<T> {
     and result.is_complete()
     and result.is_tidy()
 
-  @refactored(@space, :prune)
+  Tree { ..self, root: @refactored_root(@space, :prune), goal: @goal else :prune }
 }
 
 // Prunes the tree, and moves what a choice's alternatives have in common out of it, so that choices
@@ -262,7 +262,7 @@ pub fn Tree.push_down(self) -> Tree<T> {
     and result.is_tidy()
 
   // Under rules, fewer options may reach a choice once it has moved inside another.
-  pushed = @refactored(@space, :push_down)
+  pushed = Tree { ..self, root: @refactored_root(@space, :push_down), goal: :push_down }
   if @space.rules.is_empty() { pushed } else { pushed.prune() }
 }
 
@@ -285,21 +285,19 @@ pub fn Tree.fold<T: Key + Copy + Owned, R: Key + Copy + Owned>(
   answers_of(@space, diagram, plan)
 }
 
-fn Tree.refactored(self, open: Space, goal: Goal) -> Tree<T> {
-  proved require open.rules == @space.rules
-  proved require every config: Configuration {
-    if open.has(config) { @space.has(config) }
+// Its callers build the tree. Doing that here would take a `proved require` on `open`, which each
+// importer would have to prove again (test/importer.sh).
+fn Tree.refactored_root(self, open: Space, goal: Goal) -> Part<T> {
+  claim is_lean([result]) and is_reachable([result], open, [])
+  claim every config: Configuration {
+    if open.has(config) {
+      part_meaning(result, config) == part_meaning(@root, config) and is_covered(result, config)
+    }
   }
-
-  claim result.space == open
-    and result.agrees_with(self)
-    and result.is_complete()
-    and result.is_tidy()
 
   root = the_root(refactor([@root], Scope(open), goal))
   proof consistent_is_reachable([root], open, [])
-  furthest = if @goal == :push_down { Goal.push_down } else { goal }
-  Tree { space: open, root, written: @written, goal: furthest }
+  root
 }
 
 fn the_root<Root: Owned>(take roots: List<Root>) -> Root {

@@ -46,6 +46,7 @@ fn main() {
 
   paid = Tree([plan], tree.root, [forbid("no-free", [("plan", "free")])])
   Console.print("{paid.rules()[0].name} {paid.fold(0, add_up).at([])}")
+  Console.print("{paid.prune().lift("no-free").fold(0, add_up).distinct()}")
 }
 END
 
@@ -58,4 +59,5 @@ kettle app
 1 3500
 true 11
 no-free 3500
+[3000, 3500]
 END
