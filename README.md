@@ -62,6 +62,7 @@ A selection is a list of `(dimension, option)` picks. It leaves open the dimensi
 | `tree.edition(full)` | One `Edition`, which has a `label` and `children`. |
 | `tree.prune()` | The tree without unreachable alternatives, or choices whose alternatives are all equal. |
 | `tree.push_down()` | The pruned tree, with what the alternatives have in common moved out of each choice. It isn't always the smallest possible tree. |
+| `tree.lift(name)` | The tree without the rule of that name. |
 | `tree.root`, `tree.dimensions()`, `tree.rules()`, `tree.node_count()` | Its parts, the options that are still open, its rules, and how many nodes it stores. |
 | `tree.fold(empty, step)` | `Answers`, which has what `edition.fold(empty, step)` returns for each edition. |
 | `answers.groups()` | Each distinct answer, with the selections that lead to it. |
@@ -71,7 +72,7 @@ A selection is a list of `(dimension, option)` picks. It leaves open the dimensi
 A fold calls `step(before, label, inside)` for each node. `before` is the answer of the node's previous sibling, and `inside` is that of its last child. Each is `empty` if there's no such node. An answer has to be a type that can be a Map's key.
 
 ## Rules
-The editions are the combinations that no rule forbids. Rules stay in force through selecting, refactoring and folding.
+The editions are the combinations that no rule forbids. Rules stay in force through selecting, refactoring and folding, until you lift one.
 
 ```stet
 import acme/editions { Dimension, Tree, describe, forbid, node, only, requires }
@@ -108,6 +109,41 @@ no edition is left by these rules: uncertified
 - If the rules leave no edition, the `Problem` is `:forbidden(names)`. Those rules together forbid all that's been picked so far, with none to spare, and come in the order written. Picks that contradict each other without any rule are `:ruled_out(dimension)`.
 - A fold only goes through editions. A group's selections are read under the rules, so they may span forbidden combinations. Each allows an edition, and lists no option that none of its editions has.
 
+## Lifting a rule
+`tree.lift(name)` returns a new tree without one rule. The old tree, and answers that were folded from it, stay as they were.
+
+```stet
+import acme/editions { Dimension, Tree, choice, forbid, node, when }
+
+fn main() {
+  region = Dimension { name: "region", options: ["eu", "uk", "us"] }
+  model = Dimension { name: "model", options: ["mini", "max"] }
+  power = choice<Text>("region", [when(["eu", "uk"], [node("V230")]), when(["us"], [node("V120")])])
+  uncertified = forbid("uncertified", [("region", "us"), ("model", "mini")])
+  mini = Tree([region, model], node("Lamp", [power]), [uncertified]).select([("model", "mini")])
+
+  certified = mini.lift("uncertified")
+  for tree in [mini, certified] {
+    Console.print(tree.dimensions().map(each => each.options.join("|")).join(", "))
+  }
+
+  Console.print(certified.edition([("region", "us")]).children[0].label)
+  _ = certified.lift("uncertified") catch problem { Console.print("{problem}") }
+}
+```
+```text
+eu|uk, mini
+eu|uk|us, mini
+V120
+there is no rule named uncertified
+```
+- What you picked stays picked, and the other rules stay in force. Options that only this rule had closed are open again.
+- A new edition holds what was written for it when the tree was built, even if selecting or refactoring has dropped that since, as with V120 here. The new tree is pruned or pushed down if the old one was.
+- If the tree has no such rule, the `Problem` is `:unknown_rule(name)`.
+- If a choice as it was written has no alternative for a new edition, it's `:missing_alternative(dimension, option)`. Add that alternative where the tree is built, or first select editions that don't need it.
+
+So a tree with rules keeps its first parts out of sight. `==` ignores those, and a tree that you build from another's `root` doesn't have them. A tree can't be a Map's key, and one that was built with rules can't be a `const`.
+
 ## What it costs
 Selecting and refactoring depend on the size of the tree, and not on the number of editions. `push_down` usually takes about 0.2 s for 100,000 nodes. But a refactoring holds a copy of a node for each choice around it, and `push_down` for each time that it moves or splits a choice above it. So 1,000 nested choices take 200 MB, and 300 versions of a page that each add a line take 2 s and 900 MB.
 
@@ -132,12 +168,16 @@ Rules are kept in a decision diagram too, in the first of three orders that suit
 
 So the limit is about 150 rules that tie 100 dimensions together at random. Past that, even building can take exponential time and memory, and nothing gives up. In every row, selecting and refactoring take under 0.3 s. A fold passes over the rules' diagram for each node, so 50 pairs make the 52,000-node manual take 12 s. Listing a group that dozens of dimensions decide is slower still: for a count in the second row, `selections` takes up to 3 s with a limit of 50 and 25 s with one of 200, and in the fifth row, 30 s and minutes.
 
+Lifting a rule costs about as much as building the tree without it, and refactoring that once. A tree that's built with rules holds a second copy of its parts, which all the trees made from it share, so even a small selection keeps that copy in memory.
+
 ## What's proved
 - A combination that breaks a rule gets no edition and no answer. One that breaks none gets both, and its edition is what it would be without rules.
+- After `lift`, every edition is still there and holds the same. The editions are just the combinations that the earlier picks and the other rules allow, and each holds what was first written for it. The other rules read back in their order.
+- `lift` refuses a name that no rule has, and gives that name. It never leaves an edition at a choice that has no alternative for it. That it accepts the rest is only tested.
 - `Tree` refuses a misspelled rule, two rules of one name, and rules that leave no edition.
 - `Tree` refuses a misspelled name or a repeated option anywhere in a tree, an `otherwise` that isn't last, and a root that isn't one part. It also refuses a tree in which some edition reaches a choice that has no alternative for it. It accepts a tree without those mistakes if its dimensions and rules are valid and each choice covers its whole dimension.
 - `edition` and `at` accept a selection just if it's spelled right and leaves exactly one edition. `select` accepts one just if it's spelled right and leaves any.
-- An option is open just if some remaining edition has it. That rests on a search of the rules, whose finds are checked on every call.
+- An option is open just if some remaining edition has it. That rests on a search of the rules, whose finds are checked on every call. Once a tree's last rule is lifted, it's only tested.
 - An edition has the alternatives that its selection names, so choices of the same name switch together. Each one lists the selected option, or is an `otherwise` where none does. That holds for a new tree and for a refactored one.
 - `prune` and `push_down` never change or lose the edition for any full selection, and `select` doesn't change those that it keeps.
 - Two selections are accepted in both orders or in neither, and then leave the same options open and lead to the same editions.
@@ -152,9 +192,10 @@ These are only tested, by examples and mostly also against a model that expands 
 - Under rules, each of a group's selections allows an edition, and each of its picks has one. A sole answer's group is "every edition", and rules between other dimensions change no group.
 - Under rules, some edition reaches each alternative of a refactored tree with each option that it lists.
 - A refusal names enough rules and none to spare, and names none if the picks contradict each other.
+- `lift` accepts a rule of the tree just if the choices as written cover the new editions. Options reopen in their declared order, the new tree is refactored like the old, and no later refusal names the lifted rule.
 - Without rules, a group is never longer than in the declared order, and `selections` gives its start unless it was shortened.
 - A fold only calls `step` with arguments that folding some edition would give it.
-- `==` on `Answers` says whether they have the same editions with the same answers.
+- `==` on `Answers` says whether they have the same editions with the same answers, and on trees, whether they have the same dimensions, rules, picks and parts.
 - `push_down` moves out a node that all of a choice's alternatives have, and two alternatives share as much beside an unrelated one as they do alone.
 - A choice that covers only the options that some edition brings to it is accepted. A refusal names the right mistake.
 - The calls end without a panic, and cope with large trees and many dimensions. A few facts about the package's own data are checked on every call, such as that an edition has one root, and it would panic if one were false.
