@@ -199,4 +199,4 @@ These are only tested, by examples and mostly also against a model that expands 
 - `push_down` moves out a node that all of a choice's alternatives have, and two alternatives share as much beside an unrelated one as they do alone.
 - A choice that covers only the options that some edition brings to it is accepted. A refusal names the right mistake.
 - The calls end without a panic, and cope with large trees and many dimensions. A few facts about the package's own data are checked on every call, such as that an edition has one root, and it would panic if one were false.
-- A program that imports the package passes its own proofs, even if its fold step can panic (test/importer.sh).
+- A program that imports the package passes its own proofs, even if its fold step can panic. That takes over a minute, so the gate leaves it out: run `sh slow/importer.sh` from this folder.

@@ -158,7 +158,7 @@ pub fn Tree.new(
       succeeds
     }
   } by {
-    // As a step in the body, this would stop an importer's proofs (test/importer.sh).
+    // As a step in the body, this would stop an importer's proofs (slow/importer.sh).
     if Space(old dimensions) returns plain and plain.with_rules(old rules) returns ruled {
       closing_adds_no_mistake(old root, plain, ruled)
     }
@@ -286,7 +286,7 @@ pub fn Tree.fold<T: Key + Copy + Owned, R: Key + Copy + Owned>(
 }
 
 // Its callers build the tree. Doing that here would take a `proved require` on `open`, which each
-// importer would have to prove again (test/importer.sh).
+// importer would have to prove again (slow/importer.sh).
 fn Tree.refactored_root(self, open: Space, goal: Goal) -> Part<T> {
   claim is_lean([result]) and is_reachable([result], open, [])
   claim every config: Configuration {
