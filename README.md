@@ -172,18 +172,18 @@ Lifting a rule costs about as much as building the tree without it, and refactor
 
 ## What's proved
 - A combination that breaks a rule gets no edition and no answer. One that breaks none gets both, and its edition is what it would be without rules.
-- After `lift`, every edition is still there and holds the same. The editions are just the combinations that the earlier picks and the other rules allow, and each holds what was first written for it. The other rules read back in their order.
-- `lift` refuses a name that no rule has, and gives that name. It never leaves an edition at a choice that has no alternative for it. That it accepts the rest is only tested.
+- After `lift`, every edition is still there and holds the same. The editions are just the combinations that the earlier picks and the other rules allow, and each is read from the tree as it was first written. The other rules read back in their order.
+- `lift` refuses a name that no rule has, and gives that name. If a choice has no alternative for a new edition, `lift` refuses that too, but this is only tested once the tree has been selected, pruned or pushed down. That it accepts all other lifts is only tested.
 - `Tree` refuses a misspelled rule, two rules of one name, and rules that leave no edition.
 - `Tree` refuses a misspelled name or a repeated option anywhere in a tree, an `otherwise` that isn't last, and a root that isn't one part. It also refuses a tree in which some edition reaches a choice that has no alternative for it. It accepts a tree without those mistakes if its dimensions and rules are valid and each choice covers its whole dimension.
 - `edition` and `at` accept a selection just if it's spelled right and leaves exactly one edition. `select` accepts one just if it's spelled right and leaves any.
-- An option is open just if some remaining edition has it. That rests on a search of the rules, whose finds are checked on every call. Once a tree's last rule is lifted, it's only tested.
-- An edition has the alternatives that its selection names, so choices of the same name switch together. Each one lists the selected option, or is an `otherwise` where none does. That holds for a new tree and for a refactored one.
+- An option is open just if some remaining edition has it. The package searches for such an edition, and checks the one that it finds on every call. For the tree that lifting the last rule returns, this is only tested.
+- An edition has the alternatives that its selection names, so choices of the same name switch together. Each of those alternatives lists the selected option, or is the `otherwise` of a choice that doesn't list it. That holds for a new tree and for a refactored one.
 - `prune` and `push_down` never change or lose the edition for any full selection, and `select` doesn't change those that it keeps.
 - Two selections are accepted in both orders or in neither, and then leave the same options open and lead to the same editions.
-- A fold's answer for a selection is that edition's own. Folding and then selecting gives the answer that selecting and then folding does.
+- A fold's answer for a full selection is what folding that one edition gives. Folding and then selecting gives the answer that selecting and then folding does.
 - In `groups`, each edition is allowed by exactly one selection, which is in the group of its own answer. `distinct` has every edition's answer, once. `selections` allows only editions with the given answer, none of them twice, and all of them if it stops short of its limit.
-- After `select`, `prune` or `push_down`, every choice has two or more alternatives, and no two of them have the same parts. Each lists an option, and lists only those that are still open and that the alternatives around it allow. Without rules, that puts it in reach. With them, reach is only tested.
+- After `select`, `prune` or `push_down`, every choice has two or more alternatives, and no two of them have the same parts. Each alternative lists at least one option, and only those that are still open and that the alternatives around it allow. So without rules, some edition reaches each alternative. With rules, that's only tested.
 
 proved.stet and the claims in editions.stet and core/answers.stet have the laws. core/meaning.stet defines what a tree means, core/rule.stet what a rule forbids, core/validity.stet what a mistake is, and core/reach.stet what's in reach. The proofs are checked for Text labels, and for Int answers with any step that doesn't panic. They cover the calls that return, and say nothing about time or memory.
 
