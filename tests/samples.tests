@@ -50,6 +50,13 @@ pub fn switches(prefix: Str, count: Size) -> List<Dimension> {
   List.filled_by(count, at => Dimension { name: "{prefix}{at}", options: ["n", "y"] })
 }
 
+// A node for each of these switches, which is there if it's on.
+pub fn optional_nodes(dimensions: [Dimension]) -> List<Part<Text>> {
+  dimensions.map(each => only(each.name, ["y"], leaves(each.name)))
+}
+
+pub fn all_on(dimensions: [Dimension]) -> Selection { dimensions.map(each => (each.name, "y")) }
+
 pub fn tree_of(root: Part<Text>) -> Tree<Text> { Tree(market(), root) }
 
 // A node without children for each word.
