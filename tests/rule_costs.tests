@@ -1,6 +1,7 @@
 // What rules cost depends on what they say, and not on how they're written.
 import editions { Dimension, Rule, Tree, node, requires }
 import random { Rng }
+import ../core/space { Space }
 import ./samples { all_on, count_node, optional_nodes, picks, switches }
 
 fn counts(from: Int, to: Int) -> List<Int> { List.filled_by(to - from + 1, at => from + at) }
@@ -52,4 +53,68 @@ test "five trims that each include a random third of the parts" {
   var rng = random.new(1)
   tree = car(List.filled_by(5, _ => drawn(33, car_parts(), edit rng)))
   expect tree.fold(0, count_node).distinct() == counts(1, 101)
+}
+
+// Each of 99 features needs its parent, which has `fan` children, or is drawn at random.
+fn feature_rules(fan: Size?, edit rng: Rng) -> List<Rule> {
+  List.filled_by(99, at => {
+    parent = if fan is some(children) { at / children } else { rng.below(at + 1) }
+    requires("r{at}", picks("s{at + 1}=y"), picks("s{parent}=y"))
+  })
+}
+
+type Range = trims | trims_by_region | trim_switches | bundles | included_children
+
+// About a hundred dimensions, in any order, with simple rules that each require one of them.
+fn random_range(range: Range, edit rng: Rng) -> (List<Dimension>, List<Rule>) {
+  parts = switches("s", 100)
+  var dimensions = [trim()] + switches("region", 1) + switches("offer", 8) + parts
+  rng.shuffle(edit dimensions)
+
+  var rules = match range {
+    :included_children => feature_rules(2 + rng.below(8), edit rng)
+      .map(rule => requires(rule.name, rule.required else [], rule.selection))
+    else => List.filled_by(50, at => requires("r{at}", picks("s{50 + at}=y"), picks("s{at}=y")))
+  }
+
+  offers: List<Text> = match range {
+    :trims => List.filled_by(5, at => "trim=t{at + 3}")
+    :trims_by_region => List.filled_by(5, at => "trim=t{at + 3} region0={["n", "y"][at % 2]}")
+    :trim_switches => List.filled_by(3, at => "offer{at}=y")
+    :bundles => List.filled_by(8, at => "offer{at}=y")
+    :included_children => []
+  }
+
+  for offer in offers {
+    for part in drawn(if range == :bundles { 5 } else { 33 }, copy parts, edit rng) {
+      rules.push(requires("r{rules.size}", picks(offer), picks("{part.name}=y")))
+    }
+  }
+
+  (dimensions, rules)
+}
+
+// One rule for all that each selection requires.
+fn joined(rules: [Rule]) -> List<Rule> {
+  rules
+    .group_by(rule => copy rule.selection)
+    .map(
+      (selection, own) => requires(
+        own[0].name,
+        selection,
+        own.flat_map(rule => rule.required else []),
+      )
+    )
+}
+
+// The size of the rules' diagram, which every other cost grows with.
+fn cost(dimensions: [Dimension], rules: [Rule]) -> Int {
+  Space(dimensions).with_rules(rules).allowed.nodes.size
+}
+
+test "requirements cost about as much in one rule as in several" {
+  var rng = random.new(u64(each(0..4)))
+  (dimensions, rules) = random_range(each(Range.all), edit rng)
+  (apart, together) = (cost(dimensions, rules), cost(dimensions, joined(rules)))
+  expect together <= 2 * apart and apart <= 2 * together
 }
