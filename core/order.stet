@@ -3,8 +3,9 @@
 import ./part { Part }
 import ./rule { Rule }
 import ./space { Space }
+import ./ties { Tie, ties_of }
 
-// For each level that the tree or a rule uses, those that it's related to, all in the order of
+// For each level that the tree or a tie uses, those that it's related to, all in the order of
 // their use.
 type Links = Map<Size, Set<Size>>
 
@@ -23,7 +24,7 @@ type Survey {
 pub fn other_orders<T: Key + Copy + Owned>(root: Part<T>, space: Space) -> List<List<Size>> {
   var survey = Survey(space)
   _ = survey.visit(root, none, none)
-  for rule in space.rules { survey.visit_rule(rule) }
+  for tie in ties_of(space.rules, survey.levels) { survey.visit_tie(tie) }
 
   orders = [
     following(survey.nested),
@@ -32,25 +33,21 @@ pub fn other_orders<T: Key + Copy + Owned>(root: Part<T>, space: Space) -> List<
     most_used_first(survey.choice_counts),
   ]
 
-  var found = List<List<Size>>()
-  for order in orders {
-    if order.is_sorted() { continue }
-    var ranks = List.filled(space.dimensions.size, Size(0))
-    for rank, level in order { ranks[level] = rank }
-    found.push_unique(ranks)
-  }
-
-  found
+  ranked(orders.filter(order => not order.is_sorted()), space)
 }
 
 // Returns each level's rank in each order that's worth trying for the rules alone.
 pub fn rule_orders(rules: [Rule], space: Space) -> List<List<Size>> {
   var survey = Survey(space)
-  for rule in rules { survey.visit_rule(rule) }
+  for tie in ties_of(rules, survey.levels) { survey.visit_tie(tie) }
+  ranked([following(survey.nested), [], most_used_first(survey.choice_counts)], space)
+}
 
+// Each level's rank in each of the orders that differ. Those that one leaves out follow it, as
+// they were declared.
+fn ranked(orders: [List<Size>], space: Space) -> List<List<Size>> {
   var found = List<List<Size>>()
-  for order in [following(survey.nested), [], most_used_first(survey.choice_counts)] {
-    // A fold can use this order too, so it has to rank the levels that no rule names.
+  for order in orders {
     var levels = Set.of(order), ranks = List.filled(space.dimensions.size, Size(0))
     for level in 0..space.dimensions.size { levels.add(level) }
     for rank, level in levels.keys() { ranks[level] = rank }
@@ -66,10 +63,9 @@ fn Survey.new(space: Space) -> Survey {
   Survey { levels }
 }
 
-// A rule ties its dimensions together as nesting does. One that names many costs little in any
-// order, so each is only linked to a few, or it would drown out the other links.
-fn Survey.visit_rule(edit self, rule: Rule) {
-  levels = Set.of(rule.picks().map(pick => @levels[pick.0])).keys()
+// A tie links its levels as nesting does. One that has many costs little in any order, so each is
+// only linked to a few, or it would drown out the other links.
+fn Survey.visit_tie(edit self, levels: Tie) {
   for at, level in levels {
     partners = levels[..at].last_items(3).map(other => some(other))
     link(edit @nested, level, partners)

@@ -38,8 +38,8 @@ test "five trims that each include many parts in one rule" {
   set_time_limit(60s)
   tree = car(List.filled_by(5, at => car_parts().chunks(at + 3).map(chunk => copy chunk[0])))
   answers = tree.fold(0, count_node)
-  expect answers.distinct() == counts(1, 101)
-  expect answers.select(picks("trim=t5")).distinct() == counts(21, 101)
+  expect answers.distinct().sorted() == counts(1, 101)
+  expect answers.select(picks("trim=t5")).distinct().sorted() == counts(21, 101)
   expect tree.select(picks("trim=t3 base1=n")) fails :forbidden(["pair 1", "t3 includes"])
   expect tree.rules().size == 55
 
@@ -52,7 +52,7 @@ test "five trims that each include a random third of the parts" {
   set_time_limit(60s)
   var rng = random.new(1)
   tree = car(List.filled_by(5, _ => drawn(33, car_parts(), edit rng)))
-  expect tree.fold(0, count_node).distinct() == counts(1, 101)
+  expect tree.fold(0, count_node).distinct().sorted() == counts(1, 101)
 }
 
 // Each of 99 features needs its parent, which has `fan` children, or is drawn at random.
