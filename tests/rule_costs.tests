@@ -63,6 +63,27 @@ fn feature_rules(fan: Size?, edit rng: Rng) -> List<Rule> {
   })
 }
 
+type Listing = forward | reversed | shuffled
+
+test "99 features that each need their parent, however the rules are listed" {
+  set_time_limit(60s)
+  (fan, listing) = (each(4, 6), each(Listing.all))
+  var rng = random.new(1), rules = feature_rules(fan, edit rng)
+  match listing {
+    :forward => {}
+    :reversed => rules.reverse()
+    :shuffled => rng.shuffle(edit rules)
+  }
+
+  features = switches("s", 100)
+  tree = Tree(features, node("root", optional_nodes(features)), rules)
+  expect tree.fold(0, count_node).distinct().sorted() == counts(1, 101)
+  expect tree.rules() == rules
+  if fan == 4 and listing == :reversed {
+    expect tree.select(picks("s99=y s5=n")) fails :forbidden(["r98", "r23"])
+  }
+}
+
 type Range = trims | trims_by_region | trim_switches | bundles | included_children
 
 // About a hundred dimensions, in any order, with simple rules that each require one of them.
