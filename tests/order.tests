@@ -1,10 +1,11 @@
 // A fold may ask about dimensions in any order, and a caller mustn't be able to tell which.
 import editions {
-  Answers, Dimension, Group, Part, Rule, Selection, Tree, choice, describe, node, only, when,
+  Answers, Dimension, Group, Part, Rule, Selection, Tree, choice, describe, node, only, requires,
+  when,
 }
 import random { Rng }
 import ../core/answers { answers_of }
-import ../core/fold { fold_by_plan }
+import ../core/fold { fold_by_plan, fold_tree }
 import ../core/plan { Plan, TooBroad }
 import ../core/space { Space }
 import ./model {
@@ -176,6 +177,19 @@ test "so do nested pairs that are repeated in other orders" {
 
   tree = Tree(switches("a", 100) + switches("b", 100), node("manual", chapters))
   expect tree.fold("", find_warning).distinct() == ["", "warn"]
+}
+
+test "so do nested pairs beside a tree of rules, however those are listed" {
+  set_time_limit(60s)
+  var rng = random.new(u64(each(0..3)))
+  var rules =
+    List.filled_by(99, at => requires("r{at}", [("s{at + 1}", "y")], [("s{at / 12}", "y")]))
+  rng.shuffle(edit rules)
+
+  dimensions = switches("a", 30) + switches("s", 100) + switches("b", 30)
+  space = Space(dimensions).with_rules(rules)
+  (diagram, _) = fold_tree(paired(:nested, :scrambled, 30), space, "", find_warning)
+  expect diagram.nodes.size <= 10 * dimensions.size
 }
 
 fn shared_dimensions(models: Size) -> List<Dimension> {

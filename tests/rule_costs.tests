@@ -1,5 +1,5 @@
 // What rules cost depends on what they say, and not on how they're written.
-import editions { Dimension, Rule, Tree, node, requires }
+import editions { Dimension, Rule, Tree, forbid, node, requires }
 import random { Rng }
 import ../core/space { Space }
 import ./samples { all_on, count_node, optional_nodes, picks, switches }
@@ -84,7 +84,15 @@ test "99 features that each need their parent, however the rules are listed" {
   }
 }
 
-type Range = trims | trims_by_region | trim_switches | bundles | included_children
+type Range =
+  | trims
+  | trims_by_region
+  | trim_switches
+  | bundles
+  | included_children
+  | features
+  | random_features
+  | features_and_trims
 
 // About a hundred dimensions, in any order, with simple rules that each require one of them.
 fn random_range(range: Range, edit rng: Rng) -> (List<Dimension>, List<Rule>) {
@@ -95,15 +103,17 @@ fn random_range(range: Range, edit rng: Rng) -> (List<Dimension>, List<Rule>) {
   var rules = match range {
     :included_children => feature_rules(2 + rng.below(8), edit rng)
       .map(rule => requires(rule.name, rule.required else [], rule.selection))
+    :features | :features_and_trims => feature_rules(1 + rng.below(12), edit rng)
+    :random_features => feature_rules(none, edit rng)
     else => List.filled_by(50, at => requires("r{at}", picks("s{50 + at}=y"), picks("s{at}=y")))
   }
 
   offers: List<Text> = match range {
-    :trims => List.filled_by(5, at => "trim=t{at + 3}")
+    :trims | :features_and_trims => List.filled_by(5, at => "trim=t{at + 3}")
     :trims_by_region => List.filled_by(5, at => "trim=t{at + 3} region0={["n", "y"][at % 2]}")
     :trim_switches => List.filled_by(3, at => "offer{at}=y")
     :bundles => List.filled_by(8, at => "offer{at}=y")
-    :included_children => []
+    :included_children | :features | :random_features => []
   }
 
   for offer in offers {
@@ -138,4 +148,25 @@ test "requirements cost about as much in one rule as in several" {
   (dimensions, rules) = random_range(each(Range.all), edit rng)
   (apart, together) = (cost(dimensions, rules), cost(dimensions, joined(rules)))
   expect together <= 2 * apart and apart <= 2 * together
+}
+
+test "simple rules cost little, and the same in any order, in one rule or in several" {
+  set_time_limit(60s)
+  var rng = random.new(u64(each(0..4)))
+  var (dimensions, rules) = random_range(each(Range.all), edit rng)
+  usual = cost(dimensions, rules)
+  for _ in 0..2 {
+    rng.shuffle(edit rules)
+    expect cost(dimensions, rules) == usual and cost(dimensions, joined(rules)) == usual
+  }
+
+  expect usual <= 10 * dimensions.size
+}
+
+test "a rule that names many dimensions doesn't make the others costly" {
+  set_time_limit(60s)
+  var rng = random.new(u64(each(0..4)))
+  (dimensions, rules) = random_range(each(Range.all), edit rng)
+  wide = forbid("too heavy", all_on(drawn(20, switches("s", 100), edit rng)))
+  expect cost(dimensions, [wide] + rules) <= 3 * cost(dimensions, rules)
 }
