@@ -16,6 +16,7 @@
 8. A combination that breaks a rule never gets an edition or an answer, and one that breaks none is never lost.
 9. Every edition that I had before lifting a rule is still there afterwards, and holds the same.
 10. The rules that I didn't lift stay in force.
+11. A hundred dimensions with simple rules take a few seconds at most, in whatever order I list the rules, and whether I write a requirement as one rule or several.
 
 ## Other rules
 - Selections intersect. A later one is refused only if it's misspelled, or would leave no edition.

@@ -3,7 +3,7 @@
 import ./part { Part }
 import ./rule { Rule }
 import ./space { Space }
-import ./ties { Tie, ties_of }
+import ./ties { Tie, tied_orders, ties_of }
 
 // For each level that the tree or a tie uses, those that it's related to, all in the order of
 // their use.
@@ -24,23 +24,26 @@ type Survey {
 pub fn other_orders<T: Key + Copy + Owned>(root: Part<T>, space: Space) -> List<List<Size>> {
   var survey = Survey(space)
   _ = survey.visit(root, none, none)
-  for tie in ties_of(space.rules, survey.levels) { survey.visit_tie(tie) }
+  var orders = List<List<Size>>()
+  if not space.rules.is_empty() {
+    ties = ties_of(space.rules, survey.levels)
+    orders = tied_orders(Set.of(ties + as_ties(survey.nested)).keys(), space.dimensions.size)
+    for tie in ties { survey.visit_tie(tie) }
+  }
 
-  orders = [
+  orders.append([
     following(survey.nested),
     following(survey.siblings),
     following(survey.nearby),
     most_used_first(survey.choice_counts),
-  ]
-
+  ])
   ranked(orders.filter(order => not order.is_sorted()), space)
 }
 
 // Returns each level's rank in each order that's worth trying for the rules alone.
 pub fn rule_orders(rules: [Rule], space: Space) -> List<List<Size>> {
-  var survey = Survey(space)
-  for tie in ties_of(rules, survey.levels) { survey.visit_tie(tie) }
-  ranked([following(survey.nested), [], most_used_first(survey.choice_counts)], space)
+  ties = ties_of(rules, Survey(space).levels)
+  ranked(tied_orders(ties, space.dimensions.size) + [[]], space)
 }
 
 // Each level's rank in each of the orders that differ. Those that one leaves out follow it, as
@@ -55,6 +58,17 @@ fn ranked(orders: [List<Size>], space: Space) -> List<List<Size>> {
   }
 
   found
+}
+
+fn as_ties(links: Links) -> List<Tie> {
+  var ties = List<Tie>()
+  for level, others in links {
+    for other in others {
+      if level < other { ties.push([level, other]) }
+    }
+  }
+
+  ties
 }
 
 fn Survey.new(space: Space) -> Survey {

@@ -29,6 +29,37 @@ pub fn allowed_by(rules: [Rule], dimensions: [Dimension], plan: Plan) -> Diagram
   allowed
 }
 
+// What `allowed_by` returns in the order that makes it smallest, and that order as a plan with no
+// limit. Like a fold, this allows the orders more room in each round.
+pub fn smallest_allowed_by(
+  rules: [Rule],
+  dimensions: [Dimension],
+  orders: [List<Size>],
+) -> (Diagram<Bool>, Plan) {
+  claim tells_editions(result.0, dimensions, rules)
+
+  var breadth: Size = 256 + 8 * dimensions.size
+  loop {
+    var best: (Diagram<Bool>, Plan)? = none
+    for ranks in orders {
+      invariant if best is some(found) { tells_editions(found.0, dimensions, rules) }
+
+      allowed = allowed_by(rules, dimensions, Plan { ranks, breadth }) catch TooBroad(_) {
+        continue
+      }
+
+      size = allowed.nodes.size
+      if best is not some(found) or size < found.0.nodes.size { best = (allowed, Plan { ranks }) }
+
+      // Another order could save too little to be worth trying.
+      if size <= 3 * dimensions.size { break }
+    }
+
+    if best is some(found) { return found }
+    breadth *= 8
+  }
+}
+
 // The names of some rules that together forbid every combination, with none to spare, in the order
 // that they were written. All the rules together have to forbid every one.
 pub fn to_blame(rules: [Rule], dimensions: [Dimension], plan: Plan) -> List<Text> fails TooBroad {

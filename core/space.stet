@@ -5,9 +5,9 @@ part open, space_proofs
 import ./diagram { Diagram, Point, find_true }
 import ./meaning { are_distinct }
 import ./order { rule_orders }
-import ./plan { Plan, TooBroad }
+import ./plan { Plan }
 import ./problem { Problem }
-import ./rule { Rule, allowed_by, obeys, obeys_all_but, tells_editions, to_blame }
+import ./rule { Rule, obeys, obeys_all_but, smallest_allowed_by, tells_editions, to_blame }
 
 pub data Dimension { name: Text, options: List<Text> }
 
@@ -93,20 +93,8 @@ pub fn Space.with_rules(take self, take rules: List<Rule>) -> Space fails Proble
   if rules.is_empty() { return self }
   @check_rules(rules)
 
-  // Like a fold, this tries a few orders in turn, and allows them more room in each round.
-  orders = rule_orders(rules, self)
-  var breadth: Size = 256 + 8 * @dimensions.size
-  loop {
-    for ranks in orders {
-      allowed = allowed_by(rules, @dimensions, Plan { ranks, breadth }) catch TooBroad(_) {
-        continue
-      }
-
-      return Space { ..self, rules, allowed, plan: Plan { ranks } }.narrowed([])
-    }
-
-    breadth *= 8
-  }
+  (allowed, plan) = smallest_allowed_by(rules, @dimensions, rule_orders(rules, self))
+  Space { ..self, rules, allowed, plan }.narrowed([])
 }
 
 // Takes back the combinations that the picks so far allow, and only this rule forbids.
