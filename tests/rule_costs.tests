@@ -2,7 +2,7 @@
 import editions { Dimension, Rule, Tree, forbid, node, requires }
 import random { Rng }
 import ../core/space { Space }
-import ./samples { all_on, count_node, optional_nodes, picks, switches }
+import ./samples { all_on, count_node, drawn, optional_nodes, picks, switches }
 
 fn counts(from: Int, to: Int) -> List<Int> { List.filled_by(to - from + 1, at => from + at) }
 
@@ -11,11 +11,6 @@ fn trim() -> Dimension {
 }
 
 fn car_parts() -> List<Dimension> { switches("base", 50) + switches("extra", 50) }
-
-fn drawn(count: Size, take dimensions: List<Dimension>, edit rng: Rng) -> List<Dimension> {
-  rng.shuffle(edit dimensions)
-  dimensions[..count]
-}
 
 // `included` has the parts of each trim from t3 on.
 fn trim_rules(included: [List<Dimension>]) -> List<Rule> {

@@ -3,6 +3,7 @@ import editions {
   Alternative, Dimension, Edition, Part, Rule, Selection, Tree, choice, forbid, node, only,
   requires, when,
 }
+import random { Rng }
 
 pub fn market() -> List<Dimension> {
   [
@@ -56,6 +57,11 @@ pub fn optional_nodes(dimensions: [Dimension]) -> List<Part<Text>> {
 }
 
 pub fn all_on(dimensions: [Dimension]) -> Selection { dimensions.map(each => (each.name, "y")) }
+
+pub fn drawn(count: Size, take dimensions: List<Dimension>, edit rng: Rng) -> List<Dimension> {
+  rng.shuffle(edit dimensions)
+  dimensions[..count]
+}
 
 pub fn tree_of(root: Part<Text>) -> Tree<Text> { Tree(market(), root) }
 
