@@ -31,8 +31,8 @@
 - A refactored choice has no `otherwise`. It lists its options and alternatives in the dimension's declared order.
 - Groups come in the order of their first editions, going by the declared order of dimensions and options.
 - A group's selections split the editions by dimensions in their declared order. If that takes more than 100, and it takes fewer to start with the dimensions that can make others irrelevant, they do that. Each lists its picks in the order of splitting.
-- Under rules, a group leaves out each dimension that the ones it names make unnecessary. If several sets of dimensions would do, it may name any of them, even one that no choice uses.
-- If leaving a dimension out would take exponential room, as with a model that rules tie to dozens of extras, the group splits by it last. Only then can a group's form depend on the fold's order, or on rules that are unconnected to it.
+- Under rules, a group leaves out each dimension that the ones it names make unnecessary, except for a pack that makes it shorter. If several sets of dimensions would do, it tries a few and names the shortest, even one that no choice uses.
+- If leaving a dimension out would take exponential room, as with a model that rules tie to dozens of extras, the group splits by it last. If its diagram is too large to count selections in, it names the set with the fewest dimensions. Only in those cases can a group's form depend on the fold's order, or on rules that are unconnected to it.
 - `selections` returns the whole group if it stops short of its limit. Otherwise it returns the first selections in the declared order, which aren't the start of a group that was split in another.
 - Two `Answers` are equal if they have the same declared dimensions, the same editions and the same answer for each, whichever rules and picks led to those. They can't be a Map's key.
 - Two trees are equal if they have the same declared dimensions, rules and parts, and their picks alone allow the same options. What was pruned from them doesn't count, so they may differ once a rule is lifted.

@@ -1,7 +1,8 @@
 // What a fold returns.
 import ./condition { Condition, branches, is_readable, simplified }
-import ./diagram { Diagram, Point, Remainders, combine, rank_of }
+import ./diagram { Diagram, Point, Remainders, combine, locked_levels, rank_of }
 import ./meaning { are_distinct }
+import ./naming { short_condition }
 import ./plan { Plan }
 import ./problem { Problem }
 import ./space {
@@ -87,7 +88,7 @@ pub fn Answers.groups(self) -> List<Group<R>> {
 
   var conditions = @diagram.conditions(), groups = List<Group<R>>()
   spec first = conditions
-  answers = @distinct()
+  (answers, packs) = (@distinct(), @packs())
   editions = if @space.rules.is_empty() {
     none
   } else {
@@ -104,6 +105,7 @@ pub fn Answers.groups(self) -> List<Group<R>> {
     selections = if editions is some(is_edition) {
       @listed_under_rules(
         editions_only(conditions.remainders.diagram(root), is_edition, @plan),
+        packs,
         none,
       )
     } else {
@@ -122,10 +124,15 @@ pub fn Answers.selections(self, answer: R, limit: Size) -> List<Selection> {
   claim result.size <= limit and is_group(self, answer, result, result.size < limit)
 
   condition = @diagram.map(each => if each is some(own) { some(own == answer) } else { none })
-  if not @space.rules.is_empty() { return @listed_under_rules(condition, limit) }
+  if not @space.rules.is_empty() { return @listed_under_rules(condition, @packs(), limit) }
 
   var remainders = condition.remainders()
   listed(edit remainders, condition.root, @space, limit)
+}
+
+// The levels that may be shorter to name than those that the rules lock them to.
+fn Answers.packs(self) -> Set<Size> {
+  locked_levels(@space.allowed, @space.plan, @space.dimensions.size)
 }
 
 fn editions_only(
@@ -149,7 +156,12 @@ fn editions_only(
 }
 
 // The selections that lead to true in a diagram that has gaps.
-fn Answers.listed_under_rules(self, diagram: Diagram<Bool?>, limit: Size?) -> List<Selection> {
+fn Answers.listed_under_rules(
+  self,
+  diagram: Diagram<Bool?>,
+  packs: Set<Size>,
+  limit: Size?,
+) -> List<Selection> {
   claim are_open(result, @space)
   claim if limit is some(most) { result.size <= most }
   claim every config: Configuration {
@@ -158,7 +170,7 @@ fn Answers.listed_under_rules(self, diagram: Diagram<Bool?>, limit: Size?) -> Li
     }
   }
 
-  condition = Condition.with_gaps(diagram, @plan, @space)
+  condition = short_condition(diagram, @plan, @space, packs)
   var remainders = condition.remainders(@space)
 
   proof editions_are_below_counts(@space)

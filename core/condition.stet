@@ -1,26 +1,14 @@
 // Whether an edition has some answer. A forbidden combination is a gap, which a selection may allow
 // or not, whichever is shorter.
 import ./diagram { Diagram, Gaps, Point, Remainders, rank_of }
-import ./plan { Plan }
 import ./space { Space }
 
 // `gaps` is none if there are no rules.
 pub data Condition { diagram: Diagram<Bool?>, gaps: Gaps<Bool?>? }
 
-// The condition of a diagram that asks in the order of a plan, without the dimensions that only
-// tell its gaps from the editions.
-pub fn Condition.with_gaps(diagram: Diagram<Bool?>, plan: Plan, space: Space) -> Condition {
-  claim are_gaps_of(result.gaps, space)
-  claim every point: Point {
-    if point.is_below(space.counts()) and diagram.at(point) is some(some(is_met)) {
-      result.diagram.at(point) == some(some(is_met))
-    }
-  }
-
-  gaps = Gaps<Bool?> { answer: none, plan, counts: space.counts() }
-  var remainders = diagram.remainders(gaps: gaps)
-  (root, tangled) = remainders.without_spare_levels(diagram.root)
-  Condition { diagram: remainders.diagram(root), gaps: Gaps { ..gaps, tangled } }
+// The levels that it asks about.
+pub fn Condition.levels(self) -> Set<Size> {
+  Set.of(@diagram.nodes.filter_map(node => if node is :ask(level, _) { some(level) } else { none }))
 }
 
 // Reads the condition in the order of some ranks, or the declared one. Tangled levels come last,

@@ -79,9 +79,20 @@ test "a level is left out if the others tell the answers apart, in any order of 
     ("abbb????", "1 2"),
   )
   var (remainders, root) = with_gaps(answers, each(Plan {}, Plan { ranks: [2, 0, 1] }))
-  (rest, _) = remainders.without_spare_levels(root)
+  (rest, _) = remainders.without_spare_levels(root, remainders.spare_levels(root))
   expect remainders.levels(rest).keys().sorted().map(level => "{level}").join(" ") == needed
   for at, answer in answers.bytes {
     expect answer == '?' or remainders.diagram(rest).answer([at / 4, at / 2 % 2, at % 2]) == answer
+  }
+}
+
+test "a level is locked just if no two editions differ in it alone, in any order of questions" {
+  plan = each(Plan {}, Plan { ranks: [2, 0, 1] })
+  for bits in 1..256 {
+    editions = List.filled_by(8, at => at).filter(at => ((bits >> at) & 1) == 1)
+    locked = locked_levels(truth_table(bits, plan).map(bit => bit == 1), plan, 3)
+    for level in 0..3 {
+      expect locked.has(level) == not editions.any(at => editions.has(at ^ (4 >> level)))
+    }
   }
 }

@@ -150,29 +150,38 @@ pub fn Remainders.deciding_levels(edit self, id: Size) -> Set<Size> {
   levels
 }
 
-// Like `without`, for as many levels as it can find. Also returns those that it had no room for.
+// The other levels that a node asks about.
+pub fn Remainders.spare_levels(edit self, id: Size) -> Set<Size> {
+  claim @extends(old self)
+  claim if (old self).is_sound() { @is_sound() }
+
+  @levels(id).difference(@deciding_levels(id))
+}
+
+// Like `without`, for as many spare levels as it can. Also returns those that it had no room for.
 // Unless room runs out, the plan makes no difference.
-pub fn Remainders.without_spare_levels(edit self, id: Size) -> (Size, Set<Size>) {
+pub fn Remainders.without_spare_levels(edit self, id: Size, spare: Set<Size>) -> (Size, Set<Size>) {
   claim @extends(old self)
   claim if (old self).is_sound() { @is_sound() }
   claim if (old self).is_sound() { @keeps(old self, id, result.0) }
 
-  spare = @levels(id).difference(@deciding_levels(id))
-  if @without(id, spare) is some(rest) { return (rest, Set()) }
-
-  // Some of them can stand in for each other. One may stand in for many, before or after it.
   levels = spare.keys().sorted()
   early = @without_each(id, levels.reversed())
+  if @levels(early.0).intersection(spare).is_empty() { return early }
+
+  // Some of them can stand in for each other. One may stand in for many, before or after it.
   late = @without_each(id, levels)
   if @levels(late.0).size < @levels(early.0).size { late } else { early }
 }
 
-// A level that takes too much room is tried again once others are gone.
-fn Remainders.without_each(edit self, id: Size, take levels: List<Size>) -> (Size, Set<Size>) {
+// The same, trying the levels in this order. One that takes too much room is tried again once
+// others are gone.
+pub fn Remainders.without_each(edit self, id: Size, take levels: List<Size>) -> (Size, Set<Size>) {
   claim @extends(old self)
   claim if (old self).is_sound() { @is_sound() }
   claim if (old self).is_sound() { @keeps(old self, id, result.0) }
 
+  if @without(id, Set.of(levels)) is some(bare) { return (bare, Set()) }
   var rest = id
 
   // allow(may-not-terminate): each round has fewer levels.

@@ -45,7 +45,7 @@ fn count_settled(condition: Condition, levels: Set<Size>, level: Size, space: Sp
 }
 
 // How many selections an order takes, or `most` if it's more.
-fn count_selections(condition: Condition, space: Space, ranks: [Size], most: Size) -> Size {
+pub fn count_selections(condition: Condition, space: Space, ranks: [Size], most: Size) -> Size {
   var remainders = condition.remainders(space, ranks), counts = Map<Size, Size>()
   root = simplified(edit remainders, condition.diagram.root, space)
   count_paths(edit remainders, root, space, most, edit counts)
