@@ -1,0 +1,59 @@
+// Pushing down shares sections, even if equal nodes are repeated between them.
+import editions { Dimension, Part, Tree, choice, node, when }
+import ./model { expect_tidy_version }
+import ./samples { leaves }
+
+// A manual with one choice, which has these parts for each region.
+fn manual(bodies: [(Text, List<Part<Text>>)]) -> Tree<Text> {
+  region = Dimension { name: "region", options: bodies.map(body => body.0) }
+  Tree([region], node("Manual", [choice("region", bodies.map(body => when([body.0], body.1)))]))
+}
+
+fn each_followed_by(separator: Part<Text>, parts: [Part<Text>]) -> List<Part<Text>> {
+  parts.flat_map(part => [copy part, copy separator])
+}
+
+// How many of a part's nodes have this label.
+fn copies(part: Part<Text>, wanted: Str) -> Int {
+  match part {
+    :node(label, children) => Int(label == wanted) + children.sum(child => copies(child, wanted))
+    :choice(_, alternatives) => alternatives.sum(each => each.parts.sum(own => copies(own, wanted)))
+  }
+}
+
+fn chapters(region: Str) -> List<Part<Text>> {
+  List.filled_by(20, at => {
+    node<Text>(
+      "chapter {at}",
+      List.filled_by(50, line => node<Text>("{at}.{line}")) + leaves(region),
+    )
+  })
+}
+
+test "page breaks don't stop chapters from being shared" {
+  (eu, us) = (chapters("eu"), leaves("notice") + chapters("us"))
+  expect manual([("eu", copy eu), ("us", copy us)]).push_down().node_count() == 1062
+
+  page_break = node<Text>("page break")
+  tree =
+    manual([("eu", each_followed_by(page_break, eu)), ("us", each_followed_by(page_break, us))])
+  expect (tree.node_count(), tree.push_down().node_count()) == (2123, 1083)
+  expect_tidy_version(tree.push_down(), tree)
+}
+
+fn sections(region: Str) -> List<Part<Text>> {
+  ["Power", "Care"].map(
+    topic => node<Text>("section", leaves("{topic} {topic}Text {topic}{region}"))
+  )
+}
+
+test "nor sections that have one label" {
+  tree = manual([
+    ("eu", each_followed_by(node("break"), sections("EU"))),
+    ("us", each_followed_by(node("break"), leaves("notice") + sections("US"))),
+  ])
+  made = tree.push_down()
+  expect (tree.node_count(), made.node_count()) == (23, 15)
+  for label in ["Power", "PowerText", "Care", "CareText"] { expect copies(made.root, label) == 1 }
+  expect_tidy_version(made, tree)
+}
