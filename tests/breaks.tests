@@ -1,5 +1,6 @@
 // Pushing down shares sections, even if equal nodes are repeated between them.
 import editions { Dimension, Part, Tree, choice, node, when }
+import random { Rng }
 import ./model { expect_tidy_version }
 import ./samples { leaves }
 
@@ -55,5 +56,52 @@ test "nor sections that have one label" {
   made = tree.push_down()
   expect (tree.node_count(), made.node_count()) == (23, 15)
   for label in ["Power", "PowerText", "Care", "CareText"] { expect copies(made.root, label) == 1 }
+  expect_tidy_version(made, tree)
+}
+
+type Style = own_label | own_heading | translated_heading
+type Separator = page_break | ornament | footer_by_region
+
+// Each section has 30 lines that are the same in every region, and most end with one that isn't.
+fn random_sections(style: Style, count: Size, region: Str, edit rng: Rng) -> List<Part<Text>> {
+  List.filled_by(count, at => {
+    lines = List.filled_by(30, line => node<Text>("{at}.{line}"))
+    last = if rng.below(4) == 0 { leaves("") } else { leaves(region) }
+    match style {
+      :own_label => node<Text>("chapter {at}", lines + last)
+      :own_heading => node<Text>("section", lines + last)
+      :translated_heading => node<Text>("chapter {at}", leaves("{region}{at}") + lines + last)
+    }
+  })
+}
+
+test "whatever is repeated between them, sections are shared by the regions that have them" (
+  seed: u64,
+) {
+  var rng = random.new(seed), bodies = List<(Text, List<Part<Text>>)>()
+  (style, separator) = (Style.all[rng.below(3)], Separator.all[rng.below(3)])
+  (count, related, unrelated) = (2 + rng.below(5), 2 + rng.below(2), rng.below(3))
+  for at in 0..related + unrelated {
+    region = "region{at}"
+    var pieces = random_sections(style, if at < related { count } else { 0 }, region, edit rng)
+    for notice in 0..rng.below(4) {
+      pieces.insert(rng.below(pieces.size + 1), node("notice {notice} for {region}"))
+    }
+
+    between: Part<Text> = match separator {
+      :page_break => node("page break")
+      :ornament => node("ornament", leaves("star"))
+      :footer_by_region => node("footer", leaves("page {region}"))
+    }
+
+    bodies.push(
+      (region, pieces.flat_map(piece => [copy piece] + List.filled(1 + rng.below(2), between)))
+    )
+  }
+
+  rng.shuffle(edit bodies)
+  tree = manual(bodies)
+  made = tree.push_down()
+  for at in 0..count { expect copies(made.root, "{at}.0") == 1 }
   expect_tidy_version(made, tree)
 }
