@@ -29,6 +29,7 @@
 - Lifting a rule keeps my picks, even one of an option that the rule had closed or settled. An option that only a rule settled was never picked.
 - A lifted tree is as it was written, unless the old one had been selected, pruned or pushed down. Then it's pruned afresh, and pushed down if the old one ever was.
 - A refactored choice has no `otherwise`. It lists its options and alternatives in the dimension's declared order.
+- Where `push_down` can share either repeated nodes, such as page breaks, or the sections between them, it goes by its estimate of which saves more nodes.
 - Groups come in the order of their first editions, going by the declared order of dimensions and options.
 - A group's selections split the editions by dimensions in their declared order. If that takes more than 100, and it takes fewer to start with the dimensions that can make others irrelevant, they do that. Each lists its picks in the order of splitting.
 - Under rules, a group leaves out each dimension that the ones it names make unnecessary, except for a pack that makes it shorter. If several sets of dimensions would do, it tries a few and names the shortest, even one that no choice uses.

@@ -1,7 +1,7 @@
 // Moves a choice down to where its alternatives differ.
 part push_down_proofs
 
-import ./align
+import ./align { Split }
 import ./choice { Choice }
 import ./meaning { are_distinct, chosen, is_lean, meaning }
 import ./part { Alternative, Part }
@@ -18,11 +18,19 @@ pub fn push_down<T: Key + Copy + Owned>(given: Choice<T>) -> List<Part<T>> {
   if choice.bodies.size < 2 { return choice.parts() }
 
   // allow(may-not-terminate): each call gets fewer parts than this one has.
-  below_node(choice)
-    else below_choice(choice)
-    else in_pieces(choice)
-    else in_families(choice)
-    else choice.parts()
+  below_node(choice) else below_choice(choice) else split_up(choice) else choice.parts()
+}
+
+fn split_up<T: Key + Copy + Owned>(choice: Choice<T>) -> List<Part<T>>? {
+  claim if result is some(parts) {
+    choice.is_met_by(parts) and choice.is_tidily_met_by(parts) and choice.is_fully_met_by(parts)
+  }
+
+  claim if result is some(parts) and choice.has_lean_bodies() { is_lean(parts) }
+
+  Split { cuts, suits_families } = align.split(choice.bodies)
+  by_family = if suits_families { in_families(choice, not cuts.is_empty()) } else { none }
+  by_family else in_pieces(choice, cuts)
 }
 
 // D<n(a), n(b)> becomes n(D<a, b>).
@@ -113,14 +121,13 @@ fn list_the_same<T: Key + Copy + Owned>(a: [Alternative<T>], b: [Alternative<T>]
 }
 
 // D<a x b, c x d> becomes D<a, c> D<x, x> D<b, d>.
-fn in_pieces<T: Key + Copy + Owned>(choice: Choice<T>) -> List<Part<T>>? {
+fn in_pieces<T: Key + Copy + Owned>(choice: Choice<T>, cuts: [List<Size>]) -> List<Part<T>>? {
   claim if result is some(parts) {
     choice.is_met_by(parts) and choice.is_tidily_met_by(parts) and choice.is_fully_met_by(parts)
   }
 
   claim if result is some(parts) and choice.has_lean_bodies() { is_lean(parts) }
 
-  cuts = align.cuts(choice.bodies)
   if cuts.is_empty() { return none }
 
   var done = List<Part<T>>(), from = List.filled(choice.bodies.size, Size(0))
@@ -154,8 +161,9 @@ fn between<Item: Copy + Owned>(lists: [List<Item>], from: [Size], to: [Size]) ->
 }
 
 // D<n(a), n(b), c> becomes D<D<n(a), n(b)>, c>, so that the first two can share n. It returns
-// none if that stores no fewer nodes.
-fn in_families<T: Key + Copy + Owned>(choice: Choice<T>) -> List<Part<T>>? {
+// none if that stores no fewer nodes. If all the bodies `do_line_up` somewhere, the families then
+// share that.
+fn in_families<T: Key + Copy + Owned>(choice: Choice<T>, do_line_up: Bool) -> List<Part<T>>? {
   claim if result is some(parts) {
     choice.is_met_by(parts) and choice.is_tidily_met_by(parts) and choice.is_fully_met_by(parts)
   }
@@ -208,7 +216,7 @@ fn in_families<T: Key + Copy + Owned>(choice: Choice<T>) -> List<Part<T>>? {
     if choice.meaning(config) is not none { nested.meaning(config) == choice.meaning(config) }
   }
 
-  nested.distinct().parts()
+  if do_line_up { push_down(nested) } else { nested.distinct().parts() }
 }
 
 fn node_count<T: Key + Copy + Owned>(bodies: [List<Part<T>>]) -> Int {

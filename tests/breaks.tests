@@ -99,6 +99,10 @@ test "whatever is repeated between them, sections are shared by the regions that
     )
   }
 
+  if rng.below(2) == 0 {
+    for edit body in bodies { body.1.insert(0, node("title")) }
+  }
+
   rng.shuffle(edit bodies)
   tree = manual(bodies)
   made = tree.push_down()
