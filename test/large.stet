@@ -157,6 +157,32 @@ fn exercise_lifting() {
   if lifted != plain.select(countries[..2]) { panic("a country didn't get its page back") }
 }
 
+// Once it's refactored, each of the flyer's 5,000 choices lists all 5,000 stores.
+fn exercise_flyer() {
+  Console.print("A flyer for 5,000 stores")
+  store = Dimension { name: "store", options: List.filled_by(5000, at => "store{at}") }
+  language = Dimension { name: "language", options: ["en", "fr"] }
+  offers = store.options.map(each => only<Text>("store", [each], [node(each)]))
+  flyer = Tree([store, language], node("Flyer", offers))
+  for name in ["select", "prune"] {
+    made = timed(name, () => if name == "select" {
+      flyer.select([("language", "en")])
+    } else {
+      flyer.prune()
+    })
+
+    start = Clock.monotonic()
+    counts = timed("fold", () => made.fold(some(0), count_node))
+    if Clock.monotonic() - start > 20s { panic("refactoring slowed the fold") }
+    if counts.distinct() != [some(2)] { panic("the fold is wrong") }
+
+    last = made.edition([("store", "store4999"), ("language", "en")])
+    if last.label != "Flyer" or last.children.map(each => each.label) != ["store4999"] {
+      panic("an edition changed")
+    }
+  }
+}
+
 fn main() {
   exercise("A long manual", long_manual(), nodes_after: 52_001, sizes: 101)
   exercise("Many countries", many_countries(), nodes_after: 701, sizes: 1)
@@ -185,6 +211,7 @@ fn main() {
   exercise_rules("A chain of rules", List.filled_by(99, at => needs(at, at + 1)), sizes: 101)
   exercise_rules("A tree of rules", List.filled_by(99, at => needs(at + 1, at / 2)), sizes: 101)
   exercise_lifting()
+  exercise_flyer()
 
   Console.print("Every page spelled out, under a rule")
   ruled = timed("build", () => Tree(switches(14), pages.root, [needs(3, 11)]))
