@@ -1,8 +1,8 @@
 // Refuses a tree that has a mistake in it, even in an alternative that nothing reaches.
-import ./edition { position_for }
 import ./meaning { chosen }
 import ./part { Alternative, Part }
 import ./problem { Problem }
+import ./routes { Routes }
 import ./scope { Scope }
 import ./space { Configuration, Space, first_repeat }
 import ./validity {
@@ -41,7 +41,8 @@ fn check_part<T: Key + Copy + Owned>(part: Part<T>, scope: Scope) fails Problem 
     :choice(dimension, alternatives) => {
       check_choice(dimension, alternatives, scope)
       if alternatives.is_empty() { return }
-      reaching = scope.options(dimension).group_by(option => position_for(alternatives, option))
+      routes = Routes.of(alternatives)
+      reaching = scope.options(dimension).group_by(option => routes.position(option))
       for at, alternative in alternatives {
         invariant every config: Configuration {
           if scope.has(config)
@@ -99,14 +100,16 @@ fn check_choice<T: Key + Copy + Owned>(dimension: Str, alternatives: [Alternativ
   if scope.space.position(dimension) is none { fail :unknown_dimension(dimension) }
 
   listed = alternatives.flat_map(alternative => alternative.options)
-  for option in listed { scope.space.check(dimension, option) }
+  scope.space.check_all(dimension, listed)
   if first_repeat(listed) is some(option) { fail :repeated_option(dimension, option) }
 
   if alternatives.find_where(alternative => alternative.is_otherwise) is some(at) {
     if at < alternatives.size - 1 { fail :otherwise_not_last(dimension) }
-  } else if not scope.is_empty()
-      and scope.options(dimension).first_where(each => not listed.has(each)) is some(option) {
-    fail :missing_alternative(dimension, option)
+  } else if not scope.is_empty() {
+    covered = Set.of(listed)
+    if scope.options(dimension).first_where(each => not covered.has(each)) is some(option) {
+      fail :missing_alternative(dimension, option)
+    }
   }
 }
 

@@ -57,7 +57,7 @@ pub fn resolve<T: Key + Copy + Owned>(parts: [Part<T>], config: Configuration) -
 }
 
 // Which alternative an option leads to.
-pub fn position_for<T: Key + Copy + Owned>(alternatives: [Alternative<T>], option: Str) -> Size {
+fn position_for<T: Key + Copy + Owned>(alternatives: [Alternative<T>], option: Str) -> Size {
   require alternatives.size > 0
   claim result == chosen(alternatives, option) and result < alternatives.size
 

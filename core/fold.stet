@@ -1,11 +1,11 @@
 // Folds every edition of a tree in one pass. Editions that agree on the answer so far share the
 // work that follows.
 import ./diagram { Diagram, combine }
-import ./edition { position_for }
 import ./meaning { Shape, chosen, folded, folded_in_two, meaning, part_meaning }
 import ./order { other_orders }
 import ./part { Alternative, Part }
 import ./plan { Plan, TooBroad }
+import ./routes { Routes }
 import ./rule { allowed_by }
 import ./space { Configuration, Space }
 
@@ -210,10 +210,8 @@ fn alternative_taken<T: Key + Copy + Owned>(
 
   level =
     space.position(dimension) else panic("Tree.new checks that a choice's dimension is declared")
-  Diagram.by_option(
-    level,
-    space.dimensions[level].options.map(option => position_for(alternatives, option)),
-  )
+  routes = Routes.of(alternatives)
+  Diagram.by_option(level, space.dimensions[level].options.map(option => routes.position(option)))
 }
 
 spec fn advanced<T: Key + Copy + Owned, R: Key + Copy + Owned>(

@@ -1,7 +1,7 @@
 // A choice without its content: which numbered branch each option of a dimension leads to.
-import ./edition { position_for }
 import ./meaning { chosen }
 import ./part { Alternative }
+import ./routes { Routes }
 import ./scope { Scope }
 import ./space { Configuration }
 
@@ -25,7 +25,8 @@ pub fn Fork.of<T: Key + Copy + Owned>(
   }
 
   var routes = Map<Text, Size>()
-  for option in scope.options(dimension) { routes[option] = position_for(alternatives, option) }
+  written = Routes.of(alternatives)
+  for option in scope.options(dimension) { routes[option] = written.position(option) }
   Fork { dimension, routes }
 }
 

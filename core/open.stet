@@ -89,7 +89,9 @@ fn Dimension.positions_within(self, limits: [Dimension]) -> List<Size> {
 
   var positions = List.filled_by(@options.size, at => Size(at))
   for limit in limits {
-    if limit.name == @name { positions.retain(at => limit.options.has(@options[at])) }
+    if limit.name != @name { continue }
+    within = Set.of(limit.options)
+    positions.retain(at => within.has(@options[at]))
   }
 
   positions
@@ -103,8 +105,9 @@ fn Space.options_in(self, box: [List<Size>], level: Size) -> List<Text> {
   }
 
   var options = List<Text>(), tried = copy box
+  within = Set.of(box[level])
   for at, option in @dimensions[level].options {
-    tried[level] = if box[level].has(at) { [at] } else { [] }
+    tried[level] = if within.has(at) { [at] } else { [] }
     proof trying_one_option(self, box, tried, level, at)
     if @has_edition_in(tried) { options.push(option) }
   }

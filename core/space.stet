@@ -175,6 +175,19 @@ pub fn Space.check(self, name: Str, option: Str) fails Problem {
   if not dimension.options.has(option) { fail :unknown_option(name, option) }
 }
 
+// Does the same for many options, with one pass over those that were declared.
+pub fn Space.check_all(self, name: Str, options: [Text]) fails Problem {
+  claim succeeds == every option in options { @declares((name, option)) }
+
+  if options.is_empty() { return }
+  dimension = @declared.first_where(each => each.name == name) else fail :unknown_dimension(name)
+  wanted = Set.of(options)
+  found = Set.of(dimension.options.filter(option => wanted.has(option)))
+  for option in options {
+    if not found.has(option) { fail :unknown_option(name, option) }
+  }
+}
+
 pub fn Space.narrowed(self, selection: [Pick]) -> Space fails Problem {
   claim succeeds == @accepts(selection)
   claim if succeeds { result.is_narrowed(self, selection) and result.is_tight() }
@@ -289,7 +302,14 @@ fn Dimension.positions_in(self, wider: Dimension) -> List<Size> {
   claim result.size == @options.size
   claim every at, option in @options { wider.options.find(option) == result[at] }
 
-  @options.map(option => wider.options.find(option) else panic("narrowing adds no option"))
+  var positions = Map<Text, Size>()
+  for at, option in wider.options {
+    invariant every each: Text { positions.get(each) == wider.options[..at].find(each) }
+
+    _ = positions.get_or_insert(option, at)
+  }
+
+  @options.map(option => positions.get(option) else panic("narrowing adds no option"))
 }
 
 // The claims are written in these terms.
