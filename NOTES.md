@@ -1,9 +1,8 @@
 # Notes
 
 ## Open questions
-- **What does a new edition hold, if its content was pruned before the rule was lifted?** Selecting the lamp's mini prunes V120, and lifting "uncertified" then brings the US back. Here the new edition holds what was first written for it, as rules 1 and 2 ask, so a tree with rules keeps its first parts out of sight.
-- **Can a rule be lifted if a choice has no alternative for a new edition?** Here it's refused with `:missing_alternative`, as rule 6 asks, even if that choice has since been pruned away. The alternative has to be added where the tree is built.
-- **Does a tree have to be a Map's key, or one with rules a `const`?** Here neither compiles. The first is the price of leaving the hidden parts out of `==`, and the second of sharing them, so that a selection doesn't copy them.
+- **Should sections be shared even if that makes the tree larger?** Repeated nodes can outweigh the sections between them, as when a few short ones are many page breaks apart. Here `push_down` shares whichever it estimates will save more nodes.
+- **Must a group name a pack where it also needs that pack's extras?** Here it only does if the pack alone settles the answer. So if packs decide the answer in one region, and their extras in another, both regions list the extras.
 
 ## Rules that must always hold
 1. An edition has the alternatives that my selection names, and choices of the same name switch together.
@@ -21,6 +20,7 @@
 ## Other rules
 - Selections intersect. A later one is refused only if it's misspelled, or would leave no edition.
 - A refusal names rules only if the picks so far don't contradict each other. An option that a rule settled doesn't count as picked, so that rule is named too.
+- If several sets of rules would each explain a refusal, it may name any of them.
 - A full selection has to name even a dimension that no choice uses, unless the picks and the rules leave it only one option.
 - A choice only has to cover the options that some edition brings to it. If none does, it may even have no alternatives, but its names are still checked.
 - A new tree stays as it was written. An alternative may hold any number of parts, but one at the root holds exactly one, even if no edition reaches it.
@@ -29,7 +29,6 @@
 - Lifting a rule keeps my picks, even one of an option that the rule had closed or settled. An option that only a rule settled was never picked.
 - A lifted tree is as it was written, unless the old one had been selected, pruned or pushed down. Then it's pruned afresh, and pushed down if the old one ever was.
 - A refactored choice has no `otherwise`. It lists its options and alternatives in the dimension's declared order.
-- Where `push_down` can share either repeated nodes, such as page breaks, or the sections between them, it goes by its estimate of which saves more nodes.
 - Groups come in the order of their first editions, going by the declared order of dimensions and options.
 - A group's selections split the editions by dimensions in their declared order. If that takes more than 100, and it takes fewer to start with the dimensions that can make others irrelevant, they do that. Each lists its picks in the order of splitting.
 - Under rules, a group leaves out each dimension that the ones it names make unnecessary, except for a pack that makes it shorter. If several sets of dimensions would do, it tries a few and names the shortest, even one that no choice uses.

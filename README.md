@@ -61,7 +61,7 @@ A selection is a list of `(dimension, option)` picks. It leaves open the dimensi
 | `tree.select(selection)` | The tree of the editions that the selection allows, pruned. |
 | `tree.edition(full)` | One `Edition`, which has a `label` and `children`. |
 | `tree.prune()` | The tree without unreachable alternatives, or choices whose alternatives are all equal. |
-| `tree.push_down()` | The pruned tree, with what the alternatives have in common moved out of each choice. It isn't always the smallest possible tree. |
+| `tree.push_down()` | The pruned tree, with what the alternatives have in common moved out of each choice, even if page breaks or other equal nodes are repeated between their sections. It isn't always the smallest possible tree. |
 | `tree.lift(name)` | The tree without the rule of that name. |
 | `tree.root`, `tree.dimensions()`, `tree.rules()`, `tree.node_count()` | Its parts, the options that are still open, its rules, and how many nodes it stores. |
 | `tree.fold(empty, step)` | `Answers`, which has what `edition.fold(empty, step)` returns for each edition. |
@@ -108,6 +108,7 @@ no edition is left by these rules: uncertified
 - A choice only has to cover the options that some edition brings to it, and a refactored one lists no others.
 - If the rules leave no edition, the `Problem` is `:forbidden(names)`. Those rules together forbid all that's been picked so far, with none to spare, and come in the order written. Picks that contradict each other without any rule are `:ruled_out(dimension)`.
 - A fold only goes through editions. A group's selections are read under the rules, so they may span forbidden combinations. Each allows an edition, and lists no option that none of its editions has.
+- If a pack is on just when all its extras are, a group names the pack in their place where that's shorter, wherever they're declared. It isn't always the shortest possible group.
 
 ## Lifting a rule
 `tree.lift(name)` returns a new tree without one rule. The old tree, and answers that were folded from it, stay as they were.
@@ -145,28 +146,34 @@ there is no rule named uncertified
 So a tree with rules keeps its first parts out of sight. `==` ignores those, and a tree that you build from another's `root` doesn't have them. A tree can't be a Map's key, and one that was built with rules can't be a `const`.
 
 ## What it costs
-Selecting and refactoring depend on the size of the tree, and not on the number of editions. `push_down` usually takes about 0.2 s for 100,000 nodes. But a refactoring holds a copy of a node for each choice around it, and `push_down` for each time that it moves or splits a choice above it. So 1,000 nested choices take 200 MB, and 300 versions of a page that each add a line take 2 s and 900 MB.
+Selecting and refactoring depend on the size of the tree, and not on the number of editions. `push_down` usually takes about 0.2 s for 100,000 nodes. But a refactoring holds a copy of a node for each choice around it, and `push_down` for each time that it moves or splits a choice above it. So 1,000 nested choices take 200 MB, and 300 versions of a page that each add a line take 2 s and 900 MB. Page breaks, or other parts that an alternative repeats, can double the time that `push_down` takes.
+
+A refactored choice has no `otherwise`, and takes about 40 bytes for each option that it lists, or more if their names are long. So a flyer with an `only` for each of 5,000 stores grows from a few MB to 1 GB once it's pruned or a language is selected, and each further tree that you make from that takes another 1 GB. Selecting takes 2 to 3 s, and folding then takes 1.5 s in place of 0.6 s. If memory is short, select some stores first, or fold the tree as it was written and select from its answers.
 
 A fold keeps its answers in a decision diagram, so editions that agree so far share their work. Counting the nodes of 2^100 editions of a 52,000-node manual takes about 4 s. But a fold that gives every edition a different answer has to store them all. The cost also grows with the square of a choice's alternatives: 10,000 that all differ take 7 s to fold, and their groups take 1.5 GB.
 
 A group's selections split the editions by dimensions in their declared order. If that takes more than 100, it also tries starting with the dimensions that can make others irrelevant, and keeps the shorter list. So 200 models with an extra each take 200 selections for a price, wherever the model is declared. Where that search finds little, it can make `groups` several times slower. And if dozens of dimensions all affect an answer at once, its group can be too long to list in any order, so use `distinct` and `selections` in place of `groups`.
 
-The diagram's size also depends on the order in which it asks about dimensions. A fold starts with the declared order. If that blows up, it tries up to four others, which keep nested and neighboring choices together or start with the most used dimensions. So 200 nested pairs fold in about 50 ms even if each pair is declared far apart. The fold's order never shows in the results, except that under badly tangled rules it can change how a group is split.
+The diagram's size also depends on the order in which it asks about dimensions. A fold starts with the declared order. If that blows up, it tries up to four others, or a few more under rules, which keep nested and neighboring choices together or start with the most used dimensions. So 200 nested pairs fold in about 50 ms even if each pair is declared far apart. The fold's order never shows in the results, except that under badly tangled rules it can change how a group is split.
 
 A fold can still take exponential time if the dimensions that decide its answer are too tangled for all of those orders. With half of all the pairs among 24 switches nested, one takes about 1 s, and among 30 about 25 s. The orders are guesses, so they can also miss a good one that exists. In either case `select` some dimensions first. If you know an order that puts dimensions near those that they interact with, declare them in it.
 
-Rules are kept in a decision diagram too, in the first of three orders that suits them, and the other costs grow with its size. The times below are for 100 dimensions with an optional part each.
+Rules are kept in a decision diagram too, in the best of up to five orders, and the other costs grow with its size. Those orders don't depend on how you list the rules, or on whether "A requires B, C and D" is one rule or three. The times below are for about 100 dimensions with an optional part each.
 
 | Rules | Building | Folding to a yes or no | Counting nodes |
 |-|-|-|-|
-| 50 pairs, a chain of 99, or a tree of 99 | 10 ms | 50 ms | 0.1 to 1.5 s |
-| Each part needs one of some of 20 models | 10 ms | 0.1 s | 1 s |
-| 100 between random pairs | 10 ms | 0.1 s | 1 s |
-| 150 between random pairs | 0.1 s | 0.6 s | 9 s |
-| Each part is forbidden with two options from three dimensions of six | 0.1 s | 0.3 s | 10 s |
-| 200 between random pairs | up to 2 s | up to 15 s | up to minutes |
+| 50 pairs, a chain of 99, a tree of 99, or 20 packs of four extras | 10 ms | 20 ms | 0.1 to 0.3 s |
+| 50 pairs, and five trims that each include a third of the parts | 10 ms | 30 ms | 0.4 s |
+| The same with 20 trims | 10 ms | 0.1 s | 1.5 s |
+| Each part needs one of some of 20 models | 10 ms | 50 ms | 0.6 s |
+| 100 between random pairs | 20 ms | 0.1 s | 1 s |
+| Each part is forbidden with two options from three dimensions of six | 10 ms | 50 ms | 10 s |
+| 125 between random pairs | 0.2 s | up to 1 s | up to 25 s |
+| 150 between random pairs | up to seconds | up to 7 s | 1 s to minutes |
 
-So the limit is about 150 rules that tie 100 dimensions together at random. Past that, even building can take exponential time and memory, and nothing gives up. In every row, selecting and refactoring take under 0.3 s. A fold passes over the rules' diagram for each node, so 50 pairs make the 52,000-node manual take 12 s. Listing a group that dozens of dimensions decide is slower still: for a count in the second row, `selections` takes up to 3 s with a limit of 50 and 25 s with one of 200, and in the fifth row, 30 s and minutes.
+So the limit is 125 to 150 rules that tie 100 dimensions together at random, and rules that forbid two parts together reach it first. Past that, even building can take exponential time and memory, and nothing gives up. In every row, selecting and refactoring take under 0.3 s. A fold passes over the rules' diagram for each node, so 50 pairs make the 52,000-node manual take 12 s. Listing a group that dozens of dimensions decide is slower still: for a count with the 20 models, `selections` takes up to 3 s with a limit of 50 and 25 s with one of 200, and with the three dimensions of six, up to 30 s and minutes.
+
+Where rules let one dimension stand in for others, each group searches for the shortest ones to name. That takes 2 to 10 ms for each group under 20 separate packs, and up to 0.1 s if they overlap or have other rules. The search doesn't always find the shortest. If an answer depends on the extras themselves, and a pack alone doesn't settle it, the group lists those extras and can be too long for `groups`.
 
 Lifting a rule costs about as much as building the tree without it, and refactoring that once. A tree that's built with rules holds a second copy of its parts, which all the trees made from it share, so even a small selection keeps that copy in memory.
 
@@ -190,13 +197,15 @@ proved.stet and the claims in editions.stet and core/answers.stet have the laws.
 These are only tested, by examples and mostly also against a model that expands every combination of random trees, dimensions and rules:
 - Every answer in `distinct` and `groups` belongs to some edition, and they come in the order of their first editions. A selection leaves out dimensions that have no bearing.
 - Under rules, each of a group's selections allows an edition, and each of its picks has one. A sole answer's group is "every edition", and rules between other dimensions change no group.
+- Under rules, a group that packs decide is no longer than naming the packs would make it.
+- The rules' diagram stays small under simple rules, in any order and whether requirements are joined or apart.
 - Under rules, some edition reaches each alternative of a refactored tree with each option that it lists.
 - A refusal names enough rules and none to spare, and names none if the picks contradict each other.
 - `lift` accepts a rule of the tree just if the choices as written cover the new editions. Options reopen in their declared order, the new tree is refactored like the old, and no later refusal names the lifted rule.
 - Without rules, a group is never longer than in the declared order, and `selections` gives its start unless it was shortened.
 - A fold only calls `step` with arguments that folding some edition would give it.
 - `==` on `Answers` says whether they have the same editions with the same answers, and on trees, whether they have the same dimensions, rules, picks and parts.
-- `push_down` moves out a node that all of a choice's alternatives have, and two alternatives share as much beside an unrelated one as they do alone.
+- `push_down` moves out a node that all of a choice's alternatives have, and two alternatives share as much beside an unrelated one as they do alone. Nodes that are repeated between sections don't stop it from sharing those, unless sharing the repeated nodes should save more.
 - A choice that covers only the options that some edition brings to it is accepted. A refusal names the right mistake.
 - The calls end without a panic, and cope with large trees and many dimensions. A few facts about the package's own data are checked on every call, such as that an edition has one root, and it would panic if one were false.
 - A program that imports the package passes its own proofs, even if its fold step can panic. That takes over a minute, so the gate leaves it out: run `sh slow/importer.sh` from this folder.

@@ -24,6 +24,8 @@ type Survey {
 pub fn other_orders<T: Key + Copy + Owned>(root: Part<T>, space: Space) -> List<List<Size>> {
   var survey = Survey(space)
   _ = survey.visit(root, none, none)
+
+  // An order has to suit the rules as well.
   var orders = List<List<Size>>()
   if not space.rules.is_empty() {
     ties = ties_of(space.rules, survey.levels)
