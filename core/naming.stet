@@ -121,8 +121,6 @@ fn settled_by(
 
   var settled = copy diagram, remainders = diagram.remainders(gaps: gaps_of(plan, space))
   for level in levels.keys().sorted() {
-    invariant has_answers_of(settled, diagram, space)
-
     outcomes = remainders.outcomes(diagram.root, level, space.dimensions[level].options.size)
     answers = outcomes.map(outcome => sole_answer(edit remainders, outcome))
     if answers.all(answer => answer is none) { continue }

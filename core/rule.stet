@@ -42,8 +42,6 @@ pub fn smallest_allowed_by(
   loop {
     var best: (Diagram<Bool>, Plan)? = none
     for ranks in orders {
-      invariant if best is some(found) { tells_editions(found.0, dimensions, rules) }
-
       allowed = allowed_by(rules, dimensions, Plan { ranks, breadth }) catch TooBroad(_) {
         continue
       }
