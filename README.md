@@ -197,7 +197,7 @@ proved.stet and the claims in editions.stet and core/answers.stet have the laws.
 These are only tested, by examples and mostly also against a model that expands every combination of random trees, dimensions and rules:
 - Every answer in `distinct` and `groups` belongs to some edition, and they come in the order of their first editions. A selection leaves out dimensions that have no bearing.
 - Under rules, each of a group's selections allows an edition, and each of its picks has one. A sole answer's group is "every edition", and rules between other dimensions change no group.
-- Under rules, a group that packs decide is no longer than naming the packs would make it.
+- With random packs, declared in any order, no group is longer than naming the packs would make it.
 - The rules' diagram stays small under simple rules, in any order and whether requirements are joined or apart.
 - Under rules, some edition reaches each alternative of a refactored tree with each option that it lists.
 - A refusal names enough rules and none to spare, and names none if the picks contradict each other.

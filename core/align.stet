@@ -35,6 +35,9 @@ pub fn split<T: Key + Copy + Owned>(bodies: [List<Part<T>>]) -> Split {
   // A page break lines up with any other, so it can put the copies of a section in different
   // pieces. It may be better to line up the other parts first.
   others = separators.map(ignored => filled([], kinds, ignored))
+
+  // A proposal is judged by its cuts once all the rest is lined up too. Of those that come to the
+  // same, the one that ignores the most is kept, which leaves its pieces the most to decide.
   var outcomes = Map<List<Row>, List<Row>>()
   for proposal in Set.of([rows] + others.filter(each => not each.is_empty()).reversed()) {
     outcomes[around(filled(proposal, kinds, Set()))] = around(proposal)
