@@ -54,7 +54,7 @@ demo/main.stet is a longer example, which also has rules and prints a tree with 
 | `Tree(dimensions, root, rules)` | The tree. The rules may be left out. It fails with a `Problem` if a name is misspelled, two rules have one name, the rules leave no edition, an option has two alternatives, an edition has none, or a choice at the root has an alternative that isn't exactly one part. |
 
 ## Using it
-A selection is a list of `(dimension, option)` picks. It leaves open the dimensions that it doesn't name, and naming one twice allows either option. A full selection leaves exactly one edition.
+A selection is a list of `(dimension, option)` picks. It leaves open the dimensions that it doesn't name, and naming one twice allows either option. Each further selection narrows the earlier ones. A full selection leaves exactly one edition, so it has to settle even a dimension that no choice uses.
 
 | Call | What it returns |
 |-|-|
@@ -65,7 +65,7 @@ A selection is a list of `(dimension, option)` picks. It leaves open the dimensi
 | `tree.lift(name)` | The tree without the rule of that name. |
 | `tree.root`, `tree.dimensions()`, `tree.rules()`, `tree.node_count()` | Its parts, the options that are still open, its rules, and how many nodes it stores. |
 | `tree.fold(empty, step)` | `Answers`, which has what `edition.fold(empty, step)` returns for each edition. |
-| `answers.groups()` | Each distinct answer, with the selections that lead to it. |
+| `answers.groups()` | Each distinct answer, with the selections that lead to it. They come in the order of their first editions, going by the declared order of dimensions and options. |
 | `answers.at(full)`, `answers.select(selection)` | One edition's answer, or the answers of some. |
 | `answers.distinct()`, `answers.selections(answer, limit)` | Just the answers, or up to `limit` selections for one. |
 
@@ -108,7 +108,7 @@ no edition is left by these rules: uncertified
 - A choice only has to cover the options that some edition brings to it, and a refactored one lists no others.
 - If the rules leave no edition, the `Problem` is `:forbidden(names)`. Those rules together forbid all that's been picked so far, with none to spare, and come in the order written. Picks that contradict each other without any rule are `:ruled_out(dimension)`.
 - A fold only goes through editions. A group's selections are read under the rules, so they may span forbidden combinations. Each allows an edition, and lists no option that none of its editions has.
-- If a pack is on just when all its extras are, a group names the pack in their place where that's shorter, wherever they're declared. It isn't always the shortest possible group.
+- If a pack is on just when all its extras are, a group names the pack in their place where that's shorter, wherever they're declared. It needn't name a pack that doesn't settle the answer alone, and it isn't always the shortest possible group.
 
 ## Lifting a rule
 `tree.lift(name)` returns a new tree without one rule. The old tree, and answers that were folded from it, stay as they were.
