@@ -2,7 +2,7 @@
 import editions { Dimension, Part, Tree, choice, node, when }
 import random { Rng }
 import ./model { expect_tidy_version }
-import ./samples { leaves }
+import ./samples { leaves, outline }
 
 // A manual with one choice, which has these parts for each region.
 fn manual(bodies: [(Text, List<Part<Text>>)]) -> Tree<Text> {
@@ -57,6 +57,18 @@ test "nor sections that have one label" {
   expect (tree.node_count(), made.node_count()) == (23, 15)
   for label in ["Power", "PowerText", "Care", "CareText"] { expect copies(made.root, label) == 1 }
   expect_tidy_version(made, tree)
+}
+
+test "repeated nodes are shared in place of a section that would save less" {
+  breaks = leaves("break break break break")
+  tree = manual([
+    ("eu", [node<Text>("Note", leaves("Text CE"))] + breaks),
+    ("us", breaks + [node<Text>("Note", leaves("Text FCC"))]),
+  ])
+  expect (tree.node_count(), tree.push_down().node_count()) == (15, 11)
+  expect outline(tree.push_down())
+    == "Manual(region<eu: Note(Text CE) | us:> break break break break "
+      + "region<eu: | us: Note(Text FCC)>)"
 }
 
 type Style = own_label | own_heading | translated_heading

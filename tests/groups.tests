@@ -1,6 +1,6 @@
 import editions { Group, Tree, choice, describe, node, only, otherwise, when }
 import ./model { allows, full_selections, model_edition, random_selection, random_tree }
-import ./samples { add_up, market, price_list, write_node, written }
+import ./samples { add_up, market, picks, price_list, write_node, written }
 
 test "answers are grouped by the selections that lead to them" {
   shipping = choice("region", [when(["uk"], [node(15)]), otherwise([node(5)])])
@@ -19,6 +19,10 @@ test "an answer that all editions share needs no picks" {
   tree = Tree(market(), node(1, [only("plan", ["pro"], [node(5), node(-5)])]))
   expect tree.fold(0, add_up).groups() == [Group { answer: 1, selections: [[]] }]
   expect describe([]) == "every edition"
+}
+
+test "a selection is described by dimension, in the order of its picks" {
+  expect describe(picks("region=us plan=pro region=eu")) == "region=us|eu, plan=pro"
 }
 
 test "each edition is in exactly one group, that of its own answer" (seed: u64, other_seed: u64) {

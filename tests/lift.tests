@@ -2,7 +2,8 @@
 import editions { Problem, Rule, Tree, choice, forbid, node, only, otherwise, requires, when }
 import ./model { full_selections }
 import ./samples {
-  count_node, kettle, leaves, market, market_rules, open_options, outline, picks, written,
+  count_node, declaring, kettle, leaves, market, market_rules, open_options, outline, picks,
+  written,
 }
 
 fn lamp(further: [Rule] = []) -> Tree<Text> {
@@ -135,4 +136,14 @@ test "trees are equal by their dimensions, rules, picks and parts, whatever was 
   var wider = market()
   wider[0].options.push("jp")
   expect american != Tree(wider, american.root, market_rules()).select(us)
+}
+
+test "a tree that's rebuilt from a selected root is equal, but doesn't get back what was pruned" {
+  power = choice("region", [when(["eu", "uk"], leaves("V230")), when(["us"], leaves("V120"))])
+  (dimensions, mini) = (declaring("region model"), picks("model=mini"))
+  first = Tree(dimensions, node("Lamp", [power]), market_rules()[..1]).select(mini)
+  rebuilt = Tree(dimensions, first.root, first.rules()).select(mini)
+  expect first == rebuilt
+  expect written(first.lift("uncertified").edition(picks("region=us"))) == "Lamp(V120)"
+  expect written(rebuilt.lift("uncertified").edition(picks("region=us"))) == "Lamp(V230)"
 }

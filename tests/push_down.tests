@@ -1,10 +1,6 @@
-import editions { Dimension, Part, Tree, choice, node, otherwise, when }
+import editions { Dimension, Part, Tree, choice, node, when }
 import ./model { expect_tidy_version, random_tree }
-import ./samples { leaves, outline, tree_of }
-
-fn by_plan(free: List<Part<Text>>, pro: List<Part<Text>>) -> Part<Text> {
-  choice("plan", [when(["free"], free), otherwise(pro)])
-}
+import ./samples { by_model, by_plan, declaring, leaves, outline, tree_of }
 
 fn pushed(part: Part<Text>) -> Text { outline(tree_of(node("doc", [part])).push_down()) }
 
@@ -85,15 +81,20 @@ test "an alternative that could share with two others shares the larger node" {
   expect pushed(three) == "doc(region<eu: x | uk,us: region<uk: x | us:> large(a b c)>)"
 }
 
-fn by_model(mini: Str, max: Str) -> Part<Text> {
-  choice("model", [when(["mini"], leaves(mini)), otherwise(leaves(max))])
-}
-
 test "a choice moves below another, but only if that shares something" {
   expect pushed(by_plan([by_model("a", "b")], [by_model("a", "c")]))
     == "doc(model<mini: a | max: plan<free: b | pro: c>>)"
   expect pushed(by_plan([by_model("a", "b")], [by_model("c", "d")]))
     == "doc(plan<free: model<mini: a | max: b> | pro: model<mini: c | max: d>>)"
+}
+
+test "alternatives that only mean the same are joined by pushing down, and not by pruning" {
+  plans = by_plan([by_model("A B", "A C")], [node("A"), by_model("B", "C")])
+  tree = Tree(declaring("model plan"), node("Doc", [plans]))
+  expect outline(tree.prune())
+    == "Doc(plan<free: model<mini: A B | max: A C> | pro: A model<mini: B | max: C>>)"
+  expect outline(tree.push_down()) == "Doc(A model<mini: B | max: C>)"
+  expect (tree.node_count(), tree.prune().node_count(), tree.push_down().node_count()) == (8, 8, 4)
 }
 
 fn labels(parts: [Part<Text>]) -> List<Text> {

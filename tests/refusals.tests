@@ -1,8 +1,48 @@
-// What a refusal says when no edition is left.
-import editions { Dimension, Problem, Rule, Selection, Tree, forbid, node, requires }
+// What a refusal says.
+import editions {
+  Dimension, Problem, Rule, Selection, Tree, choice, forbid, node, otherwise, requires, when,
+}
 import random
 import ./model { allows, model_editions, random_rules, random_ruled, random_selection, random_tree }
-import ./samples { kettle, picks, write_node }
+import ./samples { declaring, kettle, leaves, picks, write_node, written }
+
+fn refusal<R: Owned>(call: fn() -> R fails Problem) -> Text {
+  _ = call() catch problem { return "{problem}" }
+  "accepted"
+}
+
+test "a refused tree says what's wrong with it" {
+  (plan, root) = (declaring("plan"), node<Text>("A"))
+  expect refusal(() => Tree(plan + plan, root)) == "there are two dimensions named plan"
+  expect refusal(() => Tree([Dimension { name: "plan", options: [] }], root))
+    == "plan has no options"
+  expect refusal(() => Tree([Dimension { name: "plan", options: ["pro", "pro"] }], root))
+    == "plan=pro is listed twice"
+
+  rule = forbid("x", picks("plan=free"))
+  expect refusal(() => Tree(plan, root, [rule, rule])) == "there are two rules named x"
+
+  misplaced = choice("plan", [otherwise(leaves("A")), when(["pro"], leaves("B"))])
+  expect refusal(() => Tree(plan, misplaced))
+    == "a choice of plan has an alternative after its `otherwise`"
+}
+
+test "a refused selection says what's wrong with it" {
+  tree = Tree(declaring("plan"), node<Text>("A"))
+  expect refusal(() => tree.select(picks("plna=pro"))) == "there is no dimension named plna"
+  expect refusal(() => tree.select(picks("plan=por"))) == "plan has no option por"
+  expect refusal(() => tree.edition([])) == "exactly one option of plan has to be selected"
+  expect refusal(() => tree.select(picks("plan=pro")).select(picks("plan=free")))
+    == "an earlier selection ruled out what was picked for plan"
+}
+
+test "an alternative at the root needs one part even if a rule forbids it, but may be left out" {
+  (plan, paid) = (declaring("plan"), forbid("paid", picks("plan=free")))
+  pro = when(["pro"], leaves("A"))
+  expect refusal(() => Tree(plan, choice<Text>("plan", [when(["free"], []), pro]), [paid]))
+    == "a choice of plan at the root needs exactly one part in each alternative"
+  expect written(Tree(plan, choice("plan", [pro]), [paid]).edition([])) == "A"
+}
 
 test "a forbidden pair is refused by its rule alone, in one selection or in two" {
   (first, second) =

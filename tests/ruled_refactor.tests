@@ -3,7 +3,7 @@ import editions { Part, Tree, choice, forbid, node, otherwise, when }
 import ./model {
   Ruled, allows, expect_tidy_version, model_editions, random_ruled, random_selection,
 }
-import ./samples { kettle, leaves, market, market_rules, outline, picks }
+import ./samples { by_model, kettle, leaves, market, market_rules, outline, picks }
 
 test "what the rules put out of reach is removed, and they stay in force" {
   made = each(kettle().prune(), kettle().push_down())
@@ -14,10 +14,6 @@ test "what the rules put out of reach is removed, and they stay in force" {
   editions = model_editions(market(), market_rules())
   expect editions.size == 8 and editions.all(full => made.edition(full) == kettle().edition(full))
   expect made.edition(picks("region=us model=mini plan=free")) fails :forbidden(["uncertified"])
-}
-
-fn by_model(mini: Str, max: Str) -> Part<Text> {
-  choice("model", [when(["mini"], leaves(mini)), when(["max"], leaves(max))])
 }
 
 test "a choice between alternatives that are equal as written goes, though the rules would prune one" {

@@ -1,7 +1,7 @@
 // Helpers for writing small trees and reading their editions.
 import editions {
   Alternative, Dimension, Edition, Part, Rule, Selection, Tree, choice, forbid, node, only,
-  requires, when,
+  otherwise, requires, when,
 }
 import random { Rng }
 
@@ -11,6 +11,11 @@ pub fn market() -> List<Dimension> {
     Dimension { name: "model", options: ["mini", "max"] },
     Dimension { name: "plan", options: ["free", "pro"] },
   ]
+}
+
+// Just these dimensions of the market, as in "region plan".
+pub fn declaring(names: Str) -> List<Dimension> {
+  market().filter(each => names.words().has(each.name))
 }
 
 // These leave 8 of the market's 12 combinations.
@@ -24,10 +29,10 @@ pub fn market_rules() -> List<Rule> {
 // Its mini has no plug for the US.
 pub fn kettle_root() -> Part<Text> {
   plugs = [when(["eu"], leaves("Schuko")), when(["uk"], leaves("TypeG"))]
-  by_model =
+  power =
     choice("model", [when(["mini"], [choice("region", plugs)]), when(["max"], leaves("Base"))])
   app = choice("model", [when(["mini"], leaves("NoApp")), when(["max"], leaves("App"))])
-  node("Kettle", [by_model, only("plan", ["pro"], [app])])
+  node("Kettle", [power, only("plan", ["pro"], [app])])
 }
 
 pub fn kettle(further: [Rule] = []) -> Tree<Text> {
@@ -61,6 +66,14 @@ pub fn all_on(dimensions: [Dimension]) -> Selection { dimensions.map(each => (ea
 pub fn drawn(count: Size, take dimensions: List<Dimension>, edit rng: Rng) -> List<Dimension> {
   rng.shuffle(edit dimensions)
   dimensions[..count]
+}
+
+pub fn by_plan(free: List<Part<Text>>, pro: List<Part<Text>>) -> Part<Text> {
+  choice("plan", [when(["free"], free), otherwise(pro)])
+}
+
+pub fn by_model(mini: Str, max: Str) -> Part<Text> {
+  choice("model", [when(["mini"], leaves(mini)), otherwise(leaves(max))])
 }
 
 pub fn tree_of(root: Part<Text>) -> Tree<Text> { Tree(market(), root) }
