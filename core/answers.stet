@@ -1,8 +1,9 @@
 // What a fold returns.
 import ./condition { Condition, branches, is_readable, simplified }
-import ./diagram { Diagram, Point, Remainders, combine, locked_levels, rank_of }
+import ./diagram { Diagram, Point, Remainders, combine, locked_levels }
 import ./meaning { are_distinct }
 import ./naming { short_condition }
+import ./order { Order }
 import ./plan { Plan }
 import ./problem { Problem }
 import ./space {
@@ -262,7 +263,7 @@ fn list_paths(
   edit found: List<Selection>,
 ) {
   spec was_right =
-    is_readable(old remainders, space) and is_before(old path, space, (old remainders).ranks, from)
+    is_readable(old remainders, space) and is_before(old path, space, (old remainders).order, from)
 
   claim path == old path and remainders.extends(old remainders)
   claim if limit is some(most) and (old found).size <= most {
@@ -287,7 +288,7 @@ fn list_paths(
   }
 
   level = remainders.first_level(id) else panic("a question has a level")
-  rank = rank_of(level, remainders.ranks)
+  rank = remainders.order.rank(level)
   if rank < from {
     panic("a remainder doesn't ask about a level that's settled")
   }
@@ -331,7 +332,7 @@ fn list_paths(
     }
 
     path.extend(picks)
-    prove if was_right { is_before(path, space, remainders.ranks, rank + 1) }
+    prove if was_right { is_before(path, space, remainders.order, rank + 1) }
     prove every config: Configuration {
       if was_right
           and space.has(config)
@@ -425,9 +426,9 @@ spec fn is_open(picks: [Pick], space: Space) -> Bool {
 }
 
 // The picks name no dimension from this rank on.
-spec fn is_before(picks: [Pick], space: Space, ranks: [Size], rank: Int) -> Bool {
+spec fn is_before(picks: [Pick], space: Space, order: Order, rank: Int) -> Bool {
   every pick in picks {
-    every at, each in space.dimensions { (ranks.get(at) else at) < rank or each.name != pick.0 }
+    every at, each in space.dimensions { order.has_among_first(at, rank) or each.name != pick.0 }
   }
 }
 

@@ -1,6 +1,7 @@
 // Whether an edition has some answer. A forbidden combination is a gap, which a selection may allow
 // or not, whichever is shorter.
-import ./diagram { Diagram, Gaps, Point, Remainders, rank_of }
+import ./diagram { Diagram, Gaps, Point, Remainders }
+import ./order { Order }
 import ./space { Space }
 
 // `gaps` is none if there are no rules.
@@ -11,21 +12,21 @@ pub fn Condition.levels(self) -> Set<Size> {
   Set.of(@diagram.nodes.filter_map(node => if node is :ask(level, _) { some(level) } else { none }))
 }
 
-// Reads the condition in the order of some ranks, or the declared one. Tangled levels come last,
-// where the answer is seldom still open.
-pub fn Condition.remainders(self, space: Space, take ranks: List<Size> = []) -> Remainders<Bool?> {
+// Reads the condition in an order, except that tangled levels come last, where the answer is seldom
+// still open.
+pub fn Condition.remainders(
+  self,
+  space: Space,
+  take order: Order = Order.declared(),
+) -> Remainders<Bool?> {
   claim if are_gaps_of(@gaps, space) { is_readable(result, space) }
   claim every point: Point { result.at(@diagram.root, point) == @diagram.at(point) }
 
   if @gaps is some(gaps) and not gaps.tangled.is_empty() {
-    count = space.dimensions.size
-    ranks = List.filled_by(
-      count,
-      level => rank_of(level, ranks) + if gaps.tangled.has(level) { count } else { 0 },
-    )
+    order = order.ending_with(gaps.tangled, space.dimensions.size)
   }
 
-  @diagram.remainders(ranks, @gaps)
+  @diagram.remainders(order, @gaps)
 }
 
 // What's left of a node for each option of a level. Options whose editions never disagree get the

@@ -8,6 +8,7 @@
 part gaps, locks, remainders, search
 
 import ./meaning { are_distinct }
+import ./order { Order }
 import ./plan { Plan, TooBroad }
 
 // `next` has a node's position for each option. Those nodes come before this one.
@@ -352,7 +353,7 @@ fn first_question<A: Key + Copy + Owned, B: Key + Copy + Owned>(
   plan: Plan,
 ) -> (Size, Size) {
   match (left, right) {
-    (:ask(level, _), :ask(other, next)) if plan.asks_first(other, level) => (other, next.size)
+    (:ask(level, _), :ask(other, next)) if plan.order.is_before(other, level) => (other, next.size)
     (:ask(level, next), _) | (_, :ask(level, next)) => (level, next.size)
     else => panic("two answers are joined without a question")
   }

@@ -49,7 +49,10 @@ fn truth_table(bits: Int, plan: Plan) -> Diagram<Int> {
 }
 
 test "diagrams in different orders agree just if they give the same answers" {
-  reordered = List.filled_by(256, bits => truth_table(bits, Plan { ranks: [2, 0, 1] }))
+  reordered = List.filled_by(256, bits => truth_table(bits, Plan {
+    order: Order.starting_with([1, 2, 0], 3),
+  }))
+
   for bits in 0..256 {
     declared = truth_table(bits, Plan {})
     for other_bits, other in reordered {
@@ -78,7 +81,8 @@ test "a level is left out if the others tell the answers apart, in any order of 
     ("a????bbb", "0"),  // The first can stand in for the last two.
     ("abbb????", "1 2"),
   )
-  var (remainders, root) = with_gaps(answers, each(Plan {}, Plan { ranks: [2, 0, 1] }))
+  var (remainders, root) =
+    with_gaps(answers, each(Plan {}, Plan { order: Order.starting_with([1, 2, 0], 3) }))
   (rest, _) = remainders.without_spare_levels(root, remainders.spare_levels(root))
   expect remainders.levels(rest).keys().sorted().map(level => "{level}").join(" ") == needed
   for at, answer in answers.bytes {
@@ -87,7 +91,7 @@ test "a level is left out if the others tell the answers apart, in any order of 
 }
 
 test "a level is locked just if no two editions differ in it alone, in any order of questions" {
-  plan = each(Plan {}, Plan { ranks: [2, 0, 1] })
+  plan = each(Plan {}, Plan { order: Order.starting_with([1, 2, 0], 3) })
   for bits in 1..256 {
     editions = List.filled_by(8, at => at).filter(at => ((bits >> at) & 1) == 1)
     locked = locked_levels(truth_table(bits, plan).map(bit => bit == 1), plan, 3)

@@ -2,12 +2,12 @@
 // work that follows.
 import ./diagram { Diagram, combine }
 import ./meaning { Shape, chosen, folded, folded_in_two, meaning, part_meaning }
-import ./order { other_orders }
 import ./part { Alternative, Part }
 import ./plan { Plan, TooBroad }
 import ./routes { Routes }
 import ./rule { allowed_by }
 import ./space { Configuration, Space }
+import ./survey { fold_orders }
 
 // Which order of dimensions keeps the diagrams small depends on `step`, so this tries a few in
 // turn, and allows them more room in each round. A combination that a rule forbids gets no answer.
@@ -25,19 +25,16 @@ pub fn fold_tree<T: Key + Copy + Owned, R: Key + Copy + Owned>(
     }
   }
 
-  // The order that suits the rules comes first. Without rules, that's the declared one.
-  var orders: List<List<Size>?> = [space.plan.ranks]
-  orders.push_unique(none)
-  for ranks in other_orders(root, space) { orders.push_unique(ranks) }
+  orders = fold_orders(root, space)
 
   // In an order that suits it, a diagram takes a few nodes for each answer and dimension, or for
   // each answer and node of the rules' own diagram.
   var breadth: Size = 256 + 8 * max(space.dimensions.size, space.allowed.nodes.size)
   loop {
-    for ranks in orders {
-      plan = Plan { ranks, breadth: if orders.size > 1 { breadth } else { none } }
+    for order in orders {
+      plan = Plan { order, breadth: if orders.size > 1 { breadth } else { none } }
       diagram = fold_by_plan(root, space, plan, empty, step) catch TooBroad(_) { continue }
-      return (diagram, Plan { ranks })
+      return (diagram, Plan { order })
     }
 
     breadth *= 8

@@ -9,7 +9,7 @@ pub fn locked_levels(allowed: Diagram<Bool>, plan: Plan, count: Size) -> Set<Siz
   is_skipped = skipped_ranks(allowed, plan, count)
   for node in allowed.nodes {
     :ask(level, next) = node else continue
-    if is_skipped[plan.rank(level)] { continue }
+    if is_skipped[plan.order.rank(level)] { continue }
     barred.get_or_insert(level, List.filled_by(next.size, at => Size(at)))
       .retain(option => not overlap(allowed.nodes, (next[0], next[option]), plan, edit known))
   }
@@ -21,7 +21,7 @@ pub fn locked_levels(allowed: Diagram<Bool>, plan: Plan, count: Size) -> Set<Siz
 fn skipped_ranks(allowed: Diagram<Bool>, plan: Plan, count: Size) -> List<Bool> {
   // True comes after every rank, and a path to false doesn't count.
   ranks: List<Size> = allowed.nodes.map(node => match node {
-    :ask(level, _) => plan.rank(level)
+    :ask(level, _) => plan.order.rank(level)
     :answer(is_edition) => if is_edition { count } else { 0 }
   })
 

@@ -2,6 +2,7 @@
 // does for its extras. Any choice gives a right list, but one may be far longer than another.
 import ./condition { Condition, are_gaps_of }
 import ./diagram { Diagram, Gaps, Point, Remainders, combine }
+import ./order { Order }
 import ./plan { Plan }
 import ./space { Space }
 import ./splitting { count_selections }
@@ -22,7 +23,7 @@ pub fn short_condition(
 
   usual = with_few_levels(diagram, plan, space, packs)
   if packs.is_empty() or usual.diagram.nodes.size > countable_size { return usual }
-  if count_selections(usual, space, [], 2) < 2 { return usual }
+  if count_selections(usual, space, Order.declared(), 2) < 2 { return usual }
 
   // Even if some editions need a pack's extras named, the pack may settle the others at once.
   settled = settled_by(packs.difference(usual.levels()), diagram, plan, space)
@@ -152,9 +153,10 @@ fn is_shorter(one: Condition, other: Condition, space: Space) -> Bool {
 
   // Both may be far too long to count. This is enough for a selection or two for each level.
   most: Size = 16 + 2 * max(own_levels, other_levels)
-  own = count_selections(one, space, [], most)
+  own = count_selections(one, space, Order.declared(), most)
   if own == most and own_levels >= other_levels { return false }
-  (own, own_levels) < (count_selections(other, space, [], min(own + 1, most)), other_levels)
+  (own, own_levels)
+    < (count_selections(other, space, Order.declared(), min(own + 1, most)), other_levels)
 }
 
 // The claims are written in these terms.

@@ -1,164 +1,44 @@
-// Proposes orders for a diagram to ask about dimensions in. It can double in size for each
-// dimension that it has asked about but has to remember, so these keep related ones together.
-import ./part { Part }
-import ./rule { Rule }
-import ./space { Space }
-import ./ties { Tie, tied_orders, ties_of }
+// An order of the dimensions, in which a diagram asks about them or is read. A dimension's level is
+// its position as declared, and its rank is its position in an order.
 
-// For each level that the tree or a tie uses, those that it's related to, all in the order of
-// their use.
-type Links = Map<Size, Set<Size>>
+// `ranks` has each level's rank. It's empty just for the declared order, so that equal orders
+// compare equal.
+pub type Order { ranks: List<Size> }
 
-// Each kind of link includes the kinds above it.
-type Survey {
-  levels: Map<Text, Size>,
-  nested: Links = Map(),    // from a choice to the one that it's directly inside
-  siblings: Links = Map(),  // to the one before it in the same list of parts
-  nearby: Links = Map(),    // to the one that's written just before it, wherever that is
-  previous: Size? = none,
-  choice_counts: Map<Size, Int> = Map(),
+pub Order is Equal
+
+pub fn Order.declared() -> Order { Order { ranks: [] } }
+
+// These levels come first, and the rest of the `count` follow as they were declared.
+pub fn Order.starting_with(levels: [Size], count: Size) -> Order {
+  var given = List<Size?>.filled(count, none), next: Size = levels.size
+  for rank, level in levels { given[level] = rank }
+  ranks = given.map(rank => rank else replace(edit next, next + 1))
+  if ranks.is_sorted() { Order.declared() } else { Order { ranks } }
 }
 
-// Returns each level's rank in each order that's worth trying, other than the declared one. Only
-// nesting matters to a step such as a sum, but other steps also relate a node to its neighbors.
-pub fn other_orders<T: Key + Copy + Owned>(root: Part<T>, space: Space) -> List<List<Size>> {
-  var survey = Survey(space)
-  _ = survey.visit(root, none, none)
-
-  // An order has to suit the rules as well.
-  var orders = List<List<Size>>()
-  if not space.rules.is_empty() {
-    ties = ties_of(space.rules, survey.levels)
-    orders = tied_orders(Set.of(ties + as_ties(survey.nested)).keys(), space.dimensions.size)
-    for tie in ties { survey.visit_tie(tie) }
-  }
-
-  orders.append([
-    following(survey.nested),
-    following(survey.siblings),
-    following(survey.nearby),
-    most_used_first(survey.choice_counts),
-  ])
-  ranked(orders.filter(order => not order.is_sorted()), space)
+// An order that has these levels in this sequence. That's the declared one if it will do.
+pub fn Order.keeping(levels: [Size], count: Size) -> Order {
+  if levels.is_sorted() { Order.declared() } else { Order.starting_with(levels, count) }
 }
 
-// Returns each level's rank in each order that's worth trying for the rules alone.
-pub fn rule_orders(rules: [Rule], space: Space) -> List<List<Size>> {
-  ties = ties_of(rules, Survey(space).levels)
-  ranked(tied_orders(ties, space.dimensions.size) + [[]], space)
+// Moves some of the `count` levels to the end.
+pub fn Order.ending_with(self, last: Set<Size>, count: Size) -> Order {
+  var levels = List.filled(count, Size(0))
+  for level in 0..count { levels[@rank(level)] = level }
+  end = last.keys().sorted_by(level => @rank(level))
+  Order.starting_with(levels.filter(level => not last.has(level)) + end, count)
 }
 
-// Each level's rank in each of the orders that differ. Those that one leaves out follow it, as
-// they were declared.
-fn ranked(orders: [List<Size>], space: Space) -> List<List<Size>> {
-  var found = List<List<Size>>()
-  for order in orders {
-    var levels = Set.of(order), ranks = List.filled(space.dimensions.size, Size(0))
-    for level in 0..space.dimensions.size { levels.add(level) }
-    for rank, level in levels.keys() { ranks[level] = rank }
-    found.push_unique(ranks)
-  }
-
-  found
+pub fn Order.rank(self, level: Size) -> Size {
+  if @ranks.is_empty() { level } else { @ranks[level] }
 }
 
-fn as_ties(links: Links) -> List<Tie> {
-  var ties = List<Tie>()
-  for level, others in links {
-    for other in others {
-      if level < other { ties.push([level, other]) }
-    }
-  }
+pub fn Order.is_before(self, level: Size, other: Size) -> Bool { @rank(level) < @rank(other) }
 
-  ties
-}
+// The claims are written in these terms.
 
-fn Survey.new(space: Space) -> Survey {
-  var levels = Map<Text, Size>()
-  for level, dimension in space.dimensions { levels[dimension.name] = level }
-  Survey { levels }
-}
-
-// A tie links its levels as nesting does. One that has many costs little in any order, so each is
-// only linked to a few, or it would drown out the other links.
-fn Survey.visit_tie(edit self, levels: Tie) {
-  for at, level in levels {
-    partners = levels[..at].last_items(3).map(other => some(other))
-    link(edit @nested, level, partners)
-    link(edit @siblings, level, partners)
-    link(edit @nearby, level, partners)
-    @choice_counts.increment(level)
-  }
-}
-
-fn Survey.visit_all<T: Key + Copy + Owned>(edit self, parts: [Part<T>], outer: Size?) {
-  var sibling: Size? = none
-  for part in parts { sibling = @visit(part, outer, sibling) else sibling }
-}
-
-// Returns the part's level, if it's a choice.
-fn Survey.visit<T: Key + Copy + Owned>(
-  edit self,
-  part: Part<T>,
-  outer: Size?,
-  sibling: Size?,
-) -> Size? {
-  match part {
-    :node(_, children) => {
-      @visit_all(children, outer)
-      none
-    }
-    :choice(dimension, alternatives) => {
-      level = @levels[dimension]
-      link(edit @nested, level, [outer])
-      link(edit @siblings, level, [outer, sibling])
-      link(edit @nearby, level, [outer, sibling, @previous])
-      @previous = level
-      @choice_counts.increment(level)
-      for alternative in alternatives { @visit_all(alternative.parts, level) }
-      level
-    }
-  }
-}
-
-fn link(edit links: Links, level: Size, partners: [Size?]) {
-  if not links.has(level) { links[level] = Set() }
-  for partner in partners {
-    if partner is some(other) and other != level {
-      links[level].add(other)
-      links[other].add(level)
-    }
-  }
-}
-
-// A few dimensions that are used everywhere, such as a region and a model, may be all that ties the
-// others together. Once they're settled, little has to be remembered.
-fn most_used_first(choice_counts: Map<Size, Int>) -> List<Size> {
-  choice_counts.keys().sorted_by(level => -choice_counts[level])
-}
-
-// Orders the levels so that few at a time are waiting for one that they're linked to. The next is
-// always a link of the level that's nearest to having all of its own, or the latest of those.
-fn following(links: Links) -> List<Size> {
-  var order = Set<Size>(), waiting = List<Size>(), missing = Map<Size, Int>()
-  for level, others in links { missing[level] = others.size }
-  for start, _ in links {
-    var level = start
-    while not order.has(level) {
-      order.add(level)
-      for other in links[level] { missing[other] -= 1 }
-      waiting.insert(0, level)
-      waiting.retain(each => missing[each] > 0)
-
-      nearest = waiting.min_by(each => missing[each]) else break
-      for other in links[nearest] {
-        if not order.has(other) {
-          level = other
-          break
-        }
-      }
-    }
-  }
-
-  order.keys()
+// The level is one of the first `count` in this order.
+pub spec fn Order.has_among_first(self, level: Int, count: Int) -> Bool {
+  (@ranks.get(level) else level) < count
 }

@@ -2,11 +2,11 @@
 part of diagram
 
 // A diagram's nodes, and what's left of them once some options are settled. These are all reduced
-// and in the diagram's order, so two that give the same answers are the same node. `ranks` has each
-// level's place in the order that they're read in, or is empty for the declared order.
+// and in the diagram's order, so two that give the same answers are the same node. `order` is the
+// one that they're read in.
 pub type Remainders<R: Key + Copy + Owned> {
   builder: Builder<R>,
-  pub readonly ranks: List<Size> = [],
+  pub readonly order: Order = Order.declared(),
   pub readonly gaps: Gaps<R>? = none,
   firsts: List<Size?> = [],                      // What `first_level` has worked out so far.
   known: Map<(Size, Size, Size), Size> = Map(),  // What `given` has.
@@ -19,7 +19,7 @@ pub type Remainders<R: Key + Copy + Owned> {
 
 pub fn Diagram.remainders(
   self,
-  take ranks: List<Size> = [],
+  take order: Order = Order.declared(),
   take gaps: Gaps<R>? = none,
 ) -> Remainders<R> {
   claim result.is_sound() and every point: Point { result.at(@root, point) == @at(point) }
@@ -29,7 +29,7 @@ pub fn Diagram.remainders(
   for id, node in @nodes { ids[node] = id }
   Remainders {
     builder: Builder { nodes: @nodes, ids },
-    ranks,
+    order,
     gaps,
     full_room: 4096 + 4 * @nodes.size,
   }
@@ -77,7 +77,7 @@ fn Remainders.questions(self, id: Size) -> Set<Size> {
   seen
 }
 
-// The first of those in the order of reading, if there's any.
+// Of the levels that a node's answer depends on, the first in the order of reading, if there's any.
 pub fn Remainders.first_level(edit self, id: Size) -> Size? {
   for node in @builder.nodes[@firsts.size..] {
     :ask(level, next) = node else {
@@ -87,19 +87,13 @@ pub fn Remainders.first_level(edit self, id: Size) -> Size? {
 
     var first = level
     for target in next {
-      if @firsts[target] is some(other) and rank_of(other, @ranks) < rank_of(first, @ranks) {
-        first = other
-      }
+      if @firsts[target] is some(other) and @order.is_before(other, first) { first = other }
     }
 
     @firsts.push(first)
   }
 
   @firsts[id]
-}
-
-pub fn rank_of(level: Size, ranks: [Size]) -> Size {
-  if ranks.is_empty() { level } else { ranks[level] }
 }
 
 // The node for what's left of another, once a level has this option.
@@ -110,9 +104,7 @@ pub fn Remainders.given(edit self, id: Size, level: Size, option: Size) -> Size 
   }
 
   if @builder.nodes[id] is :ask(own, next) and own == level { return next[option] }
-  if @first_level(id) is not some(first) or rank_of(first, @ranks) > rank_of(level, @ranks) {
-    return id
-  }
+  if @first_level(id) is not some(first) or @order.is_before(level, first) { return id }
 
   if @known.get((id, level, option)) is some(rest) { return rest }
 
@@ -187,7 +179,7 @@ pub spec fn Remainders.at(self, id: Size, point: Point) -> R? { value(@builder.n
 
 pub spec fn Remainders.extends(self, earlier: Remainders<R>) -> Bool {
   extends(@builder.nodes, earlier.builder.nodes)
-    and @ranks == earlier.ranks
+    and @order == earlier.order
     and identical(@gaps, earlier.gaps)
 }
 

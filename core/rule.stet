@@ -1,7 +1,8 @@
 // Rules between dimensions, which say that some combinations of options aren't editions.
 import ./diagram { Diagram, Point, combine }
+import ./order { Order }
 import ./plan { Plan, TooBroad }
-import ./space { Configuration, Dimension, Pick, Selection }
+import ./space { Configuration, Dimension, Pick, Selection, levels_by_name }
 
 // Forbids each combination that `selection` allows, unless there's a `required` that allows it too.
 pub data Rule { name: Text, selection: Selection, required: Selection? = none }
@@ -34,20 +35,20 @@ pub fn allowed_by(rules: [Rule], dimensions: [Dimension], plan: Plan) -> Diagram
 pub fn smallest_allowed_by(
   rules: [Rule],
   dimensions: [Dimension],
-  orders: [List<Size>],
+  orders: [Order],
 ) -> (Diagram<Bool>, Plan) {
   claim tells_editions(result.0, dimensions, rules)
 
   var breadth: Size = 256 + 8 * dimensions.size
   loop {
     var best: (Diagram<Bool>, Plan)? = none
-    for ranks in orders {
-      allowed = allowed_by(rules, dimensions, Plan { ranks, breadth }) catch TooBroad(_) {
+    for order in orders {
+      allowed = allowed_by(rules, dimensions, Plan { order, breadth }) catch TooBroad(_) {
         continue
       }
 
       size = allowed.nodes.size
-      if best is not some(found) or size < found.0.nodes.size { best = (allowed, Plan { ranks }) }
+      if best is not some(found) or size < found.0.nodes.size { best = (allowed, Plan { order }) }
 
       // Another order could save too little to be worth trying.
       if size <= 3 * dimensions.size { break }
@@ -88,9 +89,8 @@ pub fn to_blame(rules: [Rule], dimensions: [Dimension], plan: Plan) -> List<Text
 fn in_order(rules: [Rule], dimensions: [Dimension], plan: Plan) -> List<Rule> {
   claim every rule: Rule { result.has(rule) == rules.has(rule) }
 
-  var ranks = Map<Text, Size>()
-  for level, dimension in dimensions { ranks[dimension.name] = plan.rank(level) }
-  rules.sorted_by(rule => rule.picks().map(pick => ranks[pick.0]).max() else 0)
+  levels = levels_by_name(dimensions)
+  rules.sorted_by(rule => rule.picks().map(pick => plan.order.rank(levels[pick.0])).max() else 0)
 }
 
 // Whether each combination keeps this rule.

@@ -4,10 +4,10 @@ part open, space_proofs
 
 import ./diagram { Diagram, Point, find_true }
 import ./meaning { are_distinct }
-import ./order { rule_orders }
 import ./plan { Plan }
 import ./problem { Problem }
 import ./rule { Rule, obeys, obeys_all_but, smallest_allowed_by, tells_editions, to_blame }
+import ./survey { rule_orders }
 
 pub data Dimension { name: Text, options: List<Text> }
 
@@ -93,7 +93,7 @@ pub fn Space.with_rules(take self, take rules: List<Rule>) -> Space fails Proble
   if rules.is_empty() { return self }
   @check_rules(rules)
 
-  (allowed, plan) = smallest_allowed_by(rules, @dimensions, rule_orders(rules, self))
+  (allowed, plan) = smallest_allowed_by(rules, @dimensions, rule_orders(rules, @dimensions))
   Space { ..self, rules, allowed, plan }.narrowed([])
 }
 
@@ -165,6 +165,13 @@ pub fn Space.counts(self) -> List<Size> { @dimensions.map(each => Size(each.opti
 
 pub fn Space.position(self, name: Str) -> Size? {
   @dimensions.find_where(dimension => dimension.name == name)
+}
+
+// Each dimension's position among these.
+pub fn levels_by_name(dimensions: [Dimension]) -> Map<Text, Size> {
+  var levels = Map<Text, Size>()
+  for level, dimension in dimensions { levels[dimension.name] = level }
+  levels
 }
 
 // Refuses a name or an option that was never declared.

@@ -2,13 +2,14 @@
 // gives a right list, but one may need a selection for every combination where another needs few.
 import ./condition { Condition, branches, simplified }
 import ./diagram { Remainders }
+import ./order { Order }
 import ./space { Space }
 
-// Returns each level's rank. That's the declared order, unless asking about the deciding dimensions
-// first takes fewer selections, and also fewer than `limit`.
-pub fn shorter_order(condition: Condition, space: Space, limit: Size?) -> List<Size> {
-  declared = List.filled_by(space.dimensions.size, level => Size(level))
-  deciding = deciding_first(condition, space) else return declared
+// The declared order, unless asking about the deciding dimensions first takes fewer selections,
+// and also fewer than `limit`.
+pub fn shorter_order(condition: Condition, space: Space, limit: Size?) -> Order {
+  (declared, deciding) = (Order.declared(), deciding_first(condition, space))
+  if deciding == declared { return declared }
 
   // One order may take far too long to count, so both are counted a little further in each round.
   var most: Size = 256
@@ -21,16 +22,11 @@ pub fn shorter_order(condition: Condition, space: Space, limit: Size?) -> List<S
 }
 
 // Ranks the levels by how many others they can make irrelevant, as a model does to the extras of
-// the other models. Returns none if that's the declared order.
-fn deciding_first(condition: Condition, space: Space) -> List<Size>? {
+// the other models.
+fn deciding_first(condition: Condition, space: Space) -> Order {
   levels = condition.remainders(space).levels(condition.diagram.root)
   reach = Map.of(levels.keys(), level => (level, count_settled(condition, levels, level, space)))
-  order = levels.keys().sorted_by(level => (-reach[level], level))
-  if order.is_sorted() { return none }
-
-  var ranks = List.filled(space.dimensions.size, Size(0))
-  for rank, level in order { ranks[level] = rank }
-  ranks
+  Order.keeping(levels.keys().sorted_by(level => (-reach[level], level)), space.dimensions.size)
 }
 
 // How many of a condition's levels stop mattering for at least one option of this level.
@@ -45,8 +41,8 @@ fn count_settled(condition: Condition, levels: Set<Size>, level: Size, space: Sp
 }
 
 // How many selections an order takes, or `most` if it's more.
-pub fn count_selections(condition: Condition, space: Space, ranks: [Size], most: Size) -> Size {
-  var remainders = condition.remainders(space, ranks), counts = Map<Size, Size>()
+pub fn count_selections(condition: Condition, space: Space, order: Order, most: Size) -> Size {
+  var remainders = condition.remainders(space, order), counts = Map<Size, Size>()
   root = simplified(edit remainders, condition.diagram.root, space)
   count_paths(edit remainders, root, space, most, edit counts)
 }

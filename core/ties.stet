@@ -1,4 +1,4 @@
-// Which dimensions the rules tie together, and orders that keep tied ones near each other.
+// Which dimensions the rules tie together, and sequences that keep tied ones near each other.
 import ./rule { Rule }
 
 // Two or more levels whose options limit each other, in rising order.
@@ -31,11 +31,11 @@ pub fn ties_of(rules: [Rule], levels: Map<Text, Size>) -> List<Tie> {
 
 fn rising(levels: [Size]) -> List<Size> { Set.of(levels).keys().sorted() }
 
-// Returns a few orders of the tied levels, of which there are at most `count`. Some leave out the
-// wide ties, which can hide that the others fall into branches.
-pub fn tied_orders(ties: [Tie], count: Size) -> List<List<Size>> {
+// Returns a few sequences of the tied levels, of which there are at most `count`. Some leave out
+// the wide ties, which can hide that the others fall into branches.
+pub fn tied_sequences(ties: [Tie], count: Size) -> List<List<Size>> {
   kinds = Set.of([copy ties, ties.filter(tie => tie.size <= narrow_tie)]).keys()
-  kinds.flat_map(kept => Preference.all.map(preference => Walk(kept, count).order(preference)))
+  kinds.flat_map(kept => Preference.all.map(preference => Walk(kept, count).sequence(preference)))
 }
 
 // Which level of a branch comes first. The nearest to those before it suits a chain or a grid, and
@@ -45,7 +45,7 @@ type Preference = nearest | busiest
 type Walk {
   ties: List<Tie>,
   ties_at: List<List<Size>>,  // The positions of each level's ties.
-  is_placed: List<Bool>,      // Whether each level is in the order yet.
+  is_placed: List<Bool>,      // Whether each level is in the sequence yet.
 }
 
 fn Walk.new(take ties: List<Tie>, count: Size) -> Walk {
@@ -60,18 +60,18 @@ fn Walk.new(take ties: List<Tie>, count: Size) -> Walk {
 // Once a level is placed, the rest may fall into branches that no tie joins. Each is finished
 // before the next begins, so that a diagram can forget it. The largest comes last, when the other
 // branches no longer need the levels above it remembered.
-fn Walk.order(take self, preference: Preference) -> List<Size> {
-  var order = List<Size>(), waiting = @branches(rising(@ties.join([]))).reversed()
+fn Walk.sequence(take self, preference: Preference) -> List<Size> {
+  var levels = List<Size>(), waiting = @branches(rising(@ties.join([]))).reversed()
 
   // allow(may-not-terminate): each pass places one more level.
   while waiting.pop() is some(branch) {
     level = @first_of(branch, preference)
-    order.push(level)
+    levels.push(level)
     @is_placed[level] = true
     waiting.append(@branches(branch).sorted_by(each => each.size).reversed())
   }
 
-  order
+  levels
 }
 
 // Groups those of these levels that aren't placed, by whether a path of ties joins them.

@@ -6,6 +6,7 @@ import editions {
 import random { Rng }
 import ../core/answers { answers_of }
 import ../core/fold { fold_by_plan, fold_tree }
+import ../core/order { Order }
 import ../core/plan { Plan, TooBroad }
 import ../core/space { Space }
 import ./model {
@@ -20,9 +21,12 @@ fn folded_in_random_order(
   seed: u64,
   rules: [Rule] = [],
 ) -> Answers<Text> {
-  var rng = random.new(seed), ranks = List.filled_by(tree.dimensions().size, at => Size(at))
-  rng.shuffle(edit ranks)
-  (space, plan) = (Space(tree.dimensions()).with_rules(rules), Plan { ranks })
+  var rng = random.new(seed), levels = List.filled_by(tree.dimensions().size, at => Size(at))
+  rng.shuffle(edit levels)
+  (space, plan) = (
+    Space(tree.dimensions()).with_rules(rules),
+    Plan { order: Order.starting_with(levels, levels.size) },
+  )
   answers_of(copy space, fold_by_plan(tree.root, space, plan, "a", step), plan)
 }
 
