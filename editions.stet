@@ -281,8 +281,8 @@ pub fn Tree.fold<T: Key + Copy + Owned, R: Key + Copy + Owned>(
     }
   }
 
-  (diagram, plan) = fold_tree(@root, @space, empty, step)
-  answers_of(@space, diagram, plan)
+  (diagram, order) = fold_tree(@root, @space, empty, step)
+  answers_of(@space, diagram, order)
 }
 
 // Its callers build the tree. Doing that here would take a `proved require` on `open`, which each

@@ -4,7 +4,6 @@ import ./diagram { Diagram, Point, Remainders, combine, locked_levels }
 import ./meaning { are_distinct }
 import ./naming { short_condition }
 import ./order { Order }
-import ./plan { Plan }
 import ./problem { Problem }
 import ./space {
   Configuration, Dimension, Pick, Selection, Space, editions_are_below_counts, positions_in,
@@ -15,8 +14,8 @@ import ./splitting { shorter_order }
 const short_group = 100
 
 // An answer for each edition of a tree, stored without listing the editions. The diagram has none
-// for a combination that a rule forbids, and asks in the order of the plan.
-pub type Answers<R: Key + Copy + Owned> { space: Space, diagram: Diagram<R?>, plan: Plan }
+// for a combination that a rule forbids, and asks in `order`.
+pub type Answers<R: Key + Copy + Owned> { space: Space, diagram: Diagram<R?>, order: Order }
 
 pub Answers<R> is Equal {
   fn equals(self, other: Self) -> Bool {
@@ -32,9 +31,9 @@ pub data Group<R: Key + Copy + Owned> { answer: R, selections: List<Selection> }
 pub fn answers_of<R: Key + Copy + Owned>(
   take space: Space,
   take diagram: Diagram<R?>,
-  take plan: Plan,
+  take order: Order,
 ) -> Answers<R> {
-  Answers { space, diagram, plan }
+  Answers { space, diagram, order }
 }
 
 // The answer for a full selection.
@@ -60,7 +59,7 @@ pub fn Answers.select(self, selection: [Pick]) -> Answers<R> fails Problem {
 
   space = @space.narrowed(selection)
   diagram = @diagram.narrowed(positions_in(space.dimensions, @space.dimensions))
-  Answers { space, diagram, plan: @plan }
+  Answers { space, diagram, order: @order }
 }
 
 // Each answer that some edition has, once, in the order of their groups.
@@ -105,7 +104,7 @@ pub fn Answers.groups(self) -> List<Group<R>> {
     root = conditions.roots[some(answer)]
     selections = if editions is some(is_edition) {
       @listed_under_rules(
-        editions_only(conditions.remainders.diagram(root), is_edition, @plan),
+        editions_only(conditions.remainders.diagram(root), is_edition, @order),
         packs,
         none,
       )
@@ -133,13 +132,13 @@ pub fn Answers.selections(self, answer: R, limit: Size) -> List<Selection> {
 
 // The levels that may be shorter to name than those that the rules lock them to.
 fn Answers.packs(self) -> Set<Size> {
-  locked_levels(@space.allowed, @space.plan, @space.dimensions.size)
+  locked_levels(@space.allowed, @space.order, @space.dimensions.size)
 }
 
 fn editions_only(
   condition: Diagram<Bool?>,
   is_edition: Diagram<Bool>,
-  plan: Plan,
+  order: Order,
 ) -> Diagram<Bool?> {
   claim every point: Point {
     if condition.at(point) is some(is_met) and is_edition.at(point) == some(true) {
@@ -147,13 +146,7 @@ fn editions_only(
     }
   }
 
-  combine(condition, is_edition, plan, (is_met, is_kept) => if is_kept {
-    is_met
-  } else {
-    none
-  }) catch _ {
-    panic("that plan has no limit")
-  }
+  combine(condition, is_edition, order, (is_met, is_kept) => if is_kept { is_met } else { none })
 }
 
 // The selections that lead to true in a diagram that has gaps.
@@ -171,7 +164,7 @@ fn Answers.listed_under_rules(
     }
   }
 
-  condition = short_condition(diagram, @plan, @space, packs)
+  condition = short_condition(diagram, @order, @space, packs)
   var remainders = condition.remainders(@space)
 
   proof editions_are_below_counts(@space)

@@ -7,9 +7,9 @@
 
 part gaps, locks, remainders, search
 
+import ./attempt { Attempt, TooBroad }
 import ./meaning { are_distinct }
 import ./order { Order }
-import ./plan { Plan, TooBroad }
 
 // `next` has a node's position for each option. Those nodes come before this one.
 pub type Node<R: Key + Copy + Owned> = answer(R) | ask(level: Size, next: List<Size>)
@@ -94,14 +94,13 @@ fn map_nodes<R: Key + Copy + Owned, S: Key + Copy + Owned>(
     nodes,
     unit,
     (id, 0),
-    Plan {},
+    Order.declared(),
+    (_, _) => {},
     (answer, _) => change(answer),
     edit builder,
     edit done,
     edit joins,
-  ) catch _ {
-    panic("that plan has no limit")
-  }
+  )
 
   Diagram { nodes: builder.nodes, root }
 }
@@ -261,11 +260,27 @@ fn conditions_at(
 }
 
 // Joins the answers that two diagrams give for the same options. It calls `join` once for each pair
-// of answers that some options lead to. Both have to ask in the order of the plan.
+// of answers that some options lead to. Both have to ask in this order.
 pub fn combine<A: Key + Copy + Owned, B: Key + Copy + Owned, R: Key + Copy + Owned>(
   left: Diagram<A>,
   right: Diagram<B>,
-  plan: Plan,
+  order: Order,
+  join: pure fn(A, B) -> R,
+) -> Diagram<R> {
+  claim every point: Point {
+    if left.at(point) is some(a) and right.at(point) is some(b) {
+      result.at(point) == some(join(a, b))
+    }
+  }
+
+  combine_checked(left, right, order, (_, _) => {}, join)
+}
+
+// Does the same in an attempt's order, but gives up if that runs out of room.
+pub fn combine_within<A: Key + Copy + Owned, B: Key + Copy + Owned, R: Key + Copy + Owned>(
+  left: Diagram<A>,
+  right: Diagram<B>,
+  attempt: Attempt,
   join: pure fn(A, B) -> R,
 ) -> Diagram<R> fails TooBroad {
   claim every point: Point {
@@ -274,12 +289,30 @@ pub fn combine<A: Key + Copy + Owned, B: Key + Copy + Owned, R: Key + Copy + Own
     }
   }
 
+  combine_checked(
+    left,
+    right,
+    attempt.order,
+    (nodes, answers) => attempt.check_size(nodes, answers),
+    join,
+  )
+}
+
+// `check_size` is given the numbers of nodes and answers so far, and this only fails if that does.
+fn combine_checked<A: Key + Copy + Owned, B: Key + Copy + Owned, R: Key + Copy + Owned, E>(
+  left: Diagram<A>,
+  right: Diagram<B>,
+  order: Order,
+  check_size: pure fn(Size, Size) fails E,
+  join: pure fn(A, B) -> R,
+) -> Diagram<R> fails E {
   var builder = Builder<R> {}, done = Map<(Size, Size), Size>(), joins: Size = 0
   root = combine_nodes(
     left.nodes,
     right.nodes,
     (left.root, right.root),
-    plan,
+    order,
+    check_size,
     join,
     edit builder,
     edit done,
@@ -288,16 +321,17 @@ pub fn combine<A: Key + Copy + Owned, B: Key + Copy + Owned, R: Key + Copy + Own
   Diagram { nodes: builder.nodes, root }
 }
 
-fn combine_nodes<A: Key + Copy + Owned, B: Key + Copy + Owned, R: Key + Copy + Owned>(
+fn combine_nodes<A: Key + Copy + Owned, B: Key + Copy + Owned, R: Key + Copy + Owned, E>(
   left: [Node<A>],
   right: [Node<B>],
   pair: (Size, Size),
-  plan: Plan,
+  order: Order,
+  check_size: pure fn(Size, Size) fails E,
   join: pure fn(A, B) -> R,
   edit builder: Builder<R>,
   edit done: Map<(Size, Size), Size>,
   edit joins: Size,
-) -> Size fails TooBroad {
+) -> Size fails E {
   // This isn't a `proved require`, since every importer would have to prove that for its own steps.
   spec was_right = are_joined(left, right, old done, join, (old builder).nodes)
 
@@ -312,8 +346,8 @@ fn combine_nodes<A: Key + Copy + Owned, B: Key + Copy + Owned, R: Key + Copy + O
       builder.add(:answer(join(a, b)))
     }
     else => {
-      plan.check_size(done.size, joins)
-      (level, count) = first_question(left[pair.0], right[pair.1], plan)
+      check_size(done.size, joins)
+      (level, count) = first_question(left[pair.0], right[pair.1], order)
       var next = List<Size>()
       for option in 0..count {
         invariant next.size == option and extends(builder.nodes, (old builder).nodes)
@@ -334,7 +368,17 @@ fn combine_nodes<A: Key + Copy + Owned, B: Key + Copy + Owned, R: Key + Copy + O
 
         // allow(may-not-terminate): each call is at least one level further down.
         next.push(
-          combine_nodes(left, right, below, plan, join, edit builder, edit done, edit joins)
+          combine_nodes(
+            left,
+            right,
+            below,
+            order,
+            check_size,
+            join,
+            edit builder,
+            edit done,
+            edit joins,
+          )
         )
       }
 
@@ -350,10 +394,10 @@ fn combine_nodes<A: Key + Copy + Owned, B: Key + Copy + Owned, R: Key + Copy + O
 fn first_question<A: Key + Copy + Owned, B: Key + Copy + Owned>(
   left: Node<A>,
   right: Node<B>,
-  plan: Plan,
+  order: Order,
 ) -> (Size, Size) {
   match (left, right) {
-    (:ask(level, _), :ask(other, next)) if plan.order.is_before(other, level) => (other, next.size)
+    (:ask(level, _), :ask(other, next)) if order.is_before(other, level) => (other, next.size)
     (:ask(level, next), _) | (_, :ask(level, next)) => (level, next.size)
     else => panic("two answers are joined without a question")
   }

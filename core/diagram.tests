@@ -1,9 +1,7 @@
-import ./plan { Plan }
-
 fn sum_of_bits(count: Size) -> Diagram<Int> {
   var sum = Diagram.constant(0)
   for level in 0..count {
-    sum = combine(sum, Diagram.by_option(level, [0, 1]), Plan {}, (a, b) => a + b)
+    sum = combine(sum, Diagram.by_option(level, [0, 1]), Order.declared(), (a, b) => a + b)
   }
 
   sum
@@ -18,43 +16,41 @@ test "a sum over 64 dimensions has a node for each subtotal at each level" {
 test "a question whose outcomes are equal isn't asked" {
   bit = Diagram.by_option(0, [0, 1])
   expect Diagram.by_option(0, [7, 7, 7]) == Diagram.constant(7)
-  expect combine(bit, bit, Plan {}, (a, b) => a - b) == Diagram.constant(0)
+  expect combine(bit, bit, Order.declared(), (a, b) => a - b) == Diagram.constant(0)
 }
 
 test "diagrams that give the same answers are equal, however they were made" {
   tens = Diagram.by_option(0, [10, 20, 10])
   ones = Diagram.by_option(1, [1, 2])
-  expect combine(tens, ones, Plan {}, (a, b) => a + b)
-    == combine(ones, tens, Plan {}, (a, b) => a + b)
+  expect combine(tens, ones, Order.declared(), (a, b) => a + b)
+    == combine(ones, tens, Order.declared(), (a, b) => a + b)
 }
 
 test "answers that no options lead to together are never joined" {
   quotient = combine(
     Diagram.by_option(0, [1, 2]),
     Diagram.by_option(0, [2, 1]),
-    Plan {},
+    Order.declared(),
     (a, b) => 6 / (a - b),
   )
   expect quotient.answer([0]) == -6 and quotient.answer([1]) == 6
 }
 
 // The diagram of three levels whose eight answers are the bits of a number.
-fn truth_table(bits: Int, plan: Plan) -> Diagram<Int> {
+fn truth_table(bits: Int, order: Order) -> Diagram<Int> {
   var row = Diagram.constant(0)
   for level in 0..3 {
-    row = combine(row, Diagram.by_option(level, [0, 1]), plan, (a, b) => a * 2 + b)
+    row = combine(row, Diagram.by_option(level, [0, 1]), order, (a, b) => a * 2 + b)
   }
 
   row.map(at => (bits >> at) & 1)
 }
 
 test "diagrams in different orders agree just if they give the same answers" {
-  reordered = List.filled_by(256, bits => truth_table(bits, Plan {
-    order: Order.starting_with([1, 2, 0], 3),
-  }))
+  reordered = List.filled_by(256, bits => truth_table(bits, Order.starting_with([1, 2, 0], 3)))
 
   for bits in 0..256 {
-    declared = truth_table(bits, Plan {})
+    declared = truth_table(bits, Order.declared())
     for other_bits, other in reordered {
       expect declared.agrees_with(other) == (bits == other_bits)
     }
@@ -62,14 +58,14 @@ test "diagrams in different orders agree just if they give the same answers" {
 }
 
 // The diagram of three levels with these eight answers, of which a ? is a gap.
-fn with_gaps(answers: Str, plan: Plan) -> (Remainders<u8>, Size) {
+fn with_gaps(answers: Str, order: Order) -> (Remainders<u8>, Size) {
   var row = Diagram.constant(0)
   for level in 0..3 {
-    row = combine(row, Diagram.by_option(level, [0, 1]), plan, (a, b) => a * 2 + b)
+    row = combine(row, Diagram.by_option(level, [0, 1]), order, (a, b) => a * 2 + b)
   }
 
   diagram = row.map(at => answers[at])
-  (diagram.remainders(gaps: Gaps { answer: '?', plan, counts: [2, 2, 2] }), diagram.root)
+  (diagram.remainders(gaps: Gaps { answer: '?', order, counts: [2, 2, 2] }), diagram.root)
 }
 
 test "a level is left out if the others tell the answers apart, in any order of questions" {
@@ -82,7 +78,7 @@ test "a level is left out if the others tell the answers apart, in any order of 
     ("abbb????", "1 2"),
   )
   var (remainders, root) =
-    with_gaps(answers, each(Plan {}, Plan { order: Order.starting_with([1, 2, 0], 3) }))
+    with_gaps(answers, each(Order.declared(), Order.starting_with([1, 2, 0], 3)))
   (rest, _) = remainders.without_spare_levels(root, remainders.spare_levels(root))
   expect remainders.levels(rest).keys().sorted().map(level => "{level}").join(" ") == needed
   for at, answer in answers.bytes {
@@ -91,10 +87,10 @@ test "a level is left out if the others tell the answers apart, in any order of 
 }
 
 test "a level is locked just if no two editions differ in it alone, in any order of questions" {
-  plan = each(Plan {}, Plan { order: Order.starting_with([1, 2, 0], 3) })
+  order = each(Order.declared(), Order.starting_with([1, 2, 0], 3))
   for bits in 1..256 {
     editions = List.filled_by(8, at => at).filter(at => ((bits >> at) & 1) == 1)
-    locked = locked_levels(truth_table(bits, plan).map(bit => bit == 1), plan, 3)
+    locked = locked_levels(truth_table(bits, order).map(bit => bit == 1), order, 3)
     for level in 0..3 {
       expect locked.has(level) == not editions.any(at => editions.has(at ^ (4 >> level)))
     }

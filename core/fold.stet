@@ -1,9 +1,10 @@
 // Folds every edition of a tree in one pass. Editions that agree on the answer so far share the
 // work that follows.
-import ./diagram { Diagram, combine }
+import ./attempt { Attempt, Room, TooBroad }
+import ./diagram { Diagram, combine_within }
 import ./meaning { Shape, chosen, folded, folded_in_two, meaning, part_meaning }
+import ./order { Order }
 import ./part { Alternative, Part }
-import ./plan { Plan, TooBroad }
 import ./routes { Routes }
 import ./rule { allowed_by }
 import ./space { Configuration, Space }
@@ -11,13 +12,13 @@ import ./survey { fold_orders }
 
 // Which order of dimensions keeps the diagrams small depends on `step`, so this tries a few in
 // turn, and allows them more room in each round. A combination that a rule forbids gets no answer.
-// Also returns the order that the diagram asks in, as a plan with no limit.
+// Also returns the order that the diagram asks in.
 pub fn fold_tree<T: Key + Copy + Owned, R: Key + Copy + Owned>(
   root: Part<T>,
   space: Space,
   empty: R,
   step: pure fn(R, T, R) -> R,
-) -> (Diagram<R?>, Plan) {
+) -> (Diagram<R?>, Order) {
   claim every config: Configuration {
     if space.has(config) {
       result.0.at(space.point(config))
@@ -29,22 +30,22 @@ pub fn fold_tree<T: Key + Copy + Owned, R: Key + Copy + Owned>(
 
   // In an order that suits it, a diagram takes a few nodes for each answer and dimension, or for
   // each answer and node of the rules' own diagram.
-  var breadth: Size = 256 + 8 * max(space.dimensions.size, space.allowed.nodes.size)
+  var room = Room.expecting(max(space.dimensions.size, space.allowed.nodes.size))
   loop {
     for order in orders {
-      plan = Plan { order, breadth: if orders.size > 1 { breadth } else { none } }
-      diagram = fold_by_plan(root, space, plan, empty, step) catch TooBroad(_) { continue }
-      return (diagram, Plan { order })
+      attempt = Attempt { order, room: if orders.size > 1 { room } else { none } }
+      diagram = fold_within(root, space, attempt, empty, step) catch TooBroad(_) { continue }
+      return (diagram, order)
     }
 
-    breadth *= 8
+    room.grow()
   }
 }
 
-pub fn fold_by_plan<T: Key + Copy + Owned, R: Key + Copy + Owned>(
+pub fn fold_within<T: Key + Copy + Owned, R: Key + Copy + Owned>(
   root: Part<T>,
   space: Space,
-  plan: Plan,
+  attempt: Attempt,
   empty: R,
   step: pure fn(R, T, R) -> R,
 ) -> Diagram<R?> fails TooBroad {
@@ -55,9 +56,9 @@ pub fn fold_by_plan<T: Key + Copy + Owned, R: Key + Copy + Owned>(
     }
   }
 
-  start = allowed_by(space.rules, space.dimensions, plan)
+  start = allowed_by(space.rules, space.dimensions, attempt)
     .map(is_edition => if is_edition { Progress.reached(empty) } else { :elsewhere })
-  fold_part(root, start, space, plan, empty, step)
+  fold_part(root, start, space, attempt, empty, step)
     .map(progress => if progress is :reached(answer) { some(answer) } else { none })
 }
 
@@ -69,7 +70,7 @@ fn fold_parts<T: Key + Copy + Owned, R: Key + Copy + Owned>(
   parts: [Part<T>],
   take before: Diagram<Progress<R>>,
   space: Space,
-  plan: Plan,
+  attempt: Attempt,
   empty: R,
   step: pure fn(R, T, R) -> R,
 ) -> Diagram<Progress<R>> fails TooBroad {
@@ -102,7 +103,7 @@ fn fold_parts<T: Key + Copy + Owned, R: Key + Copy + Owned>(
       folded_in_two(meaning(parts[..at], config), part_meaning(part, config), start, empty, step)
     }
 
-    after = fold_part(part, after, space, plan, empty, step)
+    after = fold_part(part, after, space, attempt, empty, step)
   }
 
   after
@@ -112,7 +113,7 @@ fn fold_part<T: Key + Copy + Owned, R: Key + Copy + Owned>(
   part: Part<T>,
   before: Diagram<Progress<R>>,
   space: Space,
-  plan: Plan,
+  attempt: Attempt,
   empty: R,
   step: pure fn(R, T, R) -> R,
 ) -> Diagram<Progress<R>> fails TooBroad {
@@ -131,14 +132,14 @@ fn fold_part<T: Key + Copy + Owned, R: Key + Copy + Owned>(
     :node(label, children) => {
       fresh =
         before.map(progress => if progress is :elsewhere { progress } else { :reached(empty) })
-      inside = fold_parts(children, fresh, space, plan, empty, step)
-      combine(before, inside, plan, (earlier, below) => match (earlier, below) {
+      inside = fold_parts(children, fresh, space, attempt, empty, step)
+      combine_within(before, inside, attempt, (earlier, below) => match (earlier, below) {
         (:reached(a), :reached(b)) => Progress.reached(step(a, label, b))
         else => :elsewhere
       })
     }
     :choice(dimension, alternatives) =>
-      fold_choice(dimension, alternatives, before, space, plan, empty, step)
+      fold_choice(dimension, alternatives, before, space, attempt, empty, step)
   }
 }
 
@@ -147,7 +148,7 @@ fn fold_choice<T: Key + Copy + Owned, R: Key + Copy + Owned>(
   alternatives: [Alternative<T>],
   before: Diagram<Progress<R>>,
   space: Space,
-  plan: Plan,
+  attempt: Attempt,
   empty: R,
   step: pure fn(R, T, R) -> R,
 ) -> Diagram<Progress<R>> fails TooBroad {
@@ -180,11 +181,18 @@ fn fold_choice<T: Key + Copy + Owned, R: Key + Copy + Owned>(
     }
 
     if alternative.parts.is_empty() { continue }
-    entering =
-      combine(before, taken, plan, (progress, i) => if i == at { progress } else { :elsewhere })
-    leaving = fold_parts(alternative.parts, entering, space, plan, empty, step)
-    after =
-      combine(after, leaving, plan, (earlier, own) => if own is :elsewhere { earlier } else { own })
+    entering = combine_within(before, taken, attempt, (progress, i) => if i == at {
+      progress
+    } else {
+      :elsewhere
+    })
+
+    leaving = fold_parts(alternative.parts, entering, space, attempt, empty, step)
+    after = combine_within(after, leaving, attempt, (earlier, own) => if own is :elsewhere {
+      earlier
+    } else {
+      own
+    })
   }
 
   after

@@ -2,10 +2,10 @@
 // be read as one if they differ only where one of them has a gap.
 part of diagram
 
-// The answer that marks a diagram's gaps, and the plan whose order it asks in.
+// The answer that marks a diagram's gaps, and the order that it asks in.
 pub data Gaps<R: Key + Copy + Owned> {
   answer: R,
-  plan: Plan,
+  order: Order,
   counts: List<Size>,  // How many options each level has.
   // The levels that no answer needs, but that `without_spare_levels` had no room to leave out.
   tangled: Set<Size> = Set(),
@@ -53,7 +53,7 @@ fn Remainders.merge(edit self, one: Size, other: Size) -> Size? {
   if @room == 0 { return none }
   @room -= 1
 
-  (level, _) = first_question(@builder.nodes[one], @builder.nodes[other], gaps.plan)
+  (level, _) = first_question(@builder.nodes[one], @builder.nodes[other], gaps.order)
   var next = List<Size>()
   for option in 0..gaps.counts[level] {
     invariant next.size == option and @extends(old self)
@@ -159,7 +159,7 @@ pub fn Remainders.spare_levels(edit self, id: Size) -> Set<Size> {
 }
 
 // Like `without`, for as many spare levels as it can. Also returns those that it had no room for.
-// Unless room runs out, the plan makes no difference.
+// Unless room runs out, the order makes no difference.
 pub fn Remainders.without_spare_levels(edit self, id: Size, spare: Set<Size>) -> (Size, Set<Size>) {
   claim @extends(old self)
   claim if (old self).is_sound() { @is_sound() }

@@ -3,7 +3,6 @@
 import ./condition { Condition, are_gaps_of }
 import ./diagram { Diagram, Gaps, Point, Remainders, combine }
 import ./order { Order }
-import ./plan { Plan }
 import ./space { Space }
 import ./splitting { count_selections }
 
@@ -11,36 +10,36 @@ import ./splitting { count_selections }
 // would keep a caller waiting who only wants the first few.
 const countable_size = 4096
 
-// The condition of a diagram that asks in the order of a plan, without the dimensions that only
+// The condition of a diagram that asks in `order`, without the dimensions that only
 // tell its gaps from the editions. `packs` has the `locked_levels` of the rules.
 pub fn short_condition(
   diagram: Diagram<Bool?>,
-  plan: Plan,
+  order: Order,
   space: Space,
   packs: Set<Size>,
 ) -> Condition {
   claim stands_for(result, diagram, space)
 
-  usual = with_few_levels(diagram, plan, space, packs)
+  usual = with_few_levels(diagram, order, space, packs)
   if packs.is_empty() or usual.diagram.nodes.size > countable_size { return usual }
   if count_selections(usual, space, Order.declared(), 2) < 2 { return usual }
 
   // Even if some editions need a pack's extras named, the pack may settle the others at once.
-  settled = settled_by(packs.difference(usual.levels()), diagram, plan, space)
+  settled = settled_by(packs.difference(usual.levels()), diagram, order, space)
   if settled == diagram { return usual }
-  other = with_few_levels(settled, plan, space, packs)
+  other = with_few_levels(settled, order, space, packs)
   if is_shorter(other, usual, space) { other } else { usual }
 }
 
 fn with_few_levels(
   diagram: Diagram<Bool?>,
-  plan: Plan,
+  order: Order,
   space: Space,
   packs: Set<Size>,
 ) -> Condition {
   claim stands_for(result, diagram, space)
 
-  gaps = gaps_of(plan, space)
+  gaps = gaps_of(order, space)
   var remainders = diagram.remainders(gaps: gaps)
   spare = remainders.spare_levels(diagram.root)
   (root, tangled) = remainders.without_spare_levels(diagram.root, spare)
@@ -58,8 +57,8 @@ fn with_few_levels(
   if is_shorter(other, usual, space) { other } else { usual }
 }
 
-fn gaps_of(plan: Plan, space: Space) -> Gaps<Bool?> {
-  Gaps { answer: none, plan, counts: space.counts() }
+fn gaps_of(order: Order, space: Space) -> Gaps<Bool?> {
+  Gaps { answer: none, order, counts: space.counts() }
 }
 
 // Proposes which spare levels to do without. The packs are the last to go, and then any level that
@@ -115,12 +114,12 @@ fn exchanged(
 fn settled_by(
   levels: Set<Size>,
   diagram: Diagram<Bool?>,
-  plan: Plan,
+  order: Order,
   space: Space,
 ) -> Diagram<Bool?> {
   claim has_answers_of(result, diagram, space)
 
-  var settled = copy diagram, remainders = diagram.remainders(gaps: gaps_of(plan, space))
+  var settled = copy diagram, remainders = diagram.remainders(gaps: gaps_of(order, space))
   for level in levels.keys().sorted() {
     outcomes = remainders.outcomes(diagram.root, level, space.dimensions[level].options.size)
     answers = outcomes.map(outcome => sole_answer(edit remainders, outcome))
@@ -128,11 +127,9 @@ fn settled_by(
     settled = combine(
       settled,
       Diagram.by_option(level, answers),
-      plan,
+      order,
       (own, sole) => if own is none { sole } else { own },
-    ) catch _ {
-      panic("that plan has no limit")
-    }
+    )
   }
 
   settled

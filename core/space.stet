@@ -4,7 +4,7 @@ part open, space_proofs
 
 import ./diagram { Diagram, Point, find_true }
 import ./meaning { are_distinct }
-import ./plan { Plan }
+import ./order { Order }
 import ./problem { Problem }
 import ./rule { Rule, obeys, obeys_all_but, smallest_allowed_by, tells_editions, to_blame }
 import ./survey { rule_orders }
@@ -32,7 +32,7 @@ pub type Space {
   pub readonly rules: List<Rule> = [],
   // Whether each combination of the open options breaks no rule, and the order that it asks in.
   pub readonly allowed: Diagram<Bool> = Diagram.constant(true),
-  pub readonly plan: Plan = Plan {},
+  pub readonly order: Order = Order.declared(),
 }
   claim @declared.size == @dimensions.size
   claim every at, each in @declared { each.name == @dimensions[at].name }
@@ -93,8 +93,8 @@ pub fn Space.with_rules(take self, take rules: List<Rule>) -> Space fails Proble
   if rules.is_empty() { return self }
   @check_rules(rules)
 
-  (allowed, plan) = smallest_allowed_by(rules, @dimensions, rule_orders(rules, @dimensions))
-  Space { ..self, rules, allowed, plan }.narrowed([])
+  (allowed, order) = smallest_allowed_by(rules, @dimensions, rule_orders(rules, @dimensions))
+  Space { ..self, rules, allowed, order }.narrowed([])
 }
 
 // Takes back the combinations that the picks so far allow, and only this rule forbids.
@@ -154,8 +154,8 @@ pub fn Space.is_open_as(self, other: Space) -> Bool {
   @declared == other.declared and @dimensions == other.dimensions
 }
 
-// Whether both were given the same dimensions, rules and picks. Their plans may still differ, since
-// lifting a rule chooses one for just the picked options.
+// Whether both were given the same dimensions, rules and picks. Their orders may still differ,
+// since lifting a rule chooses one for just the picked options.
 pub fn Space.is_given_as(self, other: Space) -> Bool {
   @declared == other.declared and @picked == other.picked and @rules == other.rules
 }
@@ -209,7 +209,7 @@ pub fn Space.narrowed(self, selection: [Pick]) -> Space fails Problem {
   picked = narrow(@picked, selection)
   proof narrowing_picks(self, selection, picked, dimensions)
 
-  Space { declared: @declared, picked, dimensions, rules: @rules, allowed, plan: @plan }
+  Space { declared: @declared, picked, dimensions, rules: @rules, allowed, order: @order }
 }
 
 // The rules' diagram, for dimensions that were narrowed from these.
@@ -244,7 +244,7 @@ fn Space.refusal(self, selection: [Pick]) -> Problem {
     return :ruled_out(each.name)
   }
 
-  :forbidden(to_blame(@rules, picked, @plan) catch _ { panic("that plan has no limit") })
+  :forbidden(to_blame(@rules, picked, @order))
 }
 
 fn narrow(dimensions: [Dimension], selection: [Pick]) -> List<Dimension> {

@@ -43,8 +43,7 @@ pub fn fold_orders<T: Key + Copy + Owned>(root: Part<T>, space: Space) -> List<O
     most_used_first(survey.choice_counts),
   ])
   without_repeats(
-    [copy space.plan.order, Order.declared()]
-      + sequences.map(levels => Order.keeping(levels, count))
+    [copy space.order, Order.declared()] + sequences.map(levels => Order.keeping(levels, count))
   )
 }
 

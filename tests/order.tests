@@ -5,9 +5,9 @@ import editions {
 }
 import random { Rng }
 import ../core/answers { answers_of }
-import ../core/fold { fold_by_plan, fold_tree }
+import ../core/attempt { Attempt, Room, TooBroad }
+import ../core/fold { fold_tree, fold_within }
 import ../core/order { Order }
-import ../core/plan { Plan, TooBroad }
 import ../core/space { Space }
 import ./model {
   Ruled, full_selections, model_edition, random_ruled, random_selection, random_switching,
@@ -23,11 +23,9 @@ fn folded_in_random_order(
 ) -> Answers<Text> {
   var rng = random.new(seed), levels = List.filled_by(tree.dimensions().size, at => Size(at))
   rng.shuffle(edit levels)
-  (space, plan) = (
-    Space(tree.dimensions()).with_rules(rules),
-    Plan { order: Order.starting_with(levels, levels.size) },
-  )
-  answers_of(copy space, fold_by_plan(tree.root, space, plan, "a", step), plan)
+  space = Space(tree.dimensions()).with_rules(rules)
+  order = Order.starting_with(levels, levels.size)
+  answers_of(copy space, fold_within(tree.root, space, Attempt { order }, "a", step), order)
 }
 
 fn expect_alike(one: Answers<Text>, other: Answers<Text>) {
@@ -256,10 +254,10 @@ test "a fold that no order suits gets more room until it's done" {
 
   tree = Tree(switches("s", 24), node("manual", pairs))
   space = Space(tree.dimensions())
-  expect fold_by_plan(
+  expect fold_within(
     tree.root,
     space,
-    Plan { breadth: 256 + 8 * 24 },
+    Attempt { order: Order.declared(), room: Room.expecting(24) },
     false,
     flip,
   ) fails TooBroad {}
