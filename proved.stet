@@ -1,7 +1,7 @@
 // The package's laws, each as a function that makes the calls that it's about. This file is only
 // here for its proofs, and users can't import it.
-import ./core/answers { matches }
 import ./core/edition { shape, shape_decides }
+import ./core/listing { matches }
 import ./core/meaning { are_distinct, part_meaning }
 import ./core/rule { obeys, obeys_all_but }
 import ./core/space {
