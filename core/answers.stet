@@ -5,10 +5,10 @@
 //    for an order of the dimensions that makes fewer.
 // 4. Under rules, each selection is trimmed of the options that none of its editions has.
 import ./condition { is_readable }
-import ./diagram { Diagram, Point, combine, locked_levels }
+import ./diagram { Diagram, Point, combine }
 import ./listing { are_open, has_listed, listed, matches }
 import ./meaning { are_distinct }
-import ./naming { short_condition }
+import ./naming { Naming }
 import ./order { Order }
 import ./problem { Problem }
 import ./space { Configuration, Pick, Selection, Space, editions_are_below_counts, positions_in }
@@ -88,7 +88,7 @@ pub fn Answers.groups(self) -> List<Group<R>> {
 
   var conditions = @diagram.conditions(), groups = List<Group<R>>()
   spec first = conditions
-  (answers, packs) = (@distinct(), @packs())
+  (answers, naming) = (@distinct(), Naming(@space, @order))
   editions = if @space.rules.is_empty() {
     none
   } else {
@@ -103,9 +103,9 @@ pub fn Answers.groups(self) -> List<Group<R>> {
 
     root = conditions.roots[some(answer)]
     selections = if editions is some(is_edition) {
-      @listed_under_rules(
+      listed_under_rules(
         editions_only(conditions.remainders.diagram(root), is_edition, @order),
-        packs,
+        naming,
         none,
       )
     } else {
@@ -124,15 +124,12 @@ pub fn Answers.selections(self, answer: R, limit: Size) -> List<Selection> {
   claim result.size <= limit and is_group(self, answer, result, result.size < limit)
 
   condition = @diagram.map(each => if each is some(own) { some(own == answer) } else { none })
-  if not @space.rules.is_empty() { return @listed_under_rules(condition, @packs(), limit) }
+  if not @space.rules.is_empty() {
+    return listed_under_rules(condition, Naming(@space, @order), limit)
+  }
 
   var remainders = condition.remainders()
   listed(edit remainders, condition.root, @space, limit)
-}
-
-// The levels that may be shorter to name than those that the rules lock them to.
-fn Answers.packs(self) -> Set<Size> {
-  locked_levels(@space.allowed, @space.order, @space.dimensions.size)
 }
 
 fn editions_only(
@@ -150,33 +147,29 @@ fn editions_only(
 }
 
 // The selections that lead to true in a diagram that has gaps.
-fn Answers.listed_under_rules(
-  self,
-  diagram: Diagram<Bool?>,
-  packs: Set<Size>,
-  limit: Size?,
-) -> List<Selection> {
-  claim are_open(result, @space)
+fn listed_under_rules(diagram: Diagram<Bool?>, naming: Naming, limit: Size?) -> List<Selection> {
+  claim are_open(result, naming.space)
   claim if limit is some(most) { result.size <= most }
   claim every config: Configuration {
-    if @space.has(config) and diagram.at(@space.point(config)) is some(some(is_met)) {
+    if naming.space.has(config) and diagram.at(naming.space.point(config)) is some(some(is_met)) {
       has_listed(result, config, Int(is_met), limit)
     }
   }
 
-  condition = short_condition(diagram, @order, @space, packs)
-  var remainders = condition.remainders(@space)
+  space = naming.space
+  condition = naming.short_condition(diagram)
+  var remainders = condition.remainders(space)
 
-  proof editions_are_below_counts(@space)
+  proof editions_are_below_counts(space)
 
   // This step keeps the proof quick.
   prove every config: Configuration {
-    if @space.has(config) and diagram.at(@space.point(config)) is some(some(is_met)) {
-      remainders.at(condition.diagram.root, @space.point(config)) == some(some(is_met))
+    if space.has(config) and diagram.at(space.point(config)) is some(some(is_met)) {
+      remainders.at(condition.diagram.root, space.point(config)) == some(some(is_met))
     }
   }
 
-  trimmed(listed(edit remainders, condition.diagram.root, @space, limit), @space)
+  trimmed(listed(edit remainders, condition.diagram.root, space, limit), space)
 }
 
 fn trimmed(selections: [Selection], space: Space) -> List<Selection> {

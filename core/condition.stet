@@ -12,6 +12,11 @@ pub fn Condition.levels(self) -> Set<Size> {
   Set.of(@diagram.nodes.filter_map(node => if node is :ask(level, _) { some(level) } else { none }))
 }
 
+// The levels that it only asks about because there was no room to leave them out.
+pub fn Condition.tangled(self) -> Set<Size> {
+  if @gaps is some(gaps) { gaps.tangled } else { Set() }
+}
+
 // Reads the condition in an order, except that tangled levels come last, where the answer is seldom
 // still open.
 pub fn Condition.remainders(
@@ -128,9 +133,7 @@ pub fn simplified(edit remainders: Remainders<Bool?>, id: Size, space: Space) ->
   }
 
   if remainders.gaps is none { return id }
-  for is_met in [false, true] {
-    if remainders.merged([remainders.constant(is_met), id]) is some(constant) { return constant }
-  }
+  if sole_answer(edit remainders, id) is some(is_met) { return remainders.constant(is_met) }
 
   var rest = id
 
@@ -151,6 +154,15 @@ pub fn simplified(edit remainders: Remainders<Bool?>, id: Size, space: Space) ->
   }
 
   rest
+}
+
+// The answer that a node gives everywhere outside its gaps, if there's just one.
+pub fn sole_answer(edit remainders: Remainders<Bool?>, id: Size) -> Bool? {
+  for is_met in [false, true] {
+    if remainders.merged([remainders.constant(is_met), id]) is not none { return is_met }
+  }
+
+  none
 }
 
 // The claims are written in these terms.

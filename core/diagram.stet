@@ -5,7 +5,7 @@
 // question has only equal outcomes, and no two nodes are equal. So a sum over n dimensions takes
 // about n² nodes, and diagrams in one order that give the same answers are equal.
 
-part gaps, locks, remainders, search
+part gaps, packs, remainders, search
 
 import ./attempt { Attempt, TooBroad }
 import ./meaning { are_distinct }

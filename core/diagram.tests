@@ -57,42 +57,13 @@ test "diagrams in different orders agree just if they give the same answers" {
   }
 }
 
-// The diagram of three levels with these eight answers, of which a ? is a gap.
-fn with_gaps(answers: Str, order: Order) -> (Remainders<u8>, Size) {
-  var row = Diagram.constant(0)
-  for level in 0..3 {
-    row = combine(row, Diagram.by_option(level, [0, 1]), order, (a, b) => a * 2 + b)
-  }
-
-  diagram = row.map(at => answers[at])
-  (diagram.remainders(gaps: Gaps { answer: '?', order, counts: [2, 2, 2] }), diagram.root)
-}
-
-test "a level is left out if the others tell the answers apart, in any order of questions" {
-  (answers, needed) = each(
-    ("a?a??a?a", ""),   // One answer needs no question.
-    ("ab?ba?ab", "2"),  // The others only lead to gaps.
-    ("a??????b", "0"),  // Any level would do, so it's the first.
-    ("a??b?b?b", "2"),  // The last can stand in for the first two.
-    ("a????bbb", "0"),  // The first can stand in for the last two.
-    ("abbb????", "1 2"),
-  )
-  var (remainders, root) =
-    with_gaps(answers, each(Order.declared(), Order.starting_with([1, 2, 0], 3)))
-  (rest, _) = remainders.without_spare_levels(root, remainders.spare_levels(root))
-  expect remainders.levels(rest).keys().sorted().map(level => "{level}").join(" ") == needed
-  for at, answer in answers.bytes {
-    expect answer == '?' or remainders.diagram(rest).answer([at / 4, at / 2 % 2, at % 2]) == answer
-  }
-}
-
-test "a level is locked just if no two editions differ in it alone, in any order of questions" {
+test "a level is a pack just if no two editions differ in it alone, in any order of questions" {
   order = each(Order.declared(), Order.starting_with([1, 2, 0], 3))
   for bits in 1..256 {
     editions = List.filled_by(8, at => at).filter(at => ((bits >> at) & 1) == 1)
-    locked = locked_levels(truth_table(bits, order).map(bit => bit == 1), order, 3)
+    packs = packs_of(truth_table(bits, order).map(bit => bit == 1), order, 3)
     for level in 0..3 {
-      expect locked.has(level) == not editions.any(at => editions.has(at ^ (4 >> level)))
+      expect packs.has(level) == not editions.any(at => editions.has(at ^ (4 >> level)))
     }
   }
 }

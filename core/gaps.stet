@@ -7,7 +7,7 @@ pub data Gaps<R: Key + Copy + Owned> {
   answer: R,
   order: Order,
   counts: List<Size>,  // How many options each level has.
-  // The levels that no answer needs, but that `without_spare_levels` had no room to leave out.
+  // The levels that no answer needs, but that `without_each` had no room to leave out.
   tangled: Set<Size> = Set(),
 }
 
@@ -158,24 +158,9 @@ pub fn Remainders.spare_levels(edit self, id: Size) -> Set<Size> {
   @levels(id).difference(@deciding_levels(id))
 }
 
-// Like `without`, for as many spare levels as it can. Also returns those that it had no room for.
-// Unless room runs out, the order makes no difference.
-pub fn Remainders.without_spare_levels(edit self, id: Size, spare: Set<Size>) -> (Size, Set<Size>) {
-  claim @extends(old self)
-  claim if (old self).is_sound() { @is_sound() }
-  claim if (old self).is_sound() { @keeps(old self, id, result.0) }
-
-  levels = spare.keys().sorted()
-  early = @without_each(id, levels.reversed())
-  if @levels(early.0).intersection(spare).is_empty() { return early }
-
-  // Some of them can stand in for each other. One may stand in for many, before or after it.
-  late = @without_each(id, levels)
-  if @levels(late.0).size < @levels(early.0).size { late } else { early }
-}
-
-// The same, trying the levels in this order. One that takes too much room is tried again once
-// others are gone.
+// Like `without`, for as many of these levels as it can, trying each in turn. One that takes too
+// much room is tried again once others are gone. Also returns those that it never had room for.
+// Unless room runs out, the order that the diagram asks in makes no difference.
 pub fn Remainders.without_each(edit self, id: Size, take levels: List<Size>) -> (Size, Set<Size>) {
   claim @extends(old self)
   claim if (old self).is_sound() { @is_sound() }

@@ -1,7 +1,20 @@
 // Chooses the dimensions that a group names, where rules let some stand in for others, as a pack
 // does for its extras. Any choice gives a right list, but one may be far longer than another.
-import ./condition { Condition, are_gaps_of }
-import ./diagram { Diagram, Gaps, Point, Remainders, combine }
+//
+// A level is spare if the others can stand in for it. A candidate leaves out spare levels one by
+// one for as long as it can, so it keeps those that it tries last. These are all the candidates:
+//
+// | It keeps                 | It's tried if                       | It wins if            |
+// |--------------------------|-------------------------------------|-----------------------|
+// | 1. the first as declared | always                              | no other does         |
+// | 2. the last as declared  | 1 names a spare level               | it names fewer levels |
+// | 3. the packs             | the better of those names several   | it `is_shorter`       |
+// | 4. packs beside extras   | the best of those leaves out a pack | it `is_shorter`       |
+// |                          | that can settle the answer alone    |                       |
+//
+// The fourth is the best of the first three, for a diagram in which such packs aren't spare.
+import ./condition { Condition, are_gaps_of, sole_answer }
+import ./diagram { Diagram, Gaps, Point, Remainders, combine, packs_of }
 import ./order { Order }
 import ./space { Space }
 import ./splitting { count_selections }
@@ -10,69 +23,78 @@ import ./splitting { count_selections }
 // would keep a caller waiting who only wants the first few.
 const countable_size = 4096
 
-// The condition of a diagram that asks in `order`, without the dimensions that only
-// tell its gaps from the editions. `packs` has the `locked_levels` of the rules.
-pub fn short_condition(
-  diagram: Diagram<Bool?>,
-  order: Order,
-  space: Space,
-  packs: Set<Size>,
-) -> Condition {
-  claim stands_for(result, diagram, space)
+// What all the groups of one fold are named by. Their diagrams ask in `order`.
+pub type Naming { pub readonly space: read Space, order: read Order, packs: Set<Size> }
 
-  usual = with_few_levels(diagram, order, space, packs)
-  if packs.is_empty() or usual.diagram.nodes.size > countable_size { return usual }
-  if count_selections(usual, space, Order.declared(), 2) < 2 { return usual }
+pub fn Naming.new(space: read Space, order: read Order) -> Naming {
+  claim identical(result.space, space)
 
-  // Even if some editions need a pack's extras named, the pack may settle the others at once.
-  settled = settled_by(packs.difference(usual.levels()), diagram, order, space)
-  if settled == diagram { return usual }
-  other = with_few_levels(settled, order, space, packs)
-  if is_shorter(other, usual, space) { other } else { usual }
+  Naming { space, order, packs: packs_of(space.allowed, space.order, space.dimensions.size) }
 }
 
-fn with_few_levels(
-  diagram: Diagram<Bool?>,
-  order: Order,
-  space: Space,
-  packs: Set<Size>,
-) -> Condition {
-  claim stands_for(result, diagram, space)
+// A diagram's condition, without the dimensions that only tell its gaps from the editions.
+pub fn Naming.short_condition(self, diagram: Diagram<Bool?>) -> Condition {
+  claim stands_for(result, diagram, @space)
 
-  gaps = gaps_of(order, space)
-  var remainders = diagram.remainders(gaps: gaps)
+  best = @best_of_three(diagram)
+  settled = @settled_by_packs(diagram, best) else return best
+  beside_extras = @best_of_three(settled)
+  if @is_shorter(beside_extras, best) { beside_extras } else { best }
+}
+
+fn Naming.best_of_three(self, diagram: Diagram<Bool?>) -> Condition {
+  claim stands_for(result, diagram, @space)
+
+  var remainders = diagram.remainders(gaps: @gaps())
   spare = remainders.spare_levels(diagram.root)
-  (root, tangled) = remainders.without_spare_levels(diagram.root, spare)
-  usual = Condition { diagram: remainders.diagram(root), gaps: Gaps { ..gaps, tangled } }
-  if usual.levels().intersection(spare).difference(tangled).size < 2 { return usual }
+  declared = spare.keys().sorted()
 
-  unneeded = levels_to_leave_out(diagram, gaps, spare, packs)
-  if Set.of(unneeded) == spare.difference(usual.levels()) { return usual }
-  (rest, stuck) = remainders.without_each(diagram.root, unneeded)
-  other = Condition {
-    diagram: remainders.diagram(rest),
-    gaps: Gaps { ..gaps, tangled: tangled.union(stuck) },
+  var best = @leaving_out(declared.reversed(), edit remainders, diagram.root)
+  if spare.has_any(best.levels()) {
+    keeping_last = @leaving_out(declared, edit remainders, diagram.root)
+    if keeping_last.levels().size < best.levels().size { best = keeping_last }
   }
 
-  if is_shorter(other, usual, space) { other } else { usual }
+  if @replaced_by_packs(diagram, spare, best) is some(levels) {
+    keeping_packs = @leaving_out(levels, edit remainders, diagram.root, best.tangled())
+    if @is_shorter(keeping_packs, best) { best = keeping_packs }
+  }
+
+  best
 }
 
-fn gaps_of(order: Order, space: Space) -> Gaps<Bool?> {
-  Gaps { answer: none, order, counts: space.counts() }
+// The candidate that tries to leave these levels out of a node, in turn. Some may be known to be
+// `tangled` already.
+fn Naming.leaving_out(
+  self,
+  take levels: List<Size>,
+  edit remainders: Remainders<Bool?>,
+  id: Size,
+  tangled: Set<Size> = Set(),
+) -> Condition {
+  (rest, stuck) = remainders.without_each(id, levels)
+  Condition { diagram: remainders.diagram(rest), gaps: @gaps(tangled.union(stuck)) }
 }
 
-// Proposes which spare levels to do without. The packs are the last to go, and then any level that
-// can stand in for several others is taken back.
-fn levels_to_leave_out(
+fn Naming.gaps(self, take tangled: Set<Size> = Set()) -> Gaps<Bool?> {
+  Gaps { answer: none, order: @order, counts: @space.counts(), tangled }
+}
+
+// The levels that the third candidate leaves out, or none if it's not worth trying against `best`.
+// The packs are the last to go, and then any level that can stand in for several is taken back.
+fn Naming.replaced_by_packs(
+  self,
   diagram: Diagram<Bool?>,
-  gaps: Gaps<Bool?>,
   spare: Set<Size>,
-  packs: Set<Size>,
-) -> List<Size> {
-  var remainders = diagram.remainders(gaps: gaps)
-  order = spare.keys().sorted_by(level => (packs.has(level), -level))
-  (packed, _) = remainders.without_each(diagram.root, order.filter(level => not packs.has(level)))
-  (rest, _) = remainders.without_each(packed, order.filter(level => packs.has(level)))
+  best: Condition,
+) -> List<Size>? {
+  named = best.levels()
+  if named.intersection(spare).difference(best.tangled()).size < 2 { return none }
+
+  var remainders = diagram.remainders(gaps: @gaps())
+  levels = spare.keys().sorted_by(level => (@packs.has(level), -level))
+  (packed, _) = remainders.without_each(diagram.root, levels.filter(level => not @packs.has(level)))
+  (rest, _) = remainders.without_each(packed, levels.filter(level => @packs.has(level)))
   var left_out = spare.difference(remainders.levels(rest))
 
   // allow(may-not-terminate): each pass leaves out more levels.
@@ -80,7 +102,8 @@ fn levels_to_leave_out(
     left_out = more
   }
 
-  order.filter(level => left_out.has(level))
+  if left_out == spare.difference(named) { return none }
+  levels.filter(level => left_out.has(level))
 }
 
 // Finds more levels to leave out, by taking back the first of the candidates that frees several.
@@ -109,52 +132,44 @@ fn exchanged(
   if more.size > left_out.size { more } else { none }
 }
 
-// Where all the editions with an option of these levels have one answer, this gives that answer to
-// the gaps with that option too. The other levels then can't stand in for it.
-fn settled_by(
-  levels: Set<Size>,
-  diagram: Diagram<Bool?>,
-  order: Order,
-  space: Space,
-) -> Diagram<Bool?> {
-  claim has_answers_of(result, diagram, space)
+// The diagram for the fourth candidate, or none if it's not worth trying against `best`. Where all
+// the editions with an option of a pack have one answer, it gives that answer to the gaps with that
+// option too. The extras then can't stand in for the pack, even if other editions need them named.
+fn Naming.settled_by_packs(self, diagram: Diagram<Bool?>, best: Condition) -> Diagram<Bool?>? {
+  claim if result is some(found) { has_answers_of(found, diagram, @space) }
 
-  var settled = copy diagram, remainders = diagram.remainders(gaps: gaps_of(order, space))
-  for level in levels.keys().sorted() {
-    outcomes = remainders.outcomes(diagram.root, level, space.dimensions[level].options.size)
+  if @packs.is_empty() or not is_countable(best) or @length(best, 2) < 2 { return none }
+
+  var settled = copy diagram, remainders = diagram.remainders(gaps: @gaps())
+  for pack in @packs.difference(best.levels()).keys().sorted() {
+    outcomes = remainders.outcomes(diagram.root, pack, @space.dimensions[pack].options.size)
     answers = outcomes.map(outcome => sole_answer(edit remainders, outcome))
     if answers.all(answer => answer is none) { continue }
-    settled = combine(
-      settled,
-      Diagram.by_option(level, answers),
-      order,
-      (own, sole) => if own is none { sole } else { own },
-    )
+    by_pack = Diagram.by_option(pack, answers)
+    settled = combine(settled, by_pack, @order, (own, sole) => if own is none { sole } else { own })
   }
 
-  settled
-}
-
-fn sole_answer(edit remainders: Remainders<Bool?>, id: Size) -> Bool? {
-  for is_met in [false, true] {
-    if remainders.merged([remainders.constant(is_met), id]) is not none { return is_met }
-  }
-
-  none
+  if settled == diagram { none } else { settled }
 }
 
 // Whether one condition takes fewer selections than another, or as many and fewer levels.
-fn is_shorter(one: Condition, other: Condition, space: Space) -> Bool {
+fn Naming.is_shorter(self, one: Condition, other: Condition) -> Bool {
   (own_levels, other_levels) = (one.levels().size, other.levels().size)
-  if one.diagram.nodes.size > countable_size { return own_levels < other_levels }
+  if not is_countable(one) { return own_levels < other_levels }
 
   // Both may be far too long to count. This is enough for a selection or two for each level.
   most: Size = 16 + 2 * max(own_levels, other_levels)
-  own = count_selections(one, space, Order.declared(), most)
+  own = @length(one, most)
   if own == most and own_levels >= other_levels { return false }
-  (own, own_levels)
-    < (count_selections(other, space, Order.declared(), min(own + 1, most)), other_levels)
+  (own, own_levels) < (@length(other, min(own + 1, most)), other_levels)
 }
+
+// How many selections a condition takes in the declared order, or `most` if it's more.
+fn Naming.length(self, condition: Condition, most: Size) -> Size {
+  count_selections(condition, @space, Order.declared(), most)
+}
+
+fn is_countable(condition: Condition) -> Bool { condition.diagram.nodes.size <= countable_size }
 
 // The claims are written in these terms.
 

@@ -1,9 +1,10 @@
-// Finds the levels that rules lock to others, as a pack is if it's on just when its extras are.
+// Finds the packs. A pack is a dimension that the rules only let change along with others, such as
+// one that's on just when all of its extras are.
 part of diagram
 
 // The levels that have an option which no edition with the first option can switch to alone.
 // `allowed` tells the editions, and asks about `count` levels in `order`.
-pub fn locked_levels(allowed: Diagram<Bool>, order: Order, count: Size) -> Set<Size> {
+pub fn packs_of(allowed: Diagram<Bool>, order: Order, count: Size) -> Set<Size> {
   // For each level, the options that no edition has been found to switch to yet.
   var barred = Map<Size, List<Size>>(), known = Map<(Size, Size), Bool>()
   is_skipped = skipped_ranks(allowed, order, count)
