@@ -1,8 +1,9 @@
 // Moves a choice down to where its alternatives differ.
 part push_down_proofs
 
-import ./align { Split }
+import ./align { Cut, Split }
 import ./choice { Choice }
+import ./families { Families }
 import ./meaning { are_distinct, chosen, is_lean, meaning }
 import ./part { Alternative, Part }
 import ./reach { is_consistent, is_led_to, lists }
@@ -28,8 +29,13 @@ fn split_up<T: Key + Copy + Owned>(choice: Choice<T>) -> List<Part<T>>? {
 
   claim if result is some(parts) and choice.has_lean_bodies() { is_lean(parts) }
 
-  Split { cuts, suits_families } = align.split(choice.bodies)
-  by_family = if suits_families { in_families(choice, not cuts.is_empty()) } else { none }
+  Split { families, cuts } = align.split(choice.bodies)
+  by_family = if families is some(found) {
+    in_families(choice, found, not cuts.is_empty())
+  } else {
+    none
+  }
+
   by_family else in_pieces(choice, cuts)
 }
 
@@ -121,7 +127,7 @@ fn list_the_same<T: Key + Copy + Owned>(a: [Alternative<T>], b: [Alternative<T>]
 }
 
 // D<a x b, c x d> becomes D<a, c> D<x, x> D<b, d>.
-fn in_pieces<T: Key + Copy + Owned>(choice: Choice<T>, cuts: [List<Size>]) -> List<Part<T>>? {
+fn in_pieces<T: Key + Copy + Owned>(choice: Choice<T>, cuts: [Cut]) -> List<Part<T>>? {
   claim if result is some(parts) {
     choice.is_met_by(parts) and choice.is_tidily_met_by(parts) and choice.is_fully_met_by(parts)
   }
@@ -163,14 +169,17 @@ fn between<Item: Copy + Owned>(lists: [List<Item>], from: [Size], to: [Size]) ->
 // D<n(a), n(b), c> becomes D<D<n(a), n(b)>, c>, so that the first two can share n. It returns
 // none if that stores no fewer nodes. If all the bodies `do_line_up` somewhere, the families then
 // share that.
-fn in_families<T: Key + Copy + Owned>(choice: Choice<T>, do_line_up: Bool) -> List<Part<T>>? {
+fn in_families<T: Key + Copy + Owned>(
+  choice: Choice<T>,
+  families: Families,
+  do_line_up: Bool,
+) -> List<Part<T>>? {
   claim if result is some(parts) {
     choice.is_met_by(parts) and choice.is_tidily_met_by(parts) and choice.is_fully_met_by(parts)
   }
 
   claim if result is some(parts) and choice.has_lean_bodies() { is_lean(parts) }
 
-  families = try align.families(choice.bodies)
   outer = choice.fork.rerouted(families.map(family => some(family)))
   var bodies = List<List<Part<T>>>()
   for family in 0..(try families.max()) + 1 {
@@ -224,7 +233,7 @@ fn node_count<T: Key + Copy + Owned>(bodies: [List<Part<T>>]) -> Int {
 }
 
 // The choice between the bodies of one family.
-fn members<T: Key + Copy + Owned>(choice: Choice<T>, families: [Size], family: Int) -> Choice<T> {
+fn members<T: Key + Copy + Owned>(choice: Choice<T>, families: Families, family: Int) -> Choice<T> {
   claim every body in result.bodies { choice.bodies.has(body) }
   claim result.fork.dimension == choice.fork.dimension
   claim if choice.is_consistent() { result.is_consistent() }

@@ -1,6 +1,8 @@
 // Estimates how many nodes a way of splitting a choice would save. Two nodes may be shared if they
 // and the parts around them have the same labels, which is called having the same path.
-import ./align { sketch }
+import ./align { Cut }
+import ./families { Families }
+import ./kinds { sketch }
 import ./part { Part }
 
 // For each part of each body, a number for the path of each of its nodes.
@@ -36,7 +38,7 @@ fn add_paths<T: Key + Copy + Owned>(
 }
 
 // The most that the bodies could save within the pieces between these cuts.
-pub fn Paths.saved_by_cuts(self, cuts: [List<Size>]) -> Int {
+pub fn Paths.saved_by_cuts(self, cuts: [Cut]) -> Int {
   var saved = 0, from = List.filled(@bodies.size, Size(0))
   for to in cuts + [@bodies.map(body => Size(body.size))] {
     var stored = Map<Size, Int>()
@@ -56,7 +58,7 @@ pub fn Paths.saved_by_cuts(self, cuts: [List<Size>]) -> Int {
 
 // What's saved if each family shares what all its members have, and the families then share what
 // all the bodies have.
-pub fn Paths.saved_by_families(self, families: [Size]) -> Int {
+pub fn Paths.saved_by_families(self, families: Families) -> Int {
   var members = Map<Size, List<Map<Size, Int>>>()
   for at, body in @bodies { members.get_or_insert(families[at], []).push(tally(body)) }
   tallies = members.values()
