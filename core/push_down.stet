@@ -174,6 +174,7 @@ fn in_families<T: Key + Copy + Owned>(
   families: Families,
   do_line_up: Bool,
 ) -> List<Part<T>>? {
+  require families.size == choice.bodies.size
   claim if result is some(parts) {
     choice.is_met_by(parts) and choice.is_tidily_met_by(parts) and choice.is_fully_met_by(parts)
   }
