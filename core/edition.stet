@@ -1,6 +1,7 @@
 // One edition of a tree, and how a configuration produces it.
-import ./meaning { Shape, chosen, folded, meaning }
-import ./part { Alternative, Part }
+import ./meaning { Shape, folded, meaning }
+import ./part { Part }
+import ./routes { position_for }
 import ./space { Configuration }
 
 // A tree without choices.
@@ -54,14 +55,6 @@ pub fn resolve<T: Key + Copy + Owned>(parts: [Part<T>], config: Configuration) -
   }
 
   editions
-}
-
-// Which alternative an option leads to.
-fn position_for<T: Key + Copy + Owned>(alternatives: [Alternative<T>], option: Str) -> Size {
-  require alternatives.size > 0
-  claim result == chosen(alternatives, option) and result < alternatives.size
-
-  alternatives.find_where(each => each.options.has(option)) else (alternatives.size - 1)
 }
 
 pub spec fn shapes<T: Key + Copy + Owned>(editions: [Edition<T>]) -> List<Shape<T>> {

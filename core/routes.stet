@@ -1,8 +1,18 @@
-// Finds the alternatives for many options of one choice, which may list thousands of them.
+// Finds the alternative that an option leads to. A choice may list thousands of options, so speed
+// needs two ways. An edition wants one option, and `position_for` searches for it far sooner than
+// `Routes` could be built. Other calls want every option, where searching would cost their square.
 import ./meaning { chosen }
 import ./part { Alternative }
 
-// An option that isn't `listed` leads to the `last` alternative.
+// Which alternative one option leads to.
+pub fn position_for<T: Key + Copy + Owned>(alternatives: [Alternative<T>], option: Str) -> Size {
+  require alternatives.size > 0
+  claim result == chosen(alternatives, option) and result < alternatives.size
+
+  alternatives.find_where(each => each.options.has(option)) else (alternatives.size - 1)
+}
+
+// An index of all the options. One that isn't `listed` leads to the `last` alternative.
 pub data Routes { listed: Map<Text, Size>, last: Size }
 
 pub fn Routes.of<T: Key + Copy + Owned>(alternatives: [Alternative<T>]) -> Routes {

@@ -175,24 +175,28 @@ pub fn levels_by_name(dimensions: [Dimension]) -> Map<Text, Size> {
 }
 
 // Refuses a name or an option that was never declared.
-pub fn Space.check(self, name: Str, option: Str) fails Problem {
+fn Space.check(self, name: Str, option: Str) fails Problem {
   claim succeeds == @declares((name, option))
 
-  dimension = @declared.first_where(each => each.name == name) else fail :unknown_dimension(name)
-  if not dimension.options.has(option) { fail :unknown_option(name, option) }
+  if not @declared_options(name).has(option) { fail :unknown_option(name, option) }
 }
 
-// Does the same for many options, with one pass over those that were declared.
+// Does the same for a choice's options. Speed needs both: a choice may list thousands, so searching
+// for each would cost their square, but for one pick a search is quicker than making these sets.
 pub fn Space.check_all(self, name: Str, options: [Text]) fails Problem {
   claim succeeds == every option in options { @declares((name, option)) }
 
   if options.is_empty() { return }
-  dimension = @declared.first_where(each => each.name == name) else fail :unknown_dimension(name)
   wanted = Set.of(options)
-  found = Set.of(dimension.options.filter(option => wanted.has(option)))
+  found = Set.of(@declared_options(name).filter(option => wanted.has(option)))
   for option in options {
     if not found.has(option) { fail :unknown_option(name, option) }
   }
+}
+
+fn Space.declared_options(self, name: Str) -> [Text] fails Problem {
+  dimension = @declared.first_where(each => each.name == name) else fail :unknown_dimension(name)
+  dimension.options
 }
 
 pub fn Space.narrowed(self, selection: [Pick]) -> Space fails Problem {
