@@ -133,7 +133,7 @@ pub fn simplified(edit remainders: Remainders<Bool?>, id: Size, space: Space) ->
   }
 
   if remainders.gaps is none { return id }
-  if sole_answer(edit remainders, id) is some(is_met) { return remainders.constant(is_met) }
+  if as_constant(edit remainders, id) is some(constant) { return constant }
 
   var rest = id
 
@@ -156,10 +156,10 @@ pub fn simplified(edit remainders: Remainders<Bool?>, id: Size, space: Space) ->
   rest
 }
 
-// The answer that a node gives everywhere outside its gaps, if there's just one.
-pub fn sole_answer(edit remainders: Remainders<Bool?>, id: Size) -> Bool? {
+// The node for true or for false, if this one gives only that answer outside its gaps.
+pub fn as_constant(edit remainders: Remainders<Bool?>, id: Size) -> Size? {
   for is_met in [false, true] {
-    if remainders.merged([remainders.constant(is_met), id]) is not none { return is_met }
+    if remainders.merged([remainders.constant(is_met), id]) is some(constant) { return constant }
   }
 
   none

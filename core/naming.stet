@@ -13,7 +13,7 @@
 // |                          | that can settle the answer alone    |                       |
 //
 // The fourth is the best of the first three, for a diagram in which such packs aren't spare.
-import ./condition { Condition, are_gaps_of, sole_answer }
+import ./condition { Condition, are_gaps_of, as_constant }
 import ./diagram { Diagram, Gaps, Point, Remainders, combine, packs_of }
 import ./order { Order }
 import ./space { Space }
@@ -143,7 +143,11 @@ fn Naming.settled_by_packs(self, diagram: Diagram<Bool?>, best: Condition) -> Di
   var settled = copy diagram, remainders = diagram.remainders(gaps: @gaps())
   for pack in @packs.difference(best.levels()).keys().sorted() {
     outcomes = remainders.outcomes(diagram.root, pack, @space.dimensions[pack].options.size)
-    answers = outcomes.map(outcome => sole_answer(edit remainders, outcome))
+    answers = outcomes.map(outcome => {
+      constant = try as_constant(edit remainders, outcome)
+      some(remainders.nodes()[constant] is :answer(some(true)))
+    })
+
     if answers.all(answer => answer is none) { continue }
     by_pack = Diagram.by_option(pack, answers)
     settled = combine(settled, by_pack, @order, (own, sole) => if own is none { sole } else { own })
