@@ -22,7 +22,7 @@ test "folding then selecting agrees with selecting then folding" (seed: u64, oth
 
 test "a fold covers 2^64 editions without listing them" {
   prices = price_list(64).fold(0, add_up)
-  order: List<Pick> = List.filled_by(64, at => ("extra{at}", if at < 5 { "yes" } else { "no" }))
+  order: List<Pick> = List.filled_by(64, at => ("extra{at}", if at < 5 { "y" } else { "n" }))
   expect prices.at(order) == 105
   expect prices.select(order[..9]).at(order[9..]) == 105
   expect prices.select([("extra0", "maybe")]) fails :unknown_option("extra0", "maybe")

@@ -1,7 +1,7 @@
 // A group that a few selections can describe mustn't be listed combination by combination.
-import editions { Dimension, Part, Tree, Rule, choice, describe, node, only, requires, when }
+import editions { Dimension, Part, Rule, Tree, choice, describe, node, only, when }
 import random { Rng }
-import ./samples { add_up, picks, switches }
+import ./samples { add_up, needs, switches }
 
 // Each model has an extra of its own, which adds 10 to its price. The model is declared last.
 fn catalog(count: Size, rules: List<Rule> = []) -> Tree<Int> {
@@ -17,10 +17,7 @@ test "a model's price doesn't list the extras of the other models" {
 }
 
 test "nor does it if rules tie the extras together" {
-  rules = List.filled_by(
-    10,
-    at => requires("r{at}", picks("extra{2 * at}=y"), picks("extra{2 * at + 1}=y")),
-  )
+  rules = List.filled_by(10, at => needs("r{at}", "extra{2 * at}", "extra{2 * at + 1}"))
   groups = catalog(20, rules).fold(0, add_up).groups()
   expect groups.map(group => (group.answer, group.selections.size)) == [(100, 20), (110, 20)]
   expect groups[1].selections.map(describe) == List.filled_by(20, at => "model=m{at}, extra{at}=y")

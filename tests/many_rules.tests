@@ -1,51 +1,37 @@
 // A hundred dimensions with simple rules, however those are declared.
-import editions { Dimension, Part, Rule, Tree, choice, describe, node, only, requires, when }
+import editions { Dimension, Tree, choice, node, only, requires, when }
 import random
-import ./samples { count_node, leaves, picks }
-
-fn numbered(prefix: Str, count: Size) -> List<Dimension> {
-  List.filled_by(count, at => Dimension { name: "{prefix}{at + 1}", options: ["no", "yes"] })
-}
-
-fn needs(name: Str, other: Str) -> Rule {
-  requires(name, picks("{name}=yes"), picks("{other}=yes"))
-}
-
-fn has_label(tree: Tree<Text>, wanted: Str) -> List<Text> {
-  answers = tree.fold(false, (before, label, inside) => before or inside or label == wanted)
-  answers.groups().map(group => group.selections.map(describe).join("; "))
+import ./samples {
+  count_node, described, feature_rules, having, leaves, needs, optional_nodes, picks, switches,
 }
 
 test "fifty extras that each need a base of their own" {
   set_time_limit(120s)
-  rules = List.filled_by(50, at => needs("extra{at + 1}", "base{at + 1}"))
+  rules = List.filled_by(50, at => needs("extra{at}", "extra{at}", "base{at}"))
   parts = List.filled_by(
     50,
-    at => only<Text>(
-      "extra{at + 1}",
-      ["yes"],
-      [choice("base{at + 1}", [when(["yes"], [node("Part {at + 1}")])])],
-    ),
+    at => only<Text>("extra{at}", ["y"], [choice("base{at}", [when(["y"], [node("Part {at}")])])]),
   )
-  tree = Tree(numbered("base", 50) + numbered("extra", 50), node("root", parts), rules)
+  tree = Tree(switches("base", 50) + switches("extra", 50), node("root", parts), rules)
 
   for made in [tree, tree.prune(), tree.push_down()] {
     expect made.fold(0, count_node).distinct() == List.filled_by(51, at => at + 1)
-    expect has_label(made, "Part 7") == ["extra7=no", "extra7=yes"]
-    expect made.select(picks("extra7=yes")).dimensions()[6]
-      == Dimension { name: "base7", options: ["yes"] }
+    expect described(having("Part 6", made)) == ["extra6=n", "extra6=y"]
+    expect made.select(picks("extra6=y")).dimensions()[6]
+      == Dimension { name: "base6", options: ["y"] }
   }
 }
 
 test "a chain of 99 rules, in its own order or shuffled" {
-  var dimensions = numbered("s", 100), rng = random.new(1)
+  var dimensions = switches("s", 100), rng = random.new(1)
   if each(false, true) { rng.shuffle(edit dimensions) }
-  tree = Tree(dimensions, node("root"), List.filled_by(99, at => needs("s{at + 1}", "s{at + 2}")))
+  tree =
+    Tree(dimensions, node("root"), List.filled_by(99, at => needs("r{at}", "s{at}", "s{at + 1}")))
 
-  expect tree.edition(picks("s1=yes")).label == "root"
-  expect tree.select(picks("s40=yes s43=no")) fails :forbidden(["s40", "s41", "s42"])
+  expect tree.edition(picks("s0=y")).label == "root"
+  expect tree.select(picks("s39=y s42=n")) fails :forbidden(["r39", "r40", "r41"])
   blamed = {
-    _ = tree.select(picks("s1=yes s100=no"))
+    _ = tree.select(picks("s0=y s99=n"))
     List<Text>()
   } catch :forbidden(names) {
     names
@@ -56,15 +42,14 @@ test "a chain of 99 rules, in its own order or shuffled" {
 
 test "any forest of rules is quick, however it's shuffled" {
   set_time_limit(120s)
-  var rng = random.new(u64(each(0..5))), dimensions = numbered("s", 100)
-  var rules = List.filled_by(99, at => needs("s{at + 2}", "s{rng.below(at + 1) + 1}"))
+  var rng = random.new(u64(each(0..5))), dimensions = switches("s", 100)
+  var rules = feature_rules(none, edit rng)
   rng.shuffle(edit dimensions)
   rng.shuffle(edit rules)
 
-  parts: List<Part<Text>> = dimensions.map(each => only(each.name, ["yes"], leaves(each.name)))
-  tree = Tree(dimensions, node("root", parts), rules).push_down()
-  expect has_label(tree, "s7") == ["s7=no", "s7=yes"]
-  expect tree.select(picks("s100=yes s1=no")) fails :forbidden(_)
+  tree = Tree(dimensions, node("root", optional_nodes(dimensions)), rules).push_down()
+  expect described(having("s6", tree)) == ["s6=n", "s6=y"]
+  expect tree.select(picks("s99=y s0=n")) fails :forbidden(_)
 }
 
 // Each extra is sold with about half of 40 models. Which sets of extras some model has would take
@@ -72,25 +57,24 @@ test "any forest of rules is quick, however it's shuffled" {
 fn extras_by_model() -> Tree<Text> {
   var rng = random.new(1)
   model = Dimension { name: "model", options: List.filled_by(40, at => "m{at}") }
-  extras = numbered("extra", 60)
+  extras = switches("extra", 60)
   rules = extras.map(
     each => requires(
       each.name,
-      picks("{each.name}=yes"),
+      picks("{each.name}=y"),
       List.filled_by(40, _ => ("model", "m{rng.below(40)}")),
     )
   )
   Tree(
     [model] + extras,
-    node("root", extras.map(each => only(each.name, ["yes"], leaves("extra")))),
+    node("root", extras.map(each => only(each.name, ["y"], leaves("extra")))),
     rules,
   )
 }
 
 test "a model that limits many extras isn't spelled out in a group that only they decide" {
   set_time_limit(120s)
-  answers =
-    extras_by_model().fold(false, (before, label, inside) => before or inside or label == "extra")
+  answers = having("extra", extras_by_model())
   groups = answers.groups()
   expect groups.map(group => group.selections.size) == [1, 60]
   for group in groups {

@@ -1,8 +1,9 @@
 // Random trees that may have mistakes in them, against a model of which trees are correct.
-import editions { Alternative, Dimension, Part, Rule, Selection, Tree, node }
+import editions { Alternative, Dimension, Part, Rule, Tree, node }
 import random { Rng }
 import ./model {
-  expect_tidy_version, Ruled, is_taken, model_edition, model_editions, random_ruled, random_tree,
+  Ruled, expect_tidy_version, is_correct, is_one_root, model_edition, model_editions, random_ruled,
+  random_tree,
 }
 import ./samples { write_node, written }
 
@@ -33,38 +34,6 @@ fn slip(edit dimension: Text, edit alternatives: List<Alternative<Text>>, edit r
     6 => _ = alternatives.remove(at)
     else => alternatives.clear()
   }
-}
-
-// Every name is declared and listed once, an `otherwise` comes last, and each full selection that
-// reaches a choice takes exactly one alternative.
-pub fn is_correct(part: Part<Text>, dimensions: [Dimension], reaching: [Selection]) -> Bool {
-  match part {
-    :node(_, children) => children.all(child => is_correct(child, dimensions, reaching))
-    :choice(name, alternatives) => {
-      dimension = dimensions.first_where(each => each.name == name) else return false
-      listed = alternatives.flat_map(each => each.options)
-      if not listed.all(option => dimension.options.has(option)) { return false }
-      if Set.of(listed).size < listed.size { return false }
-
-      var taken = List<Selection>()
-      for at, alternative in alternatives {
-        if alternative.is_otherwise and at != alternatives.size - 1 { return false }
-        inside = reaching.filter(full => is_taken(name, alternatives, at, full))
-        if not alternative.parts.all(inner => is_correct(inner, dimensions, inside)) {
-          return false
-        }
-
-        taken.extend(inside)
-      }
-
-      taken.sorted() == reaching.sorted()
-    }
-  }
-}
-
-fn is_one_root(part: Part<Text>) -> Bool {
-  :choice(_, alternatives) = part else return true
-  alternatives.all(each => each.parts is [inner] and is_one_root(inner))
 }
 
 // Returns whether the tree was accepted.

@@ -1,7 +1,7 @@
 // Random trees, and a slow model that goes through every combination. The model calls none of the
 // package's logic.
 import editions {
-  Alternative, Dimension, Edition, Part, Pick, Rule, Selection, Tree, choice, forbid, node,
+  Alternative, Dimension, Edition, Part, Pick, Problem, Rule, Selection, Tree, choice, forbid, node,
   otherwise, requires, when,
 }
 import random { Rng }
@@ -112,7 +112,7 @@ fn expand(parts: [Part<Text>], full: [Pick]) -> List<Edition<Text>> {
   editions
 }
 
-pub fn is_taken(dimension: Str, alternatives: [Alternative<Text>], at: Int, full: [Pick]) -> Bool {
+fn is_taken(dimension: Str, alternatives: [Alternative<Text>], at: Int, full: [Pick]) -> Bool {
   (_, option) = full.first_where(pick => pick.0 == dimension) else panic("not a full selection")
   is_listed = alternatives.any(each => each.options.has(option))
   alternatives[at].options.has(option) or (alternatives[at].is_otherwise and not is_listed)
@@ -243,4 +243,60 @@ pub fn random_switching(depth: Int, edit rng: Rng) -> Part<Text> {
   if depth == 0 { return node(["a", "b", "c"][rng.below(3)]) }
   (off, on) = (random_switching(depth - 1, edit rng), random_switching(depth - 1, edit rng))
   choice("s{rng.below(11)}", [when(["n"], [off]), when(["y"], [on])])
+}
+
+// Every name is declared and listed once, an `otherwise` comes last, and each full selection that
+// reaches a choice takes exactly one alternative.
+pub fn is_correct(part: Part<Text>, dimensions: [Dimension], reaching: [Selection]) -> Bool {
+  match part {
+    :node(_, children) => children.all(child => is_correct(child, dimensions, reaching))
+    :choice(name, alternatives) => {
+      dimension = dimensions.first_where(each => each.name == name) else return false
+      listed = alternatives.flat_map(each => each.options)
+      if not listed.all(option => dimension.options.has(option)) { return false }
+      if Set.of(listed).size < listed.size { return false }
+
+      var taken = List<Selection>()
+      for at, alternative in alternatives {
+        if alternative.is_otherwise and at != alternatives.size - 1 { return false }
+        inside = reaching.filter(full => is_taken(name, alternatives, at, full))
+        if not alternative.parts.all(inner => is_correct(inner, dimensions, inside)) {
+          return false
+        }
+
+        taken.extend(inside)
+      }
+
+      taken.sorted() == reaching.sorted()
+    }
+  }
+}
+
+pub fn is_one_root(part: Part<Text>) -> Bool {
+  :choice(_, alternatives) = part else return true
+  alternatives.all(each => each.parts is [inner] and is_one_root(inner))
+}
+
+pub fn leaves_an_edition(dimensions: [Dimension], rules: [Rule], selections: [Selection]) -> Bool {
+  model_editions(dimensions, rules)
+    .any(full => selections.all(selection => allows(selection, full)))
+}
+
+// A refusal names no rule if the picks contradict each other, or else enough and none to spare.
+pub fn expect_explained(
+  problem: Problem,
+  dimensions: [Dimension],
+  rules: [Rule],
+  selections: [Selection],
+) {
+  expect (problem is :ruled_out(_)) == not leaves_an_edition(dimensions, [], selections)
+  if problem is :ruled_out(_) { return }
+
+  :forbidden(names) = problem else panic("nothing was misspelled")
+  blamed = rules.filter(rule => names.has(rule.name))
+  expect blamed.map(rule => rule.name) == names
+  expect not leaves_an_edition(dimensions, blamed, selections)
+  for spared in blamed {
+    expect leaves_an_edition(dimensions, blamed.filter(rule => rule != spared), selections)
+  }
 }

@@ -1,9 +1,6 @@
 // A fold may ask about dimensions in any order, and a caller mustn't be able to tell which.
-import editions {
-  Answers, Dimension, Group, Part, Rule, Selection, Tree, choice, describe, node, only, requires,
-  when,
-}
-import random { Rng }
+import editions { Answers, Dimension, Group, Part, Rule, Selection, Tree, describe, node, only }
+import random
 import ../core/answers { answers_of }
 import ../core/attempt { Attempt, Room, TooBroad }
 import ../core/fold { fold_tree, fold_within }
@@ -13,7 +10,7 @@ import ./model {
   Ruled, full_selections, model_edition, random_ruled, random_selection, random_switching,
   random_tree, random_wide_tree,
 }
-import ./samples { checksum, switches, write_node }
+import ./samples { checksum, feature_rules, switches, write_node }
 
 fn folded_in_random_order(
   tree: Tree<Text>,
@@ -184,8 +181,7 @@ test "so do nested pairs that are repeated in other orders" {
 test "so do nested pairs beside a tree of rules, however those are listed" {
   set_time_limit(60s)
   var rng = random.new(u64(each(0..3)))
-  var rules =
-    List.filled_by(99, at => requires("r{at}", [("s{at + 1}", "y")], [("s{at / 12}", "y")]))
+  var rules = feature_rules(12, edit rng)
   rng.shuffle(edit rules)
 
   dimensions = switches("a", 30) + switches("s", 100) + switches("b", 30)

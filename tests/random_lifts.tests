@@ -1,12 +1,10 @@
 // Lifting rules from random trees, between selections and refactorings, against the model.
 import editions { Rule, Selection, Tree }
 import random
-import ./mistakes { is_correct }
 import ./model {
-  Ruled, allows, expect_tidy_version, full_selections, model_edition, model_editions, model_open,
-  random_ruled, random_selection,
+  Ruled, allows, expect_explained, expect_tidy_version, full_selections, is_correct, model_edition,
+  model_editions, model_open, random_ruled, random_selection,
 }
-import ./refusals { expect_explained }
 import ./samples { write_node, written }
 
 // What the model knows of a tree: its content without rules, and what narrows that.

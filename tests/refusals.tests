@@ -1,10 +1,12 @@
 // What a refusal says.
 import editions {
-  Dimension, Problem, Rule, Selection, Tree, choice, forbid, node, otherwise, requires, when,
+  Dimension, Problem, Selection, Tree, choice, forbid, node, otherwise, requires, when,
 }
 import random
-import ./model { allows, model_editions, random_rules, random_ruled, random_selection, random_tree }
-import ./samples { declaring, kettle, leaves, picks, write_node, written }
+import ./model {
+  expect_explained, leaves_an_edition, random_ruled, random_rules, random_selection, random_tree,
+}
+import ./samples { declaring, kettle, leaves, needs, picks, write_node, written }
 
 fn refusal<R: Owned>(call: fn() -> R fails Problem) -> Text {
   _ = call() catch problem { return "{problem}" }
@@ -85,29 +87,6 @@ test "rules that leave no edition are refused as the tree is built" {
 
 expect "{Problem.forbidden(["needs-wifi", "uk-basic"])}"
   == "no edition is left by these rules: needs-wifi, uk-basic"
-
-fn leaves_an_edition(dimensions: [Dimension], rules: [Rule], selections: [Selection]) -> Bool {
-  model_editions(dimensions, rules)
-    .any(full => selections.all(selection => allows(selection, full)))
-}
-
-pub fn expect_explained(
-  problem: Problem,
-  dimensions: [Dimension],
-  rules: [Rule],
-  selections: [Selection],
-) {
-  expect (problem is :ruled_out(_)) == not leaves_an_edition(dimensions, [], selections)
-  if problem is :ruled_out(_) { return }
-
-  :forbidden(names) = problem else panic("nothing was misspelled")
-  blamed = rules.filter(rule => names.has(rule.name))
-  expect blamed.map(rule => rule.name) == names
-  expect not leaves_an_edition(dimensions, blamed, selections)
-  for spared in blamed {
-    expect leaves_an_edition(dimensions, blamed.filter(rule => rule != spared), selections)
-  }
-}
 
 test "a refused selection names rules that forbid all the picks so far, with none to spare" (
   seed: u64,

@@ -2,7 +2,9 @@
 import editions { Dimension, Rule, Tree, forbid, node, requires }
 import random { Rng }
 import ../core/space { Space }
-import ./samples { all_on, count_node, drawn, optional_nodes, picks, switches }
+import ./samples {
+  all_on, count_node, drawn, feature_rules, needs, optional_nodes, picks, switches,
+}
 
 fn counts(from: Int, to: Int) -> List<Int> { List.filled_by(to - from + 1, at => from + at) }
 
@@ -21,7 +23,7 @@ fn trim_rules(included: [List<Dimension>]) -> List<Rule> {
 }
 
 fn car(included: [List<Dimension>]) -> Tree<Text> {
-  pairs = List.filled_by(50, at => requires("pair {at}", picks("extra{at}=y"), picks("base{at}=y")))
+  pairs = List.filled_by(50, at => needs("pair {at}", "extra{at}", "base{at}"))
   Tree(
     [trim()] + car_parts(),
     node("Car", optional_nodes(car_parts())),
@@ -48,14 +50,6 @@ test "five trims that each include a random third of the parts" {
   var rng = random.new(1)
   tree = car(List.filled_by(5, _ => drawn(33, car_parts(), edit rng)))
   expect tree.fold(0, count_node).distinct().sorted() == counts(1, 101)
-}
-
-// Each of 99 features needs its parent, which has `fan` children, or is drawn at random.
-fn feature_rules(fan: Size?, edit rng: Rng) -> List<Rule> {
-  List.filled_by(99, at => {
-    parent = if fan is some(children) { at / children } else { rng.below(at + 1) }
-    requires("r{at}", picks("s{at + 1}=y"), picks("s{parent}=y"))
-  })
 }
 
 type Listing = forward | reversed | shuffled
@@ -100,7 +94,7 @@ fn random_range(range: Range, edit rng: Rng) -> (List<Dimension>, List<Rule>) {
       .map(rule => requires(rule.name, rule.required else [], rule.selection))
     :features | :features_and_trims => feature_rules(1 + rng.below(12), edit rng)
     :random_features => feature_rules(none, edit rng)
-    else => List.filled_by(50, at => requires("r{at}", picks("s{50 + at}=y"), picks("s{at}=y")))
+    else => List.filled_by(50, at => needs("r{at}", "s{50 + at}", "s{at}"))
   }
 
   offers: List<Text> = match range {

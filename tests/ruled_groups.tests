@@ -1,18 +1,12 @@
 // The groups of a fold over a tree that has rules.
-import editions {
-  Answers, Dimension, Group, Rule, Tree, choice, describe, forbid, node, only, otherwise, requires,
-  when,
-}
+import editions { Dimension, Group, Tree, forbid, node, only, requires }
 import random
 import ./model {
-  Ruled, allows, model_edition, model_editions, random_rules, random_ruled, random_switching,
+  Ruled, allows, model_edition, model_editions, random_ruled, random_rules, random_switching,
 }
 import ./samples {
-  checksum, count_node, kettle, leaves, market, market_rules, picks, switches, write_node,
-}
-
-fn described<R: Key + Copy + Owned>(answers: Answers<R>) -> List<Text> {
-  answers.groups().map(group => group.selections.map(describe).join("; "))
+  checksum, count_node, described, having, kettle, leaves, market, market_rules, needs, picks,
+  switches, write_node,
 }
 
 test "a group may span forbidden combinations" {
@@ -20,7 +14,7 @@ test "a group may span forbidden combinations" {
 }
 
 test "an answer that every edition gives needs no picks" {
-  has_no_app = kettle().fold(false, (before, label, inside) => before or inside or label == "NoApp")
+  has_no_app = having("NoApp", kettle())
   expect has_no_app.groups() == [Group { answer: false, selections: [[]] }]
 }
 
@@ -37,7 +31,7 @@ test "options stay together if only a rule sets them apart, unless it leaves one
 test "a dimension isn't spelled out by the many that imply it" {
   // The base is on just if one of the extras is.
   extras = switches("extra", 30)
-  rules = extras.map(each => requires(each.name, picks("{each.name}=y"), picks("base0=y")))
+  rules = extras.map(each => needs(each.name, each.name, "base0"))
     + [forbid("bare", picks("base0=y") + extras.map(each => (each.name, "n")))]
   dimensions = each(switches("base", 1) + extras, extras + switches("base", 1))
   tree = Tree(dimensions, node("a", [only("base0", ["y"], leaves("b"))]), rules)

@@ -1,5 +1,5 @@
 // Pruning and pushing down a tree that has rules.
-import editions { Part, Tree, choice, forbid, node, otherwise, when }
+import editions { Tree, choice, forbid, node, otherwise, when }
 import ./model {
   Ruled, allows, expect_tidy_version, model_editions, random_ruled, random_selection,
 }

@@ -5,7 +5,7 @@ import ./model {
   Ruled, allows, full_selections, model_edition, model_editions, model_open, random_ruled,
   random_selection,
 }
-import ./samples { kettle, market, open_options, picks, switches, written }
+import ./samples { kettle, open_options, picks, switches, written }
 
 test "one pick can settle other dimensions" {
   expect open_options(kettle().select(picks("model=mini"))) == "eu uk, mini, free"

@@ -1,7 +1,7 @@
 // Helpers for writing small trees and reading their editions.
 import editions {
-  Alternative, Dimension, Edition, Part, Rule, Selection, Tree, choice, forbid, node, only,
-  otherwise, requires, when,
+  Alternative, Answers, Dimension, Edition, Part, Rule, Selection, Tree, choice, describe, forbid,
+  node, only, otherwise, requires, when,
 }
 import random { Rng }
 
@@ -63,6 +63,19 @@ pub fn optional_nodes(dimensions: [Dimension]) -> List<Part<Text>> {
 
 pub fn all_on(dimensions: [Dimension]) -> Selection { dimensions.map(each => (each.name, "y")) }
 
+// The rule that one switch can only be on if another is.
+pub fn needs(name: Str, switch: Str, other: Str) -> Rule {
+  requires(name, picks("{switch}=y"), picks("{other}=y"))
+}
+
+// Each of s1 to s99 needs its parent, which has `fan` children, or is drawn at random.
+pub fn feature_rules(fan: Size?, edit rng: Rng) -> List<Rule> {
+  List.filled_by(99, at => {
+    parent = if fan is some(children) { at / children } else { rng.below(at + 1) }
+    needs("r{at}", "s{at + 1}", "s{parent}")
+  })
+}
+
 pub fn drawn(count: Size, take dimensions: List<Dimension>, edit rng: Rng) -> List<Dimension> {
   rng.shuffle(edit dimensions)
   dimensions[..count]
@@ -105,6 +118,16 @@ fn outline_alternative(alternative: Alternative<Text>) -> Text {
   "{alternative.options.join(",")}: {outline_parts(alternative.parts)}".trim()
 }
 
+// Writes each group's selections, as in "region=eu, plan=pro; region=us".
+pub fn described<R: Key + Copy + Owned>(answers: Answers<R>) -> List<Text> {
+  answers.groups().map(group => group.selections.map(describe).join("; "))
+}
+
+// Whether each edition has a node with this label.
+pub fn having(wanted: Str, tree: Tree<Text>) -> Answers<Bool> {
+  tree.fold(false, (before, label, inside) => before or inside or label == wanted)
+}
+
 // A fold that writes an edition just as `written` does.
 pub fn write_node(before: Text, label: Text, inside: Text) -> Text {
   own = if inside.is_empty() { label } else { "{label}({inside})" }
@@ -115,8 +138,8 @@ pub fn count_node(before: Int, _label: Text, inside: Int) -> Int { before + 1 + 
 
 // A price of 100, with extras that cost 1 each and can be ordered in any combination.
 pub fn price_list(extras: Size) -> Tree<Int> {
-  dimensions = List.filled_by(extras, at => Dimension { name: "extra{at}", options: ["no", "yes"] })
-  Tree(dimensions, node(100, dimensions.map(each => only(each.name, ["yes"], [node(1)]))))
+  dimensions = switches("extra", extras)
+  Tree(dimensions, node(100, dimensions.map(each => only(each.name, ["y"], [node(1)]))))
 }
 
 pub fn add_up(before: Int, price: Int, inside: Int) -> Int { before + price + inside }
