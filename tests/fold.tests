@@ -1,6 +1,7 @@
-import editions { Pick, Tree, choice, node, only, otherwise, when }
-import ./model { full_selections, model_edition, random_selection, random_tree }
-import ./samples { add_up, market, note_steps, price_list, write_node, written }
+import editions { Pick, Selection, Tree, choice, node, only, otherwise, when }
+import random
+import ./model { full_selections, model_edition, random_selection, random_tree, random_wide_tree }
+import ./samples { add_up, checksum, market, note_steps, price_list, switches, write_node, written }
 
 test "a fold gives each edition's own answer" (seed: u64) {
   tree = random_tree(seed)
@@ -54,4 +55,31 @@ test "nor does it in a random tree" (seed: u64) {
   })
 
   expect answers.distinct() == texts.keys()
+}
+
+test "answers aren't equal if they're for different editions" {
+  answers = Tree(switches("s", 1), node("manual")).fold("a", checksum)
+  expect answers.select([("s0", "y")]) != answers.select([("s0", "n")])
+}
+
+test "random trees with 60 dimensions agree with the model on sample editions" {
+  seed = u64(each(0..20))
+  tree = random_wide_tree(seed)
+  (pushed, answers) = (tree.push_down(), tree.fold("a", checksum))
+  expect pushed.fold("a", checksum) == answers
+
+  var rng = random.new(seed)
+  for _ in 0..20 {
+    full: Selection =
+      tree.dimensions().map(each => (each.name, each.options[rng.below(each.options.size)]))
+    expected = model_edition(tree, full)
+    expect pushed.select(full[..30]).edition(full[30..]) == expected
+    expect answers.at(full) == expected.fold("a", checksum)
+  }
+
+  for answer in answers.distinct() {
+    for selection in answers.selections(answer, 3) {
+      expect tree.select(selection).fold("a", checksum).distinct() == [answer]
+    }
+  }
 }

@@ -1,7 +1,10 @@
 // A group that a few selections can describe mustn't be listed combination by combination.
-import editions { Dimension, Part, Rule, Tree, choice, describe, node, only, when }
+import editions { Dimension, Group, Part, Rule, Tree, choice, describe, node, only, requires, when }
 import random { Rng }
-import ./samples { add_up, needs, switches }
+import ./model { full_selections, model_edition, random_switching }
+import ./samples {
+  add_up, checksum, folded_in_random_order, having, leaves, needs, picks, switches,
+}
 
 // Each model has an extra of its own, which adds 10 to its price. The model is declared last.
 fn catalog(count: Size, rules: List<Rule> = []) -> Tree<Int> {
@@ -73,4 +76,76 @@ test "the declared order stays if the deciding dimensions seldom matter" {
 
   parity = Tree(switches("s", 10), node(0, parts)).fold(0, (a, b, c) => add_up(a, b, c) % 2)
   expect parity.groups().map(group => group.selections.size) == [130, 130]
+}
+
+// Each extra is sold with about half of 40 models. Which sets of extras some model has would take
+// millions of nodes to say without the model.
+fn extras_by_model() -> Tree<Text> {
+  var rng = random.new(1)
+  model = Dimension { name: "model", options: List.filled_by(40, at => "m{at}") }
+  extras = switches("extra", 60)
+  rules = extras.map(
+    each => requires(
+      each.name,
+      picks("{each.name}=y"),
+      List.filled_by(40, _ => ("model", "m{rng.below(40)}")),
+    )
+  )
+  Tree(
+    [model] + extras,
+    node("root", extras.map(each => only(each.name, ["y"], leaves("extra")))),
+    rules,
+  )
+}
+
+test "a model that limits many extras isn't spelled out in a group that only they decide" {
+  set_time_limit(120s)
+  answers = having("extra", extras_by_model())
+  groups = answers.groups()
+  expect groups.map(group => group.selections.size) == [1, 60]
+  for group in groups {
+    for selection in group.selections {
+      expect selection.all(pick => pick.0 != "model")
+      expect answers.select(selection).distinct() == [group.answer]
+    }
+  }
+}
+
+// How many selections it takes to split a table of switches in their declared order.
+fn declared_length(is_met: [Bool]) -> Int {
+  if is_met.size == 1 { return Int(is_met[0]) }
+  (off, on) = (is_met[..is_met.size / 2], is_met[is_met.size / 2..])
+  if off == on { declared_length(off) } else { declared_length(off) + declared_length(on) }
+}
+
+test "a long group is only ever shortened, and alike whatever the order of questions" {
+  var rng = random.new(1), shortened = 0, kept = 0
+  for seed in 0..20 {
+    tree = Tree(switches("s", 11), node("a", List.filled_by(7, _ => random_switching(3, edit rng))))
+    answers = tree.fold("a", checksum)
+    shuffled = folded_in_random_order(tree, checksum, u64(seed))
+    expect answers.groups() == shuffled.groups()
+
+    table =
+      full_selections(tree.dimensions()).map(full => model_edition(tree, full).fold("a", checksum))
+    for Group { answer, selections } in answers.groups() {
+      usual = declared_length(table.map(each => each == answer))
+      expect if usual <= 100 { selections.size == usual } else { selections.size <= usual }
+      if selections.size < usual {
+        shortened += 1
+      } else if usual > 100 {
+        kept += 1
+        expect answers.selections(answer, 101) == selections.first_items(101)
+      }
+
+      expect shuffled.selections(answer, max(selections.size, 100) + 1) == selections
+      for limit in [100, 101, selections.size] {
+        expect answers.selections(answer, limit) == shuffled.selections(answer, limit)
+        expect answers.selections(answer, limit).size == limit
+          or answers.selections(answer, limit) == selections
+      }
+    }
+  }
+
+  expect shortened > 2 and kept > 2
 }

@@ -1,9 +1,10 @@
-// What rules cost depends on what they say, and not on how they're written.
-import editions { Dimension, Rule, Tree, forbid, node, requires }
+// A hundred dimensions with simple rules cost little, however those are declared and written.
+import editions { Dimension, Rule, Tree, choice, forbid, node, only, requires, when }
 import random { Rng }
 import ../core/space { Space }
 import ./samples {
-  all_on, count_node, drawn, feature_rules, needs, optional_nodes, picks, switches,
+  all_on, count_node, described, drawn, feature_rules, having, needs, optional_nodes, picks,
+  switches,
 }
 
 fn counts(from: Int, to: Int) -> List<Int> { List.filled_by(to - from + 1, at => from + at) }
@@ -158,4 +159,51 @@ test "a rule that names many dimensions doesn't make the others costly" {
   (dimensions, rules) = random_range(each(Range.all), edit rng)
   wide = forbid("too heavy", all_on(drawn(20, switches("s", 100), edit rng)))
   expect cost(dimensions, [wide] + rules) <= 3 * cost(dimensions, rules)
+}
+
+test "fifty extras that each need a base of their own" {
+  set_time_limit(120s)
+  rules = List.filled_by(50, at => needs("extra{at}", "extra{at}", "base{at}"))
+  parts = List.filled_by(
+    50,
+    at => only<Text>("extra{at}", ["y"], [choice("base{at}", [when(["y"], [node("Part {at}")])])]),
+  )
+  tree = Tree(switches("base", 50) + switches("extra", 50), node("root", parts), rules)
+
+  for made in [tree, tree.prune(), tree.push_down()] {
+    expect made.fold(0, count_node).distinct() == List.filled_by(51, at => at + 1)
+    expect described(having("Part 6", made)) == ["extra6=n", "extra6=y"]
+    expect made.select(picks("extra6=y")).dimensions()[6]
+      == Dimension { name: "base6", options: ["y"] }
+  }
+}
+
+test "a chain of 99 rules, in its own order or shuffled" {
+  var dimensions = switches("s", 100), rng = random.new(1)
+  if each(false, true) { rng.shuffle(edit dimensions) }
+  tree =
+    Tree(dimensions, node("root"), List.filled_by(99, at => needs("r{at}", "s{at}", "s{at + 1}")))
+
+  expect tree.edition(picks("s0=y")).label == "root"
+  expect tree.select(picks("s39=y s42=n")) fails :forbidden(["r39", "r40", "r41"])
+  blamed = {
+    _ = tree.select(picks("s0=y s99=n"))
+    List<Text>()
+  } catch :forbidden(names) {
+    names
+  }
+
+  expect blamed == tree.rules().map(rule => rule.name)
+}
+
+test "any forest of rules is quick, however it's shuffled" {
+  set_time_limit(120s)
+  var rng = random.new(u64(each(0..5))), dimensions = switches("s", 100)
+  var rules = feature_rules(none, edit rng)
+  rng.shuffle(edit dimensions)
+  rng.shuffle(edit rules)
+
+  tree = Tree(dimensions, node("root", optional_nodes(dimensions)), rules).push_down()
+  expect described(having("s6", tree)) == ["s6=n", "s6=y"]
+  expect tree.select(picks("s99=y s0=n")) fails :forbidden(_)
 }

@@ -1,9 +1,14 @@
-// Helpers for writing small trees and reading their editions.
+// Helpers for writing trees and rules, and for reading their editions and answers.
 import editions {
   Alternative, Answers, Dimension, Edition, Part, Rule, Selection, Tree, choice, describe, forbid,
   node, only, otherwise, requires, when,
 }
 import random { Rng }
+import ../core/answers { answers_of }
+import ../core/attempt { Attempt }
+import ../core/fold { fold_within }
+import ../core/order { Order }
+import ../core/space { Space }
 
 pub fn market() -> List<Dimension> {
   [
@@ -159,4 +164,27 @@ pub fn note_steps(siblings: [Edition<Text>], edit steps: Set<(Text, Text, Text)>
 // Many editions share each of its three answers.
 pub fn checksum(before: Text, label: Text, inside: Text) -> Text {
   ["a", "b", "c"][(Int(before[0]) * 2 + Int(label[0]) + Int(inside[0])) % 3]
+}
+
+// Folds from "a", with a diagram that asks about the dimensions in a random order.
+pub fn folded_in_random_order(
+  tree: Tree<Text>,
+  step: pure fn(Text, Text, Text) -> Text,
+  seed: u64,
+  rules: [Rule] = [],
+) -> Answers<Text> {
+  var rng = random.new(seed), levels = List.filled_by(tree.dimensions().size, at => Size(at))
+  rng.shuffle(edit levels)
+  space = Space(tree.dimensions()).with_rules(rules)
+  order = Order.starting_with(levels, levels.size)
+  answers_of(copy space, fold_within(tree.root, space, Attempt { order }, "a", step), order)
+}
+
+// No caller could tell these apart.
+pub fn expect_alike(one: Answers<Text>, other: Answers<Text>) {
+  expect one == other and other == one
+  expect one.distinct() == other.distinct() and one.groups() == other.groups()
+  for group in one.groups() {
+    expect other.selections(group.answer, 2) == group.selections.first_items(2)
+  }
 }
