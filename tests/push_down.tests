@@ -1,6 +1,7 @@
-import editions { Dimension, Part, Tree, choice, node, when }
+// Moving choices down to where their alternatives differ.
+import editions { Dimension, Part, Tree, choice, node, otherwise, when }
 import ./model { expect_tidy_version, random_tree }
-import ./samples { by_model, by_plan, declaring, leaves, outline, tree_of }
+import ./samples { by_model, by_plan, declaring, leaves, market, market_rules, outline, tree_of }
 
 fn pushed(part: Part<Text>) -> Text { outline(tree_of(node("doc", [part])).push_down()) }
 
@@ -136,4 +137,10 @@ test "two alternatives share as much when an unrelated one stands beside them" (
   tree = Tree([version] + source.dimensions(), node("doc", [versions]))
   pair = tree.select([("version", "first"), ("version", "second")])
   expect tree.push_down().node_count() == pair.push_down().node_count() + 1
+}
+
+test "a choice that moves inside another lists only the options that reach it there" {
+  root = choice("region", [when(["eu"], [by_model("a", "c")]), otherwise([by_model("b", "c")])])
+  expect outline(Tree(market(), root, market_rules()).push_down())
+    == "model<mini: region<eu: a | uk: b> | max: c>"
 }
