@@ -48,7 +48,7 @@ fn sections(region: Str) -> List<Part<Text>> {
   )
 }
 
-test "nor sections that have one label" {
+test "page breaks don't stop sections that have one label from being shared" {
   tree = manual([
     ("eu", each_followed_by(node("break"), sections("EU"))),
     ("us", each_followed_by(node("break"), leaves("notice") + sections("US"))),

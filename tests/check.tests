@@ -56,7 +56,7 @@ test "a choice that nothing reaches has no options to cover, in any dimension" {
   expect tree_of(out_of_reach(choice("region", [when(["eu"], leaves("b"))]))) succeeds
 }
 
-test "so it may have no alternatives, and the tree can still be folded" {
+test "a choice that nothing reaches may have no alternatives, and the tree can still be folded" {
   tree = tree_of(out_of_reach(choice(each("plan", "region"), [])))
   expect tree.fold("", write_node).distinct() == ["a"]
 }
@@ -182,7 +182,7 @@ test "a tree is refused just if it has a mistake, and otherwise it works" {
   expect accepted > 200 and refused > 200
 }
 
-test "under rules, it only has to cover what some edition brings to each choice" {
+test "under rules, a random tree only has to cover what some edition brings to each choice" {
   set_time_limit(120s)
   var rng = random.new(1), excused = 0, refused = 0
   for seed in 0..1500 {

@@ -51,7 +51,7 @@ test "a step never sees a mixture of alternatives that no edition has" {
   expect answers.at([("region", "eu"), ("model", "max"), ("plan", "pro")]) == 9
 }
 
-test "nor does it in a random tree" (seed: u64) {
+test "in a random tree, a step only gets what some edition gives it" (seed: u64) {
   tree = random_tree(seed)
   var steps = Set<(Text, Text, Text)>(), texts = Set<Text>()
   for full in full_selections(tree.dimensions()) {
@@ -103,7 +103,7 @@ test "a fold's answers all belong to editions" {
   expect has_no_app.distinct() == [false]
 }
 
-test "a step only gets what some edition gives it, and answers follow their first editions" (
+test "under rules, a step only gets what an edition gives it, and answers follow their editions" (
   seed: u64,
 ) {
   Ruled { plain, tree, editions } = random_ruled(seed)

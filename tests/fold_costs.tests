@@ -68,7 +68,7 @@ test "pairs of dimensions fold quickly, though they're declared far apart" {
   expect_alike(answers.select(most), tree.select(most).fold("", find_warning))
 }
 
-test "so do nested pairs that are repeated in other orders" {
+test "nested pairs fold quickly, though they're repeated in other orders" {
   var rng = random.new(1), chapters = List<Part<Text>>()
   for _ in 0..4 {
     var pairs = List.filled_by(100, at => if_on("a{at}", if_on("b{at}", node("warn"))))
@@ -87,7 +87,7 @@ test "so do nested pairs that are repeated in other orders" {
   expect tree.fold("", find_warning).distinct() == ["", "warn"]
 }
 
-test "so do nested pairs beside a tree of rules, however those are listed" {
+test "nested pairs fold quickly beside a tree of rules, however those are listed" {
   set_time_limit(60s)
   var rng = random.new(u64(each(0..3)))
   var rules = feature_rules(12, edit rng)
@@ -107,7 +107,7 @@ fn shared_dimensions(models: Size) -> List<Dimension> {
   ]
 }
 
-test "so do extras that each depend on the region, the model and the plan" {
+test "extras that each depend on the region, the model and the plan fold quickly" {
   entries = List.filled_by(30, at => if_on("extra{at}", only("region", ["eu"], [node("entry")])))
   warnings = List.filled_by(30, at => {
     warning = only<Text>("model", ["m{at}"], [only("plan", ["pro"], [node("warn")])])

@@ -84,7 +84,7 @@ test "a group may span forbidden combinations" {
   expect described(kettle().fold(0, count_node)) == ["plan=free", "plan=pro"]
 }
 
-test "an answer that every edition gives needs no picks" {
+test "under rules, an answer that every edition gives needs no picks" {
   has_no_app = having("NoApp", kettle())
   expect has_no_app.groups() == [Group { answer: false, selections: [[]] }]
 }
@@ -141,12 +141,14 @@ fn expect_right_groups(
   }
 }
 
-test "each edition is in one selection of its own group, and each pick has an edition" (seed: u64) {
+test "under rules, each edition is in one selection of its own group, and each pick has an edition" (
+  seed: u64,
+) {
   expect_right_groups(random_ruled(seed), "", write_node)
   expect_right_groups(random_ruled(seed), "a", checksum)
 }
 
-test "so it is in long groups, which may be split in another order" {
+test "under rules, a long group has each of its editions once, and each pick has an edition" {
   set_time_limit(120s)
   var rng = random.new(u64(each(0..4)))
   dimensions = switches("s", 11)

@@ -35,7 +35,7 @@ test "what only the lifted rule forbade is an edition of the new tree, and not o
   expect tree.select(picks("region=us model=mini")) fails :forbidden(["uncertified"])
 }
 
-test "a new fold has the new editions, and an earlier one doesn't" {
+test "a fold after a lift has the new editions, and an earlier one doesn't" {
   tree = lamp()
   earlier = tree.fold(0, count_node)
   lifted = tree.lift("needs-wifi")
@@ -52,20 +52,20 @@ test "lifting every rule, in either order, leaves every combination" {
   expect written(lifted.edition(picks("region=us model=mini plan=pro"))) == "Lamp(V120 App)"
 }
 
-test "a name that no rule has is refused" {
+test "lifting a name that no rule has is refused" {
   expect lamp().lift("uncertifed") fails :unknown_rule("uncertifed")
   expect lamp().lift("uncertified").lift("uncertified") fails :unknown_rule("uncertified")
   expect Tree(market(), node(1)).lift("") fails :unknown_rule("")
   expect "{Problem.unknown_rule("uncertifed")}" == "there is no rule named uncertifed"
 }
 
-test "what another rule forbids too stays forbidden" {
+test "what another rule forbids too stays forbidden after a lift" {
   lifted = lamp([requires("us-max", picks("region=us"), picks("model=max"))]).lift("uncertified")
   expect sizes(lifted) == sizes(lamp()) and rule_names(lifted) == ["needs-wifi", "us-max"]
   expect lifted.select(picks("region=us model=mini")) fails :forbidden(["us-max"])
 }
 
-test "options that the rule closed open in their declared order" {
+test "options that a lifted rule had closed open in their declared order" {
   tree = lamp([forbid("no-mini", picks("model=mini"))])
   expect open_options(tree) == "eu uk us, max, free pro"
   lifted = tree.lift("no-mini")
@@ -73,7 +73,7 @@ test "options that the rule closed open in their declared order" {
   expect sizes(lifted).size == 8 and lifted == lamp()
 }
 
-test "what was picked stays picked, and what the rule settled doesn't" {
+test "what was picked stays picked, and what a lifted rule had settled doesn't" {
   american = lamp().select(picks("region=us"))
   expect open_options(american) == "us, max, free pro"
   expect written(american.edition(picks("plan=free"))) == "Lamp(V120)"
@@ -84,7 +84,7 @@ test "what was picked stays picked, and what the rule settled doesn't" {
   expect lifted.select(picks("region=eu")) fails :ruled_out("region")
 }
 
-test "a pick counts even if the rule had already settled or closed its option" {
+test "a pick counts even if a lifted rule had already settled or closed its option" {
   american = lamp().select(picks("region=us"))
   expect open_options(american.select(picks("model=max")).lift("uncertified"))
     == "us, max, free pro"
@@ -92,7 +92,7 @@ test "a pick counts even if the rule had already settled or closed its option" {
     == "us, mini max, free pro"
 }
 
-test "a new edition gets back the content that was pruned under the rule" {
+test "a new edition gets back the content that was pruned under a lifted rule" {
   mini = lamp().select(picks("model=mini"))
   expect outline(mini) == "Lamp(V230)"
   expect outline(mini.lift("uncertified")) == "Lamp(region<eu,uk: V230 | us: V120>)"
@@ -112,12 +112,12 @@ test "lifting is refused if nothing was written for a new edition" {
   expect tree.lift("uncertified") fails :missing_alternative("region", "us")
 }
 
-test "it isn't refused if the picks leave that edition out" {
+test "lifting is accepted if the picks leave out the editions that nothing was written for" {
   lifted = kettle().select(picks("region=eu region=uk model=mini")).lift("uncertified")
   expect outline(lifted) == "Kettle(region<eu: Schuko | uk: TypeG>)"
 }
 
-test "the new tree is as written, pruned or pushed down, like the old" {
+test "a lifted tree is as written, pruned or pushed down, like the old" {
   power = choice("model", [
     when(["mini"], [node("Power", leaves("USB"))]),
     otherwise([node("Power", leaves("Mains"))]),

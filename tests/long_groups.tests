@@ -19,7 +19,7 @@ test "a model's price doesn't list the extras of the other models" {
   expect groups[1].selections.map(describe) == List.filled_by(12, at => "model=m{at}, extra{at}=y")
 }
 
-test "nor does it if rules tie the extras together" {
+test "a model's price doesn't list other models' extras, even if rules tie the extras together" {
   rules = List.filled_by(10, at => needs("r{at}", "extra{2 * at}", "extra{2 * at + 1}"))
   groups = catalog(20, rules).fold(0, add_up).groups()
   expect groups.map(group => (group.answer, group.selections.size)) == [(100, 20), (110, 20)]

@@ -12,7 +12,10 @@ test "the order of questions changes nothing that a caller sees" (seed: u64, oth
   expect_alike(tree.select(selection).fold("a", checksum), shuffled.select(selection))
 }
 
-test "nor does it under rules" (seed: u64, other_seed: u64) {
+test "under rules, the order of questions changes nothing that a caller sees" (
+  seed: u64,
+  other_seed: u64,
+) {
   Ruled { plain, tree, .. } = random_ruled(seed)
   expect_alike(
     tree.fold("a", write_node),

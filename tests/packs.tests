@@ -37,7 +37,7 @@ test "twenty packs are named in place of their extras, wherever they're declared
     == [(false, 1), (true, 20)]
 }
 
-test "so are two packs on either side of their extras" {
+test "two packs are named in place of the extras that are declared between them" {
   (packs, extras) = (switches("pack", 2), switches("extra", 8))
   tree =
     Tree(packs[..1] + extras + packs[1..], node("Car", discounts(packs)), even_rules(packs, extras))

@@ -25,11 +25,11 @@ test "a choice whose alternatives are all equal is removed" {
   expect pruned(only("plan", ["pro"], [])) == "doc"
 }
 
-test "so is one whose alternatives only become equal" {
+test "a choice is removed if its alternatives only become equal once they're pruned" {
   expect pruned(only("plan", ["pro"], [only("plan", ["free"], leaves("a"))])) == "doc"
 }
 
-test "so is one whose equal alternatives ask about its own dimension again" {
+test "a choice is removed if its equal alternatives ask about its own dimension again" {
   heat = node("heat", [choice("region", [when(["us"], leaves("F")), otherwise(leaves("C"))])])
   expect pruned(choice("region", [when(["eu"], [heat]), otherwise([heat])]))
     == "doc(heat(region<eu,uk: C | us: F>))"

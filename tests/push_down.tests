@@ -52,7 +52,7 @@ test "alternatives share a node even if another lacks it" {
   expect pushed(legal) == "doc(region<eu,uk: legal(long text region<eu: CE | uk: UKCA>) | us:>)"
 }
 
-test "so they do if the node is inside another choice" {
+test "alternatives share a node inside another choice, even if a third lacks it" {
   app = by_plan([], [node("app", leaves("long text"))])
   marks: Part<Text> = choice("region", [
     when(["eu"], [app, node("CE")]),

@@ -105,7 +105,7 @@ test "a refused selection names rules that forbid all the picks so far, with non
   }
 }
 
-test "so do rules that are refused as a tree is built" (seed: u64) {
+test "a refused tree names rules that leave no edition, with none to spare" (seed: u64) {
   var rng = random.new(seed)
   dimensions = copy random_tree(seed).dimensions()
   rules = random_rules(dimensions, edit rng)

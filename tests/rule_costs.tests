@@ -32,7 +32,7 @@ fn car(included: [List<Dimension>]) -> Tree<Text> {
   )
 }
 
-test "five trims that each include many parts in one rule" {
+test "five trims that each include many parts in one rule are quick to fold, select and lift" {
   set_time_limit(60s)
   tree = car(List.filled_by(5, at => car_parts().chunks(at + 3).map(chunk => copy chunk[0])))
   answers = tree.fold(0, count_node)
@@ -46,7 +46,7 @@ test "five trims that each include many parts in one rule" {
   expect lifted.select(picks("trim=t3")).dimensions()[1..] == car_parts()
 }
 
-test "five trims that each include a random third of the parts" {
+test "five trims that each include a random third of the parts fold quickly" {
   set_time_limit(60s)
   var rng = random.new(1)
   tree = car(List.filled_by(5, _ => drawn(33, car_parts(), edit rng)))
@@ -55,7 +55,7 @@ test "five trims that each include a random third of the parts" {
 
 type Listing = forward | reversed | shuffled
 
-test "99 features that each need their parent, however the rules are listed" {
+test "99 features that each need their parent fold quickly, however the rules are listed" {
   set_time_limit(60s)
   (fan, listing) = (each(4, 6), each(Listing.all))
   var rng = random.new(1), rules = feature_rules(fan, edit rng)
@@ -161,7 +161,7 @@ test "a rule that names many dimensions doesn't make the others costly" {
   expect cost(dimensions, [wide] + rules) <= 3 * cost(dimensions, rules)
 }
 
-test "fifty extras that each need a base of their own" {
+test "fifty extras that each need a base of their own are quick to fold, group and select" {
   set_time_limit(120s)
   rules = List.filled_by(50, at => needs("extra{at}", "extra{at}", "base{at}"))
   parts = List.filled_by(
@@ -178,7 +178,7 @@ test "fifty extras that each need a base of their own" {
   }
 }
 
-test "a chain of 99 rules, in its own order or shuffled" {
+test "a chain of 99 rules settles and refuses picks, however its dimensions are declared" {
   var dimensions = switches("s", 100), rng = random.new(1)
   if each(false, true) { rng.shuffle(edit dimensions) }
   tree =
