@@ -1,7 +1,7 @@
 # editions
-Holds all the editions of a tree in one value with named choice points, and selects, folds and refactors them without expanding every combination. It suits a manual or a product description that varies by region, model and plan while most of it stays the same.
+This package is for a manual, a product description or any other tree that varies by region, model or plan while most of it stays the same. You write one tree, with a named choice wherever its editions differ. You can then select an edition, move the choices down to where the editions really differ, or work out an answer such as a price for all of them, without expanding every combination.
 
-Add it to a Stet program with `stet add DIR acme/editions`, where DIR is this folder and acme is any scope that you like.
+Add it to a Stet program with `stet add DIR acme/editions`, where DIR is this folder and acme is any scope that you like. This program then prints the lines below it.
 
 ```stet
 import acme/editions { Dimension, Part, Tree, choice, describe, node, only, otherwise, when }
@@ -51,7 +51,7 @@ demo/main.stet is a longer example, which also has rules and prints a tree with 
 | `only(dimension, options, parts)` | A choice between some parts and nothing. |
 | `forbid(name, a)` | The rule "never A", which forbids each combination that selection `a` allows. |
 | `requires(name, a, b)` | The rule "A requires B", which forbids each that `a` allows and `b` doesn't. |
-| `Tree(dimensions, root, rules)` | The tree. The rules may be left out. It fails with a `Problem` if a name is misspelled, two rules have one name, the rules leave no edition, an option has two alternatives, an edition has none, or a choice at the root has an alternative that isn't exactly one part. |
+| `Tree(dimensions, root, rules)` | The tree. The rules may be left out. It fails with a `Problem` if a name is misspelled, two rules have one name, the rules leave no edition, an option has two alternatives, an edition has none, an `otherwise` isn't last, or a choice at the root has an alternative that isn't exactly one part. |
 
 ## Using it
 A selection is a list of `(dimension, option)` picks. It leaves open the dimensions that it doesn't name, and naming one twice allows either option. Each further selection narrows the earlier ones. A full selection leaves exactly one edition, so it has to settle even a dimension that no choice uses.
@@ -143,69 +143,51 @@ there is no rule named uncertified
 - If the tree has no such rule, the `Problem` is `:unknown_rule(name)`.
 - If a choice as it was written has no alternative for a new edition, it's `:missing_alternative(dimension, option)`. Add that alternative where the tree is built, or first select editions that don't need it.
 
-So a tree with rules keeps its first parts out of sight. `==` ignores those, and a tree that you build from another's `root` doesn't have them. A tree can't be a Map's key, and one that was built with rules can't be a `const`.
+**To keep a tree for later, save the parts that you first wrote, and not the `root` of a selected or refactored tree.** A tree that's rebuilt from such a root can hold the wrong content once a rule is lifted, and nothing warns you. Here `mini.root` is just `Lamp(V230)`. If you build a tree from that, with the same dimensions and rule, and select the mini again, it's `==` to `mini`. But once you lift "uncertified", its US edition holds V230 in place of V120.
+
+A tree can't be a Map's key, and one that was built with rules can't be a `const`.
 
 ## What it costs
-Selecting and refactoring depend on the size of the tree, and not on the number of editions. `push_down` usually takes about 0.2 s for 100,000 nodes. But a refactoring holds a copy of a node for each choice around it, and `push_down` for each time that it moves or splits a choice above it. So 1,000 nested choices take 200 MB, and 300 versions of a page that each add a line take 2 s and 900 MB. Page breaks, or other parts that an alternative repeats, can double the time that `push_down` takes.
+Selecting and refactoring depend on the size of the tree, and not on the number of editions. `push_down` usually takes about 0.2 s for 100,000 nodes. In a fold, editions that agree so far share their work, so counting the nodes of 2^100 editions of a 52,000-node manual takes about 4 s. With a hundred optional parts under simple rules, such as pairs, trees of features, trims or packs, that takes a few seconds at most.
 
-A refactored choice has no `otherwise`, and takes about 40 bytes for each option that it lists, or more if their names are long. So a flyer with an `only` for each of 5,000 stores grows from a few MB to 1 GB once it's pruned or a language is selected, and each further tree that you make from that takes another 1 GB. Selecting takes 2 to 3 s, and folding then takes 1.5 s in place of 0.6 s. If memory is short, select some stores first, or fold the tree as it was written and select from its answers.
+These are the limits. Past one, a call doesn't give up, but takes more time and memory.
 
-A fold keeps its answers in a decision diagram, so editions that agree so far share their work. Counting the nodes of 2^100 editions of a 52,000-node manual takes about 4 s. But a fold that gives every edition a different answer has to store them all. The cost also grows with the square of a choice's alternatives: 10,000 that all differ take 7 s to fold, and their groups take 1.5 GB.
+| Limit | For example | What you can do |
+|-|-|-|
+| Refactoring copies what's deeply nested, so its cost grows with the square of the depth. | Pushing down a choice between two chains of 5,000 nested nodes, which differ only in the last, takes 8 to 10 s and 3.9 GB. For 300 versions of a page that each add a line, it takes 2 s and 900 MB. | Write each choice close to where the editions differ. |
+| A refactored choice lists every option, and has no `otherwise`. | A flyer with an `only` for each of 5,000 stores takes 2 to 3 s and 1 GB each time that you prune it or select a language. | Select some stores first, or fold the tree as it was written and select from its answers. |
+| A fold stores every different answer. | 10,000 alternatives that all differ take 7 s, and their groups take 1.5 GB. | Select first, or fold single editions. |
+| Tangled choices make a fold exponential. | With half of all the pairs among 24 switches nested, it takes about 1 s, and among 30 about 25 s. | Select some dimensions first, or declare each near those that it interacts with. |
+| Tangled rules do that too, and at last slow every call. | With 100 dimensions, counting nodes takes 1 s under 100 rules between random pairs, up to 25 s under 125, and up to minutes under 150. It takes 10 s if each part is forbidden with two options from three shared dimensions. | Select before you fold. If even building is slow, build a tree for each model or region. |
+| A group that dozens of dimensions decide can be too long to list. | A count of 100 optional parts is one. Under rules, even its first 200 selections can take minutes. | Use `distinct`, `at`, or `selections` with a small limit. |
 
-A group's selections split the editions by dimensions in their declared order. If that takes more than 100, it also tries starting with the dimensions that can make others irrelevant, and keeps the shorter list. So 200 models with an extra each take 200 selections for a price, wherever the model is declared. Where that search finds little, it can make `groups` several times slower. And if dozens of dimensions all affect an answer at once, its group can be too long to list in any order, so use `distinct` and `selections` in place of `groups`.
-
-The diagram's size also depends on the order in which it asks about dimensions. A fold starts with the declared order. If that blows up, it tries up to four others, or a few more under rules, which keep nested and neighboring choices together or start with the most used dimensions. So 200 nested pairs fold in about 50 ms even if each pair is declared far apart. The fold's order never shows in the results, except that under badly tangled rules it can change how a group is split.
-
-A fold can still take exponential time if the dimensions that decide its answer are too tangled for all of those orders. With half of all the pairs among 24 switches nested, one takes about 1 s, and among 30 about 25 s. The orders are guesses, so they can also miss a good one that exists. In either case `select` some dimensions first. If you know an order that puts dimensions near those that they interact with, declare them in it.
-
-Rules are kept in a decision diagram too, in the best of up to five orders, and the other costs grow with its size. Those orders don't depend on how you list the rules, or on whether "A requires B, C and D" is one rule or three. The times below are for about 100 dimensions with an optional part each.
-
-| Rules | Building | Folding to a yes or no | Counting nodes |
-|-|-|-|-|
-| 50 pairs, a chain of 99, a tree of 99, or 20 packs of four extras | 10 ms | 20 ms | 0.1 to 0.3 s |
-| 50 pairs, and five trims that each include a third of the parts | 10 ms | 30 ms | 0.4 s |
-| The same with 20 trims | 10 ms | 0.1 s | 1.5 s |
-| Each part needs one of some of 20 models | 10 ms | 50 ms | 0.6 s |
-| 100 between random pairs | 20 ms | 0.1 s | 1 s |
-| Each part is forbidden with two options from three dimensions of six | 10 ms | 50 ms | 10 s |
-| 125 between random pairs | 0.2 s | up to 1 s | up to 25 s |
-| 150 between random pairs | up to seconds | up to 7 s | 1 s to minutes |
-
-So the limit is 125 to 150 rules that tie 100 dimensions together at random, and rules that forbid two parts together reach it first. Past that, even building can take exponential time and memory, and nothing gives up. In every row, selecting and refactoring take under 0.3 s. A fold passes over the rules' diagram for each node, so 50 pairs make the 52,000-node manual take 12 s. Listing a group that dozens of dimensions decide is slower still: for a count with the 20 models, `selections` takes up to 3 s with a limit of 50 and 25 s with one of 200, and with the three dimensions of six, up to 30 s and minutes.
-
-Where rules let one dimension stand in for others, each group searches for the shortest ones to name. That takes 2 to 10 ms for each group under 20 separate packs, and up to 0.1 s if they overlap or have other rules. The search doesn't always find the shortest. If an answer depends on the extras themselves, and a pack alone doesn't settle it, the group lists those extras and can be too long for `groups`.
-
-Lifting a rule costs about as much as building the tree without it, and refactoring that once. A tree that's built with rules holds a second copy of its parts, which all the trees made from it share, so even a small selection keeps that copy in memory.
+Lifting a rule costs about as much as building the tree and refactoring it once. For that, a tree with rules and all the trees made from it share one copy of its first parts.
 
 ## What's proved
+- An edition has the alternatives that its selection names, so choices of the same name switch together.
+- `prune` and `push_down` never change or lose an edition, and `select` doesn't change those that it keeps.
+- After any of those three, each choice has two or more alternatives, and no two have the same parts. Without rules, some edition reaches each alternative.
+- Two selections are accepted in both orders or in neither, and then leave the same options and editions.
+- A fold's answer for a full selection is what folding that edition gives. Folding and then selecting agrees with selecting and then folding.
+- In `groups`, each edition is allowed by exactly one selection, which is in the group of its own answer. `distinct` has every edition's answer once. `selections` allows only editions with the given answer, none twice, and all of them if it stops short of its limit.
 - A combination that breaks a rule gets no edition and no answer. One that breaks none gets both, and its edition is what it would be without rules.
-- After `lift`, every edition is still there and holds the same. The editions are just the combinations that the earlier picks and the other rules allow, and each is read from the tree as it was first written. The other rules read back in their order.
-- `lift` refuses a name that no rule has, and gives that name. If a choice has no alternative for a new edition, `lift` refuses that too, but this is only tested once the tree has been selected, pruned or pushed down. That it accepts all other lifts is only tested.
-- `Tree` refuses a misspelled rule, two rules of one name, and rules that leave no edition.
-- `Tree` refuses a misspelled name or a repeated option anywhere in a tree, an `otherwise` that isn't last, and a root that isn't one part. It also refuses a tree in which some edition reaches a choice that has no alternative for it. It accepts a tree without those mistakes if its dimensions and rules are valid and each choice covers its whole dimension.
-- `edition` and `at` accept a selection just if it's spelled right and leaves exactly one edition. `select` accepts one just if it's spelled right and leaves any.
-- An option is open just if some remaining edition has it. The package searches for such an edition, and checks the one that it finds on every call. For the tree that lifting the last rule returns, this is only tested.
-- An edition has the alternatives that its selection names, so choices of the same name switch together. Each of those alternatives lists the selected option, or is the `otherwise` of a choice that doesn't list it. That holds for a new tree and for a refactored one.
-- `prune` and `push_down` never change or lose the edition for any full selection, and `select` doesn't change those that it keeps.
-- Two selections are accepted in both orders or in neither, and then leave the same options open and lead to the same editions.
-- A fold's answer for a full selection is what folding that one edition gives. Folding and then selecting gives the answer that selecting and then folding does.
-- In `groups`, each edition is allowed by exactly one selection, which is in the group of its own answer. `distinct` has every edition's answer, once. `selections` allows only editions with the given answer, none of them twice, and all of them if it stops short of its limit.
-- After `select`, `prune` or `push_down`, every choice has two or more alternatives, and no two of them have the same parts. Each alternative lists at least one option, and only those that are still open and that the alternatives around it allow. So without rules, some edition reaches each alternative. With rules, that's only tested.
+- After `lift`, the editions are just those that the earlier picks and the other rules allow, and each holds what `Tree` was given for it. A name that no rule has is refused.
+- `Tree` refuses each mistake that's listed for it above. It accepts a tree without them if its dimensions are valid and each choice covers its whole dimension.
+- `select` accepts a selection just if it's spelled right and leaves an edition, and `edition` and `at` just if it's spelled right and leaves exactly one.
 
-proved.stet and the claims in editions.stet and core/answers.stet have the laws. core/meaning.stet defines what a tree means, core/rule.stet what a rule forbids, core/validity.stet what a mistake is, and core/reach.stet what's in reach. The proofs are checked for Text labels, and for Int answers with any step that doesn't panic. They cover the calls that return, and say nothing about time or memory.
+The laws are in proved.stet, editions.stet and core/answers.stet. They're proved for Text labels, and for Int answers with any step that doesn't panic. They cover the calls that return, and say nothing about time or memory.
 
-These are only tested, by examples and mostly also against a model that expands every combination of random trees, dimensions and rules:
-- Every answer in `distinct` and `groups` belongs to some edition, and they come in the order of their first editions. A selection leaves out dimensions that have no bearing.
-- Under rules, each of a group's selections allows an edition, and each of its picks has one. A sole answer's group is "every edition", and rules between other dimensions change no group.
-- With random packs, declared in any order, no group is longer than naming the packs would make it.
-- The rules' diagram stays small under simple rules, in any order and whether requirements are joined or apart.
+A few facts are checked on every call, which would panic if one were false. For example, when rules leave an option open, the package checks the edition that it found for it.
+
+## What's only tested
+These are tested by examples, and most also against a model that expands every combination of random trees and rules.
+- `Tree` accepts a choice that covers only the options that some edition brings to it.
+- A refusal names the right mistake, or enough rules with none to spare.
 - Under rules, some edition reaches each alternative of a refactored tree with each option that it lists.
-- A refusal names enough rules and none to spare, and names none if the picks contradict each other.
-- `lift` accepts a rule of the tree just if the choices as written cover the new editions. Options reopen in their declared order, the new tree is refactored like the old, and no later refusal names the lifted rule.
-- Without rules, a group is never longer than in the declared order, and `selections` gives its start unless it was shortened.
-- A fold only calls `step` with arguments that folding some edition would give it.
-- `==` on `Answers` says whether they have the same editions with the same answers, and on trees, whether they have the same dimensions, rules, picks and parts.
-- `push_down` moves out a node that all of a choice's alternatives have, and two alternatives share as much beside an unrelated one as they do alone. Nodes that are repeated between sections don't stop it from sharing those, unless sharing the repeated nodes should save more.
-- A choice that covers only the options that some edition brings to it is accepted. A refusal names the right mistake.
-- The calls end without a panic, and cope with large trees and many dimensions. A few facts about the package's own data are checked on every call, such as that an edition has one root, and it would panic if one were false.
-- A program that imports the package passes its own proofs, even if its fold step can panic. That takes over a minute, so the gate leaves it out: run `sh slow/importer.sh` from this folder.
+- `push_down` finds what alternatives have in common, even with page breaks between their sections.
+- `lift` accepts a rule of the tree just if the choices as written cover the new editions. It reopens the right options, even for the last rule, and refactors the new tree like the old.
+- A fold only gives `step` arguments that some edition would. Every answer belongs to an edition, and they come in order.
+- Groups are as short as this page and NOTES.md describe, and each of their picks has an edition.
+- `==` compares trees and answers as NOTES.md describes.
+- The calls end without a panic, and cope with large trees, many dimensions and many simple rules.
+- A program that imports the package passes its own proofs, even if its fold step can panic. The gate leaves that slow test out, so run `sh slow/importer.sh` from this folder.
