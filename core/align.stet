@@ -22,8 +22,7 @@ pub fn split<T: Key + Copy + Owned>(bodies: [List<Part<T>>]) -> Split {
   comparison = Comparison.of(bodies)
   Proposals { lineups, has_section } = propose(comparison)
 
-  // No cuts keep a section together if some bodies have only repeated parts in common with the
-  // rest.
+  // No cuts keep a section together if some bodies share only repeated parts with the rest.
   families = if has_section { none } else { best_families(bodies, comparison) }
   match lineups {
     [] => Split { families }
@@ -55,8 +54,7 @@ fn propose(comparison: Comparison) -> Proposals {
   Proposals { lineups: lineups.keys(), has_section: not sections.is_empty() }
 }
 
-// The cuts to make `now`, and those that they lead to `in_the_end`, once the pieces are lined up
-// too.
+// The cuts to make `now`, and those that they lead to `in_the_end`, once each piece is cut too.
 data Cutting { now: List<Cut>, in_the_end: List<Cut> }
 
 // Of lineups that come to the same in the end, this keeps the last. That one ignores the most,
@@ -74,8 +72,7 @@ fn cuttings_of(lineups: [List<Row>], comparison: Comparison) -> List<Cutting> {
   cuttings
 }
 
-// Takes the first cutting that should save the most, and the families only if they should save
-// more.
+// Takes the first cutting that should save the most, and the families only if they beat it.
 fn best_split<T: Key + Copy + Owned>(
   bodies: [List<Part<T>>],
   cuttings: [Cutting],

@@ -1,7 +1,6 @@
 import ./space { Dimension }
 
-// The diagram of three levels with these eight answers. An a is true, a b is false and a ? is a
-// gap.
+// The diagram of three levels with these eight answers. Here a is true, b is false and ? is a gap.
 fn with_gaps(answers: Str, order: Order) -> Diagram<Bool?> {
   var row = Diagram.constant(0)
   for level in 0..3 {

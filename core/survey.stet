@@ -21,8 +21,7 @@ type Survey {
 }
 
 // The orders that are worth trying for a fold, starting with the rules' own and the declared one.
-// Only nesting matters to a step such as a sum, but other steps also relate a node to its
-// neighbors.
+// Only nesting matters to a step such as a sum, but others also relate a node to its neighbors.
 pub fn fold_orders<T: Key + Copy + Owned>(root: Part<T>, space: Space) -> List<Order> {
   count = space.dimensions.size
   var survey = Survey { levels: levels_by_name(space.dimensions) }
